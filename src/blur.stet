@@ -1,0 +1,71 @@
+// The shape of a blur: where the light that belongs to one pixel lands.
+
+// A grid of weights that add up to 1. Its middle cell is the pixel itself, and y runs down.
+pub type Blur { pub readonly reach_x: Size, pub readonly reach_y: Size, weights: List<F32> }
+  where weights.size == (2 * reach_x + 1) * (2 * reach_y + 1)
+
+// The size of the photo, in pixels. A blur has to fit inside it.
+pub data Frame { width: Int, height: Int }
+
+pub type TooLarge {}
+
+pub type Length = F64 where it > 0.0, "must be above 0"
+
+pub fn Blur.width(self) -> Int { 2 * @reach_x + 1 }
+pub fn Blur.height(self) -> Int { 2 * @reach_y + 1 }
+
+// The share of a pixel's light that lands dx to the right of it and dy below it.
+pub fn Blur.weight(self, dx: Int, dy: Int) -> F32 {
+  if dx.abs() > @reach_x or dy.abs() > @reach_y { return 0.0 }
+  @weights[(dy + @reach_y) * @width() + dx + @reach_x]
+}
+
+// Scales `light(dx, dy)` so that it adds up to 1. It's never negative, and not 0 everywhere.
+pub fn of_light(reach_x: Int, reach_y: Int, frame: Frame, light: fn(Int, Int) -> F64) -> Blur {
+  if reach_x > (frame.width - 1) / 2 or reach_y > (frame.height - 1) / 2 { fail TooLarge {} }
+
+  var amounts = List<F64>(), total = 0.0
+  for dy in -reach_y..=reach_y {
+    for dx in -reach_x..=reach_x {
+      amount = light(dx, dy)
+      amounts.push(amount)
+      total += amount
+    }
+  }
+
+  Blur { reach_x, reach_y, weights: amounts.map(amount => F32(amount / total)) }
+}
+
+// A straight shake, at an angle that runs counterclockwise from the horizontal.
+pub fn streak(length: Length, degrees: F64, frame: Frame) -> Blur {
+  angle = degrees.floor_mod(180.0).to_radians()
+  (right, down) = (angle.cos(), -angle.sin())
+  is_steep = down.abs() > right.abs()
+  (major, minor) = if is_steep { (down, right) } else { (right, down) }
+
+  // Rounding makes 90 degrees exactly upright, though its cosine isn't exactly 0.
+  slope = (minor / major).round_to(9)
+  half = (length / 2.0 * major.abs()).round_to(9)
+  steps = reach_of(half)
+  drift = (F64(steps) * slope.abs()).ceil().to_int() else fail TooLarge {}
+
+  // Each step along the major axis shares its light between the two pixels nearest the line.
+  (reach_x, reach_y) = if is_steep { (drift, steps) } else { (steps, drift) }
+  of_light(reach_x, reach_y, frame, (dx, dy) => {
+    (along, across) = if is_steep { (F64(dy), F64(dx)) } else { (F64(dx), F64(dy)) }
+    coverage(along.abs(), half) * max(1.0 - (across - along * slope).abs(), 0.0)
+  })
+}
+
+// A missed focus.
+pub fn disk(diameter: Length, frame: Frame) -> Blur {
+  radius = diameter / 2.0
+  reach = reach_of(radius)
+  of_light(reach, reach, frame, (dx, dy) => coverage(F64(dx).hypot(F64(dy)), radius))
+}
+
+// How much of a pixel at this distance from the middle is inside the radius.
+fn coverage(distance: F64, radius: F64) -> F64 { (radius + 0.5 - distance).clamp(0.0, 1.0) }
+
+// The distance of the last pixel that has any coverage.
+fn reach_of(radius: F64) -> Int { (radius - 0.5).ceil().to_int() else fail TooLarge {} }
