@@ -1,0 +1,62 @@
+import random
+import ./blur
+
+type Reach = Int where 0 <= it <= 2
+type Rows = Int where 1 <= it <= 5
+
+// One sum, a cell at a time. It adds in the same order as the vectors do, so no bit may differ.
+fn plain_sum(box: [F32], shape: Blur, direction: Direction, channels: Int, stride: Int) -> F32 {
+  var sum = F32(0)
+  for y in 0..shape.height() {
+    for x in 0..shape.width() {
+      weight = match direction {
+        :spread => shape.weight(shape.reach_x - x, shape.reach_y - y)
+        :gather => shape.weight(x - shape.reach_x, y - shape.reach_y)
+      }
+
+      sum = box[y * stride + x * channels].mul_add(weight, sum)
+    }
+  }
+
+  sum
+}
+
+test "the vectors give the plain sums" (reach_x: Reach, reach_y: Reach, rows: Rows, seed: u32) {
+  var rng = random.new(seed)
+  direction = Direction.all[rng.below(2)]
+  channels = 1 + 2 * rng.below(2)
+  size = each(1, 47, 48, 49, 100)
+  shape = blur.of_light(reach_x, reach_y, blur.Frame { width: 5, height: 5 }, (dx, dy) => {
+    if (dx, dy) == (0, 0) or rng.chance(0.6) { 0.1 + rng.float() } else { 0.0 }
+  })
+
+  stride = size + 2 * reach_x * channels
+  source = List.filled_by(
+    (rows + 2 * reach_y) * stride + slack(stride),
+    _ => F32(rng.float() * 500.0 - 250.0),
+  )
+
+  var visited = List<Int>()
+  Stencil(shape, direction, channels, stride).slide(source, rows, size, (y, sums) => {
+    visited.push(y)
+    expect sums == List.filled_by(size, i => {
+      plain_sum(source[y * stride + i..], shape, direction, channels, stride)
+    })
+  })
+
+  expect visited == List.filled_by(rows, y => y)
+}
+
+test "spreading moves light the blur's way, and gathering moves it back" {
+  to_the_right = blur.of_light(1, 0, blur.Frame { width: 3, height: 1 }, (dx, _) => {
+    if dx == 1 { 1.0 } else { 0.0 }
+  })
+
+  var source = List.filled(5 + slack(5), F32(0))
+  source[2] = 9.0
+  Stencil(to_the_right, :spread, 1, 5)
+    .slide(source, 1, 3, (_, sums) => { expect sums == [0.0, 0.0, 9.0] })
+
+  Stencil(to_the_right, :gather, 1, 5)
+    .slide(source, 1, 3, (_, sums) => { expect sums == [9.0, 0.0, 0.0] })
+}
