@@ -1,7 +1,7 @@
 // Reads and writes binary PGM (gray) and PPM (color) pictures, of 8 or 16 bits.
 must not panic
 
-pub type Side = Int where it >= 1
+pub type Side = Size where it >= 1
 pub type Channels = Int where it == 1 or it == 3
 
 pub data Picture {
@@ -13,7 +13,7 @@ pub data Picture {
   // The bytes around the samples, comments included, are written back as they were read.
   header: List<u8>,
   trailer: List<u8>,
-}
+} where samples.size == width * height * channels
 
 pub table Damage | message: LogLine {
   other_format   | "it isn't a binary PGM or PPM picture (P5 or P6)"

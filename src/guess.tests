@@ -1,0 +1,104 @@
+import random
+import ./blur
+import ./scenes { roomy }
+
+// The method as a textbook gives it, in F64, with no margins, bands or stencils. Its keys are
+// (x, y, channel), and go past the frame.
+type Scene = Map<(Int, Int, Int), F64>
+
+fn level_at(photo: Picture, x: Int, y: Int, channel: Int) -> F64 {
+  F64(photo.samples[(y * photo.width + x) * photo.channels + channel])
+}
+
+fn plain_start(photo: Picture, shape: Blur) -> Scene {
+  var scene: Scene = Map()
+  for y in -shape.reach_y..photo.height + shape.reach_y {
+    for x in -shape.reach_x..photo.width + shape.reach_x {
+      for c in 0..photo.channels {
+        scene[(x, y, c)] =
+          level_at(photo, x.clamp(0, photo.width - 1), y.clamp(0, photo.height - 1), c)
+      }
+    }
+  }
+
+  scene
+}
+
+// Returns the scene's mismatch, and the scene after one step down its gradient.
+fn plain_descent(scene: Scene, photo: Picture, shape: Blur) -> (F64, Scene) {
+  var squares = 0.0, next = copy scene
+  for i, sample in photo.samples {
+    (x, y, c) =
+      (i / photo.channels % photo.width, i / photo.channels / photo.width, i % photo.channels)
+    var sources = List<((Int, Int, Int), F64)>()
+    for dy in -shape.reach_y..=shape.reach_y {
+      for dx in -shape.reach_x..=shape.reach_x {
+        sources.push(((x - dx, y - dy, c), F64(shape.weight(dx, dy))))
+      }
+    }
+
+    var miss = F64(sample)
+    for (place, weight) in sources { miss -= weight * scene[place] }
+    for (place, weight) in sources { next[place] = next[place] + weight * miss }
+    squares += miss * miss
+  }
+
+  ((squares / F64(photo.samples.size)).sqrt(), next)
+}
+
+type Reach = Int where 0 <= it <= 2
+
+test "each round agrees with the textbook" (reach_x: Reach, reach_y: Reach, seed: u32) {
+  set_time_limit(120s)
+  var rng = random.new(seed)
+
+  // These cross a band of rows, and a block of floats.
+  (width, height, channels) = [(1, 1, 1), (3, 19, 1), (17, 2, 3), (2, 5, 3)][rng.below(4)]
+
+  // Pure noise has no sharp original, so it drives many pixels against zero.
+  photo = scenes.picture(width, height, (_, _, _) => rng.below(256), channels)
+  shape = blur.of_light(reach_x, reach_y, roomy, (_, _) => 0.001 + rng.float().powi(4))
+  var guess = Guess(photo, shape), scene = plain_start(photo, shape), before = copy scene
+  for round in 0..4 {
+    expect guess.compare().is_near(plain_descent(scene, photo, shape).0, 0.001)
+    guess.correct()
+
+    var ahead = copy scene
+    for place, value in scene {
+      ahead[place] = value + F64(round) / F64(round + 3) * (value - before[place])
+    }
+
+    before = copy scene
+    for place, value in plain_descent(ahead, photo, shape).1 { scene[place] = max(value, 0.0) }
+    for i, value in scene.values() { expect F64(guess.light[i]).is_near(value, 0.001) }
+    expect guess.light.all(value => value >= 0.0)
+  }
+
+  for i, sample in guess.samples() {
+    exact = scene[(i / channels % width, i / channels / width, i % channels)]
+    expect F64(sample).is_near(min(exact, 255.0), 0.501)
+  }
+}
+
+test "the ringing around a star stops at black" {
+  photo = scenes.picture(15, 1, (x, _, _) => if 5 <= x <= 9 { 40 } else { 0 })
+  var guess = Guess(photo, blur.streak(5.0, 0.0, roomy))
+  for _ in 0..100 {
+    _ = guess.compare()
+    guess.correct()
+    expect guess.light.all(value => value >= 0.0)
+  }
+
+  expect guess.samples() == [0, 0, 0, 0, 0, 0, 0, 200, 0, 0, 0, 0, 0, 0, 0]
+}
+
+test "a flat picture stays flat, right up to its edges" {
+  photo = scenes.picture(9, 9, (_, _, channel) => [0, 1000, 65535][channel], 3, 65535)
+  var guess = Guess(photo, blur.disk(5.0, roomy))
+  for _ in 0..5 {
+    expect guess.compare() < 0.05
+    guess.correct()
+  }
+
+  expect guess.samples() == photo.samples
+}
