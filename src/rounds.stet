@@ -1,0 +1,59 @@
+// Decides when to stop. Past the first round that fits, all that's left to fit is the noise.
+import ./blur { Blur }
+import ./guess { Guess }
+import ./netpbm { Picture }
+
+// A standard deviation, in the photo's own levels.
+pub type Noise = F64 where it >= 0.0, "can't be negative"
+
+pub type Ending = fits | hit_limit
+
+pub data Repair {
+  picture: Picture,       // the last round's guess
+  mismatches: List<F64>,  // one for each round, where round 0 is the photo as it came
+  ending: Ending,
+} where mismatches.size >= 1
+
+pub fn Repair.last_round(self) -> Int { @mismatches.size - 1 }
+pub fn Repair.last_mismatch(self) -> F64 { @mismatches[@last_round()] }
+
+pub fn repair(photo: Picture, shape: Blur, noise: Noise, max_rounds: Size) -> Repair {
+  // It stops at the first round that fits, and only then says that it fits.
+  claim every round in 0..result.last_round() { not (result.mismatches[round] <= noise) }
+  claim (result.ending == :fits) == (result.last_mismatch() <= noise)
+
+  // Otherwise it stops at the limit, and no sooner.
+  claim result.last_round() <= max_rounds
+  claim if result.ending == :hit_limit { result.last_round() == max_rounds }
+
+  // The harm: a guess that already fits is never sharpened further, on the record or off it.
+  claim before Guess.correct(_) { last Guess.compare(_) returned seen and not (seen <= noise) }
+  claim Guess.correct.calls.size == result.last_round()
+
+  var current = Guess(photo, shape)
+  var mismatches = List<F64>()
+  loop {
+    mismatch = current.compare()
+    mismatches.push(mismatch)
+    if mismatch <= noise or mismatches.size > max_rounds {
+      return Repair {
+        picture: Picture { ..photo, samples: current.samples() },
+        mismatches,
+        ending: if mismatch <= noise { :fits } else { :hit_limit },
+      }
+    }
+
+    current.correct()
+  }
+}
+
+// The rounds as CSV. The last column says why the last round is the last.
+pub fn Repair.csv(self) -> Text {
+  var csv = "round,mismatch,status\n"
+  for round, mismatch in @mismatches {
+    status = if round < @last_round() { "above_noise" } else { @ending.name }
+    csv.add("{round},{mismatch.to_fixed(4)},{status}\n")
+  }
+
+  csv
+}

@@ -1,0 +1,69 @@
+import random
+import ./blur
+import ./scenes { distance_from_label, roomy, smeared_label }
+
+test "a smeared label comes out much nearer to the sharp one" {
+  set_time_limit(120s)
+
+  // The slanted streak erases some of these bars' detail outright: even a perfect fit to a photo
+  // with no noise keeps over half of the error.
+  (shape, error_left) = each(
+    (blur.streak(7.0, 0.0, roomy), 0.5),
+    (blur.streak(6.0, 60.0, roomy), 0.67),
+    (blur.disk(5.0, roomy), 0.5),
+  )
+
+  photo = smeared_label(shape, 1.0)
+  repaired = repair(photo, shape, 1.05, 100)
+  expect repaired.ending == :fits
+  expect distance_from_label(repaired.picture.samples)
+    < error_left * distance_from_label(photo.samples)
+  expect repaired.mismatches.reversed().is_sorted()
+}
+
+test "going on past the noise makes the picture worse" {
+  set_time_limit(120s)
+  shape = blur.disk(3.0, roomy)
+  photo = smeared_label(shape, 8.0)
+  stopped = repair(photo, shape, 8.0, 60)
+  overdone = repair(photo, shape, 0.0, 60)
+  expect (stopped.ending, overdone.ending) == (:fits, :hit_limit)
+  expect 1.5 * distance_from_label(stopped.picture.samples)
+    < distance_from_label(overdone.picture.samples)
+}
+
+test "a mismatch that equals the noise fits, even in the last round allowed" {
+  shape = blur.streak(5.0, 0.0, roomy)
+  photo = smeared_label(shape, 1.0)
+  limited = repair(photo, shape, 0.0, 3)
+  expect (limited.ending, limited.last_round()) == (:hit_limit, 3)
+
+  tie = limited.last_mismatch()
+  expect repair(photo, shape, tie, each(3, 100)) == Repair { ..limited, ending: :fits }
+  expect repair(photo, shape, tie.nextafter(0.0), 3) == limited
+}
+
+test "round 0 is the photo as it came" {
+  shape = blur.disk(5.0, roomy)
+  photo = smeared_label(shape, 1.0)
+  (noise, max_rounds, ending) = each((255.0, 9, Ending.fits), (0.0, 0, Ending.hit_limit))
+  repaired = repair(photo, shape, noise, max_rounds)
+  expect (repaired.picture, repaired.last_round(), repaired.ending) == (photo, 0, ending)
+}
+
+test "a single-point blur returns the photo, even with no noise allowed" (seed: u32) {
+  var rng = random.new(seed)
+  white = each(1, 255, 256, 65535)
+  (width, height, channels) = (1 + rng.below(20), 1 + rng.below(20), 1 + 2 * rng.below(2))
+  photo = scenes.picture(width, height, (_, _, _) => rng.below(white + 1), channels, white)
+  expect repair(photo, blur.disk(1.0, roomy), 0.0, 100)
+    == Repair { picture: photo, mismatches: [0.0], ending: :fits }
+}
+
+test "the table has a row for each round" {
+  picture = scenes.picture(1, 1, (_, _, _) => 0)
+  expect Repair { picture, mismatches: [12.5, 3.00004, 1.99996], ending: :fits }.csv()
+    == "round,mismatch,status\n0,12.5000,above_noise\n1,3.0000,above_noise\n2,2.0000,fits\n"
+  expect Repair { picture, mismatches: [7.0], ending: :hit_limit }.csv()
+    == "round,mismatch,status\n0,7.0000,hit_limit\n"
+}
