@@ -3,6 +3,7 @@ import cli
 import io
 import system
 import ./blur { Blur }
+import ./crop
 import ./netpbm { Picture }
 import ./rounds { Repair }
 
@@ -13,12 +14,14 @@ data Options {
   streak: blur.Length?,    // the blur is a straight shake of this length
   angle: F64?,             // the streak's direction, counterclockwise from level (default: 0)
   disk: blur.Length?,      // the blur is a missed focus of this diameter
+  point: cli.File?,        // the blur is shown by this crop around a smeared point of light
   noise: rounds.Noise,     // the noise's standard deviation, in the photo's own levels
   max_rounds: Size = 100,  // stop here if no round has fit
   out: cli.File,           // where to save the sharpened picture
   table: cli.File,         // where to save each round's mismatch, as CSV
 }
-  where Int(streak is not none) + Int(disk is not none) == 1, "give one of --streak and --disk",
+  where Int(streak is not none) + Int(disk is not none) + Int(point is not none) == 1,
+    "give one of --streak, --disk and --point",
     angle is none or streak is not none, "--angle only goes with --streak"
 
 Options is cli.Cli {
@@ -26,6 +29,7 @@ Options is cli.Cli {
   streak as "--streak PIXELS",
   angle as "--angle DEGREES",
   disk as "--disk PIXELS",
+  point as "--point CROP",
   noise as "--noise LEVELS",
   out as "-o --out",
   table as "-t --table"
@@ -39,11 +43,18 @@ fn read_picture(path: Path, name: Str) -> Picture {
   netpbm.decode(bytes) catch damage { fail Failure.bad_input("{name}: {damage.message}") }
 }
 
+fn cropped_blur(path: Path, name: Str, frame: blur.Frame) -> Blur {
+  crop.shape(read_picture(path, name), frame) catch crop.NoLight(_) {
+    fail Failure.bad_input("{name}: no light stands out from the background at its rim")
+  }
+}
+
 fn chosen_blur(options: Options, photo: Picture) -> Blur {
   frame = blur.Frame { width: photo.width, height: photo.height }
-  match (options.streak, options.disk) {
-    (some(length), _) => blur.streak(length, options.angle else 0.0, frame)
-    (_, some(diameter)) => blur.disk(diameter, frame)
+  match (options.streak, options.disk, options.point) {
+    (some(length), _, _) => blur.streak(length, options.angle else 0.0, frame)
+    (_, some(diameter), _) => blur.disk(diameter, frame)
+    (_, _, some(file)) => cropped_blur(file.path(), file.text(), frame)
     else => panic("Options has exactly one blur")
   } catch blur.TooLarge(_) {
     fail Failure.bad_input("the blur doesn't fit in a photo of {frame.width} by {frame.height}")
@@ -64,6 +75,11 @@ fn run(options: Options) -> Repair {
   photo = read_picture(source, options.photo.text())
   require_apart(out, source, "--out would overwrite the photo")
   require_apart(table, source, "--table would overwrite the photo")
+  if options.point is some(file) {
+    require_apart(out, file.path(), "--out would overwrite the crop")
+    require_apart(table, file.path(), "--table would overwrite the crop")
+  }
+
   require_apart(table, out, "--out and --table are the same file")
 
   repaired = rounds.repair(photo, chosen_blur(options, photo), options.noise, options.max_rounds)

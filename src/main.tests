@@ -8,6 +8,10 @@ fn star() -> List<u8> { concat(["P5\n# a star\n5 1\n255\n", [u8(0), 40, 80, 40, 
 fn with_tool(scene: fn()) {
   scenarios.run(main, autostart: false, () => {
     write_file("star.pgm", star())
+    write_file(
+      "dot.pgm",
+      scenes.picture(4, 4, (x, y, _) => if (x, y) == (1, 2) { 99 } else { 9 }).encode(),
+    )
     scene()
   })
 }
@@ -47,8 +51,31 @@ test "it says when it hit the limit, and still saves the last round" with scenar
   })
 }
 
+test "a crop of the star describes the same blur as its streak" with scenarios {
+  with_tool(() => {
+    expect run_command("star.pgm --point star.pgm --noise 10 -o out -t table").exit_code == 0
+    expect saved_samples() == [0, 43, 90, 43, 0]
+    expect read_file("table") == "{two_rows}fits\n"
+  })
+}
+
+test "a crop is refused if it's blank, too large or about to be overwritten" with scenarios {
+  with_tool(() => {
+    write_file("blank", "P5 3 3 255 aaaaaaaaa")
+    expect run_command("star.pgm --point blank --noise 1 -o out -t table")
+      == refusal("blank: no light stands out from the background at its rim")
+    write_file("tall", "P5 1 3 255 aaa")
+    expect run_command("star.pgm --point tall --noise 1 -o out -t table")
+      == refusal("the blur doesn't fit in a photo of 5 by 1")
+
+    command = "star.pgm --point dot.pgm --noise 1"
+    expect run_command("{command} -o dot.pgm -t t") == refusal("--out would overwrite the crop")
+    expect run_command("{command} -o o -t dot.pgm") == refusal("--table would overwrite the crop")
+  })
+}
+
 test "a single-point blur returns the input bytes exactly" with scenarios {
-  point = each("--disk 1", "--streak 1 --angle 30")
+  point = each("--disk 1", "--streak 1 --angle 30", "--point dot.pgm")
   color = scenes.picture(4, 3, (x, y, c) => 65535 - 7919 * x - 257 * y - c, 3, 65535)
   input = each(star(), concat([color.encode(), "\n"]))
   with_tool(() => {
@@ -63,6 +90,7 @@ test "a wrong command line saves nothing" with scenarios {
   (options, message) = each(
     ("--noise 1", "give one of"),
     ("--streak 2 --disk 2 --noise 1", "give one of"),
+    ("--disk 1 --point dot.pgm --noise 1", "give one of"),
     ("--disk 1 --angle 5 --noise 1", "--angle only goes with --streak"),
     ("--streak 0 --noise 1", "must be above 0"),
     ("--streak 2 --angle inf --noise 1", "--angle"),

@@ -1,0 +1,78 @@
+// Finds a blur's shape in a crop around one smeared point of light.
+import ./blur { Blur }
+import ./netpbm { Picture }
+
+pub type NoLight {}
+
+// What the crop's rim shows: the background's brightness, and the standard deviation of its noise.
+data Background { level: Int, grain: Int }
+
+pub fn shape(crop: Picture, frame: blur.Frame) -> Blur {
+  brightness = List.filled_by(crop.width * crop.height, i => {
+    crop.samples.chunk(i, crop.channels).sum(sample => Int(sample))
+  })
+
+  background = background_of(brightness, crop.width, crop.height)
+  excess = brightness.map(value => value - background.level)
+  light = find_smear(excess, crop.width, crop.height, background.grain)
+  if light.is_empty() { fail NoLight {} }
+
+  // Centering the blur on its center of mass keeps the picture in place, wherever the crop was cut.
+  var total = 0.0, moment_x = 0.0, moment_y = 0.0
+  for (x, y), amount in light {
+    total += F64(amount)
+    moment_x += F64(amount) * F64(x)
+    moment_y += F64(amount) * F64(y)
+  }
+
+  center_x = (moment_x / total).round().to_int() else panic("the center is inside the crop")
+  center_y = (moment_y / total).round().to_int() else panic("the center is inside the crop")
+  var reach_x = 0, reach_y = 0
+  for (x, y), _ in light {
+    reach_x = max(reach_x, (x - center_x).abs())
+    reach_y = max(reach_y, (y - center_y).abs())
+  }
+
+  blur.of_light(reach_x, reach_y, frame, (dx, dy) => {
+    F64(light.get((center_x + dx, center_y + dy)) else 0)
+  })
+}
+
+fn background_of(brightness: [Int], width: Int, height: Int) -> Background {
+  // A crop that's all rim has no background to measure, and is taken as it is.
+  if width < 3 or height < 3 { return Background { level: 0, grain: 0 } }
+
+  var rim = List<Int>()
+  for i, value in brightness {
+    (x, y) = (i % width, i / width)
+    if x == 0 or y == 0 or x == width - 1 or y == height - 1 { rim.push(value) }
+  }
+
+  // The 84th percentile is one deviation above the median. Unlike the usual formula, it isn't
+  // misled by noise that's cut off at black, or by a streak's end that touches the rim.
+  rim.sort()
+  level = rim[rim.size / 2]
+  Background { level, grain: rim[rim.size * 84 / 100] - level }
+}
+
+// Starts from the pixels that are surely light, and follows them into the smear's dim fringe.
+// A speck of noise that touches neither is left out.
+fn find_smear(excess: [Int], width: Int, height: Int, grain: Int) -> Map<(Int, Int), Int> {
+  peak = excess.max() else panic("a picture has a pixel")
+  var pending = List<(Int, Int)>()
+  for i, amount in excess {
+    if amount > 5 * grain and 10 * amount >= peak { pending.push((i % width, i / width)) }
+  }
+
+  var light = Map<(Int, Int), Int>()
+  while pending.pop() is some((x, y)) {
+    amount = excess[y * width + x]
+    if amount <= 2 * grain or light.has((x, y)) { continue }
+    light[(x, y)] = amount
+    for near_y in max(y - 1, 0)..min(y + 2, height) {
+      for near_x in max(x - 1, 0)..min(x + 2, width) { pending.push((near_x, near_y)) }
+    }
+  }
+
+  light
+}

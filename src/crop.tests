@@ -1,0 +1,70 @@
+import random
+import ./rounds
+import ./scenes { picture, roomy }
+
+// A shake with a hook in it, which isn't its own mirror image. Its light adds up to 400.
+table hook(dx: Int, dy: Int) -> Int {
+  -2 | 0  => 50
+  -1 | 0  => 50
+  0  | 0  => 150
+  1  | 0  => 100
+  1  | -1 => 50
+  _  | _  => 0
+}
+
+fn hook_blur() -> Blur { blur.of_light(2, 1, roomy, (dx, dy) => F64(hook(dx, dy))) }
+
+test "the shape is the same wherever it's cropped, and whatever is behind it" {
+  (left, top) = each((3, 2), (7, 6))
+  (background, channels) = each((0, 1), (60, 3))
+  crop = picture(10, 8, (x, y, _) => background + hook(x - left, y - top), channels)
+  expect shape(crop, roomy) == hook_blur()
+}
+
+test "noise in the crop hardly changes the shape" {
+  var rng = random.new(each(0..10))
+  background = each(0.0, 20.0)
+  crop = picture(21, 21, (x, y, _) => {
+    (background + F64(hook(x - 10, y - 10)) + 2.0 * rng.normal()).round().to_int_clamped(0, 255)
+  })
+
+  found = shape(crop, roomy)
+  expect found.reach_x <= 4 and found.reach_y <= 4
+  for dy in -4..=4 {
+    for dx in -4..=4 {
+      expect found.weight(dx, dy).is_near(F32(hook(dx, dy)) / 400.0, 0.025)
+    }
+  }
+}
+
+test "a dim tail and a second bright spot count, and a dim speck doesn't" {
+  row = [0, 4, 0, 0, 95, 5, 0, 100, 0]
+  crop = picture(9, 3, (x, y, _) => if y == 1 { row[x] } else { 0 })
+  expect shape(crop, roomy)
+    == blur.of_light(2, 0, roomy, (dx, _) => [95.0, 5.0, 0.0, 100.0, 0.0][dx + 2])
+}
+
+test "one lit pixel is a single-point blur, wherever it is" {
+  (size, lit) = each((1, (0, 0)), (2, (1, 0)), (3, (0, 0)), (5, (2, 2)), (5, (4, 1)))
+  crop = picture(size, size, (x, y, _) => if (x, y) == lit { 37 } else { 0 })
+  expect shape(crop, roomy) == blur.disk(1.0, roomy)
+}
+
+test "a crop with no point of light is refused" {
+  var rng = random.new(1)
+  expect shape(picture(1, 1, (_, _, _) => 0), roomy) fails NoLight {}
+  expect shape(picture(5, 5, (_, _, _) => 255), roomy) fails NoLight {}
+  expect shape(picture(9, 9, (_, _, _) => 100 + rng.below(20)), roomy) fails NoLight {}
+}
+
+test "a lopsided shake is undone from its crop, and the label stays in place" {
+  set_time_limit(120s)
+  photo = scenes.smeared_label(hook_blur(), 1.0)
+  found = shape(picture(9, 9, (x, y, _) => 10 + hook(x - 5, y - 3)), roomy)
+  expect found == hook_blur()
+
+  repaired = rounds.repair(photo, found, 1.05, 100)
+  expect repaired.ending == :fits
+  expect scenes.distance_from_label(repaired.picture.samples)
+    < scenes.distance_from_label(photo.samples) / 2.0
+}
