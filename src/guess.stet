@@ -11,6 +11,10 @@ import ./sliding { Stencil }
 // The rows that one core takes at a time. It's fixed, so that any machine gives the same sums.
 const band_rows = 16
 
+// Less light than this is black. Ripples would otherwise fade into subnormal floats as they cross a
+// black sky, which made a night photo seven times slower.
+const faintest: F32 = 1e-6
+
 // Light from outside the frame was smeared into the photo too. So the guess is larger than the
 // photo by the blur's reach on each side, and the edges need no made-up border.
 pub type Guess {
@@ -123,7 +127,7 @@ simd fn step(edit light: [F32], edit last_target: [F32], shortfall: [F32], momen
   for i in 0..light.size {
     target = light[i] + shortfall[i]
     next = target + momentum * (target - last_target[i])
-    light[i] = if next > 0.0 { next } else { 0.0 }
+    light[i] = if next > faintest { next } else { 0.0 }
     last_target[i] = target
   }
 }

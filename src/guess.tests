@@ -102,3 +102,14 @@ test "a flat picture stays flat, right up to its edges" {
 
   expect guess.samples() == photo.samples
 }
+
+test "ripples that cross a black sky don't fade into subnormal floats" {
+  set_time_limit(120s)
+  photo = scenes.picture(96, 1, (x, _, _) => if x < 5 { 255 } else { 0 })
+  var guess = Guess(photo, blur.streak(each(3.1, 5.0, 5.2), 0.0, roomy))
+  for _ in 0..300 {
+    _ = guess.compare()
+    guess.correct()
+    expect guess.light.all(value => value == 0.0 or value >= F32.smallest_normal())
+  }
+}
