@@ -9,7 +9,7 @@ import ./netpbm { Picture }
 import ./sliding { Stencil }
 
 // The rows that one core takes at a time. It's fixed, so that any machine gives the same sums.
-const band_rows = 16
+const band_rows = 32
 
 // Less light than this is black. Ripples would otherwise fade into subnormal floats as they cross a
 // black sky, which made a night photo seven times slower.
@@ -80,9 +80,10 @@ pub fn Guess.compare(edit self) -> F64 {
     first = band * band_rows
     edit rows = residual.chunk_up_to(band, band_rows * stride)
     var total = 0.0
-    spread.slide(light[first * stride..], rows.size / stride, row_size, (y, blurred) => {
-      samples = photo.samples.chunk(first + y, row_size)
-      total += F64(subtract(samples, blurred, edit rows.chunk(y, stride)[left..]))
+    spread.slide(light[first * stride..], rows.size / stride, row_size, (y, x, blurred) => {
+      samples = photo.samples.chunk(first + y, row_size)[x..x + blurred.size]
+      at = y * stride + left + x
+      total += F64(subtract(samples, blurred, edit rows[at..at + blurred.size]))
     })
 
     squares[band] = total
@@ -110,8 +111,9 @@ pub fn Guess.correct(edit self) {
     edit rows = light.chunk_up_to(band, band_rows * stride)
     edit targets = last_target.chunk_up_to(band, band_rows * stride)
     source = residual[band * band_rows * stride..]
-    gather.slide(source, rows.size / stride, stride, (y, shortfall) => {
-      step(edit rows.chunk(y, stride), edit targets.chunk(y, stride), shortfall, momentum)
+    gather.slide(source, rows.size / stride, stride, (y, x, shortfall) => {
+      (start, end) = (y * stride + x, y * stride + x + shortfall.size)
+      step(edit rows[start..end], edit targets[start..end], shortfall, momentum)
     })
   })
 

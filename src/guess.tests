@@ -46,14 +46,9 @@ fn plain_descent(scene: Scene, photo: Picture, shape: Blur) -> (F64, Scene) {
   ((squares / F64(photo.samples.size)).sqrt(), next)
 }
 
-type Reach = Int where 0 <= it <= 2
-
-test "each round agrees with the textbook" (reach_x: Reach, reach_y: Reach, seed: u32) {
-  set_time_limit(120s)
+fn check_rounds(size: (Int, Int, Int), reach_x: Int, reach_y: Int, seed: u32) {
+  (width, height, channels) = size
   var rng = random.new(seed)
-
-  // These cross a band of rows, and a block of floats.
-  (width, height, channels) = [(1, 1, 1), (3, 19, 1), (17, 2, 3), (2, 5, 3)][rng.below(4)]
 
   // Pure noise has no sharp original, so it drives many pixels against zero.
   photo = scenes.picture(width, height, (_, _, _) => rng.below(256), channels)
@@ -78,6 +73,24 @@ test "each round agrees with the textbook" (reach_x: Reach, reach_y: Reach, seed
     exact = scene[(i / channels % width, i / channels / width, i % channels)]
     expect F64(sample).is_near(min(exact, 255.0), 0.501)
   }
+}
+
+type Reach = Int where 0 <= it <= 2
+type Small = Int where 1 <= it <= 5
+
+test "each round agrees with the textbook" (
+  width: Small,
+  height: Small,
+  reach: (Reach, Reach),
+  seed: u32,
+) {
+  set_time_limit(120s)
+  check_rounds((width, height, each(1, 3)), reach.0, reach.1, seed)
+}
+
+test "it still agrees across bands of rows and strips of columns" {
+  set_time_limit(120s)
+  check_rounds(each((3, 2 * band_rows + 3, 1), (530, 2, 3)), 2, 1, 7)
 }
 
 test "the ringing around a star stops at black" {

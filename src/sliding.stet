@@ -9,6 +9,9 @@ const lanes = 16
 const vectors = 3
 const block = lanes * vectors
 
+// Going down a strip of columns at a time keeps a tall blur's rows in the cache.
+const strip = 32 * block
+
 // A place in the source, and its weights in the two rows of a block.
 data Tap { offset: Size, upper: F32, lower: F32 }
 
@@ -43,15 +46,18 @@ pub fn Stencil.new(shape: Blur, direction: Direction, channels: Size, stride: Si
 // They have to be finite.
 pub fn slack(stride: Size) -> Int { stride + block }
 
-// Calls `visit(y, sums)` for each y in 0..rows. Each of the `size` sums is that of the blur's box,
-// when its top left corner is at `source[y * stride + i]`.
-pub fn Stencil.slide(self, source: [F32], rows: Int, size: Size, visit: fn(Int, [F32])) {
-  var upper = List.filled(size.round_up(block), F32(0))
-  var lower = List.filled(size.round_up(block), F32(0))
-  for y in 0..rows by 2 {
-    slide_pair(source[y * @stride..], @taps, edit upper, edit lower)
-    visit(y, upper[..size])
-    if y + 1 < rows { visit(y + 1, lower[..size]) }
+// Calls `visit(y, start, sums)` for pieces that cover `rows` rows of `size` sums. Sum i of row y is
+// that of the blur's box, when its top left corner is at `source[y * stride + i]`.
+pub fn Stencil.slide(self, source: [F32], rows: Int, size: Size, visit: fn(Int, Int, [F32])) {
+  var upper = [F32(0); strip], lower = [F32(0); strip]
+  for start in 0..size by strip {
+    count = min(strip, size - start)
+    padded = count.round_up(block)
+    for y in 0..rows by 2 {
+      slide_pair(source[y * @stride + start..], @taps, edit upper[..padded], edit lower[..padded])
+      visit(y, start, upper[..count])
+      if y + 1 < rows { visit(y + 1, start, lower[..count]) }
+    }
   }
 }
 

@@ -22,10 +22,11 @@ fn plain_sum(box: [F32], shape: Blur, direction: Direction, channels: Int, strid
 }
 
 test "the vectors give the plain sums" (reach_x: Reach, reach_y: Reach, rows: Rows, seed: u32) {
+  set_time_limit(120s)
   var rng = random.new(seed)
   direction = Direction.all[rng.below(2)]
   channels = 1 + 2 * rng.below(2)
-  size = each(1, 47, 48, 49, 100)
+  size = each(1, block - 1, block, block + 1, strip + block + 1)
   shape = blur.of_light(reach_x, reach_y, blur.Frame { width: 5, height: 5 }, (dx, dy) => {
     if (dx, dy) == (0, 0) or rng.chance(0.6) { 0.1 + rng.float() } else { 0.0 }
   })
@@ -36,15 +37,18 @@ test "the vectors give the plain sums" (reach_x: Reach, reach_y: Reach, rows: Ro
     _ => F32(rng.float() * 500.0 - 250.0),
   )
 
-  var visited = List<Int>()
-  Stencil(shape, direction, channels, stride).slide(source, rows, size, (y, sums) => {
-    visited.push(y)
-    expect sums == List.filled_by(size, i => {
-      plain_sum(source[y * stride + i..], shape, direction, channels, stride)
-    })
+  // Each sum is visited exactly once.
+  var found = List.filled(rows, List<F32>())
+  Stencil(shape, direction, channels, stride).slide(source, rows, size, (y, start, sums) => {
+    expect start == found[y].size
+    found[y].extend(sums)
   })
 
-  expect visited == List.filled_by(rows, y => y)
+  for y, row in found {
+    expect row == List.filled_by(size, i => {
+      plain_sum(source[y * stride + i..], shape, direction, channels, stride)
+    })
+  }
 }
 
 test "spreading moves light the blur's way, and gathering moves it back" {
@@ -55,8 +59,8 @@ test "spreading moves light the blur's way, and gathering moves it back" {
   var source = List.filled(5 + slack(5), F32(0))
   source[2] = 9.0
   Stencil(to_the_right, :spread, 1, 5)
-    .slide(source, 1, 3, (_, sums) => { expect sums == [0.0, 0.0, 9.0] })
+    .slide(source, 1, 3, (_, _, sums) => { expect sums == [0.0, 0.0, 9.0] })
 
   Stencil(to_the_right, :gather, 1, 5)
-    .slide(source, 1, 3, (_, sums) => { expect sums == [9.0, 0.0, 0.0] })
+    .slide(source, 1, 3, (_, _, sums) => { expect sums == [9.0, 0.0, 0.0] })
 }
