@@ -15,6 +15,9 @@ const band_rows = 32
 // black sky, which made a night photo seven times slower.
 const faintest: F32 = 1e-6
 
+// No pixel goes negative, or becomes NaN.
+type Light = F32 where it >= 0.0
+
 // Light from outside the frame was smeared into the photo too. So the guess is larger than the
 // photo by the blur's reach on each side, and the edges need no made-up border.
 pub type Guess {
@@ -24,7 +27,7 @@ pub type Guess {
   stride: Size,
   spread: Stencil,
   gather: Stencil,
-  light: List<F32>,
+  light: List<Light>,
   // The photo less the blurred guess. Two margins of zeros come before each row, where they also
   // follow the row above, and there are two margins above and below.
   residual: List<F32>,
@@ -39,7 +42,7 @@ pub fn Guess.new(photo: Picture, shape: Blur) -> Guess {
   (margin_x, margin_y) = (shape.reach_x * photo.channels, shape.reach_y)
   stride = row_size + 2 * margin_x
   rows = photo.height + 2 * margin_y
-  var light = List.filled(rows * stride + sliding.slack(stride), F32(0))
+  var light = List<Light>.filled(rows * stride + sliding.slack(stride), F32(0))
   parallel.each_index(rows, y => {
     nearest = (y - margin_y).clamp(0, photo.height - 1)
     draw_out(photo.samples.chunk(nearest, row_size), photo.channels, edit light.chunk(y, stride))
@@ -59,7 +62,7 @@ pub fn Guess.new(photo: Picture, shape: Blur) -> Guess {
   }
 }
 
-fn draw_out(samples: [u16], channels: Int, edit row: [F32]) {
+fn draw_out(samples: [u16], channels: Int, edit row: [Light]) {
   margin = (row.size - samples.size) / 2
   for i, sample in samples { row[margin + i] = F32(sample) }
   for i in 0..margin {
@@ -120,7 +123,7 @@ pub fn Guess.correct(edit self) {
   @corrections += 1
 }
 
-simd fn step(edit light: [F32], edit last_target: [F32], shortfall: [F32], momentum: F32) {
+simd fn step(edit light: [Light], edit last_target: [F32], shortfall: [F32], momentum: F32) {
   require last_target.size == light.size, shortfall.size == light.size
 
   // No pixel goes negative, or becomes NaN, whatever the correction is.
