@@ -51,6 +51,9 @@ fn bytes_per_sample(white: u16) -> Int {
 }
 
 pub fn decode(bytes: [u8]) -> Picture {
+  // Nothing is lost in reading, so a picture whose samples are left alone is saved byte for byte.
+  claim if succeeds { result.encode() == bytes }
+
   channels: Channels = match bytes {
     ['P', '5', ..] => 1
     ['P', '6', ..] => 3
@@ -78,6 +81,9 @@ pub fn decode(bytes: [u8]) -> Picture {
 }
 
 fn unpack(raster: [u8], white: u16) -> List<u16> {
+  require raster.size % bytes_per_sample(white) == 0
+  claim pack(result, white) == raster
+
   if bytes_per_sample(white) == 1 { return raster.map(byte => u16(byte)) }
   List.filled_by(raster.size / 2, i => u16(raster[2 * i]) * 256 + u16(raster[2 * i + 1]))
 }
