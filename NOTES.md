@@ -15,3 +15,18 @@
 4. A single-point blur gives me back my file, byte for byte.
 5. The saved picture is the table's last round, and the table has every round up to it.
 6. My photo is never overwritten, and a damaged file gets a message and not a crash.
+
+## Other rules
+- A mismatch that equals the noise fits. They're compared before the table rounds to four places.
+- Color channels share one blur, one mismatch and one stopping round.
+- A blur has to fit inside the photo, measured from its center to its furthest light on each axis.
+- A streak is centered on its middle, and a crop on the pixel nearest its center of mass.
+- A streak or a disk of at most 1 pixel is a single point, and so is a crop with one lit pixel.
+- A crop's background and noise are measured on its rim. A crop under 3 pixels wide or high is
+  taken as it is. Light counts if it's 5 deviations above the background and a tenth of the peak,
+  or is over 2 deviations above and joined to such light. A color crop's channels are added up.
+- The header, with its comments, and any whitespace after the last pixel are copied to the output.
+  Anything else after the last pixel, such as a second picture, is refused.
+- The picture is saved before the table, each all or nothing. If the table can't be saved, the
+  picture stays. So does it when --out and --table turn out to name one new file.
+- An output replaces an existing file, unless that's the photo or the crop.
