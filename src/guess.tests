@@ -1,5 +1,6 @@
 import random
 import ./blur
+import ./plain
 import ./scenes { roomy }
 
 // The method as a textbook gives it, in F64, with no margins, bands or stencils. Its keys are
@@ -91,6 +92,35 @@ test "each round agrees with the textbook" (
 test "it still agrees across bands of rows and strips of columns" {
   set_time_limit(120s)
   check_rounds(each((3, 2 * band_rows + 3, 1), (530, 2, 3)), 2, 1, 7)
+}
+
+fn check_bits(photo: Picture, shape: Blur) {
+  var guess = Guess(photo, shape)
+  for round in plain.rounds(photo, shape, 2) {
+    expect guess.light[..round.light.size] == round.light
+    expect guess.samples() == round.samples
+    expect guess.compare() == round.mismatch
+    guess.correct()
+  }
+}
+
+test "each round has the plain version's bits" (reach: (Reach, Reach), seed: u32) {
+  set_time_limit(120s)
+  var rng = random.new(seed)
+  (width, height, channels) = (1 + rng.below(40), 1 + rng.below(12), 1 + 2 * rng.below(2))
+  white = [1, 200, 255, 256, 4095, 65535][rng.below(6)]
+  photo = scenes.picture(width, height, (_, _, _) => rng.below(white + 1), channels, white)
+  check_bits(photo, blur.of_light(reach.0, reach.1, roomy, (dx, dy) => {
+    if (dx, dy) == (0, 0) or rng.chance(0.5) { 0.1 + rng.float() } else { 0.0 }
+  }))
+}
+
+test "it has them in wide and tall photos too" {
+  set_time_limit(120s)
+  var rng = random.new(1)
+  (width, height, channels) = each((3, 70, 1), (512, 2, 3), (1540, 5, 1))
+  photo = scenes.picture(width, height, (_, _, _) => rng.below(65536), channels, 65535)
+  check_bits(photo, blur.streak(4.0, each(30.0, 120.0), roomy))
 }
 
 test "the ringing around a star stops at black" {
