@@ -8,8 +8,9 @@ pub type NoLight {}
 data Background { level: Int, grain: Int }
 
 pub fn shape(crop: Picture, frame: blur.Frame) -> Blur {
+  samples = crop.samples()
   brightness = List.filled_by(crop.width * crop.height, i => {
-    crop.samples.chunk(i, crop.channels).sum(sample => Int(sample))
+    samples.chunk(i, crop.channels).sum(sample => Int(sample))
   })
 
   background = background_of(brightness, crop.width, crop.height)

@@ -65,6 +65,6 @@ test "a lopsided shake is undone from its crop, and the label stays in place" {
 
   repaired = rounds.repair(photo, found, 1.05, 100)
   expect repaired.ending == :fits
-  expect scenes.distance_from_label(repaired.picture.samples)
-    < scenes.distance_from_label(photo.samples) / 2.0
+  expect scenes.distance_from_label(repaired.picture.samples())
+    < scenes.distance_from_label(photo.samples()) / 2.0
 }

@@ -45,7 +45,7 @@ pub fn Guess.new(photo: Picture, shape: Blur) -> Guess {
   var light = List<Light>.filled(rows * stride + sliding.slack(stride), F32(0))
   parallel.each_index(rows, y => {
     nearest = (y - margin_y).clamp(0, photo.height - 1)
-    draw_out(photo.samples.chunk(nearest, row_size), photo.channels, edit light.chunk(y, stride))
+    draw_out(photo, nearest, edit light.chunk(y, stride))
   })
 
   residual_size = (rows + 2 * margin_y) * stride + 2 * margin_x + sliding.slack(stride)
@@ -62,12 +62,27 @@ pub fn Guess.new(photo: Picture, shape: Blur) -> Guess {
   }
 }
 
-fn draw_out(samples: [u16], channels: Int, edit row: [Light]) {
-  margin = (row.size - samples.size) / 2
-  for i, sample in samples { row[margin + i] = F32(sample) }
-  for i in 0..margin {
-    row[i] = F32(samples[i % channels])
-    row[margin + samples.size + i] = F32(samples[samples.size - channels + i % channels])
+// The bytes of a row of the photo.
+fn row_of(photo: Picture, y: Int) -> [u8] { photo.raster().chunk(y, row_bytes(photo)) }
+
+fn row_bytes(photo: Picture) -> Int { photo.width * photo.channels * depth_of(photo) }
+fn depth_of(photo: Picture) -> Int { netpbm.bytes_per_sample(photo.white) }
+
+fn draw_out(photo: Picture, y: Int, edit row: [Light]) {
+  (channels, size) = (photo.channels, photo.width * photo.channels)
+  margin = (row.size - size) / 2
+  read_levels(row_of(photo, y), edit row[margin..margin + size])
+  for i in reverse 0..margin { row[i] = row[i + channels] }
+  for i in margin + size..row.size { row[i] = row[i - channels] }
+}
+
+simd fn read_levels(bytes: [u8], edit light: [Light]) {
+  require bytes.size == light.size or bytes.size == 2 * light.size
+
+  if bytes.size == light.size {
+    for i in 0..light.size { light[i] = F32(bytes[i]) }
+  } else {
+    for i in 0..light.size { light[i] = F32(bytes.load_be16(2 * i)) }
   }
 }
 
@@ -76,7 +91,7 @@ fn draw_out(samples: [u16], channels: Int, edit row: [Light]) {
 pub fn Guess.compare(edit self) -> F64 {
   (photo, spread, light, stride) = (@photo, @spread, @light[..], @stride)
   (left, top) = (2 * @margin_x, 2 * @margin_y)
-  row_size = photo.width * photo.channels
+  (row_size, depth) = (photo.width * photo.channels, depth_of(photo))
   edit residual = @residual[top * stride..(top + photo.height) * stride]
   var squares = List.filled(photo.height.ceil_div(band_rows), 0.0)
   parallel.each_index(squares.size, band => {
@@ -84,7 +99,7 @@ pub fn Guess.compare(edit self) -> F64 {
     edit rows = residual.chunk_up_to(band, band_rows * stride)
     var total = 0.0
     spread.slide(light[first * stride..], rows.size / stride, row_size, (y, x, blurred) => {
-      samples = photo.samples.chunk(first + y, row_size)[x..x + blurred.size]
+      samples = row_of(photo, first + y)[x * depth..(x + blurred.size) * depth]
       at = y * stride + left + x
       total += F64(subtract(samples, blurred, edit rows[at..at + blurred.size]))
     })
@@ -92,14 +107,20 @@ pub fn Guess.compare(edit self) -> F64 {
     squares[band] = total
   })
 
-  (math.sum(squares) / F64(photo.samples.size)).sqrt()
+  (math.sum(squares) / F64(row_size * photo.height)).sqrt()
 }
 
 // Returns the sum of the squares of the differences.
-simd fn subtract(samples: [u16], blurred: [F32], edit residual: [F32]) -> F32 {
-  require blurred.size == samples.size, residual.size == samples.size
+simd fn subtract(bytes: [u8], blurred: [F32], edit residual: [F32]) -> F32 {
+  require residual.size == blurred.size
+  require bytes.size == blurred.size or bytes.size == 2 * blurred.size
 
-  for i in 0..samples.size { residual[i] = F32(samples[i]) - blurred[i] }
+  if bytes.size == blurred.size {
+    for i in 0..blurred.size { residual[i] = F32(bytes[i]) - blurred[i] }
+  } else {
+    for i in 0..blurred.size { residual[i] = F32(bytes.load_be16(2 * i)) - blurred[i] }
+  }
+
   math.dot(residual, residual)
 }
 
@@ -127,7 +148,7 @@ simd fn step(edit light: [Light], edit last_target: [F32], shortfall: [F32], mom
   require last_target.size == light.size, shortfall.size == light.size
 
   // No pixel goes negative, or becomes NaN, whatever the correction is.
-  claim every value in light { value >= 0.0 }
+  tested claim every value in light { value >= 0.0 }
 
   for i in 0..light.size {
     target = light[i] + shortfall[i]
@@ -137,17 +158,30 @@ simd fn step(edit light: [Light], edit last_target: [F32], shortfall: [F32], mom
   }
 }
 
-// The part of the guess that's inside the frame, in whole levels. A highlight may really be
-// brighter than white, so it's only cut off here.
-pub fn Guess.samples(self) -> List<u16> {
-  row_size = @photo.width * @photo.channels
-  var samples = List.filled(@photo.samples.size, u16(0))
-  parallel.each_index(@photo.height, y => {
-    start = (y + @margin_y) * @stride + @margin_x
-    for i, edit sample in samples.chunk(y, row_size) {
-      sample = u16((@light[start + i] + 0.5).to_int_clamped(0, @photo.white))
-    }
+// The part of the guess that's inside the frame, in the photo's format.
+pub fn Guess.finish(take self) -> Picture {
+  @last_target = []  // The picture's memory takes its place.
+  (photo, light, stride, left, top) = (@photo, @light[..], @stride, @margin_x, @margin_y)
+  var picture = photo.blackened()
+  edit raster = picture.file[photo.start..photo.end]
+  size = row_bytes(photo)
+  parallel.each_index(photo.height, y => {
+    row = light[(y + top) * stride + left..][..photo.width * photo.channels]
+    write_levels(row, photo.white, edit raster.chunk(y, size))
   })
 
-  samples
+  picture
+}
+
+// Rounds to whole levels. A highlight may really be brighter than white, so it's only cut off here.
+simd fn write_levels(light: [Light], white: u16, edit bytes: [u8]) {
+  require bytes.size == light.size * netpbm.bytes_per_sample(white)
+
+  if white <= 255 {
+    for i in 0..light.size { bytes[i] = u8((light[i] + 0.5).to_int_clamped(0, white)) }
+  } else {
+    for i in 0..light.size {
+      bytes.store_be16(2 * i, u16((light[i] + 0.5).to_int_clamped(0, white)))
+    }
+  }
 }

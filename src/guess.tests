@@ -7,17 +7,14 @@ import ./scenes { roomy }
 // (x, y, channel), and go past the frame.
 type Scene = Map<(Int, Int, Int), F64>
 
-fn level_at(photo: Picture, x: Int, y: Int, channel: Int) -> F64 {
-  F64(photo.samples[(y * photo.width + x) * photo.channels + channel])
-}
-
 fn plain_start(photo: Picture, shape: Blur) -> Scene {
+  samples = photo.samples()
   var scene: Scene = Map()
   for y in -shape.reach_y..photo.height + shape.reach_y {
     for x in -shape.reach_x..photo.width + shape.reach_x {
       for c in 0..photo.channels {
-        scene[(x, y, c)] =
-          level_at(photo, x.clamp(0, photo.width - 1), y.clamp(0, photo.height - 1), c)
+        nearest = y.clamp(0, photo.height - 1) * photo.width + x.clamp(0, photo.width - 1)
+        scene[(x, y, c)] = F64(samples[nearest * photo.channels + c])
       }
     }
   }
@@ -28,7 +25,7 @@ fn plain_start(photo: Picture, shape: Blur) -> Scene {
 // Returns the scene's mismatch, and the scene after one step down its gradient.
 fn plain_descent(scene: Scene, photo: Picture, shape: Blur) -> (F64, Scene) {
   var squares = 0.0, next = copy scene
-  for i, sample in photo.samples {
+  for i, sample in photo.samples() {
     (x, y, c) =
       (i / photo.channels % photo.width, i / photo.channels / photo.width, i % photo.channels)
     var sources = List<((Int, Int, Int), F64)>()
@@ -44,7 +41,7 @@ fn plain_descent(scene: Scene, photo: Picture, shape: Blur) -> (F64, Scene) {
     squares += miss * miss
   }
 
-  ((squares / F64(photo.samples.size)).sqrt(), next)
+  ((squares / F64(photo.samples().size)).sqrt(), next)
 }
 
 fn check_rounds(size: (Int, Int, Int), reach_x: Int, reach_y: Int, seed: u32) {
@@ -70,7 +67,7 @@ fn check_rounds(size: (Int, Int, Int), reach_x: Int, reach_y: Int, seed: u32) {
     expect guess.light.all(value => value >= 0.0)
   }
 
-  for i, sample in guess.samples() {
+  for i, sample in guess.finish().samples() {
     exact = scene[(i / channels % width, i / channels / width, i % channels)]
     expect F64(sample).is_near(min(exact, 255.0), 0.501)
   }
@@ -98,7 +95,7 @@ fn check_bits(photo: Picture, shape: Blur) {
   var guess = Guess(photo, shape)
   for round in plain.rounds(photo, shape, 2) {
     expect guess.light[..round.light.size] == round.light
-    expect guess.samples() == round.samples
+    expect guess.finish().samples() == round.samples
     expect guess.compare() == round.mismatch
     guess.correct()
   }
@@ -132,7 +129,7 @@ test "the ringing around a star stops at black" {
     expect guess.light.all(value => value >= 0.0)
   }
 
-  expect guess.samples() == [0, 0, 0, 0, 0, 0, 0, 200, 0, 0, 0, 0, 0, 0, 0]
+  expect guess.finish().samples() == [0, 0, 0, 0, 0, 0, 0, 200, 0, 0, 0, 0, 0, 0, 0]
 }
 
 test "a flat picture stays flat, right up to its edges" {
@@ -143,7 +140,7 @@ test "a flat picture stays flat, right up to its edges" {
     guess.correct()
   }
 
-  expect guess.samples() == photo.samples
+  expect guess.finish().samples() == photo.samples()
 }
 
 test "ripples that cross a black sky don't fade into subnormal floats" {

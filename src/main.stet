@@ -83,7 +83,7 @@ fn run(options: Options) -> Repair {
   require_apart(table, out, "--out and --table are the same file")
 
   repaired = rounds.repair(photo, chosen_blur(options, photo), options.noise, options.max_rounds)
-  save(out, repaired.picture.encode())
+  save(out, repaired.picture.file)
 
   // Two names for a new file can only be seen to be the same once it exists.
   require_apart(table, out, "--out and --table are the same file")

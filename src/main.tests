@@ -10,13 +10,13 @@ fn with_tool(scene: fn()) {
     write_file("star.pgm", star())
     write_file(
       "dot.pgm",
-      scenes.picture(4, 4, (x, y, _) => if (x, y) == (1, 2) { 99 } else { 9 }).encode(),
+      scenes.picture(4, 4, (x, y, _) => if (x, y) == (1, 2) { 99 } else { 9 }).file,
     )
     scene()
   })
 }
 
-fn saved_samples() -> List<u16> { netpbm.decode(read_file_bytes("out") else []).samples }
+fn saved_samples() -> List<u16> { netpbm.decode(read_file_bytes("out") else []).samples() }
 
 fn refusal(message: Str) -> CommandResult {
   CommandResult { exit_code: 2, stderr: "unshake: {message}\n" }
@@ -77,7 +77,7 @@ test "a crop is refused if it's blank, too large or about to be overwritten" wit
 test "a single-point blur returns the input bytes exactly" with scenarios {
   point = each("--disk 1", "--streak 1 --angle 30", "--point dot.pgm")
   color = scenes.picture(4, 3, (x, y, c) => 65535 - 7919 * x - 257 * y - c, 3, 65535)
-  input = each(star(), concat([color.encode(), "\n"]))
+  input = each(star(), concat([color.file, "\n"]))
   with_tool(() => {
     write_file("in", input)
     expect run_command("in {point} --noise 0 -o out -t table").exit_code == 0

@@ -4,16 +4,20 @@ must not panic
 pub type Side = Size where it >= 1
 pub type Channels = Int where it == 1 or it == 3
 
+// A picture stays as its file, which takes no more memory or copying than it has to. The bytes
+// around the samples, comments included, are written back as they were read.
 pub data Picture {
   width: Side,
   height: Side,
   channels: Channels,
-  white: u16,          // the highest level, which the format calls maxval
-  samples: List<u16>,  // row by row, with each pixel's channels side by side
-  // The bytes around the samples, comments included, are written back as they were read.
-  header: List<u8>,
-  trailer: List<u8>,
-} where samples.size == width * height * channels
+  white: u16,  // the highest level, which the format calls maxval
+  file: List<u8>,
+  // Where the samples are. They go row by row, with each pixel's channels side by side.
+  start: Size,
+  end: Size,
+}
+  where start <= end <= file.size,
+    end - start == width * height * channels * bytes_per_sample(white)
 
 pub table Damage | message: LogLine {
   other_format   | "it isn't a binary PGM or PPM picture (P5 or P6)"
@@ -46,13 +50,13 @@ fn read_number(bytes: [u8], edit at: Size) -> Int {
   number
 }
 
-fn bytes_per_sample(white: u16) -> Int {
+pub fn bytes_per_sample(white: u16) -> Int {
   if white > 255 { 2 } else { 1 }
 }
 
-pub fn decode(bytes: [u8]) -> Picture {
+pub fn decode(take bytes: [u8]) -> Picture {
   // Nothing is lost in reading, so a picture whose samples are left alone is saved byte for byte.
-  claim if succeeds { result.encode() == bytes }
+  tested claim if succeeds { result.file == bytes }
 
   channels: Channels = match bytes {
     ['P', '5', ..] => 1
@@ -67,30 +71,42 @@ pub fn decode(bytes: [u8]) -> Picture {
   separator = bytes.get(at) else fail Damage.cut_short
   if not blank.has(separator) { fail Damage.bad_header }
 
-  // Nothing is allocated until the file is known to hold all that its header promises.
   start = at + 1
   pixels = width.checked_mul(height) else fail Damage.cut_short
   size = pixels.checked_mul(channels * bytes_per_sample(white)) else fail Damage.cut_short
   if size > bytes.size - start { fail Damage.cut_short }
-  trailer = bytes[start + size..]
-  if not trailer.all(byte => blank.has(byte)) { fail Damage.extra_bytes }
-
-  samples = unpack(bytes[start..start + size], white)
-  if samples.any(sample => sample > white) { fail Damage.above_white }
-  Picture { width, height, channels, white, samples, header: bytes[..start], trailer }
+  end = start + size
+  if not bytes[end..].all(byte => blank.has(byte)) { fail Damage.extra_bytes }
+  if is_above_white(bytes[start..end], white) { fail Damage.above_white }
+  Picture { width, height, channels, white, file: bytes, start, end }
 }
 
-fn unpack(raster: [u8], white: u16) -> List<u16> {
-  require raster.size % bytes_per_sample(white) == 0
-  claim pack(result, white) == raster
+simd fn is_above_white(raster: [u8], white: u16) -> Bool {
+  if white == 255 or white == 65535 { return false }
 
-  if bytes_per_sample(white) == 1 { return raster.map(byte => u16(byte)) }
-  List.filled_by(raster.size / 2, i => u16(raster[2 * i]) * 256 + u16(raster[2 * i + 1]))
+  var brightest: u16 = 0
+  if bytes_per_sample(white) == 1 {
+    for byte in raster { brightest = max(brightest, byte) }
+  } else {
+    for i in 0..raster.size / 2 { brightest = max(brightest, raster.load_be16(2 * i)) }
+  }
+
+  brightest > white
 }
 
-fn pack(samples: [u16], white: u16) -> List<u8> {
-  if bytes_per_sample(white) == 1 { return samples.map(sample => sample.be_bytes()[1]) }
-  List.filled_by(2 * samples.size, i => samples[i / 2].be_bytes()[i % 2])
+// The samples' bytes. A sample of two bytes has its high one first.
+pub fn Picture.raster(self) -> [u8] { @file[@start..@end] }
+
+pub fn Picture.samples(self) -> List<u16> {
+  raster = @raster()
+  if bytes_per_sample(@white) == 1 { return raster.map(byte => u16(byte)) }
+  List.filled_by(raster.size / 2, i => raster.load_be16(2 * i))
 }
 
-pub fn Picture.encode(self) -> List<u8> { @header + pack(@samples, @white) + @trailer }
+// The same picture, with every sample at 0.
+pub fn Picture.blackened(self) -> Picture {
+  var file = List.filled(@file.size, u8(0))
+  file[..@start].copy_from(@file[..@start])
+  file[@end..].copy_from(@file[@end..])
+  Picture { ..self, file }
+}

@@ -3,17 +3,17 @@ fn file(header: Str, raster: [u8]) -> List<u8> { concat([header, raster]) }
 test "a gray picture of 8 bits" {
   picture = decode(file("P5\n3 2\n255\n", [0, 1, 2, 253, 254, 255]))
   expect (picture.width, picture.height, picture.channels, picture.white) == (3, 2, 1, 255)
-  expect picture.samples == [0, 1, 2, 253, 254, 255]
+  expect picture.samples() == [0, 1, 2, 253, 254, 255]
 }
 
 test "a color picture of 16 bits has its high bytes first" {
   picture = decode(file("P6 1 1 65535 ", [1, 2, 0, 3, 255, 255]))
   expect (picture.width, picture.height, picture.channels, picture.white) == (1, 1, 3, 65535)
-  expect picture.samples == [258, 3, 65535]
+  expect picture.samples() == [258, 3, 65535]
 }
 
 test "a first sample that looks like whitespace or a comment is still a sample" {
-  expect decode(file("P5 2 1 255\n", ['\n', '#'])).samples == [10, 35]
+  expect decode(file("P5 2 1 255\n", ['\n', '#'])).samples() == [10, 35]
 }
 
 test "a picture is written back as it was read" (noise: List<u8>) {
@@ -21,7 +21,11 @@ test "a picture is written back as it was read" (noise: List<u8>) {
   (white, size) = each(("255\n", 6), ("65535 ", 12))
   raster = List.filled_by(size, i => noise.get(i) else 7)
   bytes = concat([header, white, raster, each("", "\r\n")])
-  expect decode(bytes).encode() == bytes
+  expect decode(bytes).file == bytes
+}
+
+test "blackening keeps all but the samples" {
+  expect decode("P5 #a\n2 1 255 ab\r\n").blackened().file == "P5 #a\n2 1 255 \0\0\r\n".bytes
 }
 
 test "damage is named" {
@@ -32,5 +36,6 @@ test "damage is named" {
   expect decode(each("P5 1 1 255", "P6 1 1 255 ab", "P5 1 1 256 a")) fails :cut_short
   expect decode("P5 9999999999 9999999999 255 a") fails :cut_short
   expect decode("P5 1 1 255 ab") fails :extra_bytes
-  expect decode("P5 1 1 96 a") fails :above_white
+  expect decode(each("P5 1 1 96 a", "P5 2 1 24929 aaab")) fails :above_white
+  expect decode(each("P5 1 1 97 a", "P5 2 1 24930 aaab")) succeeds
 }

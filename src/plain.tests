@@ -38,7 +38,7 @@ fn root_mean_square(residual: [F32], row_size: Int) -> F64 {
 
 // Rounds 0 to `last`.
 pub fn rounds(photo: Picture, shape: Blur, last: Int) -> List<Round> {
-  (width, height, channels, levels) = (photo.width, photo.height, photo.channels, photo.samples)
+  (width, height, channels, levels) = (photo.width, photo.height, photo.channels, photo.samples())
   (reach_x, reach_y) = (shape.reach_x, shape.reach_y)
   (row_size, stride) = (width * channels, (width + 2 * reach_x) * channels)
   var light = List.filled_by((height + 2 * reach_y) * stride, i => {

@@ -19,16 +19,19 @@ pub fn Repair.last_mismatch(self) -> F64 { @mismatches[@last_round()] }
 
 pub fn repair(photo: Picture, shape: Blur, noise: Noise, max_rounds: Size) -> Repair {
   // It stops at the first round that fits, and only then says that it fits.
-  claim every round in 0..result.last_round() { not (result.mismatches[round] <= noise) }
-  claim (result.ending == :fits) == (result.last_mismatch() <= noise)
+  tested claim every round in 0..result.last_round() { not (result.mismatches[round] <= noise) }
+  tested claim (result.ending == :fits) == (result.last_mismatch() <= noise)
 
   // Otherwise it stops at the limit, and no sooner.
-  claim result.last_round() <= max_rounds
-  claim if result.ending == :hit_limit { result.last_round() == max_rounds }
+  tested claim result.last_round() <= max_rounds
+  tested claim if result.ending == :hit_limit { result.last_round() == max_rounds }
 
   // The harm: a guess that already fits is never sharpened further, on the record or off it.
-  claim before Guess.correct(_) { last Guess.compare(_) returned seen and not (seen <= noise) }
-  claim Guess.correct.calls.size == result.last_round()
+  tested claim before Guess.correct(_) {
+    last Guess.compare(_) returned seen and not (seen <= noise)
+  }
+
+  tested claim Guess.correct.calls.size == result.last_round()
 
   var current = Guess(photo, shape)
   var mismatches = List<F64>()
@@ -37,7 +40,7 @@ pub fn repair(photo: Picture, shape: Blur, noise: Noise, max_rounds: Size) -> Re
     mismatches.push(mismatch)
     if mismatch <= noise or mismatches.size > max_rounds {
       return Repair {
-        picture: Picture { ..photo, samples: current.samples() },
+        picture: current.finish(),
         mismatches,
         ending: if mismatch <= noise { :fits } else { :hit_limit },
       }

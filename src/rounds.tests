@@ -16,8 +16,8 @@ test "a smeared label comes out much nearer to the sharp one" {
   photo = smeared_label(shape, 1.0)
   repaired = repair(photo, shape, 1.05, 100)
   expect repaired.ending == :fits
-  expect distance_from_label(repaired.picture.samples)
-    < error_left * distance_from_label(photo.samples)
+  expect distance_from_label(repaired.picture.samples())
+    < error_left * distance_from_label(photo.samples())
   expect repaired.mismatches.reversed().is_sorted()
 }
 
@@ -28,8 +28,8 @@ test "going on past the noise makes the picture worse" {
   stopped = repair(photo, shape, 8.0, 60)
   overdone = repair(photo, shape, 0.0, 60)
   expect (stopped.ending, overdone.ending) == (:fits, :hit_limit)
-  expect 1.5 * distance_from_label(stopped.picture.samples)
-    < distance_from_label(overdone.picture.samples)
+  expect 1.5 * distance_from_label(stopped.picture.samples())
+    < distance_from_label(overdone.picture.samples())
 }
 
 test "a mismatch that equals the noise fits, even in the last round allowed" {
