@@ -3,17 +3,19 @@
 // A plane keeps a pixel's channels side by side, so color only changes the taps' offsets.
 import ./blur { Blur }
 
-// A block is two rows of three 16-float vectors, which takes 12 of AVX2's 16 registers. Loads are
-// the bottleneck, and with two rows each load feeds two sums.
+// A block is four rows of six 16-float vectors, which takes 24 of AVX-512's 32 registers. Loads are
+// the bottleneck, and with four rows each load feeds up to four sums.
 const lanes = 16
-const vectors = 3
-const block = lanes * vectors
+const vectors = 6
+pub const block = lanes * vectors
+pub const group = 4
 
 // Going down a strip of columns at a time keeps a tall blur's rows in the cache.
-const strip = 32 * block
+const strip = 16 * block
 
-// A place in the source, and its weights in the two rows of a block.
-data Tap { offset: Size, upper: F32, lower: F32 }
+// A place in the source, and its weight in each row of a block. `lit` has a bit for each weight
+// that isn't 0.
+data Tap { offset: Size, lit: u32, weights: [F32; group] }
 
 // The cells of a blur that have light, so that a thin streak doesn't pay for its whole box.
 pub type Stencil { stride: Size, taps: List<Tap> }
@@ -28,14 +30,16 @@ pub fn Stencil.new(shape: Blur, direction: Direction, channels: Size, stride: Si
   }
 
   var taps = List<Tap>()
-  for y in 0..=shape.height() {
+  for y in 0..shape.height() + group - 1 {
     for x in 0..shape.width() {
-      (dx, dy) = (x - shape.reach_x, y - shape.reach_y)
-      upper = shape.weight(sign * dx, sign * dy)
-      lower = shape.weight(sign * dx, sign * (dy - 1))
-      if upper > 0.0 or lower > 0.0 {
-        taps.push(Tap { offset: y * stride + x * channels, upper, lower })
+      var tap = Tap { offset: y * stride + x * channels, lit: 0, weights: [0.0; group] }
+      for row in 0..group {
+        tap.weights[row] =
+          shape.weight(sign * (x - shape.reach_x), sign * (y - row - shape.reach_y))
+        if tap.weights[row] > 0.0 { tap.lit |= u32(1) << row }
       }
+
+      if tap.lit != 0 { taps.push(tap) }
     }
   }
 
@@ -44,41 +48,55 @@ pub fn Stencil.new(shape: Blur, direction: Direction, channels: Size, stride: Si
 
 // Only whole blocks are computed, so a source needs this many more floats after those that matter.
 // They have to be finite.
-pub fn slack(stride: Size) -> Int { stride + block }
+pub fn slack(stride: Size) -> Int { (group - 1) * stride + block }
 
 // Calls `visit(y, start, sums)` for pieces that cover `rows` rows of `size` sums. Sum i of row y is
 // that of the blur's box, when its top left corner is at `source[y * stride + i]`.
 pub fn Stencil.slide(self, source: [F32], rows: Int, size: Size, visit: fn(Int, Int, [F32])) {
-  var upper = [F32(0); strip], lower = [F32(0); strip]
+  var sums = [F32(0); group * strip]
   for start in 0..size by strip {
     count = min(strip, size - start)
-    padded = count.round_up(block)
-    for y in 0..rows by 2 {
-      slide_pair(source[y * @stride + start..], @taps, edit upper[..padded], edit lower[..padded])
-      visit(y, start, upper[..count])
-      if y + 1 < rows { visit(y + 1, start, lower[..count]) }
+    for y in 0..rows by group {
+      slide_group(source[y * @stride + start..], @taps, count, edit sums)
+      for row in 0..min(group, rows - y) { visit(y + row, start, sums[row * strip..][..count]) }
     }
   }
 }
 
-simd fn slide_pair(source: [F32], taps: [Tap], edit upper: [F32], edit lower: [F32]) {
-  require upper.size == lower.size, upper.size % block == 0
+simd fn slide_group(source: [F32], taps: [Tap], count: Size, edit sums: [F32]) {
+  require count <= strip, sums.size == group * strip
 
-  for at in 0..upper.size by block {
-    var upper_sums = [[F32(0); lanes]; vectors], lower_sums = [[F32(0); lanes]; vectors]
-    for tap in taps {
-      window = source[at + tap.offset..at + tap.offset + block]
+  for at in 0..count by block {
+    found = block_sums(source[at..], taps)
+    for row in 0..group {
       for v in 0..vectors {
-        for k in 0..lanes {
-          upper_sums[v][k] = window[v * lanes + k].mul_add(tap.upper, upper_sums[v][k])
-          lower_sums[v][k] = window[v * lanes + k].mul_add(tap.lower, lower_sums[v][k])
+        for k in 0..lanes { sums[row * strip + at + v * lanes + k] = found[row][v][k] }
+      }
+    }
+  }
+}
+
+// Each sum takes its taps in the blur's order, row by row, which fixes its rounding.
+inline fn block_sums(source: [F32], taps: [Tap]) -> [[[F32; lanes]; vectors]; group] {
+  var sums = [[[F32(0); lanes]; vectors]; group]
+  for tap in taps {
+    window = source[tap.offset..tap.offset + block]
+    var values = [[F32(0); lanes]; vectors]
+    for v in 0..vectors {
+      for k in 0..lanes { values[v][k] = window[v * lanes + k] }
+    }
+
+    // These branches repeat in every block, so they're predicted and cost less than a weight of 0.
+    for row in 0..group {
+      if tap.lit & (u32(1) << row) != 0 {
+        for v in 0..vectors {
+          for k in 0..lanes {
+            sums[row][v][k] = values[v][k].mul_add(tap.weights[row], sums[row][v][k])
+          }
         }
       }
     }
-
-    for v in 0..vectors {
-      for k in 0..lanes { upper[at + v * lanes + k] = upper_sums[v][k] }
-      for k in 0..lanes { lower[at + v * lanes + k] = lower_sums[v][k] }
-    }
   }
+
+  sums
 }
