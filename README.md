@@ -59,7 +59,8 @@ pixels or 6 s for a disk of 15. The time grows with the number of pixels that th
 
 **Proved**
 - The rounds stop at the first whose measured mismatch is within the noise, and only then end as a
-  fit. Otherwise they stop exactly at the limit. A guess that fits is never corrected again.
+  fit. Otherwise they stop exactly at the limit.
+  The saved guess has had exactly as many corrections as the table's last round.
 - A correction never makes a pixel negative or NaN.
 - Reading a picture can't crash, whatever its bytes, and a picture that's accepted is written back
   byte for byte if its samples are left alone.

@@ -44,6 +44,19 @@ fn plain_descent(scene: Scene, photo: Picture, shape: Blur) -> (F64, Scene) {
   ((squares / F64(photo.samples().size)).sqrt(), next)
 }
 
+// The guess with its margins, row by row.
+fn light_of(guess: Guess) -> List<F32> {
+  plane = guess.problem.layout
+  var light = List<F32>()
+  for y in 0..plane.height + 2 * plane.margin_y {
+    for x in 0..plane.row_size + 2 * plane.margin_x {
+      light.push(guess.light[y * plane.stride + x])
+    }
+  }
+
+  light
+}
+
 fn check_rounds(size: (Int, Int, Int), reach_x: Int, reach_y: Int, seed: u32) {
   (width, height, channels) = size
   var rng = random.new(seed)
@@ -51,10 +64,9 @@ fn check_rounds(size: (Int, Int, Int), reach_x: Int, reach_y: Int, seed: u32) {
   // Pure noise has no sharp original, so it drives many pixels against zero.
   photo = scenes.picture(width, height, (_, _, _) => rng.below(256), channels)
   shape = blur.of_light(reach_x, reach_y, roomy, (_, _) => 0.001 + rng.float().powi(4))
-  var guess = Guess(photo, shape), scene = plain_start(photo, shape), before = copy scene
+  var guess = Guess(photo, shape, 2), scene = plain_start(photo, shape), before = copy scene
   for round in 0..4 {
-    expect guess.compare().is_near(plain_descent(scene, photo, shape).0, 0.001)
-    guess.correct()
+    expect guess.advance().is_near(plain_descent(scene, photo, shape).0, 0.001)
 
     var ahead = copy scene
     for place, value in scene {
@@ -63,7 +75,8 @@ fn check_rounds(size: (Int, Int, Int), reach_x: Int, reach_y: Int, seed: u32) {
 
     before = copy scene
     for place, value in plain_descent(ahead, photo, shape).1 { scene[place] = max(value, 0.0) }
-    for i, value in scene.values() { expect F64(guess.light[i]).is_near(value, 0.001) }
+    light = light_of(guess)
+    for i, value in scene.values() { expect F64(light[i]).is_near(value, 0.001) }
     expect guess.light.all(value => value >= 0.0)
   }
 
@@ -88,17 +101,21 @@ test "each round agrees with the textbook" (
 
 test "it still agrees across bands of rows and strips of columns" {
   set_time_limit(120s)
-  check_rounds(each((3, 2 * band_rows + 3, 1), (530, 2, 3)), 2, 1, 7)
+  check_rounds(each((3, 2 * summed_rows + 3, 1), (530, 2, 3)), 2, 1, 7)
 }
 
-fn check_bits(photo: Picture, shape: Blur) {
-  var guess = Guess(photo, shape)
-  for round in plain.rounds(photo, shape, 2) {
-    expect guess.light[..round.light.size] == round.light
-    expect guess.finish().samples() == round.samples
+fn check_bits(photo: Picture, shape: Blur, bands: Int) {
+  var guess = Guess(photo, shape, bands)
+  expected = plain.rounds(photo, shape, 2)
+  for round in expected {
+    expect light_of(guess) == round.light
+    expect (copy guess).finish().samples() == round.samples
     expect guess.compare() == round.mismatch
-    guess.correct()
+    expect guess.advance() == round.mismatch
   }
+
+  guess.go_back()
+  expect light_of(guess) == expected[2].light
 }
 
 test "each round has the plain version's bits" (reach: (Reach, Reach), seed: u32) {
@@ -107,9 +124,11 @@ test "each round has the plain version's bits" (reach: (Reach, Reach), seed: u32
   (width, height, channels) = (1 + rng.below(40), 1 + rng.below(12), 1 + 2 * rng.below(2))
   white = [1, 200, 255, 256, 4095, 65535][rng.below(6)]
   photo = scenes.picture(width, height, (_, _, _) => rng.below(white + 1), channels, white)
-  check_bits(photo, blur.of_light(reach.0, reach.1, roomy, (dx, dy) => {
+  shape = blur.of_light(reach.0, reach.1, roomy, (dx, dy) => {
     if (dx, dy) == (0, 0) or rng.chance(0.5) { 0.1 + rng.float() } else { 0.0 }
-  }))
+  })
+
+  check_bits(photo, shape, 1 + rng.below(4))
 }
 
 test "it has them in wide and tall photos too" {
@@ -117,15 +136,14 @@ test "it has them in wide and tall photos too" {
   var rng = random.new(1)
   (width, height, channels) = each((3, 70, 1), (512, 2, 3), (1540, 5, 1))
   photo = scenes.picture(width, height, (_, _, _) => rng.below(65536), channels, 65535)
-  check_bits(photo, blur.streak(4.0, each(30.0, 120.0), roomy))
+  check_bits(photo, blur.streak(4.0, each(30.0, 120.0), roomy), 3)
 }
 
 test "the ringing around a star stops at black" {
   photo = scenes.picture(15, 1, (x, _, _) => if 5 <= x <= 9 { 40 } else { 0 })
-  var guess = Guess(photo, blur.streak(5.0, 0.0, roomy))
+  var guess = Guess(photo, blur.streak(5.0, 0.0, roomy), 1)
   for _ in 0..100 {
-    _ = guess.compare()
-    guess.correct()
+    _ = guess.advance()
     expect guess.light.all(value => value >= 0.0)
   }
 
@@ -134,11 +152,8 @@ test "the ringing around a star stops at black" {
 
 test "a flat picture stays flat, right up to its edges" {
   photo = scenes.picture(9, 9, (_, _, channel) => [0, 1000, 65535][channel], 3, 65535)
-  var guess = Guess(photo, blur.disk(5.0, roomy))
-  for _ in 0..5 {
-    expect guess.compare() < 0.05
-    guess.correct()
-  }
+  var guess = Guess(photo, blur.disk(5.0, roomy), 1)
+  for _ in 0..5 { expect guess.advance() < 0.05 }
 
   expect guess.finish().samples() == photo.samples()
 }
@@ -146,10 +161,9 @@ test "a flat picture stays flat, right up to its edges" {
 test "ripples that cross a black sky don't fade into subnormal floats" {
   set_time_limit(120s)
   photo = scenes.picture(96, 1, (x, _, _) => if x < 5 { 255 } else { 0 })
-  var guess = Guess(photo, blur.streak(each(3.1, 5.0, 5.2), 0.0, roomy))
+  var guess = Guess(photo, blur.streak(each(3.1, 5.0, 5.2), 0.0, roomy), 1)
   for _ in 0..300 {
-    _ = guess.compare()
-    guess.correct()
+    _ = guess.advance()
     expect guess.light.all(value => value == 0.0 or value >= F32.smallest_normal())
   }
 }

@@ -1,5 +1,6 @@
 // The command: it reads the files, runs the rounds and saves the results.
 import cli
+import cores
 import io
 import system
 import ./blur { Blur }
@@ -82,7 +83,13 @@ fn run(options: Options) -> Repair {
 
   require_apart(table, out, "--out and --table are the same file")
 
-  repaired = rounds.repair(photo, chosen_blur(options, photo), options.noise, options.max_rounds)
+  repaired = rounds.repair(
+    photo,
+    chosen_blur(options, photo),
+    options.noise,
+    options.max_rounds,
+    cores.count(),
+  )
   save(out, repaired.picture.file)
 
   // Two names for a new file can only be seen to be the same once it exists.

@@ -97,9 +97,12 @@ simd fn is_above_white(raster: [u8], white: u16) -> Bool {
 // The samples' bytes. A sample of two bytes has its high one first.
 pub fn Picture.raster(self) -> [u8] { @file[@start..@end] }
 
+pub fn Picture.depth(self) -> Int { bytes_per_sample(@white) }
+pub fn Picture.row(self, y: Int) -> [u8] { @raster().chunk(y, @width * @channels * @depth()) }
+
 pub fn Picture.samples(self) -> List<u16> {
   raster = @raster()
-  if bytes_per_sample(@white) == 1 { return raster.map(byte => u16(byte)) }
+  if @depth() == 1 { return raster.map(byte => u16(byte)) }
   List.filled_by(raster.size / 2, i => raster.load_be16(2 * i))
 }
 

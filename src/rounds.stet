@@ -6,6 +6,8 @@ import ./netpbm { Picture }
 // A standard deviation, in the photo's own levels.
 pub type Noise = F64 where it >= 0.0, "can't be negative"
 
+pub type Cores = Size where it >= 1
+
 pub type Ending = fits | hit_limit
 
 pub data Repair {
@@ -17,7 +19,13 @@ pub data Repair {
 pub fn Repair.last_round(self) -> Int { @mismatches.size - 1 }
 pub fn Repair.last_mismatch(self) -> F64 { @mismatches[@last_round()] }
 
-pub fn repair(photo: Picture, shape: Blur, noise: Noise, max_rounds: Size) -> Repair {
+pub fn repair(
+  photo: Picture,
+  shape: Blur,
+  noise: Noise,
+  max_rounds: Size,
+  cores: Cores = 1,
+) -> Repair {
   // It stops at the first round that fits, and only then says that it fits.
   tested claim every round in 0..result.last_round() { not (result.mismatches[round] <= noise) }
   tested claim (result.ending == :fits) == (result.last_mismatch() <= noise)
@@ -26,19 +34,20 @@ pub fn repair(photo: Picture, shape: Blur, noise: Noise, max_rounds: Size) -> Re
   tested claim result.last_round() <= max_rounds
   tested claim if result.ending == :hit_limit { result.last_round() == max_rounds }
 
-  // The harm: a guess that already fits is never sharpened further, on the record or off it.
-  tested claim before Guess.correct(_) {
-    last Guess.compare(_) returned seen and not (seen <= noise)
-  }
+  // The harm: the saved guess is never one that was sharpened past the table's last round.
+  tested claim last Guess.finish(saved) returned _ and saved.corrections == result.last_round()
 
-  tested claim Guess.correct.calls.size == result.last_round()
-
-  var current = Guess(photo, shape)
+  var current = Guess(photo, shape, cores)
   var mismatches = List<F64>()
   loop {
-    mismatch = current.compare()
+    // Comparing and correcting are faster together, but a correction is slow to take back. So a
+    // round that looks like the last is compared by itself first.
+    is_limit = mismatches.size == max_rounds
+    is_careful = is_limit or may_fit_next(mismatches, noise)
+    mismatch = if is_careful { current.compare() } else { current.advance() }
     mismatches.push(mismatch)
-    if mismatch <= noise or mismatches.size > max_rounds {
+    if mismatch <= noise or is_limit {
+      if not is_careful { current.go_back() }
       return Repair {
         picture: current.finish(),
         mismatches,
@@ -46,8 +55,15 @@ pub fn repair(photo: Picture, shape: Blur, noise: Noise, max_rounds: Size) -> Re
       }
     }
 
-    current.correct()
+    if is_careful { _ = current.advance() }
   }
+}
+
+// Whether the next round fits if the mismatch falls a little faster than it just did. A wrong
+// forecast only costs time.
+fn may_fit_next(mismatches: [F64], noise: Noise) -> Bool {
+  [.., earlier, latest] = mismatches else return false
+  latest * (latest / earlier).pow(1.25) <= noise
 }
 
 // The rounds as CSV. The last column says why the last round is the last.

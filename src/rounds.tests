@@ -43,6 +43,17 @@ test "a mismatch that equals the noise fits, even in the last round allowed" {
   expect repair(photo, shape, tie.nextafter(0.0), 3) == limited
 }
 
+test "a fit is the same whether or not it was forecast, and on any number of cores" {
+  set_time_limit(120s)
+  shape = blur.streak(4.0, 60.0, roomy)
+  photo = smeared_label(shape, 1.0)
+  (round, is_forecast) = each((0, false), (1, false), (2, true), (6, true))
+  limited = repair(photo, shape, 0.0, round)
+  noise = limited.last_mismatch()
+  expect may_fit_next(limited.mismatches[..round], noise) == is_forecast
+  expect repair(photo, shape, noise, 100, each(1, 2, 7)) == Repair { ..limited, ending: :fits }
+}
+
 test "round 0 is the photo as it came" {
   shape = blur.disk(5.0, roomy)
   photo = smeared_label(shape, 1.0)

@@ -5,20 +5,20 @@ import ./blur { Blur }
 
 // A block is four rows of six 16-float vectors, which takes 24 of AVX-512's 32 registers. Loads are
 // the bottleneck, and with four rows each load feeds up to four sums.
-const lanes = 16
-const vectors = 6
+pub const lanes = 16
+pub const vectors = 6
 pub const block = lanes * vectors
 pub const group = 4
 
-// Going down a strip of columns at a time keeps a tall blur's rows in the cache.
-const strip = 16 * block
+// A row of a block.
+pub type Sums = [[F32; lanes]; vectors]
 
 // A place in the source, and its weight in each row of a block. `lit` has a bit for each weight
 // that isn't 0.
 data Tap { offset: Size, lit: u32, weights: [F32; group] }
 
 // The cells of a blur that have light, so that a thin streak doesn't pay for its whole box.
-pub type Stencil { stride: Size, taps: List<Tap> }
+pub type Stencil { taps: List<Tap> }
 
 // `spread` sends light where the blur does. `gather` collects it from there, as the mirror image.
 pub type Direction = spread | gather
@@ -43,43 +43,24 @@ pub fn Stencil.new(shape: Blur, direction: Direction, channels: Size, stride: Si
     }
   }
 
-  Stencil { stride, taps }
+  Stencil { taps }
 }
 
-// Only whole blocks are computed, so a source needs this many more floats after those that matter.
-// They have to be finite.
-pub fn slack(stride: Size) -> Int { (group - 1) * stride + block }
-
-// Calls `visit(y, start, sums)` for pieces that cover `rows` rows of `size` sums. Sum i of row y is
-// that of the blur's box, when its top left corner is at `source[y * stride + i]`.
-pub fn Stencil.slide(self, source: [F32], rows: Int, size: Size, visit: fn(Int, Int, [F32])) {
-  var sums = [F32(0); group * strip]
-  for start in 0..size by strip {
-    count = min(strip, size - start)
-    for y in 0..rows by group {
-      slide_group(source[y * @stride + start..], @taps, count, edit sums)
-      for row in 0..min(group, rows - y) { visit(y + row, start, sums[row * strip..][..count]) }
-    }
+// Moves the stencil on by `distance` floats, in a source of `size` floats whose end joins its
+// start.
+pub fn Stencil.turn(edit self, distance: Size, size: Size) {
+  for edit tap in @taps {
+    moved = tap.offset + distance
+    tap.offset = if moved < size { moved } else { moved - size }
   }
 }
 
-simd fn slide_group(source: [F32], taps: [Tap], count: Size, edit sums: [F32]) {
-  require count <= strip, sums.size == group * strip
-
-  for at in 0..count by block {
-    found = block_sums(source[at..], taps)
-    for row in 0..group {
-      for v in 0..vectors {
-        for k in 0..lanes { sums[row * strip + at + v * lanes + k] = found[row][v][k] }
-      }
-    }
-  }
-}
-
-// Each sum takes its taps in the blur's order, row by row, which fixes its rounding.
-inline fn block_sums(source: [F32], taps: [Tap]) -> [[[F32; lanes]; vectors]; group] {
+// Sum i of row y is that of the blur's box, when its top left corner is at
+// `source[y * stride + i]`. Each sum takes its taps in the blur's order, row by row, which fixes
+// its rounding.
+pub inline fn Stencil.sums(self, source: [F32]) -> [Sums; group] {
   var sums = [[[F32(0); lanes]; vectors]; group]
-  for tap in taps {
+  for tap in @taps {
     window = source[tap.offset..tap.offset + block]
     var values = [[F32(0); lanes]; vectors]
     for v in 0..vectors {
@@ -99,4 +80,12 @@ inline fn block_sums(source: [F32], taps: [Tap]) -> [[[F32; lanes]; vectors]; gr
   }
 
   sums
+}
+
+pub inline fn store(sums: Sums, edit cells: [F32]) {
+  require cells.size == block
+
+  for v in 0..vectors {
+    for k in 0..lanes { cells[v * lanes + k] = sums[v][k] }
+  }
 }

@@ -2,7 +2,6 @@ import random
 import ./blur
 
 type Reach = Int where 0 <= it <= 2
-type Rows = Int where 1 <= it <= 5
 
 // One sum, a cell at a time. It adds in the same order as the vectors do, so no bit may differ.
 fn plain_sum(box: [F32], shape: Blur, direction: Direction, channels: Int, stride: Int) -> F32 {
@@ -21,33 +20,25 @@ fn plain_sum(box: [F32], shape: Blur, direction: Direction, channels: Int, strid
   sum
 }
 
-test "the vectors give the plain sums" (reach_x: Reach, reach_y: Reach, rows: Rows, seed: u32) {
+test "the vectors give the plain sums" (reach_x: Reach, reach_y: Reach, seed: u32) {
   set_time_limit(120s)
   var rng = random.new(seed)
   direction = Direction.all[rng.below(2)]
   channels = 1 + 2 * rng.below(2)
-  size = each(1, block - 1, block, block + 1, strip + block + 1)
   shape = blur.of_light(reach_x, reach_y, blur.Frame { width: 5, height: 5 }, (dx, dy) => {
     if (dx, dy) == (0, 0) or rng.chance(0.6) { 0.1 + rng.float() } else { 0.0 }
   })
 
-  stride = size + 2 * reach_x * channels
-  source = List.filled_by(
-    (rows + 2 * reach_y) * stride + slack(stride),
-    _ => F32(rng.float() * 500.0 - 250.0),
-  )
+  // A block of a narrow photo runs on into the rows below.
+  stride = each(1, block - 1, block, block + 1) + 2 * reach_x * channels
+  source =
+    List.filled_by((group + 2 * reach_y) * stride + block, _ => F32(rng.float() * 500.0 - 250.0))
 
-  // Each sum is visited exactly once.
-  var found = List.filled(rows, List<F32>())
-  Stencil(shape, direction, channels, stride).slide(source, rows, size, (y, start, sums) => {
-    expect start == found[y].size
-    found[y].extend(sums)
-  })
-
-  for y, row in found {
-    expect row == List.filled_by(size, i => {
-      plain_sum(source[y * stride + i..], shape, direction, channels, stride)
-    })
+  for y, row in Stencil(shape, direction, channels, stride).sums(source) {
+    for i in 0..block {
+      expect row[i / lanes][i % lanes]
+        == plain_sum(source[y * stride + i..], shape, direction, channels, stride)
+    }
   }
 }
 
@@ -56,11 +47,8 @@ test "spreading moves light the blur's way, and gathering moves it back" {
     if dx == 1 { 1.0 } else { 0.0 }
   })
 
-  var source = List.filled(5 + slack(5), F32(0))
+  var source = List.filled(group * 5 + block, F32(0))
   source[2] = 9.0
-  Stencil(to_the_right, :spread, 1, 5)
-    .slide(source, 1, 3, (_, _, sums) => { expect sums == [0.0, 0.0, 9.0] })
-
-  Stencil(to_the_right, :gather, 1, 5)
-    .slide(source, 1, 3, (_, _, sums) => { expect sums == [9.0, 0.0, 0.0] })
+  expect Stencil(to_the_right, :spread, 1, 5).sums(source)[0][0][..3] == [0.0, 0.0, 9.0]
+  expect Stencil(to_the_right, :gather, 1, 5).sums(source)[0][0][..3] == [9.0, 0.0, 0.0]
 }

@@ -1,0 +1,163 @@
+// The two sliding passes, for one group of rows in one strip.
+//
+// The method is least squares by gradient descent, with Nesterov's momentum and no negative light
+// (FISTA). A blur's weights add up to 1, so a whole step is always stable.
+import hint
+import math
+import ./layout { Layout, strip }
+import ./netpbm { Picture }
+import ./sliding { Stencil, block, group, lanes, vectors }
+
+// Less light than this is black. Ripples would otherwise fade into subnormal floats as they cross a
+// black sky, which made a night photo seven times slower.
+const faintest: F32 = 1e-6
+
+// No pixel goes negative, or becomes NaN.
+pub type Light = F32 where it >= 0.0
+
+// What stays the same in every round.
+pub data Problem { photo: read Picture, layout: Layout, spread: Stencil }
+
+// The first pass blurs the guess and subtracts it from the photo, for the group at row y and the
+// blocks in `start..end`. `light` begins at row y, and `residual` at `start`, with rows that are
+// `stride` apart. The residual is 0 outside the photo.
+pub simd fn Problem.compare(
+  self,
+  light: [Light],
+  y: Size,
+  start: Size,
+  end: Size,
+  edit residual: [F32],
+  stride: Size,
+) {
+  (raster, depth) = (@photo.raster(), @photo.depth())
+  (row_size, is_whole_group) = (@layout.row_size, y + group <= @layout.height)
+  for at in start..end by block {
+    blurred = @spread.sums(light[at..])
+    if is_whole_group and at + block <= row_size {
+      for row in 0..group {
+        bytes = raster[((y + row) * row_size + at) * depth..]
+        subtract(bytes, depth, blurred[row], edit residual[row * stride + at - start..][..block])
+      }
+    } else {
+      for row in 0..group {
+        sliding.store(blurred[row], edit residual[row * stride + at - start..][..block])
+      }
+
+      for row in 0..group {
+        @subtract_at_edge(y + row, at, edit residual[row * stride + at - start..][..block])
+      }
+    }
+  }
+}
+
+inline fn subtract(bytes: [u8], depth: Int, blurred: sliding.Sums, edit residual: [F32]) {
+  require residual.size == block
+
+  var misses = blurred
+  if depth == 1 {
+    levels = bytes[..block]
+    for v in 0..vectors {
+      for k in 0..lanes { misses[v][k] = F32(levels[v * lanes + k]) - blurred[v][k] }
+    }
+  } else {
+    levels = bytes[..2 * block]
+    for v in 0..vectors {
+      for k in 0..lanes {
+        misses[v][k] = F32(levels.load_be16(2 * (v * lanes + k))) - blurred[v][k]
+      }
+    }
+  }
+
+  sliding.store(misses, edit residual)
+}
+
+// Turns the blurred guess in `cells`, which begin at column x, into the residual.
+simd fn Problem.subtract_at_edge(self, y: Size, x: Int, edit cells: [F32]) {
+  hint.no_inline()
+  count = if y < @layout.height { (@layout.row_size - x).clamp(0, cells.size) } else { 0 }
+  cells[count..].fill(0.0)
+  if count == 0 { return }
+
+  bytes = @photo.row(y)[x * @photo.depth()..(x + count) * @photo.depth()]
+  if @photo.depth() == 1 {
+    for i in 0..count { cells[i] = F32(bytes[i]) - cells[i] }
+  } else {
+    for i in 0..count { cells[i] = F32(bytes.load_be16(2 * i)) - cells[i] }
+  }
+}
+
+// Records the sum of the squares of each row of that residual, in the strip at column `start`.
+// `squares` begins at row y, and has a number for each strip of each row.
+pub simd fn Problem.measure(
+  self,
+  residual: [F32],
+  stride: Size,
+  y: Size,
+  start: Size,
+  edit squares: [F32],
+) {
+  if start >= @layout.row_size { return }
+  for row in 0..min(group, @layout.height - y) {
+    misses = residual[row * stride..][..min(strip, @layout.row_size - start)]
+    squares[row * @layout.strips() + start / strip] = math.dot(misses, misses)
+  }
+}
+
+// The second pass traces the residual back to the pixels that caused it, and corrects `count` of
+// them in each row of a group. A last target is where the last correction led, before momentum was
+// added.
+pub simd fn correct(
+  gather: Stencil,
+  residual: [F32],
+  momentum: F32,
+  edit light: [Light],
+  edit last_targets: [F32],
+  stride: Size,
+  count: Size,
+) {
+  var partial = [[F32(0); block]; group]
+  for at in 0..count by block {
+    shortfall = gather.sums(residual[at..])
+    if at + block <= count {
+      for row in 0..group {
+        edit pixels = light[row * stride + at..][..block]
+        edit targets = last_targets[row * stride + at..][..block]
+        for v in 0..vectors {
+          var next = [F32(0); lanes], target = [F32(0); lanes]
+          for k in 0..lanes {
+            target[k] = pixels[v * lanes + k] + shortfall[row][v][k]
+            next[k] = with_momentum(target[k], targets[v * lanes + k], momentum)
+          }
+
+          for k in 0..lanes { pixels[v * lanes + k] = visible(next[k]) }
+          for k in 0..lanes { targets[v * lanes + k] = target[k] }
+        }
+      }
+    } else {
+      for row in 0..group { sliding.store(shortfall[row], edit partial[row]) }
+    }
+  }
+
+  rest = count % block
+  for row in 0..group {
+    edit pixels = light[row * stride + count - rest..][..rest]
+    edit targets = last_targets[row * stride + count - rest..][..rest]
+    for i in 0..rest {
+      target = pixels[i] + partial[row][i]
+      pixels[i] = visible(with_momentum(target, targets[i], momentum))
+      targets[i] = target
+    }
+  }
+}
+
+inline fn with_momentum(target: F32, last_target: F32, momentum: F32) -> F32 {
+  target + momentum * (target - last_target)
+}
+
+inline fn visible(amount: F32) -> Light {
+  // No pixel goes negative, or becomes NaN, whatever the correction is.
+  tested claim result >= 0.0
+
+  if amount > faintest { amount } else { 0.0 }
+}
