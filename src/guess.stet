@@ -29,7 +29,7 @@ pub fn Guess.new(photo: Picture, shape: Blur, bands: Int) -> Guess {
   problem = Problem {
     photo,
     layout: plane,
-    spread: Stencil(shape, :spread, photo.channels, plane.stride),
+    spread: Stencil(shape, :spread, photo.channels, plane.stride, plane.indents),
   }
 
   var guess = Guess {
@@ -50,7 +50,8 @@ fn Guess.draw_photo(edit self) {
   (photo, plane) = (@problem.photo, @problem.layout)
   edit light = @light[..]
   parallel.each_index(plane.height + 2 * plane.margin_y, y => {
-    edit row = light.chunk(y, plane.stride)[..plane.row_size + 2 * plane.margin_x]
+    edit row =
+      light.chunk(y, plane.stride)[plane.indent(y)..][..plane.row_size + 2 * plane.margin_x]
     (left, right) = (plane.margin_x, plane.margin_x + plane.row_size)
     read_levels(photo.row((y - plane.margin_y).clamp(0, plane.height - 1)), edit row[left..right])
     for i in reverse 0..left { row[i] = row[i + photo.channels] }
@@ -154,7 +155,7 @@ pub fn Guess.finish(take self) -> Picture {
   edit raster = picture.file[photo.start..photo.end]
   size = plane.row_size * photo.depth()
   parallel.each_index(plane.height, y => {
-    row = light[(y + plane.margin_y) * plane.stride + plane.margin_x..][..plane.row_size]
+    row = light[plane.row_start(y + plane.margin_y) + plane.margin_x..][..plane.row_size]
     write_levels(row, photo.white, edit raster.chunk(y, size))
   })
 

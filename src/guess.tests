@@ -2,6 +2,7 @@ import random
 import ./blur
 import ./plain
 import ./scenes { roomy }
+import ./sliding
 
 // The method as a textbook gives it, in F64, with no margins, bands or stencils. Its keys are
 // (x, y, channel), and go past the frame.
@@ -50,7 +51,7 @@ fn light_of(guess: Guess) -> List<F32> {
   var light = List<F32>()
   for y in 0..plane.height + 2 * plane.margin_y {
     for x in 0..plane.row_size + 2 * plane.margin_x {
-      light.push(guess.light[y * plane.stride + x])
+      light.push(guess.light[plane.row_start(y) + x])
     }
   }
 
@@ -137,6 +138,18 @@ test "it has them in wide and tall photos too" {
   (width, height, channels) = each((3, 70, 1), (512, 2, 3), (1540, 5, 1))
   photo = scenes.picture(width, height, (_, _, _) => rng.below(65536), channels, 65535)
   check_bits(photo, blur.streak(4.0, each(30.0, 120.0), roomy), 3)
+}
+
+test "and under the deepest indents, where a row ends near the end of a strip" {
+  set_time_limit(120s)
+  var rng = random.new(1)
+  photo = scenes.picture(each(33, 513), 5, (_, _, _) => rng.below(256), 3)
+
+  // Going down, the light jumps as far as it can, one way and then the other.
+  lit = [(-16, -2), (16, -1), (-16, 1)]
+  shape = blur.of_light(16, 2, roomy, (dx, dy) => F64(Int(lit.has((dx, dy)))))
+  expect Layout(photo, shape, 1).lead() == 2 * sliding.block
+  check_bits(photo, shape, each(1, 2))
 }
 
 test "the ringing around a star stops at black" {

@@ -32,11 +32,12 @@ pub simd fn Problem.compare(
 ) {
   (raster, depth) = (@photo.raster(), @photo.depth())
   (row_size, is_whole_group) = (@layout.row_size, y + group <= @layout.height)
+  (indents, max_indent) = (@layout.indents, @layout.max_indent)
   for at in start..end by block {
     blurred = @spread.sums(light[at..])
-    if is_whole_group and at + block <= row_size {
+    if is_whole_group and max_indent <= at <= row_size - block {
       for row in 0..group {
-        bytes = raster[((y + row) * row_size + at) * depth..]
+        bytes = raster[((y + row) * row_size + at - indents[row]) * depth..]
         subtract(bytes, depth, blurred[row], edit residual[row * stride + at - start..][..block])
       }
     } else {
@@ -45,7 +46,11 @@ pub simd fn Problem.compare(
       }
 
       for row in 0..group {
-        @subtract_at_edge(y + row, at, edit residual[row * stride + at - start..][..block])
+        @subtract_at_edge(
+          y + row,
+          at - indents[row],
+          edit residual[row * stride + at - start..][..block],
+        )
       }
     }
   }
@@ -72,13 +77,19 @@ inline fn subtract(bytes: [u8], depth: Int, blurred: sliding.Sums, edit residual
   sliding.store(misses, edit residual)
 }
 
-// Turns the blurred guess in `cells`, which begin at column x, into the residual.
-simd fn Problem.subtract_at_edge(self, y: Size, x: Int, edit cells: [F32]) {
+// Turns the blurred guess in `row`, which begins at the photo's column `left`, into the residual.
+simd fn Problem.subtract_at_edge(self, y: Size, left: Int, edit row: [F32]) {
   hint.no_inline()
-  count = if y < @layout.height { (@layout.row_size - x).clamp(0, cells.size) } else { 0 }
-  cells[count..].fill(0.0)
-  if count == 0 { return }
+  x = max(left, 0)
+  count = min(left + row.size, @layout.row_size) - x
+  if y >= @layout.height or count <= 0 {
+    row.fill(0.0)
+    return
+  }
 
+  row[..x - left].fill(0.0)
+  row[x - left + count..].fill(0.0)
+  edit cells = row[x - left..][..count]
   bytes = @photo.row(y)[x * @photo.depth()..(x + count) * @photo.depth()]
   if @photo.depth() == 1 {
     for i in 0..count { cells[i] = F32(bytes[i]) - cells[i] }
@@ -99,7 +110,7 @@ pub simd fn Problem.measure(
 ) {
   if start >= @layout.row_size { return }
   for row in 0..min(group, @layout.height - y) {
-    misses = residual[row * stride..][..min(strip, @layout.row_size - start)]
+    misses = residual[row * stride + @layout.indents[row]..][..min(strip, @layout.row_size - start)]
     squares[row * @layout.strips() + start / strip] = math.dot(misses, misses)
   }
 }

@@ -23,7 +23,54 @@ pub type Stencil { taps: List<Tap> }
 // `spread` sends light where the blur does. `gather` collects it from there, as the mirror image.
 pub type Direction = spread | gather
 
-pub fn Stencil.new(shape: Blur, direction: Direction, channels: Size, stride: Size) -> Stencil {
+// How far each row of a group is indented in its plane, in floats.
+pub type Indents = [Size; group]
+
+pub fn deepest(indents: Indents) -> Size { indents.max() else 0 }
+
+// Sums only share a load where their blurs overlap, which for a slanted streak is hardly anywhere.
+// These indents shear a block, so that its rows follow the streak.
+pub fn indents_for(shape: Blur, channels: Size) -> Indents {
+  var drifts = [0; group]
+  for down in 1..group { drifts[down] = drift(shape, down) }
+  rightmost = drifts.max() else 0
+  var indents: Indents = [0; group]
+  for row in 0..group { indents[row] = (rightmost - drifts[row]) * channels }
+  indents
+}
+
+// Indents cost memory, and a flatter streak has too few rows to gain much from them.
+const max_drift = 32
+
+// How far to the right a copy of the blur that's `down` rows lower overlaps it the most.
+fn drift(shape: Blur, down: Int) -> Int {
+  var best = 0, most = 0
+  for distance in 0..=min(2 * shape.reach_x, max_drift) {
+    for right in [distance, -distance] {
+      var shared = 0
+      for dy in -shape.reach_y..=shape.reach_y - down {
+        for dx in -shape.reach_x..=shape.reach_x {
+          shared += Int(shape.weight(dx, dy) > 0.0 and shape.weight(dx + right, dy + down) > 0.0)
+        }
+      }
+
+      if shared > most { (best, most) = (right, shared) }
+    }
+  }
+
+  best
+}
+
+// The box of a block's first sum has its corner at row `top` of the source, `left` floats in.
+pub fn Stencil.new(
+  shape: Blur,
+  direction: Direction,
+  channels: Size,
+  stride: Size,
+  indents: Indents,
+  top: Size = 0,
+  left: Size = 0,
+) -> Stencil {
   sign = match direction {
     :spread => -1
     :gather => 1
@@ -31,15 +78,16 @@ pub fn Stencil.new(shape: Blur, direction: Direction, channels: Size, stride: Si
 
   var taps = List<Tap>()
   for y in 0..shape.height() + group - 1 {
-    for x in 0..shape.width() {
-      var tap = Tap { offset: y * stride + x * channels, lit: 0, weights: [0.0; group] }
+    start = (top + y) * stride + indents[(top + y) % group] + left
+    for x in -deepest(indents)..shape.width() * channels by channels {
+      var lit: u32 = 0, weights = [F32(0); group]
       for row in 0..group {
-        tap.weights[row] =
-          shape.weight(sign * (x - shape.reach_x), sign * (y - row - shape.reach_y))
-        if tap.weights[row] > 0.0 { tap.lit |= u32(1) << row }
+        (dx, dy) = ((x + indents[row]) / channels - shape.reach_x, y - row - shape.reach_y)
+        weights[row] = shape.weight(sign * dx, sign * dy)
+        if weights[row] > 0.0 { lit |= u32(1) << row }
       }
 
-      if tap.lit != 0 { taps.push(tap) }
+      if lit != 0 { taps.push(Tap { offset: start + x, lit, weights }) }
     }
   }
 
@@ -55,9 +103,8 @@ pub fn Stencil.turn(edit self, distance: Size, size: Size) {
   }
 }
 
-// Sum i of row y is that of the blur's box, when its top left corner is at
-// `source[y * stride + i]`. Each sum takes its taps in the blur's order, row by row, which fixes
-// its rounding.
+// A block of sums, which are indented like the source. Each sum takes its taps in the blur's order,
+// row by row, which fixes its rounding.
 pub inline fn Stencil.sums(self, source: [F32]) -> [Sums; group] {
   var sums = [[[F32(0); lanes]; vectors]; group]
   for tap in @taps {

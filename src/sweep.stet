@@ -10,7 +10,7 @@ import ./sliding { Stencil, block, group, lanes }
 
 // The rows of the residual that a group's correction needs, in one strip.
 pub type Window {
-  // Each row has `history` columns from before the strip, and then the strip's.
+  // Each row has `history` columns from before the strip, then the strip's, and then the lead.
   history: Size,
   stride: Size,
   rows: Size,
@@ -18,26 +18,25 @@ pub type Window {
   ring: List<F32>,
   newest: Size,
   gather: Stencil,
-  // The history for the next strip, for each row of the band.
+  // The history and the lead, which the next strip needs again, for each row of the band.
   carried: List<F32>,
 }
 
 pub fn Window.new(problem: Problem, shape: Blur) -> Window {
   plane = problem.layout
-  history = (2 * plane.margin_x).round_up(lanes)
-  stride = layout.stride_for(history + min(strip, plane.stride.round_up(block)))
+  history = (2 * plane.margin_x + plane.max_indent).round_up(lanes)
+  stride = layout.stride_for(history + min(strip, plane.stride.round_up(block)) + plane.lead())
   rows = (2 * plane.margin_y).round_up(group) + group
-  var gather = Stencil(shape, :gather, problem.photo.channels, stride)
-  corner = (rows - group - 2 * plane.margin_y) * stride + history - 2 * plane.margin_x
-  gather.turn(corner, rows * stride)
+  (top, left) = (rows - group - 2 * plane.margin_y, history - 2 * plane.margin_x)
+  carried_rows = if plane.stride > strip { plane.band_rows } else { 0 }
   Window {
     history,
     stride,
     rows,
     ring: List.filled(rows * stride, F32(0)),
     newest: (rows - group) * stride,
-    gather,
-    carried: List.filled(if plane.stride > strip { plane.band_rows * history } else { 0 }, F32(0)),
+    gather: Stencil(shape, :gather, problem.photo.channels, stride, plane.indents, top, left),
+    carried: List.filled(carried_rows * (history + plane.lead()), F32(0)),
   }
 }
 
@@ -54,7 +53,7 @@ fn Window.load(edit self, plane: layout.Layout, seams: [F32], y: Int, start: Siz
 
   seam = seams[plane.seam_start(y) else panic("this row is in a seam")..]
   left = start - @history
-  (from, to) = (max(left, 0), min(start + strip, plane.residual_size()))
+  (from, to) = (max(left, 0), min(start + strip + plane.lead(), plane.residual_size()))
   if from >= to { return }
   for row in 0..group {
     rows[row * @stride + from - left..][..to - from].copy_from(
@@ -72,23 +71,24 @@ fn Window.compare(
   start: Size,
   edit squares: [F32],
 ) {
-  (history, stride) = (@history, @stride)
+  (plane, history, stride) = (problem.layout, @history, @stride)
   edit rows = @ring[@newest..][..group * stride]
-  end = problem.layout.residual_size().clamp(start, start + strip)
-  problem.compare(light, y, start, end, edit rows[history..], stride)
+  (from, to) = plane.new_columns(start)
+  problem.compare(light, y, from, to, edit rows[history + from - start..], stride)
   for row in 0..group {
     edit cells = rows.chunk(row, stride)
-    cells[history + end - start..].fill(0.0)
+    cells[history + to - start..].fill(0.0)
 
-    at = (y % problem.layout.band_rows + row) * history
+    size = history + plane.lead()
+    at = (y % plane.band_rows + row) * size
     if start == 0 {
       cells[..history].fill(0.0)
     } else {
-      cells[..history].copy_from(@carried[at..at + history])
+      cells[..size].copy_from(@carried[at..at + size])
     }
 
-    if start + strip < problem.layout.stride {
-      @carried[at..at + history].copy_from(cells[strip..strip + history])
+    if start + strip < plane.stride {
+      @carried[at..at + size].copy_from(cells[strip..strip + size])
     }
   }
 
@@ -145,10 +145,10 @@ pub fn compare_rows(
   stride = plane.residual_size()
   for start in 0..stride by strip {
     for y in first..min(first + residual.size / stride, plane.height) by group {
-      edit rows = residual[(y - first) * stride + start..]
-      end = min(start + strip, stride)
-      problem.compare(light[y * plane.stride..], y, start, end, edit rows, stride)
-      problem.measure(rows, stride, y, start, edit squares[(y - first) * plane.strips()..])
+      edit rows = residual[(y - first) * stride..]
+      (from, to) = plane.new_columns(start)
+      problem.compare(light[y * plane.stride..], y, from, to, edit rows[from..], stride)
+      problem.measure(rows[start..], stride, y, start, edit squares[(y - first) * plane.strips()..])
     }
   }
 }
