@@ -34,6 +34,10 @@ pub simd fn Problem.compare(
   (row_size, is_whole_group) = (@layout.row_size, y + group <= @layout.height)
   (indents, max_indent) = (@layout.indents, @layout.max_indent)
   for at in start..end by block {
+    for row in 0..group {
+      for i in 0..block by block / 3 { raster.prefetch(((y + row) * row_size + at + i) * depth) }
+    }
+
     blurred = @spread.sums(light[at..])
     if is_whole_group and max_indent <= at <= row_size - block {
       for row in 0..group {
@@ -129,6 +133,10 @@ pub simd fn correct(
 ) {
   var partial = [[F32(0); block]; group]
   for at in 0..count by block {
+    for row in 0..group {
+      for v in 0..vectors { last_targets.prefetch(row * stride + at + v * lanes) }
+    }
+
     shortfall = gather.sums(residual[at..])
     if at + block <= count {
       for row in 0..group {

@@ -14,8 +14,12 @@ pub const group = 4
 pub type Sums = [[F32; lanes]; vectors]
 
 // A place in the source, and its weight in each row of a block. `lit` has a bit for each weight
-// that isn't 0.
-data Tap { offset: Size, lit: u32, weights: [F32; group] }
+// that isn't 0. The first tap in each row of the source prefetches the place that's `upcoming`.
+data Tap { offset: Size, lit: u32, weights: [F32; group], is_first: Bool, upcoming: Size = 0 }
+
+// A thin streak does so little with each row that it would wait for the L2 cache. So rows are
+// prefetched this many ahead, going on into the next block.
+const lookahead = 5
 
 // The cells of a blur that have light, so that a thin streak doesn't pay for its whole box.
 pub type Stencil { taps: List<Tap> }
@@ -76,8 +80,9 @@ pub fn Stencil.new(
     :gather => 1
   }
 
-  var taps = List<Tap>()
+  var taps = List<Tap>(), row_ends = List<Size>()
   for y in 0..shape.height() + group - 1 {
+    first = taps.size
     start = (top + y) * stride + indents[(top + y) % group] + left
     for x in -deepest(indents)..shape.width() * channels by channels {
       var lit: u32 = 0, weights = [F32(0); group]
@@ -87,8 +92,20 @@ pub fn Stencil.new(
         if weights[row] > 0.0 { lit |= u32(1) << row }
       }
 
-      if lit != 0 { taps.push(Tap { offset: start + x, lit, weights }) }
+      if lit != 0 {
+        taps.push(Tap { offset: start + x, lit, weights, is_first: taps.size == first })
+      }
     }
+
+    // The last block has read up to here, so the cache lines after it are the new ones.
+    if taps.size > first { row_ends.push(taps[taps.size - 1].offset + lanes - 1) }
+  }
+
+  var later = lookahead
+  for edit tap in taps {
+    if not tap.is_first { continue }
+    tap.upcoming = later / row_ends.size * block + row_ends[later % row_ends.size]
+    later += 1
   }
 
   Stencil { taps }
@@ -98,9 +115,13 @@ pub fn Stencil.new(
 // start.
 pub fn Stencil.turn(edit self, distance: Size, size: Size) {
   for edit tap in @taps {
-    moved = tap.offset + distance
-    tap.offset = if moved < size { moved } else { moved - size }
+    tap.offset = wrapped(tap.offset + distance, size)
+    tap.upcoming = wrapped(tap.upcoming + distance, size)
   }
+}
+
+fn wrapped(place: Size, size: Size) -> Size {
+  if place < size { place } else { place - size }
 }
 
 // A block of sums, which are indented like the source. Each sum takes its taps in the blur's order,
@@ -108,6 +129,10 @@ pub fn Stencil.turn(edit self, distance: Size, size: Size) {
 pub inline fn Stencil.sums(self, source: [F32]) -> [Sums; group] {
   var sums = [[[F32(0); lanes]; vectors]; group]
   for tap in @taps {
+    if tap.is_first {
+      for v in 0..vectors { source.prefetch(tap.upcoming + v * lanes) }
+    }
+
     window = source[tap.offset..tap.offset + block]
     var values = [[F32(0); lanes]; vectors]
     for v in 0..vectors {
