@@ -60,18 +60,21 @@ pixels or 6 s for a disk of 15. The time grows with the number of pixels that th
 **Proved**
 - The rounds stop at the first whose measured mismatch is within the noise, and only then end as a
   fit. Otherwise they stop exactly at the limit.
-  The saved guess has had exactly as many corrections as the table's last round.
+- The saved guess counts exactly as many corrections as the table's last round. A round is usually
+  corrected while it's measured, so after a fit that wasn't foreseen, one correction is taken back.
+  That this restores the pixels is only tested.
 - A correction never makes a pixel negative or NaN.
-- Reading a picture can't crash, whatever its bytes, and a picture that's accepted is written back
-  byte for byte if its samples are left alone.
+- Reading a picture can't crash, whatever its bytes, and a picture that's accepted keeps every byte
+  of its file. The result starts as a copy of the bytes around the samples. Filling in the samples
+  is only tested.
 
 **Checked on every run**
 - The first guess has no negative pixel.
 - Neither output is the photo or the crop.
 
 **Only tested**
-- The mismatch and the correction themselves: the vector code against plain sums, bit for bit, and
-  whole rounds against a textbook version.
+- The mismatch and the correction themselves: whole rounds against a plain version, bit for bit and
+  on several numbers of cores, and against a textbook version.
 - A single-point blur leaves the samples alone, and so returns the input bytes exactly.
 - The shapes of streaks, disks and crops, and that a smeared label comes out nearer to the sharp one.
 - Which files are accepted, and that the saved picture, the table, the message and the exit code

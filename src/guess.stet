@@ -25,6 +25,8 @@ pub type Guess {
 
 // Any number of bands gives the same results.
 pub fn Guess.new(photo: Picture, shape: Blur, bands: Int) -> Guess {
+  claim result.corrections == 0
+
   plane = Layout(photo, shape, bands)
   problem = Problem {
     photo,
@@ -47,6 +49,8 @@ pub fn Guess.new(photo: Picture, shape: Blur, bands: Int) -> Guess {
 
 // The first guess is the photo itself, with its edges drawn out over the margins.
 fn Guess.draw_photo(edit self) {
+  claim @corrections == old @corrections
+
   (photo, plane) = (@problem.photo, @problem.layout)
   edit light = @light[..]
   parallel.each_index(plane.height + 2 * plane.margin_y, y => {
@@ -72,12 +76,16 @@ simd fn read_levels(bytes: [u8], edit light: [Light]) {
 // Blurs the guess and compares it with the photo. It returns the mismatch, which is the root mean
 // square of their difference.
 pub fn Guess.compare(edit self) -> F64 {
+  claim @corrections == old @corrections
+
   @compare_bands(0)
   @mismatch()
 }
 
 // Compares each band from its row `from` on, a seam's worth of rows at a time.
 fn Guess.compare_bands(edit self, from: Size) {
+  claim @corrections == old @corrections
+
   (problem, plane, light) = (@problem, @problem.layout, @light[..])
   edit seams = @seams[..]
   edit squares = @squares[..]
@@ -96,6 +104,8 @@ fn Guess.compare_bands(edit self, from: Size) {
 // Compares the guess and corrects it as it goes. It returns the mismatch from before the
 // correction.
 pub fn Guess.advance(edit self) -> F64 {
+  claim @corrections == old @corrections + 1
+
   @compare_bands(@problem.layout.band_rows - @problem.layout.seam_rows)
 
   momentum = F32(@corrections) / F32(@corrections + 3)
@@ -138,13 +148,18 @@ fn Guess.mismatch(self) -> F64 {
 // Takes back the last correction. That overwrote the guess, so it repeats all the earlier ones.
 pub fn Guess.go_back(edit self) {
   require @corrections >= 1
+  claim @corrections == old @corrections - 1
 
   earlier = @corrections - 1
   @light.fill(0.0)
   @last_targets.fill(0.0)
   @corrections = 0
   @draw_photo()
-  for _ in 0..earlier { _ = @advance() }
+  for round in 0..earlier {
+    invariant @corrections == round
+
+    _ = @advance()
+  }
 }
 
 // The part of the guess that's inside the frame, in the photo's format.

@@ -55,8 +55,8 @@ pub fn bytes_per_sample(white: u16) -> Int {
 }
 
 pub fn decode(take bytes: [u8]) -> Picture {
-  // Nothing is lost in reading, so a picture whose samples are left alone is saved byte for byte.
-  tested claim if succeeds { result.file == bytes }
+  // Nothing is lost in reading.
+  claim if succeeds { result.file == bytes }
 
   channels: Channels = match bytes {
     ['P', '5', ..] => 1
@@ -98,7 +98,12 @@ simd fn is_above_white(raster: [u8], white: u16) -> Bool {
 pub fn Picture.raster(self) -> [u8] { @file[@start..@end] }
 
 pub fn Picture.depth(self) -> Int { bytes_per_sample(@white) }
-pub fn Picture.row(self, y: Int) -> [u8] { @raster().chunk(y, @width * @channels * @depth()) }
+
+pub fn Picture.row(self, y: Int) -> [u8] {
+  require 0 <= y < @height
+
+  @raster().chunk(y, @width * @channels * @depth())
+}
 
 pub fn Picture.samples(self) -> List<u16> {
   raster = @raster()
@@ -108,6 +113,11 @@ pub fn Picture.samples(self) -> List<u16> {
 
 // The same picture, with every sample at 0.
 pub fn Picture.blackened(self) -> Picture {
+  claim result.file.size == @file.size
+  claim every i in 0..@file.size {
+    result.file[i] == (if @start <= i < @end { 0 } else { @file[i] })
+  }
+
   var file = List.filled(@file.size, u8(0))
   file[..@start].copy_from(@file[..@start])
   file[@end..].copy_from(@file[@end..])

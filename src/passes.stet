@@ -174,9 +174,9 @@ inline fn with_momentum(target: F32, last_target: F32, momentum: F32) -> F32 {
   target + momentum * (target - last_target)
 }
 
-inline fn visible(amount: F32) -> Light {
+inline fn visible(amount: F32) -> F32 {
   // No pixel goes negative, or becomes NaN, whatever the correction is.
-  tested claim result >= 0.0
+  claim result >= 0.0
 
   if amount > faintest { amount } else { 0.0 }
 }

@@ -27,19 +27,21 @@ pub fn repair(
   cores: Cores = 1,
 ) -> Repair {
   // It stops at the first round that fits, and only then says that it fits.
-  tested claim every round in 0..result.last_round() { not (result.mismatches[round] <= noise) }
-  tested claim (result.ending == :fits) == (result.last_mismatch() <= noise)
+  claim every round in 0..result.last_round() { not (result.mismatches[round] <= noise) }
+  claim (result.ending == :fits) == (result.last_mismatch() <= noise)
 
   // Otherwise it stops at the limit, and no sooner.
-  tested claim result.last_round() <= max_rounds
-  tested claim if result.ending == :hit_limit { result.last_round() == max_rounds }
+  claim result.last_round() <= max_rounds
+  claim if result.ending == :hit_limit { result.last_round() == max_rounds }
 
   // The harm: the saved guess is never one that was sharpened past the table's last round.
-  tested claim last Guess.finish(saved) returned _ and saved.corrections == result.last_round()
+  claim last Guess.finish(saved) returned _ and saved.corrections == result.last_round()
 
   var current = Guess(photo, shape, cores)
   var mismatches = List<F64>()
   loop {
+    invariant current.corrections == mismatches.size
+
     // Comparing and correcting are faster together, but a correction is slow to take back. So a
     // round that looks like the last is compared by itself first.
     is_limit = mismatches.size == max_rounds
