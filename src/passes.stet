@@ -2,7 +2,6 @@
 //
 // The method is least squares by gradient descent, with Nesterov's momentum and no negative light
 // (FISTA). A blur's weights add up to 1, so a whole step is always stable.
-import hint
 import math
 import ./layout { Layout, strip }
 import ./netpbm { Picture }
@@ -83,7 +82,6 @@ inline fn subtract(bytes: [u8], depth: Int, blurred: sliding.Sums, edit residual
 
 // Turns the blurred guess in `row`, which begins at the photo's column `left`, into the residual.
 simd fn Problem.subtract_at_edge(self, y: Size, left: Int, edit row: [F32]) {
-  hint.no_inline()
   x = max(left, 0)
   count = min(left + row.size, @layout.row_size) - x
   if y >= @layout.height or count <= 0 {
