@@ -64,6 +64,7 @@ pixels or 6 s for a disk of 15. The time grows with the number of pixels that th
   corrected while it's measured, so after a fit that wasn't foreseen, one correction is taken back.
   That this restores the pixels is only tested.
 - A correction never makes a pixel negative or NaN.
+- A block's sums have the same bits with AVX-512 and without it.
 - Reading a picture can't crash, whatever its bytes, and a picture that's accepted keeps every byte
   of its file. The result starts as a copy of the bytes around the samples. Filling in the samples
   is only tested.

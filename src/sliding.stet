@@ -17,12 +17,20 @@ pub type Sums = [[F32; lanes]; vectors]
 // that isn't 0. The first tap in each row of the source prefetches the place that's `upcoming`.
 data Tap { offset: Size, lit: u32, weights: [F32; group], is_first: Bool, upcoming: Size = 0 }
 
+inline fn Tap.is_lit(self, row: Int) -> Bool {
+  proved require 0 <= row < group
+
+  @lit & (u32(1) << row) != 0
+}
+
 // A thin streak does so little with each row that it would wait for the L2 cache. So rows are
 // prefetched this many ahead, going on into the next block.
 const lookahead = 5
 
 // The cells of a blur that have light, so that a thin streak doesn't pay for its whole box.
-pub type Stencil { taps: List<Tap> }
+// `furthest` lets a block check all of its taps' bounds at once.
+pub type Stencil { taps: List<Tap>, furthest: Size }
+  where every tap in taps { tap.offset <= furthest }
 
 // `spread` sends light where the blur does. `gather` collects it from there, as the mirror image.
 pub type Direction = spread | gather
@@ -108,16 +116,20 @@ pub fn Stencil.new(
     later += 1
   }
 
-  Stencil { taps }
+  Stencil { taps, furthest: taps[taps.size - 1].offset }
 }
 
 // Moves the stencil on by `distance` floats, in a source of `size` floats whose end joins its
 // start.
 pub fn Stencil.turn(edit self, distance: Size, size: Size) {
-  for edit tap in @taps {
-    tap.offset = wrapped(tap.offset + distance, size)
-    tap.upcoming = wrapped(tap.upcoming + distance, size)
+  var furthest: Size = 0
+  for i in 0..@taps.size {
+    @taps[i].offset = wrapped(@taps[i].offset + distance, size)
+    @taps[i].upcoming = wrapped(@taps[i].upcoming + distance, size)
+    furthest = max(furthest, @taps[i].offset)
   }
+
+  @furthest = furthest
 }
 
 fn wrapped(place: Size, size: Size) -> Size {
@@ -127,31 +139,152 @@ fn wrapped(place: Size, size: Size) -> Size {
 // A block of sums, which are indented like the source. Each sum takes its taps in the blur's order,
 // row by row, which fixes its rounding.
 pub inline fn Stencil.sums(self, source: [F32]) -> [Sums; group] {
+  require @furthest + block <= source.size
+
+  sums_on_this_processor(@taps, source)
+}
+
+spec fn are_inside(taps: [Tap], source: [F32]) -> Bool {
+  every tap in taps { tap.offset + block <= source.size }
+}
+
+// Sum i of a row, after the first `count` taps.
+spec fn sum_of(taps: [Tap], count: Int, source: [F32], row: Int, i: Int) -> F32 {
+  require are_inside(taps, source), count <= taps.size, 0 <= row < group, 0 <= i < block
+  decreases count
+
+  if count <= 0 { return 0.0 }
+  (tap, before) = (taps[count - 1], sum_of(taps, count - 1, source, row, i))
+  if tap.is_lit(row) { source[tap.offset + i].mul_add(tap.weights[row], before) } else { before }
+}
+
+inline fn sums_on_this_processor(taps: [Tap], source: [F32]) -> [Sums; group] {
+  proved require are_inside(taps, source)
+
+  // Every processor gets the same bits.
+  claim same as wide_sums
+
+  if has_avx512() { wide_sums(taps, source) } else { narrow_sums(taps, source) }
+}
+
+inline fn wide_sums(taps: [Tap], source: [F32]) -> [Sums; group] {
+  proved require are_inside(taps, source)
+  claim every row in 0..group, v in 0..vectors, k in 0..lanes {
+    identical(result[row][v][k], sum_of(taps, taps.size, source, row, v * lanes + k))
+  }
+
   var sums = [[[F32(0); lanes]; vectors]; group]
-  for tap in @taps {
+  for n, tap in taps {
+    invariant every row in 0..group, v in 0..vectors, k in 0..lanes {
+      identical(sums[row][v][k], sum_of(taps, n, source, row, v * lanes + k))
+    }
+
     if tap.is_first {
       for v in 0..vectors { source.prefetch(tap.upcoming + v * lanes) }
     }
 
-    window = source[tap.offset..tap.offset + block]
-    var values = [[F32(0); lanes]; vectors]
-    for v in 0..vectors {
-      for k in 0..lanes { values[v][k] = window[v * lanes + k] }
-    }
+    add_tap(tap, source[tap.offset..tap.offset + block], edit sums)
+  }
 
-    // These branches repeat in every block, so they're predicted and cost less than a weight of 0.
-    for row in 0..group {
-      if tap.lit & (u32(1) << row) != 0 {
-        for v in 0..vectors {
-          for k in 0..lanes {
-            sums[row][v][k] = values[v][k].mul_add(tap.weights[row], sums[row][v][k])
-          }
-        }
-      }
+  sums
+}
+
+// AVX2 has 16 registers of 8 floats, which only hold the sums of a quarter of a block.
+const quarter = block / 4
+type Quarter = [[F32; 8]; 3]
+
+inline fn narrow_sums(taps: [Tap], source: [F32]) -> [Sums; group] {
+  proved require are_inside(taps, source)
+  claim every row in 0..group, v in 0..vectors, k in 0..lanes {
+    identical(result[row][v][k], sum_of(taps, taps.size, source, row, v * lanes + k))
+  }
+
+  a = quarter_sums(taps, source, 0)
+  b = quarter_sums(taps, source, quarter)
+  c = quarter_sums(taps, source, 2 * quarter)
+  d = quarter_sums(taps, source, 3 * quarter)
+  [
+    joined([a[0], b[0], c[0], d[0]]),
+    joined([a[1], b[1], c[1], d[1]]),
+    joined([a[2], b[2], c[2], d[2]]),
+    joined([a[3], b[3], c[3], d[3]]),
+  ]
+}
+
+inline fn joined(quarters: [Quarter; 4]) -> Sums {
+  claim every v in 0..vectors, k in 0..lanes {
+    identical(result[v][k], quarters[(2 * v + k / 8) / 3][(2 * v + k / 8) % 3][k % 8])
+  }
+
+  var sums = [[F32(0); lanes]; vectors]
+  for v in 0..vectors {
+    for k in 0..8 { sums[v][k] = quarters[2 * v / 3][2 * v % 3][k] }
+    for k in 0..8 {
+      sums[v][8 + k] = quarters[(2 * v + 1) / 3][(2 * v + 1) % 3][k]
     }
   }
 
   sums
+}
+
+inline fn quarter_sums(taps: [Tap], source: [F32], at: Size) -> [Quarter; group] {
+  proved require are_inside(taps, source), at + quarter <= block
+  claim every row in 0..group, v in 0..3, k in 0..8 {
+    identical(result[row][v][k], sum_of(taps, taps.size, source, row, at + v * 8 + k))
+  }
+
+  var sums = [[[F32(0); 8]; 3]; group]
+  for n, tap in taps {
+    invariant every row in 0..group, v in 0..3, k in 0..8 {
+      identical(sums[row][v][k], sum_of(taps, n, source, row, at + v * 8 + k))
+    }
+
+    add_tap(tap, source[tap.offset + at..tap.offset + at + quarter], edit sums)
+  }
+
+  sums
+}
+
+inline fn add_tap<width, count>(
+  tap: Tap,
+  window: [F32],
+  edit sums: [[[F32; width]; count]; group],
+) {
+  proved require window.size == count * width
+  claim every row in 0..group, v in 0..count, k in 0..width {
+    identical(
+      sums[row][v][k],
+      if tap.is_lit(row) {
+        window[v * width + k].mul_add(tap.weights[row], (old sums)[row][v][k])
+      } else {
+        (old sums)[row][v][k]
+      },
+    )
+  }
+
+  var values = [[F32(0); width]; count]
+  for v in 0..count {
+    for k in 0..width { values[v][k] = window[v * width + k] }
+  }
+
+  // These branches repeat in every block, so they're predicted and cost less than a weight of 0.
+  for row in 0..group {
+    if tap.is_lit(row) { add_scaled(values, tap.weights[row], edit sums[row]) }
+  }
+}
+
+inline fn add_scaled<width, count>(
+  values: [[F32; width]; count],
+  weight: F32,
+  edit sums: [[F32; width]; count],
+) {
+  claim every v in 0..count, k in 0..width {
+    identical(sums[v][k], values[v][k].mul_add(weight, (old sums)[v][k]))
+  }
+
+  for v in 0..count {
+    for k in 0..width { sums[v][k] = values[v][k].mul_add(weight, sums[v][k]) }
+  }
 }
 
 pub inline fn store(sums: Sums, edit cells: [F32]) {
