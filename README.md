@@ -52,8 +52,9 @@ early. If the result is still soft, state a little less noise, and if it's grain
 | 2 | The command line or an input is wrong. |
 | 3 | An output couldn't be saved. |
 
-On four cores, 20 rounds of a 24-megapixel color photo take 1.1 GB, and about 3 s for a streak of 21
-pixels or 6 s for a disk of 15. The time grows with the number of pixels that the blur covers.
+On four cores with AVX-512, 20 rounds of a 24-megapixel color photo take about 1.5 s for a streak of
+21 pixels or 4 s for a disk of 15, and twice that without it. The time grows with the number of
+pixels that the blur covers. Memory is about 670 MB at 8 bits, and 750 MB at 16.
 
 ## How sure it is
 
