@@ -116,7 +116,7 @@ pub fn Stencil.new(
     later += 1
   }
 
-  Stencil { taps, furthest: taps[taps.size - 1].offset }
+  Stencil { taps, furthest: taps.map(tap => tap.offset).max() else 0 }
 }
 
 // Moves the stencil on by `distance` floats, in a source of `size` floats whose end joins its

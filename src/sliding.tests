@@ -50,6 +50,13 @@ test "the vectors give the plain sums" (reach_x: Reach, reach_y: Reach, seed: u3
   }
 }
 
+test "in a narrow plane, indents can put an earlier tap past the last one" {
+  point = blur.disk(1.0, blur.Frame { width: 1, height: 1 })
+  stencil = Stencil(point, :gather, 1, 4, [0, 0, 0, 3], 1, 3)
+  expect stencil.taps.map(tap => tap.offset) == [7, 11, 18, 16]
+  expect stencil.furthest == 18
+}
+
 test "a block is sheared along a streak, and left square for a disk" {
   frame = blur.Frame { width: 99, height: 99 }
   expect indents_for(blur.streak(20.0, 45.0, frame), 1) == [0, 1, 2, 3]
