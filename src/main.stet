@@ -72,6 +72,32 @@ fn save(path: Path, bytes: [u8]) {
 }
 
 fn run(options: Options) -> Repair {
+  // The rounds get the photo that was read, and the noise and the limit that were stated.
+  claim before rounds.repair(photo, _, noise, max_rounds, _) {
+    read_picture(options.photo.path(), _) returned photo
+      and identical(noise, options.noise)
+      and max_rounds == options.max_rounds
+  }
+
+  // It only succeeds once their picture and their table are both saved, and it saves nothing else.
+  claim if succeeds {
+    (last rounds.repair returned repaired and identical(repaired, result))
+      and (any save(path, bytes) returned _ {
+        path == options.out.path() and bytes == result.picture.file
+      })
+      and (any save(path, bytes) returned _ {
+        path == options.table.path() and bytes == result.csv().bytes
+      })
+  }
+
+  claim save.calls.size <= 2
+
+  // Nothing is saved over the photo or the crop.
+  claim before save(path, _) { io.is_same_file(path, options.photo.path()) returned false }
+  claim before save(path, _) {
+    if options.point is some(file) { io.is_same_file(path, file.path()) returned false }
+  }
+
   (source, out, table) = (options.photo.path(), options.out.path(), options.table.path())
   photo = read_picture(source, options.photo.text())
   require_apart(out, source, "--out would overwrite the photo")
@@ -99,6 +125,8 @@ fn run(options: Options) -> Repair {
 }
 
 fn summary(repaired: Repair, noise: F64) -> Text {
+  claim result.starts_with("hit the limit") == (repaired.ending == :hit_limit)
+
   (round, mismatch) = (repaired.last_round(), repaired.last_mismatch().to_fixed(4))
   match repaired.ending {
     :fits => "saved round {round}, whose mismatch of {mismatch} fits within the noise of {noise}"
@@ -113,6 +141,17 @@ fn report(exit_code: u8, message: Str) -> u8 {
 }
 
 fn main() -> u8 {
+  claim never uses files except [files.read, save]
+
+  // After a run, the exit code is 0 if the saved round is within the stated noise, and 1 if not.
+  claim every run(options) returned repaired {
+    result == if repaired.last_mismatch() <= options.noise { 0 } else { 1 }
+  }
+
+  // A command line that's accepted is run, and a run that fails never exits with either of those.
+  claim run called or cli.read<Options> failed _
+  claim if run failed _ { result == 2 or result == 3 }
+
   options = cli.read<Options>("unshake") catch e { return cli.report(e) }
   repaired = run(options) catch failure {
     return match failure {

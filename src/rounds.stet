@@ -70,11 +70,31 @@ fn may_fit_next(mismatches: [F64], noise: Noise) -> Bool {
 
 // The rounds as CSV. The last column says why the last round is the last.
 pub fn Repair.csv(self) -> Text {
+  // Every round has one line, in order, and only the last one tells of the ending.
+  claim result.bytes == "round,mismatch,status\n".bytes + @lines(@mismatches.size)
+
   var csv = "round,mismatch,status\n"
   for round, mismatch in @mismatches {
+    invariant csv.bytes == "round,mismatch,status\n".bytes + @lines(round)
+
     status = if round < @last_round() { "above_noise" } else { @ending.name }
     csv.add("{round},{mismatch.to_fixed(4)},{status}\n")
   }
 
   csv
+}
+
+// The table's lines for the first `count` rounds.
+spec fn Repair.lines(self, count: Int) -> [u8] {
+  require count <= @mismatches.size
+  decreases count
+
+  if count <= 0 { return [] }
+  status = match (count == @mismatches.size, @ending) {
+    (false, _) => "above_noise"
+    (true, :fits) => "fits"
+    (true, :hit_limit) => "hit_limit"
+  }
+
+  @lines(count - 1) + "{count - 1},{@mismatches[count - 1].to_fixed(4)},{status}\n".bytes
 }
