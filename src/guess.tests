@@ -132,6 +132,50 @@ test "each round has the plain version's bits" (reach: (Reach, Reach), seed: u32
   check_bits(photo, shape, 1 + rng.below(4))
 }
 
+// A few lit cells, often at the box's sides, so that even a long blur is quick to add up.
+fn sparse_blur(reach_x: Int, reach_y: Int, edit rng: random.Rng) -> Blur {
+  var lit = Map<(Int, Int), F64>()
+  for _ in 0..1 + rng.below(4) {
+    dx = (rng.below(4 * reach_x + 1) - 2 * reach_x).clamp(-reach_x, reach_x)
+    lit[(dx, rng.below(2 * reach_y + 1) - reach_y)] = 0.1 + rng.float()
+  }
+
+  frame = blur.Frame { width: 2 * reach_x + 1, height: 2 * reach_y + 1 }
+  blur.of_light(reach_x, reach_y, frame, (dx, dy) => lit.get((dx, dy)) else 0.0)
+}
+
+fn speckled(width: Int, height: Int, channels: Int, edit rng: random.Rng) -> Picture {
+  white = [255, 65535][rng.below(2)]
+  scenes.picture(width, height, (_, _, _) => rng.below(white + 1), channels, white)
+}
+
+test "it has them wherever a row ends, near the end of a strip" (seed: u32) {
+  set_time_limit(120s)
+  var rng = random.new(seed)
+  (channels, reach_x, reach_y) = (1 + 2 * rng.below(2), rng.below(20), rng.below(2))
+
+  // The photo's row, the guess's or the residual's ends just before, at or after the strip does.
+  slack = [2, 2 * reach_x * channels + sliding.lanes, 2 * sliding.block][rng.below(3)]
+  row_size = (1 + rng.below(2)) * layout.strip + 3 - rng.below(slack + 4)
+  photo = speckled(row_size / channels, 1 + rng.below(10), channels, edit rng)
+  check_bits(photo, sparse_blur(reach_x, reach_y, edit rng), 1 + rng.below(3))
+}
+
+test "it has them wherever the bands meet, even if a seam fills its band" (seed: u32) {
+  set_time_limit(120s)
+  var rng = random.new(seed)
+  photo =
+    speckled(1 + rng.below(rng.below(60) + 1), 1 + rng.below(90), 1 + 2 * rng.below(2), edit rng)
+  check_bits(photo, sparse_blur(rng.below(4), rng.below(12), edit rng), 1 + rng.below(16))
+}
+
+test "it has them where bands and strips cross, and under a blur that's wider than a strip" {
+  set_time_limit(120s)
+  var rng = random.new(1)
+  (width, height, reach_x, reach_y) = each((520, 30, 5, 2), (540, 3, 265, 1))
+  check_bits(speckled(width, height, 3, edit rng), sparse_blur(reach_x, reach_y, edit rng), 2)
+}
+
 test "it has them in wide and tall photos too" {
   set_time_limit(120s)
   var rng = random.new(1)

@@ -7,15 +7,24 @@ import ./netpbm { Picture }
 // What one round shows: its mismatch, the guess with its margins, and the samples to be saved.
 pub data Round { mismatch: F64, light: List<F32>, samples: List<u16> }
 
-// The sum over the blur's box, row by row. A sign of -1 spreads light, and 1 gathers it.
-fn box_sum(shape: Blur, sign: Int, value: fn(Int, Int) -> F32) -> F32 {
-  var sum = F32(0)
+data Cell { dx: Int, dy: Int, weight: F32 }
+
+// The cells of the blur's box that add anything to a sum, row by row. A sign of -1 spreads light,
+// and 1 gathers it.
+fn cells_of(shape: Blur, sign: Int) -> List<Cell> {
+  var cells = List<Cell>()
   for dy in -shape.reach_y..=shape.reach_y {
     for dx in -shape.reach_x..=shape.reach_x {
-      sum = value(dx, dy).mul_add(shape.weight(sign * dx, sign * dy), sum)
+      cells.push(Cell { dx, dy, weight: shape.weight(sign * dx, sign * dy) })
     }
   }
 
+  cells.filter(cell => cell.weight != 0.0)
+}
+
+fn box_sum(cells: [Cell], value: fn(Int, Int) -> F32) -> F32 {
+  var sum = F32(0)
+  for cell in cells { sum = value(cell.dx, cell.dy).mul_add(cell.weight, sum) }
   sum
 }
 
@@ -51,11 +60,12 @@ pub fn rounds(photo: Picture, shape: Blur, last: Int) -> List<Round> {
     (i / row_size + reach_y) * stride + reach_x * channels + i % row_size
   })
 
+  (spread, gather) = (cells_of(shape, -1), cells_of(shape, 1))
   var last_target = List.filled(light.size, F32(0)), found = List<Round>()
   for round in 0..=last {
     residual = List.filled_by(levels.size, i => {
       F32(levels[i])
-        - box_sum(shape, -1, (dx, dy) => light[places[i] + dy * stride + dx * channels])
+        - box_sum(spread, (dx, dy) => light[places[i] + dy * stride + dx * channels])
     })
 
     samples = places.map(place => u16((light[place] + 0.5).to_int_clamped(0, photo.white)))
@@ -64,7 +74,7 @@ pub fn rounds(photo: Picture, shape: Blur, last: Int) -> List<Round> {
 
     momentum = F32(round) / F32(round + 3)
     for i in 0..light.size {
-      target = light[i] + box_sum(shape, 1, (dx, dy) => {
+      target = light[i] + box_sum(gather, (dx, dy) => {
         (x, y) = (i % stride + (dx - reach_x) * channels, i / stride + dy - reach_y)
         if 0 <= x < row_size and 0 <= y < height { residual[y * row_size + x] } else { 0.0 }
       })
