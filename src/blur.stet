@@ -1,8 +1,28 @@
 // The shape of a blur: where the light that belongs to one pixel lands.
+part proofs/blur
 
-// A grid of weights that add up to 1. Its middle cell is the pixel itself, and y runs down.
+// A grid of weights. Its middle cell is the pixel itself, and y runs down.
 pub type Blur { pub readonly reach_x: Size, pub readonly reach_y: Size, weights: List<F32> }
   where weights.size == (2 * reach_x + 1) * (2 * reach_y + 1)
+  claim are_shares(@weights)
+
+// No weight is negative or NaN, and they add up to 1 but for rounding. A lone one is exactly 1.
+spec fn are_shares(weights: [F32]) -> Bool {
+  (every weight in weights { 0.0 <= weight <= 1.0 })
+    and (sum_of(weights, weights.size) - 1.0).abs() <= 2e-7 + F64(weights.size) * 2e-15
+    and (weights.size != 1 or weights[0] == 1.0)
+}
+
+spec fn sum_of(weights: [F32], count: Int) -> F64 {
+  require count <= weights.size
+  decreases count
+
+  if count <= 0 { 0.0 } else { sum_of(weights, count - 1) + F64(weights[count - 1]) }
+}
+
+// How bright a cell is before it's scaled. The brightest is a crop's, with three channels of
+// 65,535.
+pub type Amount = F64 where 0.0 <= it <= 1e6
 
 // The size of the photo, in pixels. A blur has to fit inside it.
 pub data Frame { width: Int, height: Int }
@@ -14,26 +34,46 @@ pub type Length = F64 where it > 0.0, "must be above 0"
 pub fn Blur.width(self) -> Int { 2 * @reach_x + 1 }
 pub fn Blur.height(self) -> Int { 2 * @reach_y + 1 }
 
+pub fn Blur.is_point(self) -> Bool { @reach_x == 0 and @reach_y == 0 }
+
 // The share of a pixel's light that lands dx to the right of it and dy below it.
 pub fn Blur.weight(self, dx: Int, dy: Int) -> F32 {
+  claim 0.0 <= result <= 1.0
+
   if dx.abs() > @reach_x or dy.abs() > @reach_y { return 0.0 }
   @weights[(dy + @reach_y) * @width() + dx + @reach_x]
 }
 
-// Scales `light(dx, dy)` so that it adds up to 1. It's never negative, and not 0 everywhere.
-pub fn of_light(reach_x: Int, reach_y: Int, frame: Frame, light: fn(Int, Int) -> F64) -> Blur {
+// Scales `light(dx, dy)` so that it adds up to 1. It mustn't be 0 everywhere.
+pub fn of_light(reach_x: Int, reach_y: Int, frame: Frame, light: fn(Int, Int) -> Amount) -> Blur {
+  claim if succeeds { result.reach_x == reach_x and result.reach_y == reach_y }
+
   if reach_x > (frame.width - 1) / 2 or reach_y > (frame.height - 1) / 2 { fail TooLarge {} }
 
-  var amounts = List<F64>(), total = 0.0
+  var amounts = List<Amount>()
   for dy in -reach_y..=reach_y {
-    for dx in -reach_x..=reach_x {
-      amount = light(dx, dy)
-      amounts.push(amount)
-      total += amount
-    }
+    for dx in -reach_x..=reach_x { amounts.push(light(dx, dy)) }
   }
 
-  Blur { reach_x, reach_y, weights: amounts.map(amount => F32(amount / total)) }
+  Blur { reach_x, reach_y, weights: shares_of(amounts) }
+}
+
+fn shares_of(amounts: [Amount]) -> List<F32> {
+  claim result.size == amounts.size and are_shares(result)
+
+  var total = 0.0
+  for i, amount in amounts {
+    invariant identical(total, total_of(amounts, i))
+
+    total += amount
+  }
+
+  if not (total >= 1e-9) { panic("a blur has some light") }
+  weights = amounts.map(amount => F32(amount / total))
+  proof shares_add_up(amounts, weights, total, amounts.size)
+  proof whole_share(sum_of(weights, weights.size), total, weights.size)
+  prove if amounts.size == 1 { total == amounts[0] and total_of(amounts, 0) == 0.0 }
+  weights
 }
 
 // A straight shake, at an angle that runs counterclockwise from the horizontal.
@@ -59,6 +99,8 @@ pub fn streak(length: Length, degrees: F64, frame: Frame) -> Blur {
 
 // A missed focus.
 pub fn disk(diameter: Length, frame: Frame) -> Blur {
+  claim if diameter <= 1.0 and succeeds { result.is_point() }
+
   radius = diameter / 2.0
   reach = reach_of(radius)
   of_light(reach, reach, frame, (dx, dy) => coverage(F64(dx).hypot(F64(dy)), radius))

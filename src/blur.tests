@@ -47,6 +47,14 @@ test "a blur of one pixel or less is a single point" {
   expect streak(size, each(0.0, 17.0, 45.0, 90.0, 1e300), roomy) == point
 }
 
+test "a streak of one pixel or less is a single point at any angle" (
+  thousandths: u16,
+  degrees: i32,
+) {
+  length = F64(1000 - thousandths % 1000) / 1000.0
+  expect streak(length, F64(degrees) / 100.0, roomy) == disk(1.0, roomy)
+}
+
 test "a blur neither makes nor loses light" (tenths: u8, degrees: i16) {
   size = F64(Int(tenths) + 1) / 10.0
   shape = each(streak(size, F64(degrees), roomy), disk(size, roomy))

@@ -64,8 +64,7 @@ pub fn rounds(photo: Picture, shape: Blur, last: Int) -> List<Round> {
   var last_target = List.filled(light.size, F32(0)), found = List<Round>()
   for round in 0..=last {
     residual = List.filled_by(levels.size, i => {
-      F32(levels[i])
-        - box_sum(spread, (dx, dy) => light[places[i] + dy * stride + dx * channels])
+      F32(levels[i]) - box_sum(spread, (dx, dy) => light[places[i] + dy * stride + dx * channels])
     })
 
     samples = places.map(place => u16((light[place] + 0.5).to_int_clamped(0, photo.white)))
