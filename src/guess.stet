@@ -16,17 +16,16 @@ pub type Guess {
   problem: Problem,
   light: List<Light>,
   last_targets: List<F32>,
-  pub readonly corrections: Size = 0,
-  // Scratch space for each band.
-  windows: List<Window>,
-  seams: List<F32>,
-  squares: List<F32>,
+  corrections: Size = 0,
+  windows: List<Window>,  // one for each band
 }
+
+// What the first pass finds in each band: the residual in its seam, and its rows' squares. Each
+// round starts with a new one, so comparing a guess leaves no trace on it.
+data Findings { seams: List<F32>, squares: List<F32> }
 
 // Any number of bands gives the same results.
 pub fn Guess.new(photo: Picture, shape: Blur, bands: Int) -> Guess {
-  claim result.corrections == 0
-
   plane = Layout(photo, shape, bands)
   problem = Problem {
     photo,
@@ -39,8 +38,6 @@ pub fn Guess.new(photo: Picture, shape: Blur, bands: Int) -> Guess {
     light: List<Light>.filled(plane.plane_size(), F32(0)),
     last_targets: List.filled(plane.plane_size(), F32(0)),
     windows: List.filled(plane.bands(), Window(problem, shape)),
-    seams: List.filled(plane.bands() * plane.seam_size(), F32(0)),
-    squares: List.filled(plane.bands() * plane.band_rows * plane.strips(), F32(0)),
   }
 
   guess.draw_photo()
@@ -49,8 +46,6 @@ pub fn Guess.new(photo: Picture, shape: Blur, bands: Int) -> Guess {
 
 // The first guess is the photo itself, with its edges drawn out over the margins.
 fn Guess.draw_photo(edit self) {
-  claim @corrections == old @corrections
-
   (photo, plane) = (@problem.photo, @problem.layout)
   edit light = @light[..]
   parallel.each_index(plane.height + 2 * plane.margin_y, y => {
@@ -75,21 +70,14 @@ simd fn read_levels(bytes: [u8], edit light: [Light]) {
 
 // Blurs the guess and compares it with the photo. It returns the mismatch, which is the root mean
 // square of their difference.
-pub fn Guess.compare(edit self) -> F64 {
-  claim @corrections == old @corrections
-
-  @compare_bands(0)
-  @mismatch()
-}
+pub fn Guess.compare(self) -> F64 { @mismatch(@compare_bands(0).squares) }
 
 // Compares each band from its row `from` on, a seam's worth of rows at a time.
-fn Guess.compare_bands(edit self, from: Size) {
-  claim @corrections == old @corrections
-
+fn Guess.compare_bands(self, from: Size) -> Findings {
   (problem, plane, light) = (@problem, @problem.layout, @light[..])
-  edit seams = @seams[..]
-  edit squares = @squares[..]
   (seam_size, squares_size) = (plane.seam_size(), plane.band_rows * plane.strips())
+  var seams = List.filled(plane.bands() * seam_size, F32(0))
+  var squares = List.filled(plane.bands() * squares_size, F32(0))
   parallel.each_index(plane.bands(), band => {
     edit seam = seams.chunk(band, seam_size)
     edit found = squares.chunk(band, squares_size)
@@ -99,21 +87,21 @@ fn Guess.compare_bands(edit self, from: Size) {
       sweep.compare_rows(problem, light, first, edit residual, edit found[row * plane.strips()..])
     }
   })
+
+  Findings { seams, squares }
 }
 
 // Compares the guess and corrects it as it goes. It returns the mismatch from before the
 // correction.
 pub fn Guess.advance(edit self) -> F64 {
-  claim @corrections == old @corrections + 1
-
-  @compare_bands(@problem.layout.band_rows - @problem.layout.seam_rows)
+  var found = @compare_bands(@problem.layout.band_rows - @problem.layout.seam_rows)
 
   momentum = F32(@corrections) / F32(@corrections + 3)
-  (problem, plane, seams) = (@problem, @problem.layout, @seams[..])
+  (problem, plane, seams) = (@problem, @problem.layout, found.seams[..])
   edit windows = @windows[..]
   edit light = @light[..]
   edit last_targets = @last_targets[..]
-  edit squares = @squares[..]
+  edit squares = found.squares[..]
   (band_size, squares_size) = (plane.band_rows * plane.stride, plane.band_rows * plane.strips())
   parallel.each_index(windows.size, band => {
     windows[band].sweep(
@@ -128,12 +116,12 @@ pub fn Guess.advance(edit self) -> F64 {
   })
 
   @corrections += 1
-  @mismatch()
+  @mismatch(found.squares)
 }
 
-fn Guess.mismatch(self) -> F64 {
+fn Guess.mismatch(self, squares: [F32]) -> F64 {
   (plane, strips) = (@problem.layout, @problem.layout.strips())
-  totals = @squares[..plane.height * strips].chunks(summed_rows * strips).map(rows => {
+  totals = squares[..plane.height * strips].chunks(summed_rows * strips).map(rows => {
     var total = 0.0
     for strip in 0..strips {
       for i in strip..rows.size by strips { total += F64(rows[i]) }
@@ -143,23 +131,6 @@ fn Guess.mismatch(self) -> F64 {
   })
 
   (math.sum(totals) / F64(plane.row_size * plane.height)).sqrt()
-}
-
-// Takes back the last correction. That overwrote the guess, so it repeats all the earlier ones.
-pub fn Guess.go_back(edit self) {
-  require @corrections >= 1
-  claim @corrections == old @corrections - 1
-
-  earlier = @corrections - 1
-  @light.fill(0.0)
-  @last_targets.fill(0.0)
-  @corrections = 0
-  @draw_photo()
-  for round in 0..earlier {
-    invariant @corrections == round
-
-    _ = @advance()
-  }
 }
 
 // The part of the guess that's inside the frame, in the photo's format.

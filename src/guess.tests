@@ -107,16 +107,12 @@ test "it still agrees across bands of rows and strips of columns" {
 
 fn check_bits(photo: Picture, shape: Blur, bands: Int) {
   var guess = Guess(photo, shape, bands)
-  expected = plain.rounds(photo, shape, 2)
-  for round in expected {
+  for round in plain.rounds(photo, shape, 2) {
     expect light_of(guess) == round.light
     expect (copy guess).finish().samples() == round.samples
     expect guess.compare() == round.mismatch
     expect guess.advance() == round.mismatch
   }
-
-  guess.go_back()
-  expect light_of(guess) == expected[2].light
 }
 
 test "each round has the plain version's bits" (reach: (Reach, Reach), seed: u32) {

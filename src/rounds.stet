@@ -34,13 +34,21 @@ pub fn repair(
   claim result.last_round() <= max_rounds
   claim if result.ending == :hit_limit { result.last_round() == max_rounds }
 
-  // The harm: the saved guess is never one that was sharpened past the table's last round.
-  claim last Guess.finish(saved) returned _ and saved.corrections == result.last_round()
+  // The harm: the saved picture is never sharpened past the first guess that fits. It has the very
+  // pixels of the last round's guess, and each round's mismatch was measured on that round's guess.
+  claim guess_of(result.last_round(), photo, shape, cores) is some(saved)
+    and saved.finish() == result.picture
+  claim every round, mismatch in result.mismatches {
+    is_mismatch_of(guess_of(round, photo, shape, cores), mismatch)
+  }
 
   var current = Guess(photo, shape, cores)
   var mismatches = List<F64>()
   loop {
-    invariant current.corrections == mismatches.size
+    invariant identical(guess_of(mismatches.size, photo, shape, cores), some(current))
+    invariant every round, mismatch in mismatches {
+      is_mismatch_of(guess_of(round, photo, shape, cores), mismatch)
+    }
 
     // Comparing and correcting are faster together, but a correction is slow to take back. So a
     // round that looks like the last is compared by itself first.
@@ -49,7 +57,11 @@ pub fn repair(
     mismatch = if is_careful { current.compare() } else { current.advance() }
     mismatches.push(mismatch)
     if mismatch <= noise or is_limit {
-      if not is_careful { current.go_back() }
+      if not is_careful {
+        _ = take current  // The new guess's memory takes its place.
+        current = replay(mismatches.size - 1, photo, shape, cores)
+      }
+
       return Repair {
         picture: current.finish(),
         mismatches,
@@ -59,6 +71,44 @@ pub fn repair(
 
     if is_careful { _ = current.advance() }
   }
+}
+
+// A correction overwrites the guess, so the only way to take one back is to start again.
+fn replay(round: Size, photo: Picture, shape: Blur, cores: Cores) -> Guess {
+  claim identical(guess_of(round, photo, shape, cores), some(result))
+
+  var current = Guess(photo, shape, cores)
+  for done in 0..round {
+    invariant identical(guess_of(done, photo, shape, cores), some(current))
+
+    _ = current.advance()
+  }
+
+  current
+}
+
+// A round's guess is the photo, corrected that many times.
+spec fn guess_of(round: Int, photo: Picture, shape: Blur, cores: Cores) -> Guess? {
+  decreases round
+
+  if round <= 0 { return first_guess(photo, shape, cores) }
+  (try advanced(try guess_of(round - 1, photo, shape, cores))).0
+}
+
+// A guess is measured either by itself or as it's corrected.
+spec fn is_mismatch_of(guess: Guess?, mismatch: F64) -> Bool {
+  guess is some(measured)
+    and (identical(compared(measured), some(mismatch))
+      or (advanced(measured) is some((_, found)) and identical(found, mismatch)))
+}
+
+// These three let a claim name a call. To a proof, each is none if its call doesn't return.
+fn first_guess(photo: Picture, shape: Blur, cores: Cores) -> Guess? { Guess(photo, shape, cores) }
+fn compared(current: Guess) -> F64? { current.compare() }
+
+fn advanced(take current: Guess) -> (Guess, F64)? {
+  mismatch = current.advance()
+  (current, mismatch)
 }
 
 // Whether the next round fits if the mismatch falls a little faster than it just did. A wrong

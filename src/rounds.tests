@@ -1,5 +1,6 @@
 import random
 import ./blur
+import ./plain
 import ./scenes { distance_from_label, roomy, smeared_label }
 
 test "a smeared label comes out much nearer to the sharp one" {
@@ -52,6 +53,24 @@ test "a fit is the same whether or not it was forecast, and on any number of cor
   noise = limited.last_mismatch()
   expect may_fit_next(limited.mismatches[..round], noise) == is_forecast
   expect repair(photo, shape, noise, 100, each(1, 2, 7)) == Repair { ..limited, ending: :fits }
+}
+
+test "the saved picture and the table are the plain version's, up to its first fit" (seed: u32) {
+  set_time_limit(120s)
+  var rng = random.new(seed)
+  photo = scenes.picture(5 + rng.below(8), 5 + rng.below(8), (_, _, _) => rng.below(256))
+  shape = blur.streak(1.5 + 2.0 * rng.float(), 180.0 * rng.float(), roomy)
+  expected = plain.rounds(photo, shape, 6)
+  noise = expected[rng.below(7)].mismatch
+  fit = expected.find_where(round => round.mismatch <= noise) else panic("that round fits")
+  cores = 1 + rng.below(4)
+
+  repaired = repair(photo, shape, noise, 100, cores)
+  expect repaired.ending == :fits and repaired.picture.samples() == expected[fit].samples
+  expect repaired.mismatches == expected[..fit + 1].map(round => round.mismatch)
+
+  // Most of these fits are forecast, so also take the way back from one that isn't.
+  expect replay(fit, photo, shape, cores).finish() == repaired.picture
 }
 
 test "round 0 is the photo as it came" {
