@@ -1,6 +1,8 @@
 // The shape of a blur: where the light that belongs to one pixel lands.
 part proofs/blur
 
+import ./netpbm { Side }
+
 // A grid of weights. Its middle cell is the pixel itself, and y runs down.
 pub type Blur { pub readonly reach_x: Size, pub readonly reach_y: Size, weights: List<F32> }
   where weights.size == (2 * reach_x + 1) * (2 * reach_y + 1)
@@ -25,7 +27,7 @@ spec fn sum_of(weights: [F32], count: Int) -> F64 {
 pub type Amount = F64 where 0.0 <= it <= 1e6
 
 // The size of the photo, in pixels. A blur has to fit inside it.
-pub data Frame { width: Int, height: Int }
+pub data Frame { width: Side, height: Side }
 
 pub type TooLarge {}
 
@@ -34,19 +36,26 @@ pub type Length = F64 where it > 0.0, "must be above 0"
 pub fn Blur.width(self) -> Int { 2 * @reach_x + 1 }
 pub fn Blur.height(self) -> Int { 2 * @reach_y + 1 }
 
+pub spec fn Blur.fits(self, frame: Frame) -> Bool {
+  2 * @reach_x + 1 <= frame.width and 2 * @reach_y + 1 <= frame.height
+}
+
 pub fn Blur.is_point(self) -> Bool { @reach_x == 0 and @reach_y == 0 }
 
 // The share of a pixel's light that lands dx to the right of it and dy below it.
 pub fn Blur.weight(self, dx: Int, dy: Int) -> F32 {
   claim 0.0 <= result <= 1.0
+  claim result == 0.0 or (-@reach_x <= dx <= @reach_x and -@reach_y <= dy <= @reach_y)
 
-  if dx.abs() > @reach_x or dy.abs() > @reach_y { return 0.0 }
+  if not (-@reach_x <= dx <= @reach_x and -@reach_y <= dy <= @reach_y) { return 0.0 }
   @weights[(dy + @reach_y) * @width() + dx + @reach_x]
 }
 
 // Scales `light(dx, dy)` so that it adds up to 1. It mustn't be 0 everywhere.
 pub fn of_light(reach_x: Int, reach_y: Int, frame: Frame, light: fn(Int, Int) -> Amount) -> Blur {
-  claim if succeeds { result.reach_x == reach_x and result.reach_y == reach_y }
+  claim if succeeds {
+    result.reach_x == reach_x and result.reach_y == reach_y and result.fits(frame)
+  }
 
   if reach_x > (frame.width - 1) / 2 or reach_y > (frame.height - 1) / 2 { fail TooLarge {} }
 
@@ -78,6 +87,8 @@ fn shares_of(amounts: [Amount]) -> List<F32> {
 
 // A straight shake, at an angle that runs counterclockwise from the horizontal.
 pub fn streak(length: Length, degrees: F64, frame: Frame) -> Blur {
+  claim if succeeds { result.fits(frame) }
+
   angle = degrees.floor_mod(180.0).to_radians()
   (right, down) = (angle.cos(), -angle.sin())
   is_steep = down.abs() > right.abs()
@@ -99,6 +110,7 @@ pub fn streak(length: Length, degrees: F64, frame: Frame) -> Blur {
 
 // A missed focus.
 pub fn disk(diameter: Length, frame: Frame) -> Blur {
+  claim if succeeds { result.fits(frame) }
   claim if diameter <= 1.0 and succeeds { result.is_point() }
 
   radius = diameter / 2.0

@@ -8,6 +8,8 @@ pub type NoLight {}
 data Background { level: Int, grain: Int }
 
 pub fn shape(crop: Picture, frame: blur.Frame) -> Blur {
+  claim if succeeds { result.fits(frame) }
+
   samples = crop.samples()
   brightness = List.filled_by(crop.width * crop.height, i => {
     samples.chunk(i, crop.channels).sum(sample => Int(sample))

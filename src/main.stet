@@ -51,6 +51,10 @@ fn cropped_blur(path: Path, name: Str, frame: blur.Frame) -> Blur {
 }
 
 fn chosen_blur(options: Options, photo: Picture) -> Blur {
+  claim if succeeds {
+    result.fits(blur.Frame { width: photo.width, height: photo.height })
+  }
+
   frame = blur.Frame { width: photo.width, height: photo.height }
   match (options.streak, options.disk, options.point) {
     (some(length), _, _) => blur.streak(length, options.angle else 0.0, frame)

@@ -101,6 +101,7 @@ pub fn Picture.depth(self) -> Int { bytes_per_sample(@white) }
 
 pub fn Picture.row(self, y: Int) -> [u8] {
   require 0 <= y < @height
+  claim result.size == @width * @channels * @depth()
 
   @raster().chunk(y, @width * @channels * @depth())
 }
@@ -113,7 +114,7 @@ pub fn Picture.samples(self) -> List<u16> {
 
 // The same picture, with every sample at 0.
 pub fn Picture.blackened(self) -> Picture {
-  claim result.file.size == @file.size
+  claim result.file.size == @file.size and result == Picture { ..self, file: result.file }
   claim every i in 0..@file.size {
     result.file[i] == (if @start <= i < @end { 0 } else { @file[i] })
   }

@@ -2,7 +2,10 @@
 //
 // The method is least squares by gradient descent, with Nesterov's momentum and no negative light
 // (FISTA). A blur's weights add up to 1, so a whole step is always stable.
+must only panic explicitly
+
 import math
+import ./blur { Blur }
 import ./layout { Layout, strip }
 import ./netpbm { Picture }
 import ./sliding { Stencil, block, group, lanes, vectors }
@@ -15,7 +18,23 @@ const faintest: F32 = 1e-6
 pub type Light = F32 where it >= 0.0
 
 // What stays the same in every round.
-pub data Problem { photo: read Picture, layout: Layout, spread: Stencil }
+pub type Problem { pub readonly photo: read Picture, pub readonly layout: Layout, spread: Stencil }
+  claim @layout.row_size == @photo.width * @photo.channels and @layout.height == @photo.height
+  claim @photo.end - @photo.start == @layout.height * @layout.row_size * @photo.depth()
+  claim @spread.furthest <= @layout.furthest()
+
+pub fn Problem.new(photo: Picture, shape: Blur, bands: Int) -> Problem {
+  proved require layout.is_workable(photo, shape), bands >= 1
+  claim identical(result.photo, photo) and result.layout.is_for(photo, shape)
+
+  plane = Layout(photo, shape, bands)
+  proof mul_monotonic(shape.height() + group, 3 * plane.rows, plane.stride)
+  Problem {
+    photo,
+    layout: plane,
+    spread: Stencil(shape, :spread, photo.channels, plane.stride, plane.indents),
+  }
+}
 
 // The first pass blurs the guess and subtracts it from the photo, for the group at row y and the
 // blocks in `start..end`. `light` begins at row y, and `residual` at `start`, with rows that are
@@ -29,9 +48,16 @@ pub simd fn Problem.compare(
   edit residual: [F32],
   stride: Size,
 ) {
+  proved require y < @layout.height, start <= end, (end - start) % block == 0
+  proved require start == end
+    or (end <= @layout.residual_size() and @layout.furthest() + end <= light.size)
+  proved require start == end or (group - 1) * stride + end - start <= residual.size
+
   (raster, depth) = (@photo.raster(), @photo.depth())
   (row_size, is_whole_group) = (@layout.row_size, y + group <= @layout.height)
   (indents, max_indent) = (@layout.indents, @layout.max_indent)
+  proof mul_monotonic(y, @layout.height, row_size)
+  proof mul_monotonic(min(y + group, @layout.height), @layout.height, row_size)
   for at in start..end by block {
     for row in 0..group {
       for i in 0..block by block / 3 { raster.prefetch(((y + row) * row_size + at + i) * depth) }
@@ -61,6 +87,7 @@ pub simd fn Problem.compare(
 
 inline fn subtract(bytes: [u8], depth: Int, blurred: sliding.Sums, edit residual: [F32]) {
   require residual.size == block
+  proved require 1 <= depth <= 2, bytes.size >= depth * block
 
   var misses = blurred
   if depth == 1 {
@@ -82,6 +109,8 @@ inline fn subtract(bytes: [u8], depth: Int, blurred: sliding.Sums, edit residual
 
 // Turns the blurred guess in `row`, which begins at the photo's column `left`, into the residual.
 simd fn Problem.subtract_at_edge(self, y: Size, left: Int, edit row: [F32]) {
+  proved require -(1 << 48) <= left <= 1 << 48
+
   x = max(left, 0)
   count = min(left + row.size, @layout.row_size) - x
   if y >= @layout.height or count <= 0 {
@@ -110,6 +139,11 @@ pub simd fn Problem.measure(
   start: Size,
   edit squares: [F32],
 ) {
+  proved require y < @layout.height, squares.size >= group * @layout.strips()
+  proved require start >= @layout.row_size
+    or residual.size
+      >= (group - 1) * stride + @layout.max_indent + min(strip, @layout.row_size - start)
+
   if start >= @layout.row_size { return }
   for row in 0..min(group, @layout.height - y) {
     misses = residual[row * stride + @layout.indents[row]..][..min(strip, @layout.row_size - start)]
@@ -129,6 +163,9 @@ pub simd fn correct(
   stride: Size,
   count: Size,
 ) {
+  proved require gather.furthest + count.round_up(block) <= residual.size
+  proved require (group - 1) * stride + count <= min(light.size, last_targets.size)
+
   var partial = [[F32(0); block]; group]
   for at in 0..count by block {
     for row in 0..group {

@@ -1,6 +1,7 @@
 // Decides when to stop. Past the first round that fits, all that's left to fit is the noise.
 import ./blur { Blur }
 import ./guess { Guess }
+import ./layout
 import ./netpbm { Picture }
 
 // A standard deviation, in the photo's own levels.
@@ -26,6 +27,12 @@ pub fn repair(
   max_rounds: Size,
   cores: Cores = 1,
 ) -> Repair {
+  require photo.file.size <= layout.max_file_size
+  proved require shape.fits(blur.Frame { width: photo.width, height: photo.height })
+
+  // No index is out of range and no size overflows, whatever the sizes and the number of cores.
+  claim never panics
+
   // It stops at the first round that fits, and only then says that it fits.
   claim every round in 0..result.last_round() { not (result.mismatches[round] <= noise) }
   claim (result.ending == :fits) == (result.last_mismatch() <= noise)
@@ -45,6 +52,7 @@ pub fn repair(
   var current = Guess(photo, shape, cores)
   var mismatches = List<F64>()
   loop {
+    invariant current.corrections == mismatches.size and mismatches.size <= max_rounds
     invariant identical(guess_of(mismatches.size, photo, shape, cores), some(current))
     invariant every round, mismatch in mismatches {
       is_mismatch_of(guess_of(round, photo, shape, cores), mismatch)
@@ -75,10 +83,12 @@ pub fn repair(
 
 // A correction overwrites the guess, so the only way to take one back is to start again.
 fn replay(round: Size, photo: Picture, shape: Blur, cores: Cores) -> Guess {
+  proved require layout.is_workable(photo, shape)
   claim identical(guess_of(round, photo, shape, cores), some(result))
 
   var current = Guess(photo, shape, cores)
   for done in 0..round {
+    invariant current.corrections == done
     invariant identical(guess_of(done, photo, shape, cores), some(current))
 
     _ = current.advance()
@@ -89,6 +99,7 @@ fn replay(round: Size, photo: Picture, shape: Blur, cores: Cores) -> Guess {
 
 // A round's guess is the photo, corrected that many times.
 spec fn guess_of(round: Int, photo: Picture, shape: Blur, cores: Cores) -> Guess? {
+  require layout.is_workable(photo, shape)
   decreases round
 
   if round <= 0 { return first_guess(photo, shape, cores) }
@@ -103,7 +114,12 @@ spec fn is_mismatch_of(guess: Guess?, mismatch: F64) -> Bool {
 }
 
 // These three let a claim name a call. To a proof, each is none if its call doesn't return.
-fn first_guess(photo: Picture, shape: Blur, cores: Cores) -> Guess? { Guess(photo, shape, cores) }
+fn first_guess(photo: Picture, shape: Blur, cores: Cores) -> Guess? {
+  proved require layout.is_workable(photo, shape)
+
+  Guess(photo, shape, cores)
+}
+
 fn compared(current: Guess) -> F64? { current.compare() }
 
 fn advanced(take current: Guess) -> (Guess, F64)? {

@@ -1,7 +1,12 @@
 // The hot loop, which slides a blur over a plane of floats.
 //
 // A plane keeps a pixel's channels side by side, so color only changes the taps' offsets.
+must only panic explicitly
+
+part proofs/sliding
+
 import ./blur { Blur }
+import ./netpbm { Channels }
 
 // A block is four rows of six 16-float vectors, which takes 24 of AVX-512's 32 registers. Loads are
 // the bottleneck, and with four rows each load feeds up to four sums.
@@ -29,8 +34,15 @@ const lookahead = 5
 
 // The cells of a blur that have light, so that a thin streak doesn't pay for its whole box.
 // `furthest` lets a block check all of its taps' bounds at once.
-pub type Stencil { taps: List<Tap>, furthest: Size }
+pub type Stencil { taps: List<Tap>, pub readonly furthest: Size }
   where every tap in taps { tap.offset <= furthest }
+  claim @furthest == 0 or any tap in @taps { tap.offset == @furthest }
+  claim every tap in @taps { tap.upcoming <= 3 << 54 }
+
+// In a source whose rows are `stride` apart, no tap is to the right of this column.
+pub spec fn Stencil.stays_left_of(self, column: Int, stride: Int) -> Bool {
+  stride > 0 and every tap in @taps { tap.offset % stride <= column }
+}
 
 // `spread` sends light where the blur does. `gather` collects it from there, as the mirror image.
 pub type Direction = spread | gather
@@ -38,11 +50,18 @@ pub type Direction = spread | gather
 // How far each row of a group is indented in its plane, in floats.
 pub type Indents = [Size; group]
 
-pub fn deepest(indents: Indents) -> Size { indents.max() else 0 }
+pub fn deepest(indents: Indents) -> Size {
+  claim every row in 0..group { indents[row] <= result }
+  claim any row in 0..group { indents[row] == result }
+
+  indents.max() else 0
+}
 
 // Sums only share a load where their blurs overlap, which for a slanted streak is hardly anywhere.
 // These indents shear a block, so that its rows follow the streak.
-pub fn indents_for(shape: Blur, channels: Size) -> Indents {
+pub fn indents_for(shape: Blur, channels: Channels) -> Indents {
+  claim every row in 0..group { result[row] <= 2 * block and result[row] % channels == 0 }
+
   var drifts = [0; group]
   for down in 1..group { drifts[down] = drift(shape, down) }
   rightmost = drifts.max() else 0
@@ -56,12 +75,19 @@ const max_drift = 32
 
 // How far to the right a copy of the blur that's `down` rows lower overlaps it the most.
 fn drift(shape: Blur, down: Int) -> Int {
+  proved require 0 <= down < group
+  claim -max_drift <= result <= max_drift
+
   var best = 0, most = 0
   for distance in 0..=min(2 * shape.reach_x, max_drift) {
     for right in [distance, -distance] {
       var shared = 0
-      for dy in -shape.reach_y..=shape.reach_y - down {
-        for dx in -shape.reach_x..=shape.reach_x {
+      for dy in -shape.reach_y..shape.reach_y + 1 - down {
+        invariant 0 <= shared <= (dy + shape.reach_y) * shape.width()
+
+        for dx in -shape.reach_x..shape.reach_x + 1 {
+          invariant 0 <= shared <= (dy + shape.reach_y) * shape.width() + dx + shape.reach_x
+
           shared += Int(shape.weight(dx, dy) > 0.0 and shape.weight(dx + right, dy + down) > 0.0)
         }
       }
@@ -77,12 +103,22 @@ fn drift(shape: Blur, down: Int) -> Int {
 pub fn Stencil.new(
   shape: Blur,
   direction: Direction,
-  channels: Size,
+  channels: Channels,
   stride: Size,
   indents: Indents,
   top: Size = 0,
   left: Size = 0,
 ) -> Stencil {
+  spec last_row = top + 2 * shape.reach_y + group - 1
+  spec last_column = left + deepest(indents) + 2 * shape.reach_x * channels
+  proved require every row in 0..group { indents[row] % channels == 0 }
+  proved require deepest(indents) <= stride, last_column <= 1 << 48
+  proved require stride >= 1, (top + shape.height() + group) * stride <= 1 << 52
+  claim result.furthest <= last_row * stride + last_column
+  claim if left >= deepest(indents) and last_column < stride {
+    result.stays_left_of(last_column, stride)
+  }
+
   sign = match direction {
     :spread => -1
     :gather => 1
@@ -90,17 +126,33 @@ pub fn Stencil.new(
 
   var taps = List<Tap>(), row_ends = List<Size>()
   for y in 0..shape.height() + group - 1 {
+    invariant taps.size == 0 or row_ends.size > 0
+    invariant every end in row_ends { end <= 1 << 53 }
+    invariant every tap in taps {
+      is_placed(tap, last_row, last_column, stride, left >= deepest(indents))
+    }
+
     first = taps.size
     start = (top + y) * stride + indents[(top + y) % group] + left
     for x in -deepest(indents)..shape.width() * channels by channels {
+      invariant x % channels == 0 and taps.size >= first
+      invariant every tap in taps {
+        is_placed(tap, last_row, last_column, stride, left >= deepest(indents))
+      }
+
       var lit: u32 = 0, weights = [F32(0); group]
       for row in 0..group {
+        invariant lit == 0 or top + y > 0 or x + indents[0] >= 0
+
         (dx, dy) = ((x + indents[row]) / channels - shape.reach_x, y - row - shape.reach_y)
         weights[row] = shape.weight(sign * dx, sign * dy)
         if weights[row] > 0.0 { lit |= u32(1) << row }
       }
 
       if lit != 0 {
+        prove x <= 2 * shape.reach_x * channels
+        proof mul_monotonic(top + y, last_row, stride)
+        proof remainder_in_row(top + y, stride, indents[(top + y) % group] + left + x)
         taps.push(Tap { offset: start + x, lit, weights, is_first: taps.size == first })
       }
     }
@@ -109,21 +161,51 @@ pub fn Stencil.new(
     if taps.size > first { row_ends.push(taps[taps.size - 1].offset + lanes - 1) }
   }
 
+  spec placed = taps
   var later = lookahead
-  for edit tap in taps {
-    if not tap.is_first { continue }
-    tap.upcoming = later / row_ends.size * block + row_ends[later % row_ends.size]
+  for i in 0..taps.size {
+    invariant 0 <= later <= lookahead + i
+    invariant taps.size == placed.size
+    invariant every k in 0..taps.size {
+      taps[k].offset == placed[k].offset and taps[k].upcoming <= 3 << 54
+    }
+
+    if not taps[i].is_first { continue }
+    taps[i].upcoming = later / row_ends.size * block + row_ends[later % row_ends.size]
     later += 1
   }
 
   Stencil { taps, furthest: taps.map(tap => tap.offset).max() else 0 }
 }
 
-// Moves the stencil on by `distance` floats, in a source of `size` floats whose end joins its
-// start.
-pub fn Stencil.turn(edit self, distance: Size, size: Size) {
+spec fn is_placed(tap: Tap, row: Int, column: Int, stride: Int, is_clear_of_left: Bool) -> Bool {
+  stride > 0
+    and tap.offset <= row * stride + column
+    and tap.upcoming <= 3 << 54
+    and (if is_clear_of_left and column < stride { tap.offset % stride <= column })
+}
+
+// Moves the stencil down by a group, in a source of `rows` rows whose end joins its start.
+pub fn Stencil.turn(edit self, rows: Size, stride: Size) {
+  proved require group <= rows, stride >= 1, @furthest < rows * stride <= 1 << 52
+  claim @furthest < rows * stride
+  claim every column: Int {
+    if (old self).stays_left_of(column, stride) { @stays_left_of(column, stride) }
+  }
+
+  (distance, size) = (group * stride, rows * stride)
   var furthest: Size = 0
   for i in 0..@taps.size {
+    invariant @taps.size == (old @taps).size and furthest < size
+    invariant every k in 0..@taps.size { @taps[k].upcoming <= 3 << 54 }
+    invariant every k in i..@taps.size { @taps[k].offset == (old @taps)[k].offset }
+    invariant every k in 0..i {
+      @taps[k].offset <= furthest and @taps[k].offset % stride == (old @taps)[k].offset % stride
+    }
+
+    invariant furthest == 0 or any k in 0..i { @taps[k].offset == furthest }
+
+    proof turning_keeps_column(@taps[i].offset, rows, stride)
     @taps[i].offset = wrapped(@taps[i].offset + distance, size)
     @taps[i].upcoming = wrapped(@taps[i].upcoming + distance, size)
     furthest = max(furthest, @taps[i].offset)

@@ -3,8 +3,12 @@
 // A pixel is corrected from the residual above it and to its left, which is also all of the
 // residual that it's blurred into. So once the first pass has gone by, the pixel can be corrected
 // in place, and only the last few rows and columns of the residual have to be kept.
+must only panic explicitly
+
+part proofs/sweep
+
 import ./blur { Blur }
-import ./layout { strip }
+import ./layout { Layout, strip }
 import ./passes { Light, Problem }
 import ./sliding { Stencil, block, group, lanes }
 
@@ -20,15 +24,33 @@ pub type Window {
   gather: Stencil,
   // The history and the lead, which the next strip needs again, for each row of the band.
   carried: List<F32>,
+  pub readonly plane: ProofOnly<Layout>,  // the one that it was made for
 }
+  claim 0 <= @history - (2 * @plane.margin_x + @plane.max_indent) < lanes
+  claim 0
+    <= @stride - (@history + min(strip, @plane.stride.round_up(block)) + @plane.lead())
+    < 2 * lanes
+  claim @rows == (2 * @plane.margin_y).round_up(group) + group
+  claim @ring.size == @rows * @stride and @newest + group * @stride <= @ring.size
+  claim @newest % (group * @stride) == 0
+  claim @gather.furthest < @ring.size
+    and @gather.stays_left_of(@history + @plane.max_indent, @stride)
+  claim @plane.stride <= strip or @carried.size == @plane.band_rows * (@history + @plane.lead())
 
 pub fn Window.new(problem: Problem, shape: Blur) -> Window {
+  proved require problem.layout.is_for(problem.photo, shape)
+  claim identical(result.plane, problem.layout)
+
   plane = problem.layout
   history = (2 * plane.margin_x + plane.max_indent).round_up(lanes)
   stride = layout.stride_for(history + min(strip, plane.stride.round_up(block)) + plane.lead())
   rows = (2 * plane.margin_y).round_up(group) + group
   (top, left) = (rows - group - 2 * plane.margin_y, history - 2 * plane.margin_x)
   carried_rows = if plane.stride > strip { plane.band_rows } else { 0 }
+  prove stride <= 2 * plane.stride + 5 * block
+  proof product_grows(rows + group, stride, 3 * plane.rows, 2 * plane.stride + 5 * block)
+  proof product_grows(carried_rows, history + plane.lead(), plane.rows, plane.stride + 3 * block)
+  proof sliding.remainder_in_row(rows / group - 1, group * stride, 0)
   Window {
     history,
     stride,
@@ -37,21 +59,29 @@ pub fn Window.new(problem: Problem, shape: Blur) -> Window {
     newest: (rows - group) * stride,
     gather: Stencil(shape, :gather, problem.photo.channels, stride, plane.indents, top, left),
     carried: List.filled(carried_rows * (history + plane.lead()), F32(0)),
+    plane: proof_only(plane),
   }
 }
 
 fn Window.drop_oldest(edit self) {
+  proof next_group(@newest, @rows, @stride)
   @newest = (@newest + group * @stride) % @ring.size
-  @gather.turn(group * @stride, @ring.size)
+  @gather.turn(@rows, @stride)
 }
 
 // Takes the group at row y from the seams, or as zeros if it's outside the photo.
-fn Window.load(edit self, plane: layout.Layout, seams: [F32], y: Int, start: Size) {
+fn Window.load(edit self, plane: Layout, seams: [F32], y: Int, start: Size) {
+  proved require identical(@plane, plane), seams.size == plane.bands() * plane.seam_size()
+  proved require y % group == 0, start % strip == 0, start < plane.stride
+  proved require y < 0
+    or y >= plane.height
+    or y % plane.band_rows >= plane.band_rows - plane.seam_rows
+
   edit rows = @ring[@newest..][..group * @stride]
   rows.fill(0.0)
   if y < 0 or y >= plane.height { return }
 
-  seam = seams[plane.seam_start(y) else panic("this row is in a seam")..]
+  seam = seams[plane.seam_start(y) else never..]
   left = start - @history
   (from, to) = (max(left, 0), min(start + strip + plane.lead(), plane.residual_size()))
   if from >= to { return }
@@ -71,7 +101,14 @@ fn Window.compare(
   start: Size,
   edit squares: [F32],
 ) {
+  proved require identical(@plane, problem.layout), y < @plane.height, y % group == 0
+  proved require start % strip == 0, start < @plane.stride, squares.size >= group * @plane.strips()
+  proved require @plane.furthest() + @plane.residual_size() <= light.size
+
   (plane, history, stride) = (problem.layout, @history, @stride)
+  proof layout.groups_divide_bands(y, plane.band_rows)
+  proof mul_monotonic(y % plane.band_rows + group, plane.band_rows, history + plane.lead())
+  proof product_grows(plane.band_rows, history + plane.lead(), plane.rows, plane.stride + 3 * block)
   edit rows = @ring[@newest..][..group * stride]
   (from, to) = plane.new_columns(start)
   problem.compare(light, y, from, to, edit rows[history + from - start..], stride)
@@ -106,10 +143,21 @@ pub fn Window.sweep(
   edit last_targets: [F32],
   edit squares: [F32],
 ) {
+  proved require identical(@plane, problem.layout),
+    first < @plane.rows,
+    first % @plane.band_rows == 0
+  proved require seams.size == @plane.bands() * @plane.seam_size()
+  proved require light.size
+    == min(@plane.band_rows * @plane.stride, @plane.plane_size() - first * @plane.stride)
+  proved require last_targets.size == light.size, squares.size == @plane.band_rows * @plane.strips()
+
   plane = problem.layout
+  proof first_is_whole(first, plane.band_rows)
   for start in 0..plane.stride by strip {
     for y in first - (@rows - group)..min(first + plane.band_rows, plane.rows) by group {
       @drop_oldest()
+      proof row_in_band(plane, first, y)
+      proof sliding.has_room(@gather, @rows, @stride, @history + plane.max_indent)
       top = (y - first) * plane.stride
       if y < first or y >= plane.height or plane.seam_start(y) is not none {
         @load(plane, seams, y, start)
@@ -141,10 +189,18 @@ pub fn compare_rows(
   edit residual: [F32],
   edit squares: [F32],
 ) {
+  spec count = residual.size / problem.layout.residual_size()
+  proved require first % group == 0, first <= 1 << 48, count % group == 0
+  proved require light.size == problem.layout.plane_size(),
+    squares.size >= count * problem.layout.strips()
+
   plane = problem.layout
   stride = plane.residual_size()
   for start in 0..stride by strip {
     for y in first..min(first + residual.size / stride, plane.height) by group {
+      proof mul_monotonic(y - first + group, count, stride)
+      proof mul_monotonic(y - first + group, count, plane.strips())
+      proof mul_monotonic(y + 2 * plane.margin_y, plane.rows, plane.stride)
       edit rows = residual[(y - first) * stride..]
       (from, to) = plane.new_columns(start)
       problem.compare(light[y * plane.stride..], y, from, to, edit rows[from..], stride)
