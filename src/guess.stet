@@ -1,6 +1,8 @@
 // The current guess at the sharp picture, and the rounds that improve it, on all cores.
 must only panic explicitly
 
+part proofs/guess
+
 import math
 import parallel
 import ./blur { Blur }
@@ -29,41 +31,86 @@ pub type Guess {
 // round starts with a new one, so comparing a guess leaves no trace on it.
 data Findings { seams: List<F32>, squares: List<F32> }
 
+pub spec fn Guess.is_of(self, photo: Picture) -> Bool { identical(@problem.photo, photo) }
+
+// The guess at the photo's sample i.
+pub spec fn Guess.pixel(self, i: Int) -> F32 {
+  if i < 0 { 0.0 } else { @light.get(@problem.layout.place(i)) else 0.0 }
+}
+
 // Any number of bands gives the same results.
 pub fn Guess.new(photo: Picture, shape: Blur, bands: Int) -> Guess {
   proved require layout.is_workable(photo, shape), bands >= 1
-  claim result.corrections == 0
+  claim result.corrections == 0 and result.is_of(photo)
+
+  // Every sample is read exactly.
+  claim every i in 0..photo.count() { identical(result.pixel(i), F32(photo.level(i))) }
 
   problem = Problem(photo, shape, bands)
   plane = problem.layout
-  var guess = Guess {
+  Guess {
     problem,
-    light: List<Light>.filled(plane.plane_size(), F32(0)),
+    light: draw_photo(problem),
     last_targets: List.filled(plane.plane_size(), F32(0)),
     windows: List.filled(plane.bands(), Window(problem, shape)),
   }
-
-  guess.draw_photo()
-  guess
 }
 
 // The first guess is the photo itself, with its edges drawn out over the margins.
-fn Guess.draw_photo(edit self) {
-  (photo, plane) = (@problem.photo, @problem.layout)
-  edit light = @light[..]
+fn draw_photo(problem: Problem) -> List<Light> {
+  claim result.size == problem.layout.plane_size()
+  claim problem.is_drawn(result, problem.photo.count())
+
+  (photo, plane) = (problem.photo, problem.layout)
+  var light = List<Light>.filled(plane.plane_size(), F32(0))
   parallel.each_index(plane.height + 2 * plane.margin_y, y => {
+    invariant light.size == plane.plane_size()
+    invariant problem.is_drawn(light, (y - plane.margin_y) * plane.row_size)
+
     proof mul_monotonic(y + 1, plane.rows, plane.stride)
+    spec earlier = light
     edit row =
       light.chunk(y, plane.stride)[plane.indent(y)..][..plane.row_size + 2 * plane.margin_x]
-    (left, right) = (plane.margin_x, plane.margin_x + plane.row_size)
-    read_levels(photo.row((y - plane.margin_y).clamp(0, plane.height - 1)), edit row[left..right])
-    for i in reverse 0..left { row[i] = row[i + photo.channels] }
-    for i in right..row.size { row[i] = row[i - photo.channels] }
+    draw_row(photo, (y - plane.margin_y).clamp(0, plane.height - 1), plane.margin_x, edit row)
+    proof passes.one_more_row(problem, earlier, light, y - plane.margin_y)
   })
+
+  proof mul_monotonic(plane.height, plane.height + plane.margin_y, plane.row_size)
+  light
+}
+
+fn draw_row(photo: Picture, y: Size, margin: Size, edit row: [Light]) {
+  spec row_size = photo.width * photo.channels
+  proved require y < photo.height, row.size == row_size + 2 * margin
+  claim (y + 1) * row_size <= photo.count()
+  claim every x in 0..row_size {
+    identical(row[margin + x], F32(photo.level(y * row_size + x)))
+  }
+
+  right = row.size - margin
+  read_levels(photo.row(y), edit row[margin..right])
+  spec drawn = row
+  for i in reverse 0..margin {
+    invariant every x in margin..right { identical(row[x], drawn[x]) }
+
+    row[i] = row[i + photo.channels]
+  }
+
+  for i in right..row.size {
+    invariant every x in margin..right { identical(row[x], drawn[x]) }
+
+    row[i] = row[i - photo.channels]
+  }
 }
 
 simd fn read_levels(bytes: [u8], edit light: [Light]) {
   require bytes.size == light.size or bytes.size == 2 * light.size
+  claim every i in 0..light.size {
+    identical(
+      light[i],
+      F32(netpbm.level_in(bytes, if bytes.size == light.size { 1 } else { 2 }, i)),
+    )
+  }
 
   if bytes.size == light.size {
     for i in 0..light.size { light[i] = light_of_level(bytes[i]) }
@@ -73,7 +120,7 @@ simd fn read_levels(bytes: [u8], edit light: [Light]) {
 }
 
 inline fn light_of_level(level: u16) -> F32 {
-  claim result >= 0.0
+  claim result >= 0.0 and identical(result, F32(level))
 
   F32(level)
 }
@@ -166,24 +213,71 @@ fn Guess.mismatch(self, squares: [F32]) -> F64 {
 
 // The part of the guess that's inside the frame, in the photo's format.
 pub fn Guess.finish(take self) -> Picture {
+  // Each sample is its own pixel of the guess, rounded, and the rest of the file is the photo's.
+  claim result.is_framed_like(@problem.photo)
+  claim every i in 0..result.count() { result.level(i) == rounded(@pixel(i), result.white) }
+
   _ = take @last_targets  // The picture's memory takes its place.
-  (photo, plane, light) = (@problem.photo, @problem.layout, @light[..])
+  photo = @problem.photo
   var picture = photo.blackened()
-  edit raster = picture.file[photo.start..photo.end]
+  write_raster(@problem, @light, edit picture.file[photo.start..photo.end])
+  picture
+}
+
+fn write_raster(problem: Problem, light: [Light], edit raster: [u8]) {
+  proved require light.size == problem.layout.plane_size()
+  proved require raster.size == problem.photo.end - problem.photo.start
+  claim is_written(problem, light, raster, problem.photo.count())
+
+  (photo, plane) = (problem.photo, problem.layout)
   size = plane.row_size * photo.depth()
+  prove photo.count() == plane.height * plane.row_size
   parallel.each_index(plane.height, y => {
+    invariant is_written(problem, light, raster, y * plane.row_size)
+
+    spec earlier = raster
     proof mul_monotonic(y + plane.margin_y + 1, plane.rows, plane.stride)
     proof mul_monotonic(y + 1, plane.height, size)
     row = light[plane.row_start(y + plane.margin_y) + plane.margin_x..][..plane.row_size]
     write_levels(row, photo.white, edit raster.chunk(y, size))
+    prove every i in 0..(y + 1) * plane.row_size {
+      is_sample_written(problem, light, raster, i)
+    } by {
+      layout.place_in_rows(plane, i, y)
+      if i < y * plane.row_size {
+        prove is_sample_written(problem, light, earlier, i)
+        prove photo.depth() * (i + 1) <= y * size
+      } else {
+        x = i - y * plane.row_size
+        prove netpbm.level_in(raster, photo.depth(), i)
+          == netpbm.level_in(raster[y * size..(y + 1) * size], photo.depth(), x)
+        prove identical(row[x], light[plane.place(i)])
+      }
+    }
   })
-
-  picture
 }
+
+spec fn is_written(problem: Problem, light: [F32], raster: [u8], count: Int) -> Bool {
+  every i in 0..count { is_sample_written(problem, light, raster, i) }
+}
+
+spec fn is_sample_written(problem: Problem, light: [F32], raster: [u8], i: Int) -> Bool {
+  (photo, plane) = (problem.photo, problem.layout)
+  i >= 0
+    and photo.depth() * (i + 1) <= raster.size
+    and 0 <= plane.place(i) < light.size
+    and netpbm.level_in(raster, photo.depth(), i) == rounded(light[plane.place(i)], photo.white)
+}
+
+// The nearest level, up to white.
+pub spec fn rounded(light: F32, white: u16) -> Int { (light + 0.5).to_int_clamped(0, white) }
 
 // Rounds to whole levels. A highlight may really be brighter than white, so it's only cut off here.
 simd fn write_levels(light: [Light], white: u16, edit bytes: [u8]) {
   require bytes.size == light.size * netpbm.bytes_per_sample(white)
+  claim every i in 0..light.size {
+    netpbm.level_in(bytes, netpbm.bytes_per_sample(white), i) == rounded(light[i], white)
+  }
 
   if white <= 255 {
     for i in 0..light.size { bytes[i] = u8((light[i] + 0.5).to_int_clamped(0, white)) }

@@ -128,6 +128,14 @@ pub fn Layout.row_start(self, y: Size) -> Int {
   y * @stride + @indent(y)
 }
 
+// Where the photo's sample i is in the guess.
+pub spec fn Layout.place(self, i: Int) -> Int {
+  require i >= 0
+
+  y = i / @row_size + @margin_y
+  y * @stride + @indents[y % group] + @margin_x + i % @row_size
+}
+
 // How many strips cover the photo.
 pub fn Layout.strips(self) -> Int { @row_size.ceil_div(strip) }
 

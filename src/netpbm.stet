@@ -56,7 +56,7 @@ pub fn bytes_per_sample(white: u16) -> Int {
 
 pub fn decode(take bytes: [u8]) -> Picture {
   // Nothing is lost in reading.
-  claim if succeeds { result.file == bytes }
+  claim if succeeds { result.file == bytes and result.is_within_white() }
 
   channels: Channels = match bytes {
     ['P', '5', ..] => 1
@@ -82,6 +82,9 @@ pub fn decode(take bytes: [u8]) -> Picture {
 }
 
 simd fn is_above_white(raster: [u8], white: u16) -> Bool {
+  spec depth = bytes_per_sample(white)
+  claim result or every i in 0..raster.size / depth { level_in(raster, depth, i) <= white }
+
   if white == 255 or white == 65535 { return false }
 
   var brightest: u16 = 0
@@ -94,19 +97,59 @@ simd fn is_above_white(raster: [u8], white: u16) -> Bool {
   brightest > white
 }
 
-// The samples' bytes. A sample of two bytes has its high one first.
+// Sample i of some bytes. A sample of two bytes has its high one first.
+pub spec fn level_in(bytes: [u8], depth: Int, i: Int) -> u16 {
+  require 1 <= depth <= 2, 0 <= i, depth * (i + 1) <= bytes.size
+
+  if depth == 1 { u16(bytes[i]) } else { u16(256 * Int(bytes[2 * i]) + Int(bytes[2 * i + 1])) }
+}
+
+pub spec fn Picture.count(self) -> Int { (@end - @start) / @depth() }
+
+pub spec fn Picture.level(self, i: Int) -> u16 {
+  require 0 <= i < @count()
+
+  level_in(@file[@start..@end], @depth(), i)
+}
+
+pub spec fn Picture.is_within_white(self) -> Bool {
+  every i in 0..@count() { @level(i) <= @white }
+}
+
+// The two differ in nothing but their samples.
+pub spec fn Picture.is_framed_like(self, other: Picture) -> Bool {
+  (@width, @height, @channels, @white) == (other.width, other.height, other.channels, other.white)
+    and (@start, @end, @file.size) == (other.start, other.end, other.file.size)
+    and every i in 0..@file.size { @start <= i < @end or @file[i] == other.file[i] }
+}
+
+// There's only one way to write a sample, so the same samples make the same file.
+pub proof fn same_levels_same_file(a: Picture, b: Picture) {
+  require a.is_framed_like(b), every i in 0..a.count() { a.level(i) == b.level(i) }
+  claim a == b
+
+  prove every at in a.start..a.end { a.file[at] == b.file[at] } by {
+    prove a.level((at - a.start) / a.depth()) == b.level((at - a.start) / a.depth())
+  }
+}
+
+// The samples' bytes.
 pub fn Picture.raster(self) -> [u8] { @file[@start..@end] }
 
 pub fn Picture.depth(self) -> Int { bytes_per_sample(@white) }
 
 pub fn Picture.row(self, y: Int) -> [u8] {
   require 0 <= y < @height
-  claim result.size == @width * @channels * @depth()
+  spec row_size = @width * @channels
+  claim result.size == row_size * @depth() and (y + 1) * row_size <= @count()
+  claim every x in 0..row_size { level_in(result, @depth(), x) == @level(y * row_size + x) }
 
   @raster().chunk(y, @width * @channels * @depth())
 }
 
 pub fn Picture.samples(self) -> List<u16> {
+  claim result.size == @count() and every i, sample in result { sample == @level(i) }
+
   raster = @raster()
   if @depth() == 1 { return raster.map(byte => u16(byte)) }
   List.filled_by(raster.size / 2, i => raster.load_be16(2 * i))
@@ -114,7 +157,7 @@ pub fn Picture.samples(self) -> List<u16> {
 
 // The same picture, with every sample at 0.
 pub fn Picture.blackened(self) -> Picture {
-  claim result.file.size == @file.size and result == Picture { ..self, file: result.file }
+  claim result.is_framed_like(self)
   claim every i in 0..@file.size {
     result.file[i] == (if @start <= i < @end { 0 } else { @file[i] })
   }

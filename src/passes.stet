@@ -4,6 +4,8 @@
 // (FISTA). A blur's weights add up to 1, so a whole step is always stable.
 must only panic explicitly
 
+part proofs/passes
+
 import math
 import ./blur { Blur }
 import ./layout { Layout, strip }
@@ -33,6 +35,13 @@ pub fn Problem.new(photo: Picture, shape: Blur, bands: Int) -> Problem {
     photo,
     layout: plane,
     spread: Stencil(shape, :spread, photo.channels, plane.stride, plane.indents),
+  }
+}
+
+// The guess has the photo's first `count` samples, exactly.
+pub spec fn Problem.is_drawn(self, light: [F32], count: Int) -> Bool {
+  every i in 0..min(count, @photo.count()) {
+    0 <= @layout.place(i) < light.size and identical(light[@layout.place(i)], F32(@photo.level(i)))
   }
 }
 

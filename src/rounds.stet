@@ -49,7 +49,14 @@ pub fn repair(
     is_mismatch_of(guess_of(round, photo, shape, cores), mismatch)
   }
 
+  // Samples are read and written exactly, so round 0 is the photo's own file.
+  claim if result.last_round() == 0 and photo.is_within_white() { result.picture == photo }
+
   var current = Guess(photo, shape, cores)
+  prove if photo.is_within_white() and current.finish() returns saved { saved == photo } by {
+    guess.round_trip(photo, current)
+  }
+
   var mismatches = List<F64>()
   loop {
     invariant current.corrections == mismatches.size and mismatches.size <= max_rounds

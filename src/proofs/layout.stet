@@ -42,3 +42,29 @@ pub proof fn band_start(plane: Layout, band: Int) {
   sliding.remainder_in_row(band, plane.band_rows, 0)
   prove band * plane.band_rows == group * (band * (plane.band_rows / group))
 }
+
+// Where sample i is, compared with the photo's row y.
+pub proof fn place_in_rows(plane: Layout, i: Int, y: Int) {
+  require 0 <= i < plane.height * plane.row_size
+  claim 0 <= plane.place(i) < plane.rows * plane.stride
+  claim if i < y * plane.row_size { plane.place(i) < (y + plane.margin_y) * plane.stride }
+  claim if y * plane.row_size <= i < (y + 1) * plane.row_size {
+    y >= 0
+      and plane.place(i)
+        == (y + plane.margin_y) * plane.stride
+          + plane.indents[(y + plane.margin_y) % group]
+          + plane.margin_x
+          + i
+          - y * plane.row_size
+  }
+
+  row = i / plane.row_size
+  prove row < plane.height
+  mul_monotonic(row + plane.margin_y + 1, plane.rows, plane.stride)
+  if i < y * plane.row_size {
+    prove row < y
+    mul_monotonic(row + 1, y, plane.stride)
+  } else if i < (y + 1) * plane.row_size {
+    prove row == y
+  }
+}
