@@ -8,7 +8,7 @@ import parallel
 import ./blur { Blur }
 import ./layout { Layout }
 import ./netpbm { Picture }
-import ./passes { Light, Problem }
+import ./passes { Before, Light, Problem }
 import ./sliding { group }
 import ./sweep { Window }
 
@@ -129,7 +129,7 @@ inline fn light_of_level(level: u16) -> F32 {
 // square of their difference.
 pub fn Guess.compare(self) -> F64 { @mismatch(@compare_bands(0).squares) }
 
-// Compares each band from its row `from` on, a seam's worth of rows at a time.
+// Compares each band from its row `from` on.
 fn Guess.compare_bands(self, from: Size) -> Findings {
   spec rows = @problem.layout.bands() * @problem.layout.band_rows
   proved require from % group == 0
@@ -143,19 +143,14 @@ fn Guess.compare_bands(self, from: Size) -> Findings {
   var squares = List.filled(plane.bands() * squares_size, F32(0))
   parallel.each_index(plane.bands(), band => {
     proof layout.band_start(plane, band)
-    edit seam = seams.chunk(band, seam_size)
-    edit found = squares.chunk(band, squares_size)
-    for row in from..plane.band_rows by plane.seam_rows {
-      invariant row % group == 0
-
-      count = min(plane.seam_rows, plane.band_rows - row)
-      proof mul_monotonic(count, plane.seam_rows, plane.residual_size())
-      proof mul_monotonic(row + count, plane.band_rows, plane.strips())
-      proof sliding.remainder_in_row(count, plane.residual_size(), 0)
-      edit residual = seam[..count * plane.residual_size()]
-      first = band * plane.band_rows + row
-      sweep.compare_rows(problem, light, first, edit residual, edit found[row * plane.strips()..])
-    }
+    sweep.compare_band(
+      problem,
+      light,
+      band * plane.band_rows,
+      from,
+      edit seams.chunk(band, seam_size),
+      edit squares.chunk(band, squares_size),
+    )
   })
 
   Findings { seams, squares }
@@ -167,6 +162,9 @@ pub fn Guess.advance(edit self) -> F64 {
   require @corrections < 1 << 56
   claim @corrections == old @corrections + 1
 
+  // Every pixel is corrected exactly once, wherever the bands and the strips meet.
+  claim @is_one_step_from(old self)
+
   proof layout.bands_are_small(@problem.layout)
   var found = @compare_bands(@problem.layout.band_rows - @problem.layout.seam_rows)
 
@@ -177,7 +175,12 @@ pub fn Guess.advance(edit self) -> F64 {
   edit last_targets = @last_targets[..]
   edit squares = found.squares[..]
   (band_size, squares_size) = (plane.band_rows * plane.stride, plane.band_rows * plane.strips())
+  spec before = Before { light, targets: last_targets, momentum }
   parallel.each_index(windows.size, band => {
+    spec done = min(band * band_size, plane.rows * plane.stride)
+
+    invariant before.leads_to_first(light, last_targets, done)
+
     proof layout.band_start(plane, band)
     windows[band].sweep(
       problem,
@@ -193,6 +196,15 @@ pub fn Guess.advance(edit self) -> F64 {
   @corrections += 1
   proof mul_monotonic(plane.height, plane.bands() * plane.band_rows, plane.strips())
   @mismatch(found.squares)
+}
+
+spec fn Guess.is_one_step_from(self, earlier: Guess) -> Bool {
+  (plane, momentum) = (@problem.layout, F32(earlier.corrections) / F32(earlier.corrections + 3))
+  Before { light: earlier.light, targets: earlier.last_targets, momentum }.leads_to_first(
+    @light,
+    @last_targets,
+    plane.rows * plane.stride,
+  )
 }
 
 fn Guess.mismatch(self, squares: [F32]) -> F64 {

@@ -174,9 +174,19 @@ pub simd fn correct(
 ) {
   proved require gather.furthest + count.round_up(block) <= residual.size
   proved require (group - 1) * stride + count <= min(light.size, last_targets.size)
+  proved require count <= stride, light.size == last_targets.size
+
+  // Each of those pixels takes one step, and no other pixel changes.
+  spec before = Before { light: old light, targets: old last_targets, momentum }
+  claim before.leads_to_tile(light, last_targets, Tile { stride, count })
 
   var partial = [[F32(0); block]; group]
+  rest = count % block
   for at in 0..count by block {
+    spec done = Tile { stride, count: min(at, count - rest) }
+
+    invariant before.leads_to_tile(light, last_targets, done)
+
     for row in 0..group {
       for v in 0..vectors { last_targets.prefetch(row * stride + at + v * lanes) }
     }
@@ -184,34 +194,138 @@ pub simd fn correct(
     shortfall = gather.sums(residual[at..])
     if at + block <= count {
       for row in 0..group {
-        edit pixels = light[row * stride + at..][..block]
-        edit targets = last_targets[row * stride + at..][..block]
-        for v in 0..vectors {
-          var next = [F32(0); lanes], target = [F32(0); lanes]
-          for k in 0..lanes {
-            target[k] = pixels[v * lanes + k] + shortfall[row][v][k]
-            next[k] = with_momentum(target[k], targets[v * lanes + k], momentum)
-          }
+        invariant before.leads_to_tile(light, last_targets, Tile {
+          ..done,
+          ahead: row,
+          more: block,
+        })
 
-          for k in 0..lanes { pixels[v * lanes + k] = visible(next[k]) }
-          for k in 0..lanes { targets[v * lanes + k] = target[k] }
-        }
+        correct_block(
+          shortfall[row],
+          momentum,
+          edit light[row * stride + at..][..block],
+          edit last_targets[row * stride + at..][..block],
+        )
       }
+
+      prove at + block <= count - rest
+      prove before.leads_to_tile(light, last_targets, Tile { stride, count: at + block })
     } else {
+      prove at == count - rest
       for row in 0..group { sliding.store(shortfall[row], edit partial[row]) }
     }
   }
 
-  rest = count % block
   for row in 0..group {
-    edit pixels = light[row * stride + count - rest..][..rest]
-    edit targets = last_targets[row * stride + count - rest..][..rest]
-    for i in 0..rest {
-      target = pixels[i] + partial[row][i]
-      pixels[i] = visible(with_momentum(target, targets[i], momentum))
-      targets[i] = target
-    }
+    spec done = Tile { stride, count: count - rest, ahead: row, more: rest }
+
+    invariant before.leads_to_tile(light, last_targets, done)
+
+    correct_rest(
+      partial[row],
+      momentum,
+      edit light[row * stride + count - rest..][..rest],
+      edit last_targets[row * stride + count - rest..][..rest],
+    )
   }
+}
+
+inline fn correct_block(
+  shortfall: sliding.Sums,
+  momentum: F32,
+  edit pixels: [Light],
+  edit targets: [F32],
+) {
+  proved require pixels.size == block, targets.size == block
+  claim every i in 0..block {
+    identical(targets[i], (old pixels)[i] + shortfall[i / lanes][i % lanes])
+      and has_stepped(pixels[i], targets[i], (old targets)[i], momentum)
+  }
+
+  for v in 0..vectors {
+    invariant every i in 0..v * lanes {
+      identical(targets[i], (old pixels)[i] + shortfall[i / lanes][i % lanes])
+        and has_stepped(pixels[i], targets[i], (old targets)[i], momentum)
+    }
+
+    invariant every i in v * lanes..block {
+      identical(pixels[i], (old pixels)[i]) and identical(targets[i], (old targets)[i])
+    }
+
+    var next = [F32(0); lanes], target = [F32(0); lanes]
+    for k in 0..lanes {
+      target[k] = pixels[v * lanes + k] + shortfall[v][k]
+      next[k] = with_momentum(target[k], targets[v * lanes + k], momentum)
+    }
+
+    for k in 0..lanes { pixels[v * lanes + k] = visible(next[k]) }
+    for k in 0..lanes { targets[v * lanes + k] = target[k] }
+  }
+}
+
+inline fn correct_rest(
+  shortfall: [F32; block],
+  momentum: F32,
+  edit pixels: [Light],
+  edit targets: [F32],
+) {
+  proved require pixels.size <= block, targets.size == pixels.size
+  claim every i in 0..pixels.size {
+    identical(targets[i], (old pixels)[i] + shortfall[i])
+      and has_stepped(pixels[i], targets[i], (old targets)[i], momentum)
+  }
+
+  for i in 0..pixels.size {
+    target = pixels[i] + shortfall[i]
+    pixels[i] = visible(with_momentum(target, targets[i], momentum))
+    targets[i] = target
+  }
+}
+
+// A pixel is where one correction leaves it: past its new target, as seen from its last one. That
+// wouldn't hold of a pixel that was skipped, or corrected twice.
+pub spec fn has_stepped(pixel: F32, target: F32, last_target: F32, momentum: F32) -> Bool {
+  opaque
+
+  next = target + momentum * (target - last_target)
+  identical(pixel, if next > faintest { next } else { 0.0 })
+}
+
+// What a correction starts from, in the whole guess or in some of its rows.
+pub spec data Before { light: List<F32>, targets: List<F32>, momentum: F32 }
+
+// The pixel at `at` has since been corrected once if it's due, and is untouched if it isn't.
+pub spec fn Before.leads_to(self, light: [F32], targets: [F32], at: Int, is_due: Bool) -> Bool {
+  0 <= at < min(min(@light.size, @targets.size), min(light.size, targets.size))
+    and if is_due {
+      has_stepped(light[at], targets[at], @targets[at], @momentum)
+    } else {
+      identical(light[at], @light[at]) and identical(targets[at], @targets[at])
+    }
+}
+
+// The first `count` pixels have been corrected once, and no others have.
+pub spec fn Before.leads_to_first(self, light: [F32], targets: [F32], count: Int) -> Bool {
+  every at in 0..light.size { @leads_to(light, targets, at, at < count) }
+}
+
+spec fn Before.leads_to_tile(self, light: [F32], targets: [F32], tile: Tile) -> Bool {
+  every at in 0..light.size { @leads_to(light, targets, at, tile.has(at)) }
+}
+
+// The first `count` pixels in each row of a group, and `more` after those in its first `ahead`
+// rows.
+pub spec data Tile { stride: Int, count: Int, ahead: Int = 0, more: Int = 0 }
+
+pub spec fn Tile.has(self, at: Int) -> Bool {
+  @has_in(0, at)
+    or @has_in(1, at - @stride)
+    or @has_in(2, at - 2 * @stride)
+    or @has_in(3, at - 3 * @stride)
+}
+
+spec fn Tile.has_in(self, row: Int, x: Int) -> Bool {
+  0 <= x < @count + if row < @ahead { @more } else { 0 }
 }
 
 inline fn with_momentum(target: F32, last_target: F32, momentum: F32) -> F32 {

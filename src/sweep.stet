@@ -9,7 +9,7 @@ part proofs/sweep
 
 import ./blur { Blur }
 import ./layout { Layout, strip }
-import ./passes { Light, Problem }
+import ./passes { Before, Light, Problem }
 import ./sliding { Stencil, block, group, lanes }
 
 // The rows of the residual that a group's correction needs, in one strip.
@@ -151,10 +151,23 @@ pub fn Window.sweep(
     == min(@plane.band_rows * @plane.stride, @plane.plane_size() - first * @plane.stride)
   proved require last_targets.size == light.size, squares.size == @plane.band_rows * @plane.strips()
 
+  // Each pixel of the band is corrected exactly once.
+  spec before = Before { light: old light, targets: old last_targets, momentum }
+  spec rows = min(problem.layout.band_rows, problem.layout.rows - first)
+  claim before.leads_to_first(light, last_targets, rows * problem.layout.stride)
+
   plane = problem.layout
   proof first_is_whole(first, plane.band_rows)
   for start in 0..plane.stride by strip {
+    spec at_top = Progress { stride: plane.stride, rows, start, row: 0 }
+
+    invariant at_top.holds(before, light, last_targets)
+
     for y in first - (@rows - group)..min(first + plane.band_rows, plane.rows) by group {
+      spec progress = Progress { ..at_top, row: max(y - first, 0) }
+
+      invariant progress.holds(before, light, last_targets)
+
       @drop_oldest()
       proof row_in_band(plane, first, y)
       proof sliding.has_room(@gather, @rows, @stride, @history + plane.max_indent)
@@ -166,6 +179,7 @@ pub fn Window.sweep(
       }
 
       if y >= first {
+        spec earlier = Before { light, targets: last_targets, momentum }
         passes.correct(
           @gather,
           @ring,
@@ -175,14 +189,44 @@ pub fn Window.sweep(
           plane.stride,
           min(strip, plane.stride - start),
         )
+        proof one_more_tile(progress, before, earlier, light, last_targets)
       }
     }
+
+    proof one_more_strip(Progress { ..at_top, row: rows }, before, light, last_targets)
+  }
+}
+
+// Runs the first pass alone, for the band that begins at row `first`, from its row `from` on. It
+// goes a seam's worth of rows at a time.
+pub fn compare_band(
+  problem: Problem,
+  light: [Light],
+  first: Size,
+  from: Size,
+  edit seam: [F32],
+  edit squares: [F32],
+) {
+  proved require first % group == 0, first < problem.layout.rows, from % group == 0
+  proved require light.size == problem.layout.plane_size(), seam.size == problem.layout.seam_size()
+  proved require squares.size == problem.layout.band_rows * problem.layout.strips()
+
+  plane = problem.layout
+  for row in from..plane.band_rows by plane.seam_rows {
+    invariant row % group == 0
+
+    count = min(plane.seam_rows, plane.band_rows - row)
+    proof mul_monotonic(count, plane.seam_rows, plane.residual_size())
+    proof mul_monotonic(row + count, plane.band_rows, plane.strips())
+    proof sliding.remainder_in_row(count, plane.residual_size(), 0)
+    edit residual = seam[..count * plane.residual_size()]
+    compare_rows(problem, light, first + row, edit residual, edit squares[row * plane.strips()..])
   }
 }
 
 // Runs the first pass alone, for a seam's worth of whole rows from `first`. `light` is the whole
 // guess, and `squares` begins at row `first`.
-pub fn compare_rows(
+fn compare_rows(
   problem: Problem,
   light: [Light],
   first: Size,
