@@ -8,7 +8,7 @@ import parallel
 import ./blur { Blur }
 import ./layout { Layout }
 import ./netpbm { Picture }
-import ./passes { Before, Light, Problem }
+import ./passes { Before, Cells, Light, Problem, Sheet }
 import ./sliding { group }
 import ./sweep { Window }
 
@@ -127,7 +127,13 @@ inline fn light_of_level(level: u16) -> F32 {
 
 // Blurs the guess and compares it with the photo. It returns the mismatch, which is the root mean
 // square of their difference.
-pub fn Guess.compare(self) -> F64 { @mismatch(@compare_bands(0).squares) }
+pub fn Guess.compare(self) -> F64 {
+  claim @has_mismatch(result)
+
+  (plane, found) = (@problem.layout, @compare_bands(0))
+  proof all_bands(@problem, @light, found.squares, 0)
+  mismatch_of(plane, found.squares[..plane.height * plane.strips()])
+}
 
 // Compares each band from its row `from` on.
 fn Guess.compare_bands(self, from: Size) -> Findings {
@@ -135,13 +141,19 @@ fn Guess.compare_bands(self, from: Size) -> Findings {
   proved require from % group == 0
   claim result.seams.size == @problem.layout.bands() * @problem.layout.seam_size()
   claim result.squares.size == rows * @problem.layout.strips()
+  claim are_right(@problem, @light, result.squares, rows, from, @problem.layout.band_rows)
 
   proof layout.bands_are_small(@problem.layout)
   (problem, plane, light) = (@problem, @problem.layout, @light[..])
   (seam_size, squares_size) = (plane.seam_size(), plane.band_rows * plane.strips())
   var seams = List.filled(plane.bands() * seam_size, F32(0))
   var squares = List.filled(plane.bands() * squares_size, F32(0))
+  guess = passes.snapshot(@light)
   parallel.each_index(plane.bands(), band => {
+    invariant squares.size == plane.bands() * squares_size
+    invariant are_right(problem, guess, squares, band * plane.band_rows, from, plane.band_rows)
+
+    spec earlier = squares
     proof layout.band_start(plane, band)
     sweep.compare_band(
       problem,
@@ -150,7 +162,9 @@ fn Guess.compare_bands(self, from: Size) -> Findings {
       from,
       edit seams.chunk(band, seam_size),
       edit squares.chunk(band, squares_size),
+      guess,
     )
+    proof one_more_band(problem, guess, earlier, squares, band, from, plane.band_rows)
   })
 
   Findings { seams, squares }
@@ -165,10 +179,14 @@ pub fn Guess.advance(edit self) -> F64 {
   // Every pixel is corrected exactly once, wherever the bands and the strips meet.
   claim @is_one_step_from(old self)
 
+  // Every sample is compared exactly once, before any pixel that it depends on is corrected.
+  claim (old self).has_mismatch(result)
+
   proof layout.bands_are_small(@problem.layout)
   var found = @compare_bands(@problem.layout.band_rows - @problem.layout.seam_rows)
 
   momentum = F32(@corrections) / F32(@corrections + 3)
+  guess = passes.snapshot(@light)
   (problem, plane, seams) = (@problem, @problem.layout, found.seams[..])
   edit windows = @windows[..]
   edit light = @light[..]
@@ -176,27 +194,55 @@ pub fn Guess.advance(edit self) -> F64 {
   edit squares = found.squares[..]
   (band_size, squares_size) = (plane.band_rows * plane.stride, plane.band_rows * plane.strips())
   spec before = Before { light, targets: last_targets, momentum }
+  spec rows = plane.bands() * plane.band_rows
+  spec seam = plane.band_rows - plane.seam_rows
   parallel.each_index(windows.size, band => {
     spec done = min(band * band_size, plane.rows * plane.stride)
 
     invariant before.leads_to_first(light, last_targets, done)
+    invariant are_right(problem, guess, squares, rows, seam, plane.band_rows)
+    invariant are_right(problem, guess, squares, band * plane.band_rows, 0, seam)
 
+    spec earlier = squares
     proof layout.band_start(plane, band)
+    edit pixels = light.chunk_up_to(band, band_size)
+    seen = passes.with_rows(guess, band * band_size, pixels)
+    prove identical(seen, guess)
     windows[band].sweep(
       problem,
       seams,
       momentum,
       band * plane.band_rows,
-      edit light.chunk_up_to(band, band_size),
+      edit pixels,
       edit last_targets.chunk_up_to(band, band_size),
       edit squares.chunk(band, squares_size),
+      seen,
     )
+    proof one_more_band(problem, guess, earlier, squares, band, 0, seam)
   })
 
+  proof all_bands(problem, guess, found.squares, seam)
   @corrections += 1
-  proof mul_monotonic(plane.height, plane.bands() * plane.band_rows, plane.strips())
-  @mismatch(found.squares)
+  mismatch_of(plane, found.squares[..plane.height * plane.strips()])
 }
+
+// The mismatch that comes of comparing each sample of the photo once with the blurred guess. It
+// knows nothing of bands, seams or cores.
+pub spec fn Guess.has_mismatch(self, mismatch: F64) -> Bool {
+  identical(known_mismatch(@problem.layout, squares_of(@problem, @light)), some(mismatch))
+}
+
+spec fn squares_of(problem: Problem, guess: [F32]) -> [F32] {
+  claim result.size == problem.layout.height * problem.layout.strips() <= 1 << 48
+
+  proof mul_monotonic(problem.layout.strips(), problem.layout.row_size, problem.layout.height)
+
+  strips = problem.layout.strips()
+  range_list(0, problem.layout.height * strips)
+    .map(at => problem.square(guess, at / strips, at % strips) else 0.0)
+}
+
+fn known_mismatch(plane: Layout, squares: [F32]) -> F64? { mismatch_of(plane, squares) }
 
 spec fn Guess.is_one_step_from(self, earlier: Guess) -> Bool {
   (plane, momentum) = (@problem.layout, F32(earlier.corrections) / F32(earlier.corrections + 3))
@@ -207,11 +253,9 @@ spec fn Guess.is_one_step_from(self, earlier: Guess) -> Bool {
   )
 }
 
-fn Guess.mismatch(self, squares: [F32]) -> F64 {
-  proved require squares.size >= @problem.layout.height * @problem.layout.strips()
-
-  (plane, strips) = (@problem.layout, @problem.layout.strips())
-  totals = squares[..plane.height * strips].chunks(summed_rows * strips).map(rows => {
+fn mismatch_of(plane: Layout, squares: [F32]) -> F64 {
+  strips = plane.strips()
+  totals = squares.chunks(summed_rows * strips).map(rows => {
     var total = 0.0
     for strip in 0..strips {
       for i in strip..rows.size by strips { total += F64(rows[i]) }

@@ -33,6 +33,7 @@ pub type Layout {
   claim @max_indent == sliding.deepest(@indents) and @max_indent <= 2 * block
   claim every row in 0..group { @indents[row] <= @max_indent }
   claim 0 <= @stride - (@max_indent + @row_size + 2 * @margin_x) < 2 * lanes
+  claim @height * @row_size <= max_file_size
   claim 0 <= @rows - (@height + 2 * @margin_y) < group and @rows * @stride <= 1 << 49
   claim @rows % group == 0 and @band_rows % group == 0 and @seam_rows % group == 0
   claim group <= @seam_rows <= @band_rows <= @rows
@@ -155,7 +156,10 @@ pub fn Layout.new_columns(self, start: Size) -> (Size, Size) {
   (from, @residual_size().clamp(from, start + strip + @lead()))
 }
 
-pub fn Layout.seam_size(self) -> Int { @seam_rows * @residual_size() }
+pub fn Layout.seam_size(self) -> Int {
+  proof product_grows(@seam_rows, @residual_size(), @rows, @stride + block)
+  @seam_rows * @residual_size()
+}
 
 // Where row y of the residual is among all the seams, if it's in one.
 pub fn Layout.seam_start(self, y: Size) -> Int? {

@@ -24,6 +24,26 @@ pub type Problem { pub readonly photo: read Picture, pub readonly layout: Layout
   claim @layout.row_size == @photo.width * @photo.channels and @layout.height == @photo.height
   claim @photo.end - @photo.start == @layout.height * @layout.row_size * @photo.depth()
   claim @spread.furthest <= @layout.furthest()
+  claim @spread.reads_up_to(
+    @layout.max_indent + 2 * @layout.margin_x,
+    @layout.stride,
+    @layout.indents,
+  )
+
+// The whole guess, as it was when the round began.
+pub type Snapshot = ProofOnly<List<F32>>
+
+pub fn snapshot(light: [F32]) -> Snapshot { proof_only(light) }
+
+// A band may run before the ones above it, so its proof takes its own rows as it finds them.
+pub fn with_rows(guess: Snapshot, top: Int, rows: [F32]) -> Snapshot {
+  proved require 0 <= top <= guess.size - rows.size
+  claim result.size == guess.size and every at in 0..guess.size {
+    identical(result[at], if top <= at < top + rows.size { rows[at - top] } else { guess[at] })
+  }
+
+  proof_only(guess[..top] + rows + guess[top + rows.size..])
+}
 
 pub fn Problem.new(photo: Picture, shape: Blur, bands: Int) -> Problem {
   proved require layout.is_workable(photo, shape), bands >= 1
@@ -45,6 +65,30 @@ pub spec fn Problem.is_drawn(self, light: [F32], count: Int) -> Bool {
   }
 }
 
+// The photo less the blurred guess, at row y and column x.
+pub spec fn Problem.miss(self, guess: [F32], y: Int, x: Int) -> F32 {
+  row = y.floor_mod(group)
+  @less(y, x, @spread.sum(guess, row, (y - row) * @layout.stride + @layout.indents[row] + x))
+}
+
+// It's 0 outside the photo.
+spec fn Problem.less(self, y: Int, x: Int, blurred: F32) -> F32 {
+  i = y * @layout.row_size + x
+  is_inside = 0 <= y < @layout.height and 0 <= x < @layout.row_size and 0 <= i < @photo.count()
+  if is_inside { F32(@photo.level(i)) - blurred } else { 0.0 }
+}
+
+// The sum of the squares of row y's misses, in the strip with this number.
+pub spec fn Problem.square(self, guess: [F32], y: Int, number: Int) -> F32? {
+  opaque
+
+  size = (@layout.row_size - number * strip).clamp(0, strip)
+  known_squared(range_list(0, size).map(x => @miss(guess, y, number * strip + x)))
+}
+
+inline fn squared(misses: [F32]) -> F32 { math.dot(misses, misses) }
+fn known_squared(misses: [F32]) -> F32? { squared(misses) }
+
 // The first pass blurs the guess and subtracts it from the photo, for the group at row y and the
 // blocks in `start..end`. `light` begins at row y, and `residual` at `start`, with rows that are
 // `stride` apart. The residual is 0 outside the photo.
@@ -56,40 +100,92 @@ pub simd fn Problem.compare(
   end: Size,
   edit residual: [F32],
   stride: Size,
+  guess: Snapshot,
 ) {
-  proved require y < @layout.height, start <= end, (end - start) % block == 0
+  proved require y < @layout.height, y % group == 0, start <= end, (end - start) % block == 0
   proved require start == end
     or (end <= @layout.residual_size() and @layout.furthest() + end <= light.size)
   proved require start == end or (group - 1) * stride + end - start <= residual.size
+  proved require end - start <= stride, @sees(light, guess, y, start - @layout.max_indent)
+  spec pass = Pass { guess, y, start, earlier: old residual }
+  claim @has_compared(pass, residual, Tile { stride, count: end - start })
+
+  for at in start..end by block {
+    invariant @has_compared(pass, residual, Tile { stride, count: at - start })
+
+    spec earlier = residual
+    @compare_block(light, y, at, edit residual[at - start..], stride, guess)
+    proof one_more_block(self, pass, earlier, residual, stride, at)
+  }
+}
+
+inline fn Problem.compare_block(
+  self,
+  light: [Light],
+  y: Size,
+  at: Size,
+  edit residual: [F32],
+  stride: Size,
+  guess: Snapshot,
+) {
+  proved require y < @layout.height, y % group == 0, at + block <= @layout.residual_size()
+  proved require @layout.furthest() + at + block <= light.size
+  proved require block <= stride, (group - 1) * stride + block <= residual.size
+  proved require @sees(light, guess, y, at - @layout.max_indent)
+  spec pass = Pass { guess, y, start: at, earlier: old residual }
+  claim @has_compared(pass, residual, Tile { stride, count: block })
 
   (raster, depth) = (@photo.raster(), @photo.depth())
   (row_size, is_whole_group) = (@layout.row_size, y + group <= @layout.height)
   (indents, max_indent) = (@layout.indents, @layout.max_indent)
   proof mul_monotonic(y, @layout.height, row_size)
   proof mul_monotonic(min(y + group, @layout.height), @layout.height, row_size)
-  for at in start..end by block {
+  for row in 0..group {
+    for i in 0..block by block / 3 { raster.prefetch(((y + row) * row_size + at + i) * depth) }
+  }
+
+  blurred = @spread.sums(light[at..])
+  proof block_is_blurred(self, light, guess, y, at, blurred)
+  if is_whole_group and max_indent <= at <= row_size - block {
     for row in 0..group {
-      for i in 0..block by block / 3 { raster.prefetch(((y + row) * row_size + at + i) * depth) }
+      invariant @has_compared(pass, residual, Tile { stride, count: 0, ahead: row, more: block })
+
+      spec earlier = residual
+      bytes = raster[((y + row) * row_size + at - indents[row]) * depth..]
+      subtract(bytes, depth, blurred[row], edit residual[row * stride..][..block])
+      proof row_inside(
+        self,
+        guess,
+        y + row,
+        at - indents[row],
+        blurred[row],
+        residual[row * stride..][..block],
+      )
+      proof one_more_row_of_block(self, pass, earlier, residual, stride, row)
+    }
+  } else {
+    for row in 0..group {
+      invariant holds_sums(residual, stride, blurred, 0, row)
+      invariant is_same_outside(old residual, residual, Tile { stride, count: block })
+
+      sliding.store(blurred[row], edit residual[row * stride..][..block])
     }
 
-    blurred = @spread.sums(light[at..])
-    if is_whole_group and max_indent <= at <= row_size - block {
-      for row in 0..group {
-        bytes = raster[((y + row) * row_size + at - indents[row]) * depth..]
-        subtract(bytes, depth, blurred[row], edit residual[row * stride + at - start..][..block])
-      }
-    } else {
-      for row in 0..group {
-        sliding.store(blurred[row], edit residual[row * stride + at - start..][..block])
+    spec stored = Pass { ..pass, earlier: residual }
+    for row in 0..group {
+      invariant @has_compared(stored, residual, Tile { stride, count: 0, ahead: row, more: block })
+
+      spec earlier = residual
+      prove every i in 0..block {
+        identical(residual[row * stride + i], blurred[row][i / lanes][i % lanes])
       }
 
-      for row in 0..group {
-        @subtract_at_edge(
-          y + row,
-          at - indents[row],
-          edit residual[row * stride + at - start..][..block],
-        )
+      @subtract_at_edge(y + row, at - indents[row], edit residual[row * stride..][..block])
+      prove every i in 0..block {
+        identical(residual[row * stride + i], @miss(guess, y + row, at - indents[row] + i))
       }
+
+      proof one_more_row_of_block(self, stored, earlier, residual, stride, row)
     }
   }
 }
@@ -97,6 +193,9 @@ pub simd fn Problem.compare(
 inline fn subtract(bytes: [u8], depth: Int, blurred: sliding.Sums, edit residual: [F32]) {
   require residual.size == block
   proved require 1 <= depth <= 2, bytes.size >= depth * block
+  claim every i in 0..block {
+    identical(residual[i], F32(netpbm.level_in(bytes, depth, i)) - blurred[i / lanes][i % lanes])
+  }
 
   var misses = blurred
   if depth == 1 {
@@ -119,6 +218,7 @@ inline fn subtract(bytes: [u8], depth: Int, blurred: sliding.Sums, edit residual
 // Turns the blurred guess in `row`, which begins at the photo's column `left`, into the residual.
 simd fn Problem.subtract_at_edge(self, y: Size, left: Int, edit row: [F32]) {
   proved require -(1 << 48) <= left <= 1 << 48
+  claim every i in 0..row.size { identical(row[i], @less(y, left + i, (old row)[i])) }
 
   x = max(left, 0)
   count = min(left + row.size, @layout.row_size) - x
@@ -131,6 +231,13 @@ simd fn Problem.subtract_at_edge(self, y: Size, left: Int, edit row: [F32]) {
   row[x - left + count..].fill(0.0)
   edit cells = row[x - left..][..count]
   bytes = @photo.row(y)[x * @photo.depth()..(x + count) * @photo.depth()]
+  prove every i in 0..count {
+    identical(@less(y, x + i, cells[i]), F32(netpbm.level_in(bytes, @photo.depth(), i)) - cells[i])
+  } by {
+    prove netpbm.level_in(@photo.row(y), @photo.depth(), x + i)
+      == netpbm.level_in(bytes, @photo.depth(), i)
+  }
+
   if @photo.depth() == 1 {
     for i in 0..count { cells[i] = F32(bytes[i]) - cells[i] }
   } else {
@@ -147,16 +254,25 @@ pub simd fn Problem.measure(
   y: Size,
   start: Size,
   edit squares: [F32],
+  guess: Snapshot,
 ) {
-  proved require y < @layout.height, squares.size >= group * @layout.strips()
-  proved require start >= @layout.row_size
-    or residual.size
-      >= (group - 1) * stride + @layout.max_indent + min(strip, @layout.row_size - start)
+  spec size = min(strip, @layout.row_size - start)
+  proved require y < @layout.height, y % group == 0, start % strip == 0
+  proved require squares.size >= group * @layout.strips()
+  proved require size <= 0 or residual.size >= (group - 1) * stride + @layout.max_indent + size
+  proved require @are_misses(guess, y, start, residual, stride)
+  spec sheet = Sheet { guess, first: y, earlier: old squares }
+  claim @has_measured(sheet, squares, Cells.in_strip(start, y, y + group))
 
   if start >= @layout.row_size { return }
   for row in 0..min(group, @layout.height - y) {
+    invariant @has_measured(sheet, squares, Cells.in_strip(start, y, y + row))
+
     misses = residual[row * stride + @layout.indents[row]..][..min(strip, @layout.row_size - start)]
-    squares[row * @layout.strips() + start / strip] = math.dot(misses, misses)
+    spec earlier = squares
+    squares[row * @layout.strips() + start / strip] = squared(misses)
+    proof is_the_square(self, guess, y + row, start / strip, misses)
+    proof one_more_square(self, sheet, earlier, squares, row, start)
   }
 }
 
@@ -324,7 +440,7 @@ pub spec fn Tile.has(self, at: Int) -> Bool {
     or @has_in(3, at - 3 * @stride)
 }
 
-spec fn Tile.has_in(self, row: Int, x: Int) -> Bool {
+pub spec fn Tile.has_in(self, row: Int, x: Int) -> Bool {
   0 <= x < @count + if row < @ahead { @more } else { 0 }
 }
 

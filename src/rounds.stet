@@ -113,21 +113,16 @@ spec fn guess_of(round: Int, photo: Picture, shape: Blur, cores: Cores) -> Guess
   (try advanced(try guess_of(round - 1, photo, shape, cores))).0
 }
 
-// A guess is measured either by itself or as it's corrected.
 spec fn is_mismatch_of(guess: Guess?, mismatch: F64) -> Bool {
-  guess is some(measured)
-    and (identical(compared(measured), some(mismatch))
-      or (advanced(measured) is some((_, found)) and identical(found, mismatch)))
+  guess is some(measured) and measured.has_mismatch(mismatch)
 }
 
-// These three let a claim name a call. To a proof, each is none if its call doesn't return.
+// These two let a claim name a call. To a proof, each is none if its call doesn't return.
 fn first_guess(photo: Picture, shape: Blur, cores: Cores) -> Guess? {
   proved require layout.is_workable(photo, shape)
 
   Guess(photo, shape, cores)
 }
-
-fn compared(current: Guess) -> F64? { current.compare() }
 
 fn advanced(take current: Guess) -> (Guess, F64)? {
   mismatch = current.advance()

@@ -25,7 +25,13 @@ data Tap { offset: Size, lit: u32, weights: [F32; group], is_first: Bool, upcomi
 inline fn Tap.is_lit(self, row: Int) -> Bool {
   proved require 0 <= row < group
 
-  @lit & (u32(1) << row) != 0
+  is_set(@lit, row)
+}
+
+inline fn is_set(lit: u32, row: Int) -> Bool {
+  proved require 0 <= row < group
+
+  lit & (u32(1) << row) != 0
 }
 
 // A thin streak does so little with each row that it would wait for the L2 cache. So rows are
@@ -119,6 +125,8 @@ pub fn Stencil.new(
     result.stays_left_of(last_column, stride)
   }
 
+  claim result.reads_up_to(last_column, stride, indents)
+
   sign = match direction {
     :spread => -1
     :gather => 1
@@ -130,6 +138,7 @@ pub fn Stencil.new(
     invariant every end in row_ends { end <= 1 << 53 }
     invariant every tap in taps {
       is_placed(tap, last_row, last_column, stride, left >= deepest(indents))
+        and tap.reads_up_to(last_column, stride, indents)
     }
 
     first = taps.size
@@ -138,22 +147,25 @@ pub fn Stencil.new(
       invariant x % channels == 0 and taps.size >= first
       invariant every tap in taps {
         is_placed(tap, last_row, last_column, stride, left >= deepest(indents))
+          and tap.reads_up_to(last_column, stride, indents)
       }
 
-      var lit: u32 = 0, weights = [F32(0); group]
-      for row in 0..group {
-        invariant lit == 0 or top + y > 0 or x + indents[0] >= 0
-
-        (dx, dy) = ((x + indents[row]) / channels - shape.reach_x, y - row - shape.reach_y)
-        weights[row] = shape.weight(sign * dx, sign * dy)
-        if weights[row] > 0.0 { lit |= u32(1) << row }
-      }
-
+      (lit, weights) = weights_at(shape, sign, channels, indents, x, y)
       if lit != 0 {
+        prove top + y > 0 or x + indents[0] >= 0
         prove x <= 2 * shape.reach_x * channels
         proof mul_monotonic(top + y, last_row, stride)
         proof remainder_in_row(top + y, stride, indents[(top + y) % group] + left + x)
         taps.push(Tap { offset: start + x, lit, weights, is_first: taps.size == first })
+        prove taps[taps.size - 1].reads_up_to(last_column, stride, indents) by {
+          prove every row in 0..group {
+            not is_set(lit, row)
+              or last_column >= stride
+              or (start + x + indents[row]) % stride <= last_column
+          } by {
+            remainder_in_row(top + y, stride, indents[(top + y) % group] + left + x + indents[row])
+          }
+        }
       }
     }
 
@@ -167,7 +179,8 @@ pub fn Stencil.new(
     invariant 0 <= later <= lookahead + i
     invariant taps.size == placed.size
     invariant every k in 0..taps.size {
-      taps[k].offset == placed[k].offset and taps[k].upcoming <= 3 << 54
+      identical(taps[k], Tap { ..placed[k], upcoming: taps[k].upcoming })
+        and taps[k].upcoming <= 3 << 54
     }
 
     if not taps[i].is_first { continue }
@@ -176,6 +189,44 @@ pub fn Stencil.new(
   }
 
   Stencil { taps, furthest: taps.map(tap => tap.offset).max() else 0 }
+}
+
+// The weight that each row of a block gives to the source's row y and column x, and which are lit.
+fn weights_at(
+  shape: Blur,
+  sign: Int,
+  channels: Channels,
+  indents: Indents,
+  x: Int,
+  y: Size,
+) -> (u32, [F32; group]) {
+  proved require sign == 1 or sign == -1, -(1 << 50) <= x <= 1 << 50
+  claim result.0 < 16 and (result.0 == 0) == every row in 0..group { not is_set(result.0, row) }
+  claim every row in 0..group {
+    (dx, dy) = ((x + indents[row]) / channels - shape.reach_x, y - row - shape.reach_y)
+    identical(result.1[row], shape.weight(sign * dx, sign * dy))
+      and is_set(result.0, row) == (result.1[row] > 0.0)
+  }
+
+  var lit: u32 = 0, weights = [F32(0); group]
+  for row in 0..group {
+    (dx, dy) = ((x + indents[row]) / channels - shape.reach_x, y - row - shape.reach_y)
+    weights[row] = shape.weight(sign * dx, sign * dy)
+    if weights[row] > 0.0 { lit |= u32(1) << row }
+  }
+
+  (lit, weights)
+}
+
+// Each row of a block reads from its own place to at most `column` floats to the right of it.
+pub spec fn Stencil.reads_up_to(self, column: Int, stride: Int, indents: Indents) -> Bool {
+  every tap in @taps { tap.reads_up_to(column, stride, indents) }
+}
+
+spec fn Tap.reads_up_to(self, column: Int, stride: Int, indents: Indents) -> Bool {
+  stride > 0 and every row in 0..group {
+    not is_set(@lit, row) or column >= stride or (@offset + indents[row]) % stride <= column
+  }
 }
 
 spec fn is_placed(tap: Tap, row: Int, column: Int, stride: Int, is_clear_of_left: Bool) -> Bool {
@@ -222,8 +273,18 @@ fn wrapped(place: Size, size: Size) -> Size {
 // row by row, which fixes its rounding.
 pub inline fn Stencil.sums(self, source: [F32]) -> [Sums; group] {
   require @furthest + block <= source.size
+  claim every row in 0..group, v in 0..vectors, k in 0..lanes {
+    identical(result[row][v][k], @sum(source, row, v * lanes + k))
+  }
 
   sums_on_this_processor(@taps, source)
+}
+
+// Sum i of a row of the block at the start of the source, or as far past that as i says.
+pub spec fn Stencil.sum(self, source: [F32], row: Int, i: Int) -> F32 {
+  require 0 <= row < group
+
+  sum_of(@taps, @taps.size, source, row, i)
 }
 
 spec fn are_inside(taps: [Tap], source: [F32]) -> Bool {
@@ -232,12 +293,13 @@ spec fn are_inside(taps: [Tap], source: [F32]) -> Bool {
 
 // Sum i of a row, after the first `count` taps.
 spec fn sum_of(taps: [Tap], count: Int, source: [F32], row: Int, i: Int) -> F32 {
-  require are_inside(taps, source), count <= taps.size, 0 <= row < group, 0 <= i < block
+  require count <= taps.size, 0 <= row < group
   decreases count
 
   if count <= 0 { return 0.0 }
   (tap, before) = (taps[count - 1], sum_of(taps, count - 1, source, row, i))
-  if tap.is_lit(row) { source[tap.offset + i].mul_add(tap.weights[row], before) } else { before }
+  value = source.get(tap.offset + i) else 0.0
+  if tap.is_lit(row) { value.mul_add(tap.weights[row], before) } else { before }
 }
 
 inline fn sums_on_this_processor(taps: [Tap], source: [F32]) -> [Sums; group] {
@@ -371,6 +433,7 @@ inline fn add_scaled<width, count>(
 
 pub inline fn store(sums: Sums, edit cells: [F32]) {
   require cells.size == block
+  claim every i in 0..block { identical(cells[i], sums[i / lanes][i % lanes]) }
 
   for v in 0..vectors {
     for k in 0..lanes { cells[v * lanes + k] = sums[v][k] }

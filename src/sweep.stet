@@ -9,7 +9,7 @@ part proofs/sweep
 
 import ./blur { Blur }
 import ./layout { Layout, strip }
-import ./passes { Before, Light, Problem }
+import ./passes { Before, Cells, Light, Pass, Problem, Sheet, Snapshot, Tile }
 import ./sliding { Stencil, block, group, lanes }
 
 // The rows of the residual that a group's correction needs, in one strip.
@@ -100,36 +100,81 @@ fn Window.compare(
   y: Size,
   start: Size,
   edit squares: [F32],
+  guess: Snapshot,
 ) {
   proved require identical(@plane, problem.layout), y < @plane.height, y % group == 0
   proved require start % strip == 0, start < @plane.stride, squares.size >= group * @plane.strips()
   proved require @plane.furthest() + @plane.residual_size() <= light.size
+  spec top = y % problem.layout.band_rows
+  proved require problem.sees(light, guess, y, start), @carries(problem, guess, y - top, start, top)
+  proved require top < @plane.band_rows - @plane.seam_rows
+  claim @carries(problem, guess, y - top, start, top + group)
+  spec sheet = Sheet { guess, first: y, earlier: old squares }
+  claim problem.has_measured(sheet, squares, Cells.in_strip(start, y, y + group))
 
   (plane, history, stride) = (problem.layout, @history, @stride)
   proof layout.groups_divide_bands(y, plane.band_rows)
-  proof mul_monotonic(y % plane.band_rows + group, plane.band_rows, history + plane.lead())
+  proof mul_monotonic(top + group, plane.band_rows, history + plane.lead())
   proof product_grows(plane.band_rows, history + plane.lead(), plane.rows, plane.stride + 3 * block)
   edit rows = @ring[@newest..][..group * stride]
   (from, to) = plane.new_columns(start)
-  problem.compare(light, y, from, to, edit rows[history + from - start..], stride)
+  spec ring = Ring { guess, y, start, history, stride }
+  spec unset = rows
+  problem.compare(light, y, from, to, edit rows[history + from - start..], stride, guess)
+  proof has_new_columns(problem, ring, unset, rows)
+  spec compared = rows
   for row in 0..group {
-    edit cells = rows.chunk(row, stride)
-    cells[history + to - start..].fill(0.0)
+    invariant every at in row * stride..rows.size { identical(rows[at], compared[at]) }
+    invariant ring.has_rows(problem, rows, row)
+    invariant @carried.size == (old @carried).size
+    invariant is_carried(problem, guess, y - top, @carried, history, start, top + row)
 
-    size = history + plane.lead()
-    at = (y % plane.band_rows + row) * size
-    if start == 0 {
-      cells[..history].fill(0.0)
-    } else {
-      cells[..size].copy_from(@carried[at..at + size])
-    }
-
-    if start + strip < plane.stride {
-      @carried[at..at + size].copy_from(cells[strip..strip + size])
-    }
+    spec earlier = (rows, @carried)
+    join_strips(
+      plane,
+      start,
+      history,
+      to,
+      y % plane.band_rows + row,
+      edit rows.chunk(row, stride),
+      edit @carried,
+    )
+    proof one_more_join(problem, ring, row, top, earlier.0, rows, earlier.1, @carried)
   }
 
-  problem.measure(rows[history..], stride, y, start, edit squares)
+  proof has_misses(problem, ring, rows)
+  problem.measure(rows[history..], stride, y, start, edit squares, guess)
+}
+
+// Completes a row of the band whose new columns end at `to`. It takes the columns before them from
+// the last strip, and leaves its own last ones for the next.
+inline fn join_strips(
+  plane: Layout,
+  start: Size,
+  history: Size,
+  to: Size,
+  row: Size,
+  edit cells: [F32],
+  edit carried: [F32],
+) {
+  spec shared = history + plane.lead()
+  proved require start % strip == 0, start < plane.stride, to == plane.new_columns(start).1
+  proved require cells.size >= shared + min(strip, plane.stride.round_up(block))
+  proved require 0 <= row * shared <= 1 << 52,
+    plane.stride <= strip or row * shared + shared <= carried.size
+  claim are_joined(plane, start, history, row, old cells, cells, old carried, carried)
+
+  cells[history + to - start..].fill(0.0)
+
+  size = history + plane.lead()
+  at = row * size
+  if start == 0 {
+    cells[..history].fill(0.0)
+  } else {
+    cells[..size].copy_from(carried[at..at + size])
+  }
+
+  if start + strip < plane.stride { carried[at..at + size].copy_from(cells[strip..strip + size]) }
 }
 
 // Compares and corrects the band that begins at row `first`. The seams have to be compared already.
@@ -142,6 +187,7 @@ pub fn Window.sweep(
   edit light: [Light],
   edit last_targets: [F32],
   edit squares: [F32],
+  guess: Snapshot,
 ) {
   proved require identical(@plane, problem.layout),
     first < @plane.rows,
@@ -156,17 +202,33 @@ pub fn Window.sweep(
   spec rows = min(problem.layout.band_rows, problem.layout.rows - first)
   claim before.leads_to_first(light, last_targets, rows * problem.layout.stride)
 
+  // Each row above the seam is measured as it was before the round.
+  proved require sliding.is_intact(light, guess, first * @plane.stride, @plane.stride, 0)
+  spec sheet = Sheet { guess, first, earlier: old squares }
+  spec seam = problem.layout.band_rows - problem.layout.seam_rows
+  spec due = Cells { top: first, bottom: first + seam, left: 0, right: problem.layout.strips() }
+  claim problem.has_measured(sheet, squares, due)
+
   plane = problem.layout
   proof first_is_whole(first, plane.band_rows)
   for start in 0..plane.stride by strip {
     spec at_top = Progress { stride: plane.stride, rows, start, row: 0 }
 
     invariant at_top.holds(before, light, last_targets)
+    invariant problem.has_measured(sheet, squares, Cells { ..due, right: start / strip })
+    invariant @carries(problem, guess, first, start, 0)
 
     for y in first - (@rows - group)..min(first + plane.band_rows, plane.rows) by group {
       spec progress = Progress { ..at_top, row: max(y - first, 0) }
 
       invariant progress.holds(before, light, last_targets)
+      invariant problem.has_measured(sheet, squares, Cells {
+        ..due,
+        right: start / strip,
+        ahead: y,
+      })
+
+      invariant @carries(problem, guess, first, start, progress.row)
 
       @drop_oldest()
       proof row_in_band(plane, first, y)
@@ -175,7 +237,24 @@ pub fn Window.sweep(
       if y < first or y >= plane.height or plane.seam_start(y) is not none {
         @load(plane, seams, y, start)
       } else {
-        @compare(problem, light[top..], y, start, edit squares[(y - first) * plane.strips()..])
+        proof is_uncorrected(progress, before, light, last_targets, guess, first)
+        spec so_far = Sheet { ..sheet, earlier: squares }
+        @compare(
+          problem,
+          light[top..],
+          y,
+          start,
+          edit squares[(y - first) * plane.strips()..],
+          guess,
+        )
+        proof passes.measured_part(
+          problem,
+          so_far,
+          squares,
+          y,
+          squares.size,
+          Cells.in_strip(start, y, y + group),
+        )
       }
 
       if y >= first {
@@ -206,21 +285,43 @@ pub fn compare_band(
   from: Size,
   edit seam: [F32],
   edit squares: [F32],
+  guess: Snapshot,
 ) {
   proved require first % group == 0, first < problem.layout.rows, from % group == 0
   proved require light.size == problem.layout.plane_size(), seam.size == problem.layout.seam_size()
   proved require squares.size == problem.layout.band_rows * problem.layout.strips()
+  proved require identical(light, guess)
+  spec sheet = Sheet { guess, first, earlier: old squares }
+  spec due = Cells {
+    top: first + from,
+    bottom: first + problem.layout.band_rows,
+    left: 0,
+    right: problem.layout.strips(),
+  }
+
+  claim problem.has_measured(sheet, squares, due)
 
   plane = problem.layout
   for row in from..plane.band_rows by plane.seam_rows {
     invariant row % group == 0
+    invariant problem.has_measured(sheet, squares, Cells { ..due, bottom: first + row })
 
     count = min(plane.seam_rows, plane.band_rows - row)
     proof mul_monotonic(count, plane.seam_rows, plane.residual_size())
     proof mul_monotonic(row + count, plane.band_rows, plane.strips())
     proof sliding.remainder_in_row(count, plane.residual_size(), 0)
+    spec so_far = Sheet { ..sheet, earlier: squares }
     edit residual = seam[..count * plane.residual_size()]
-    compare_rows(problem, light, first + row, edit residual, edit squares[row * plane.strips()..])
+    compare_rows(
+      problem,
+      light,
+      first + row,
+      edit residual,
+      edit squares[row * plane.strips()..],
+      guess,
+    )
+    spec part = Cells { ..due, top: first + row, bottom: first + row + count }
+    proof passes.measured_part(problem, so_far, squares, first + row, squares.size, part)
   }
 }
 
@@ -232,23 +333,60 @@ fn compare_rows(
   first: Size,
   edit residual: [F32],
   edit squares: [F32],
+  guess: Snapshot,
 ) {
   spec count = residual.size / problem.layout.residual_size()
   proved require first % group == 0, first <= 1 << 48, count % group == 0
+  proved require residual.size == count * problem.layout.residual_size()
   proved require light.size == problem.layout.plane_size(),
     squares.size >= count * problem.layout.strips()
+  proved require identical(light, guess)
+  spec sheet = Sheet { guess, first, earlier: old squares }
+  spec due = Cells { top: first, bottom: first + count, left: 0, right: problem.layout.strips() }
+  claim problem.has_measured(sheet, squares, due)
 
   plane = problem.layout
   stride = plane.residual_size()
   for start in 0..stride by strip {
+    invariant problem.has_measured(sheet, squares, Cells { ..due, right: start / strip })
+    invariant is_filled(problem, guess, first, residual, start, 0)
+
     for y in first..min(first + residual.size / stride, plane.height) by group {
+      invariant problem.has_measured(sheet, squares, Cells {
+        ..due,
+        right: start / strip,
+        ahead: y,
+      })
+
+      invariant is_filled(problem, guess, first, residual, start, y - first)
+
       proof mul_monotonic(y - first + group, count, stride)
       proof mul_monotonic(y - first + group, count, plane.strips())
       proof mul_monotonic(y + 2 * plane.margin_y, plane.rows, plane.stride)
+      spec earlier = residual
       edit rows = residual[(y - first) * stride..]
       (from, to) = plane.new_columns(start)
-      problem.compare(light[y * plane.stride..], y, from, to, edit rows[from..], stride)
-      problem.measure(rows[start..], stride, y, start, edit squares[(y - first) * plane.strips()..])
+      problem.compare(light[y * plane.stride..], y, from, to, edit rows[from..], stride, guess)
+      proof one_more_group(problem, guess, first, earlier, residual, start, y - first)
+      spec so_far = Sheet { ..sheet, earlier: squares }
+      problem.measure(
+        rows[start..],
+        stride,
+        y,
+        start,
+        edit squares[(y - first) * plane.strips()..],
+        guess,
+      )
+      proof passes.measured_part(
+        problem,
+        so_far,
+        squares,
+        y,
+        squares.size,
+        Cells.in_strip(start, y, y + group),
+      )
     }
+
+    prove is_filled(problem, guess, first, residual, start + strip, 0)
   }
 }

@@ -20,3 +20,89 @@ proof fn level_rounds_to_itself(level: u16, white: u16) {
   require level <= white
   claim rounded(F32(level), white) == level
 }
+
+// Above row `bottom`, the squares are right in the rows `from..to` of each band.
+spec fn are_right(
+  problem: Problem,
+  guess: [F32],
+  squares: [F32],
+  bottom: Int,
+  from: Int,
+  to: Int,
+) -> Bool {
+  plane = problem.layout
+  every at in 0..squares.size {
+    y = at / plane.strips()
+    not (y < min(bottom, plane.height) and from <= y % plane.band_rows < to)
+      or identical(problem.square(guess, y, at % plane.strips()), some(squares[at]))
+  }
+}
+
+proof fn one_more_band(
+  problem: Problem,
+  guess: [F32],
+  earlier: [F32],
+  squares: [F32],
+  band: Int,
+  from: Int,
+  to: Int,
+) {
+  plane = problem.layout
+  (first, size) = (band * plane.band_rows, plane.band_rows * plane.strips())
+  due = Cells { top: first + from, bottom: first + to, left: 0, right: plane.strips() }
+
+  require band >= 0, 0 <= from, to <= plane.band_rows
+  require 0 <= band * size <= band * size + size <= squares.size, earlier.size == squares.size
+  require every at in 0..squares.size {
+    0 <= at - band * size < size or identical(squares[at], earlier[at])
+  }
+
+  require problem.has_measured(
+    Sheet { guess, first, earlier: earlier[band * size..band * size + size] },
+    squares[band * size..band * size + size],
+    due,
+  )
+  require are_right(problem, guess, earlier, first, from, to)
+
+  claim are_right(problem, guess, squares, (band + 1) * plane.band_rows, from, to)
+  claim every bottom: Int, low: Int, high: Int {
+    if are_right(problem, guess, earlier, bottom, low, high) {
+      are_right(problem, guess, squares, bottom, low, high)
+    }
+  }
+
+  mul_monotonic(first + to, first + plane.band_rows, plane.strips())
+  passes.measured_part(
+    problem,
+    Sheet { guess, first: 0, earlier },
+    squares,
+    first,
+    band * size + size,
+    due,
+  )
+  prove every at in 0..squares.size {
+    y = at / plane.strips()
+    not (first <= y < first + plane.band_rows) or y % plane.band_rows == y - first
+  } by {
+    sliding.remainder_in_row(band, plane.band_rows, at / plane.strips() - first)
+  }
+}
+
+proof fn all_bands(problem: Problem, guess: [F32], squares: [F32], seam: Int) {
+  plane = problem.layout
+  (rows, strips) = (plane.bands() * plane.band_rows, plane.strips())
+
+  require squares.size == rows * strips
+  require seam == 0 or are_right(problem, guess, squares, rows, 0, seam)
+  require are_right(problem, guess, squares, rows, seam, plane.band_rows)
+
+  claim 0 <= plane.height * strips <= squares.size
+  claim identical(squares[..plane.height * strips], squares_of(problem, guess))
+
+  mul_monotonic(plane.height, rows, strips)
+  prove every at in 0..plane.height * strips {
+    identical(problem.square(guess, at / strips, at % strips), some(squares[at]))
+  } by {
+    prove at / strips < plane.height
+  }
+}

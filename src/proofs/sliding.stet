@@ -28,3 +28,59 @@ pub proof fn has_room(stencil: Stencil, rows: Int, stride: Int, column: Int) {
 
   mul_monotonic(stencil.furthest / stride, rows - 1, stride)
 }
+
+// A sum only depends on what its lit taps read.
+proof fn same_taps_same_sum(taps: [Tap], count: Int, row: Int, a: [F32], i: Int, b: [F32], j: Int) {
+  require count <= taps.size, 0 <= row < group
+  require every tap in taps {
+    not tap.is_lit(row) or identical(a.get(tap.offset + i), b.get(tap.offset + j))
+  }
+
+  claim identical(sum_of(taps, count, a, row, i), sum_of(taps, count, b, row, j))
+  decreases count
+
+  if count > 0 { same_taps_same_sum(taps, count - 1, row, a, i, b, j) }
+}
+
+// `part` is `whole` from `top` on, except perhaps for the columns to the left of this one.
+pub spec fn is_intact(part: [F32], whole: [F32], top: Int, stride: Int, column: Int) -> Bool {
+  stride > 0
+    and 0 <= top <= whole.size - part.size
+    and every at in 0..part.size { at % stride < column or identical(part[at], whole[top + at]) }
+}
+
+// The sum for column x isn't changed by what has happened to the left of it.
+pub proof fn sum_is_intact(
+  stencil: Stencil,
+  part: [F32],
+  whole: [F32],
+  top: Int,
+  stride: Int,
+  indents: Indents,
+  reach: Int,
+  column: Int,
+  row: Int,
+  at: Int,
+  i: Int,
+) {
+  require 0 <= row < group, 0 <= at, 0 <= i, stencil.furthest + at + i < part.size
+
+  x = at + i - indents[row]
+
+  require is_intact(part, whole, top, stride, column), stencil.reads_up_to(reach, stride, indents)
+  require 0 <= x, column <= x, reach + x < stride
+
+  claim identical(stencil.sum(part[at..], row, i), stencil.sum(whole, row, top + at + i))
+
+  prove every tap in stencil.taps {
+    if tap.is_lit(row) {
+      identical(part[at..].get(tap.offset + i), whole.get(tap.offset + (top + at + i)))
+    }
+  } by {
+    place = tap.offset + indents[row]
+    remainder_in_row(place / stride, stride, place % stride + x)
+    prove (tap.offset + at + i) % stride >= column
+  }
+
+  same_taps_same_sum(stencil.taps, stencil.taps.size, row, part[at..], i, whole, top + at + i)
+}

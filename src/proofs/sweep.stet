@@ -137,3 +137,343 @@ proof fn one_more_strip(now: Progress, before: Before, light: [F32], targets: [F
     next.start < now.stride or now.has_passed(at) == (at < now.rows * now.stride)
   }
 }
+
+// What the sweep hasn't passed is still the guess that the round began with.
+proof fn is_uncorrected(
+  now: Progress,
+  before: Before,
+  light: [F32],
+  targets: [F32],
+  guess: [F32],
+  first: Int,
+) {
+  (stride, top) = (now.stride, now.row * now.stride)
+
+  require stride > 0, 0 <= top <= light.size, light.size == before.light.size
+  require now.holds(before, light, targets),
+    sliding.is_intact(before.light, guess, first * stride, stride, 0)
+
+  claim sliding.is_intact(light[top..], guess, (first + now.row) * stride, stride, now.start)
+
+  prove every at in 0..light.size - top {
+    at % stride < now.start or identical(light[top..][at], guess[(first + now.row) * stride + at])
+  } by {
+    sliding.remainder_in_row(now.row + at / stride, stride, at % stride)
+    prove (top + at) / stride >= now.row and (top + at) % stride == at % stride
+    prove before.leads_to(light, targets, top + at, now.has_passed(top + at))
+  }
+}
+
+// The rows from `first` have the residual up to the lead of the strip at `start`, and the first
+// `done` of them have that strip's too.
+spec fn is_filled(
+  problem: Problem,
+  guess: [F32],
+  first: Int,
+  buffer: [F32],
+  start: Int,
+  done: Int,
+) -> Bool {
+  (plane, stride) = (problem.layout, problem.layout.residual_size())
+  every at in 0..buffer.size {
+    (row, x) = (at / stride, at % stride)
+    reached = if row < done { start + strip } else { start }
+    not (first + row < plane.height and reached > 0 and x < reached + plane.lead())
+      or identical(buffer[at], problem.residual(guess, first + row, x))
+  }
+}
+
+proof fn one_more_group(
+  problem: Problem,
+  guess: [F32],
+  first: Int,
+  earlier: [F32],
+  buffer: [F32],
+  start: Int,
+  done: Int,
+) {
+  (plane, stride) = (problem.layout, problem.layout.residual_size())
+
+  require 0 <= start < stride,
+    start % strip == 0,
+    first >= 0,
+    done >= 0,
+    (first + done) % group == 0
+
+  (from, to) = (plane.new_columns(start).0, plane.new_columns(start).1)
+  corner = done * stride + from
+
+  require 0 <= done * stride <= buffer.size - group * stride, earlier.size == buffer.size
+  require every at in 0..corner { identical(buffer[at], earlier[at]) }
+  require problem.has_compared(
+    Pass { guess, y: first + done, start: from, earlier: earlier[corner..] },
+    buffer[corner..],
+    Tile { stride, count: to - from },
+  )
+  require is_filled(problem, guess, first, earlier, start, done)
+
+  claim is_filled(problem, guess, first, buffer, start, done + group)
+  claim problem.are_misses(guess, first + done, start, buffer[done * stride + start..], stride)
+
+  prove every at in 0..buffer.size {
+    if done <= at / stride < done + group and from <= at % stride < to {
+      identical(buffer[at], problem.residual(guess, first + at / stride, at % stride))
+    } else {
+      identical(buffer[at], earlier[at])
+    }
+  } by {
+    tile_in_rows(stride, done, from, to, at)
+    if at >= corner {
+      prove identical(buffer[corner..][at - corner], buffer[at])
+        and identical(earlier[corner..][at - corner], earlier[at])
+      if done <= at / stride < done + group and from <= at % stride < to {
+        row = at / stride - done
+        prove at - corner - row * stride == at % stride - from
+        prove Tile { stride, count: to - from }.has_in(row, at - corner - row * stride)
+      }
+    }
+  }
+
+  prove is_filled(problem, guess, first, buffer, start, done + group)
+  prove every row in 0..min(group, plane.height - first - done), x in 0..min(
+    strip,
+    plane.row_size - start,
+  ) {
+    identical(
+      buffer[done * stride + start..][row * stride + plane.indents[row] + x],
+      problem.miss(guess, first + done + row, start + x),
+    )
+  } by {
+    column = start + plane.indents[row] + x
+    sliding.remainder_in_row(done + row, stride, column)
+    prove identical(
+      buffer[(done + row) * stride + column],
+      problem.residual(guess, first + done + row, column),
+    )
+    prove (first + done + row).floor_mod(group) == row
+  }
+}
+
+proof fn tile_in_rows(stride: Int, row: Int, from: Int, to: Int, at: Int) {
+  require stride > 0, row >= 0, at >= 0, 0 <= from <= to, from == to or to <= stride
+  claim Tile { stride, count: to - from }.has(at - (row * stride + from))
+    == (row <= at / stride < row + group and from <= at % stride < to)
+
+  sliding.remainder_in_row(row, stride, at - row * stride)
+  sliding.remainder_in_row(row + 1, stride, at - (row + 1) * stride)
+  sliding.remainder_in_row(row + 2, stride, at - (row + 2) * stride)
+  sliding.remainder_in_row(row + 3, stride, at - (row + 3) * stride)
+  prove (row <= at / stride < row + group) == (row * stride <= at < (row + group) * stride)
+}
+
+// The ring's newest rows, which are for the group at row y in the strip at `start`.
+spec data Ring { guess: List<F32>, y: Int, start: Int, history: Int, stride: Int }
+
+spec fn Ring.suits(self, plane: Layout, rows: [F32]) -> Bool {
+  0 <= @start < plane.stride
+    and @start % strip == 0
+    and @y >= 0
+    and @y % group == 0
+    and @history >= 0
+    and @stride >= @history + min(strip, plane.stride.round_up(block)) + plane.lead()
+    and rows.size == group * @stride
+}
+
+// This row has the residual's columns `from..to`.
+spec fn Ring.has(self, problem: Problem, rows: [F32], row: Int, from: Int, to: Int) -> Bool {
+  origin = row * @stride + @history - @start
+  every at in origin + from..origin + to {
+    0 <= at < rows.size and identical(rows[at], problem.residual(@guess, @y + row, at - origin))
+  }
+}
+
+// The first `count` rows have all of the strip and the lead.
+spec fn Ring.has_rows(self, problem: Problem, rows: [F32], count: Int) -> Bool {
+  end = @start + min(strip + problem.layout.lead(), @stride - @history)
+  every row in 0..min(count, problem.layout.height - @y) { @has(problem, rows, row, @start, end) }
+}
+
+proof fn has_new_columns(problem: Problem, ring: Ring, earlier: [F32], rows: [F32]) {
+  require ring.suits(problem.layout, rows), earlier.size == rows.size
+
+  (from, to) = (problem.layout.new_columns(ring.start).0, problem.layout.new_columns(ring.start).1)
+  corner = ring.history + from - ring.start
+  tile = Tile { stride: ring.stride, count: to - from }
+
+  require problem.has_compared(
+    Pass { guess: ring.guess, y: ring.y, start: from, earlier: earlier[corner..] },
+    rows[corner..],
+    tile,
+  )
+
+  claim every row in 0..group { ring.has(problem, rows, row, from, to) } by {
+    origin = row * ring.stride + ring.history - ring.start
+    prove every at in origin + from..origin + to {
+      0 <= at < rows.size
+        and identical(rows[at], problem.residual(ring.guess, ring.y + row, at - origin))
+    } by {
+      prove identical(rows[corner..][at - corner], rows[at])
+      prove tile.has_in(row, at - corner - row * ring.stride)
+    }
+  }
+}
+
+proof fn has_misses(problem: Problem, ring: Ring, rows: [F32]) {
+  plane = problem.layout
+
+  require ring.suits(plane, rows), ring.has_rows(problem, rows, group)
+
+  claim problem.are_misses(ring.guess, ring.y, ring.start, rows[ring.history..], ring.stride)
+
+  prove every row in 0..min(group, plane.height - ring.y), x in 0..min(
+    strip,
+    plane.row_size - ring.start,
+  ) {
+    identical(
+      rows[ring.history..][row * ring.stride + plane.indents[row] + x],
+      problem.miss(ring.guess, ring.y + row, ring.start + x),
+    )
+  } by {
+    column = plane.indents[row] + x
+    prove ring.has(
+      problem,
+      rows,
+      row,
+      ring.start,
+      ring.start + min(strip + plane.lead(), ring.stride - ring.history),
+    )
+    prove identical(
+      rows[row * ring.stride + ring.history + column],
+      problem.residual(ring.guess, ring.y + row, ring.start + column),
+    )
+    prove (ring.y + row).floor_mod(group) == row
+  }
+}
+
+spec fn Window.carries(
+  self,
+  problem: Problem,
+  guess: [F32],
+  first: Int,
+  start: Int,
+  done: Int,
+) -> Bool {
+  is_carried(problem, guess, first, @carried, @history, start, done)
+}
+
+// Each row above the seam carries the lead of the strip at `start`, or if it's one of the first
+// `done`, of the next strip.
+spec fn is_carried(
+  problem: Problem,
+  guess: [F32],
+  first: Int,
+  carried: [F32],
+  history: Int,
+  start: Int,
+  done: Int,
+) -> Bool {
+  (plane, size) = (problem.layout, history + problem.layout.lead())
+  size <= 0 or every at in 0..carried.size {
+    (row, x) = (at / size, at % size - history)
+    next = if row < done { start + strip } else { start }
+    not (row < min(plane.band_rows - plane.seam_rows, plane.height - first)
+        and x >= 0
+        and 0 < next < plane.stride)
+      or identical(carried[at], problem.residual(guess, first + row, next + x))
+  }
+}
+
+spec fn are_joined(
+  plane: Layout,
+  start: Int,
+  history: Int,
+  row: Int,
+  new: [F32],
+  cells: [F32],
+  had: [F32],
+  carried: [F32],
+) -> Bool {
+  require 0 <= start < plane.stride, start % strip == 0, history >= 0
+
+  (size, end) = (history + plane.lead(), history + plane.new_columns(start).1 - start)
+  new.size == cells.size
+    and had.size == carried.size
+    and (every at in history..cells.size {
+      if start > 0 and at < size {
+        identical(some(cells[at]), had.get(row * size + at))
+      } else {
+        identical(cells[at], if at < end { new[at] } else { 0.0 })
+      }
+    })
+    and every at in 0..carried.size {
+      if start + strip < plane.stride and 0 <= at - row * size < size {
+        identical(some(carried[at]), cells.get(strip + at - row * size))
+      } else {
+        identical(carried[at], had[at])
+      }
+    }
+}
+
+proof fn one_more_join(
+  problem: Problem,
+  ring: Ring,
+  row: Int,
+  top: Int,
+  earlier: [F32],
+  rows: [F32],
+  had: [F32],
+  carried: [F32],
+) {
+  (plane, guess, start, history) = (problem.layout, ring.guess, ring.start, ring.history)
+  (y, size, left) = (ring.y + row, history + plane.lead(), row * ring.stride)
+
+  require ring.suits(plane, rows), earlier.size == rows.size
+  require 0 <= row < group, 0 <= top, top + row < plane.band_rows - plane.seam_rows
+
+  (from, to) = (plane.new_columns(start).0, plane.new_columns(start).1)
+  (new, cells) = (earlier[left..left + ring.stride], rows[left..left + ring.stride])
+
+  require ring.has(problem, earlier, row, from, to), ring.has_rows(problem, earlier, row)
+  require every at in 0..left { identical(rows[at], earlier[at]) }
+  require are_joined(plane, start, history, top + row, new, cells, had, carried)
+  require is_carried(problem, guess, ring.y - top, had, history, start, top + row)
+
+  claim ring.has_rows(problem, rows, row + 1)
+  claim is_carried(problem, guess, ring.y - top, carried, history, start, top + row + 1)
+
+  width = min(strip + plane.lead(), ring.stride - history)
+  prove every at in history..history + width {
+    y >= plane.height or identical(cells[at], problem.residual(guess, y, at - history + start))
+  } by {
+    if start > 0 and at < size {
+      sliding.remainder_in_row(top + row, size, at)
+    } else if at >= history + to - start {
+      prove identical(problem.residual(guess, y, at - history + start), 0.0)
+    } else {
+      prove identical(new[at], earlier[left + at])
+    }
+  }
+
+  prove every at in left + history..left + history + width {
+    y >= plane.height
+      or identical(rows[at], problem.residual(guess, y, at - (left + history - start)))
+  } by {
+    prove identical(rows[at], cells[at - left])
+  }
+
+  prove every done in 0..min(row, plane.height - ring.y) {
+    ring.has(problem, rows, done, start, start + width)
+  } by {
+    prove ring.has(problem, earlier, done, start, start + width)
+    mul_monotonic(done + 1, row, ring.stride)
+  }
+
+  if size > 0 {
+    prove every at in 0..carried.size {
+      x = at - (top + row) * size
+      (0 <= x < size) == (at / size == top + row) and (at / size != top + row or at % size == x)
+    } by {
+      sliding.remainder_in_row(top + row, size, at - (top + row) * size)
+    }
+  }
+}
