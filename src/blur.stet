@@ -45,6 +45,7 @@ pub fn Blur.is_point(self) -> Bool { @reach_x == 0 and @reach_y == 0 }
 // The share of a pixel's light that lands dx to the right of it and dy below it.
 pub fn Blur.weight(self, dx: Int, dy: Int) -> F32 {
   claim 0.0 <= result <= 1.0
+  claim if @is_point() and dx == 0 and dy == 0 { result == 1.0 }
   claim result == 0.0 or (-@reach_x <= dx <= @reach_x and -@reach_y <= dy <= @reach_y)
 
   if not (-@reach_x <= dx <= @reach_x and -@reach_y <= dy <= @reach_y) { return 0.0 }

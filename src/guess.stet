@@ -45,6 +45,7 @@ pub fn Guess.new(photo: Picture, shape: Blur, bands: Int) -> Guess {
 
   // Every sample is read exactly.
   claim every i in 0..photo.count() { identical(result.pixel(i), F32(photo.level(i))) }
+  claim if shape.is_point() { result.is_exact() }
 
   problem = Problem(photo, shape, bands)
   plane = problem.layout
@@ -254,17 +255,38 @@ spec fn Guess.is_one_step_from(self, earlier: Guess) -> Bool {
 }
 
 fn mismatch_of(plane: Layout, squares: [F32]) -> F64 {
+  spec is_exact = passes.zeros_add_up_to_zero() and every square in squares { square == 0.0 }
+  claim if is_exact { result == 0.0 }
+
   strips = plane.strips()
-  totals = squares.chunks(summed_rows * strips).map(rows => {
-    var total = 0.0
-    for strip in 0..strips {
-      for i in strip..rows.size by strips { total += F64(rows[i]) }
-    }
+  size = summed_rows * strips
+  totals =
+    List.filled_by(squares.size.ceil_div(size), i => total_of(squares.chunk_up_to(i, size), strips))
+  prove if is_exact {
+    (every total in totals { total == 0.0 }) and math.sum(totals) == 0.0
+  }
 
-    total
-  })
-
+  prove F64(plane.row_size * plane.height) >= 1.0
   (math.sum(totals) / F64(plane.row_size * plane.height)).sqrt()
+}
+
+fn total_of(rows: [F32], strips: Size) -> F64 {
+  require strips > 0
+  spec is_exact = every square in rows { square == 0.0 }
+  claim if is_exact { result == 0.0 }
+
+  var total = 0.0
+  for strip in 0..strips {
+    invariant not is_exact or total == 0.0
+
+    for i in strip..rows.size by strips {
+      invariant not is_exact or total == 0.0
+
+      total += F64(rows[i])
+    }
+  }
+
+  total
 }
 
 // The part of the guess that's inside the frame, in the photo's format.

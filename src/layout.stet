@@ -60,7 +60,7 @@ pub spec fn Layout.is_for(self, photo: Picture, shape: Blur) -> Bool {
 
 pub fn Layout.new(photo: Picture, shape: Blur, bands: Int) -> Layout {
   proved require is_workable(photo, shape), bands >= 1
-  claim result.is_for(photo, shape)
+  claim result.is_for(photo, shape) and (result.max_indent == 0 or not shape.is_point())
 
   row_size = photo.width * photo.channels
   (margin_x, margin_y) = (shape.reach_x * photo.channels, shape.reach_y)

@@ -6,6 +6,7 @@ import system
 import ./blur { Blur }
 import ./crop
 import ./netpbm { Picture }
+import ./passes
 import ./rounds { Repair }
 
 // Sharpens a PGM or PPM photo that a known shake or missed focus has smeared, and stops at the
@@ -55,6 +56,8 @@ fn chosen_blur(options: Options, photo: Picture) -> Blur {
     result.fits(blur.Frame { width: photo.width, height: photo.height })
   }
 
+  claim if succeeds and options.disk is some(diameter) and diameter <= 1.0 { result.is_point() }
+
   frame = blur.Frame { width: photo.width, height: photo.height }
   match (options.streak, options.disk, options.point) {
     (some(length), _, _) => blur.streak(length, options.angle else 0.0, frame)
@@ -95,6 +98,14 @@ fn run(options: Options) -> Repair {
   }
 
   claim save.calls.size <= 2
+
+  // A single-point blur saves the very bytes that were read.
+  claim if succeeds and passes.zeros_add_up_to_zero() {
+    (every rounds.repair(_, shape, _, _, _) returned _ { not shape.is_point() })
+      or any io.read(path, _) returned bytes {
+        path == options.photo.path() and bytes == result.picture.file
+      }
+  }
 
   // Nothing is saved over the photo or the crop.
   claim before save(path, _) { io.is_same_file(path, options.photo.path()) returned false }

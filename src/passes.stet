@@ -48,6 +48,7 @@ pub fn with_rows(guess: Snapshot, top: Int, rows: [F32]) -> Snapshot {
 pub fn Problem.new(photo: Picture, shape: Blur, bands: Int) -> Problem {
   proved require layout.is_workable(photo, shape), bands >= 1
   claim identical(result.photo, photo) and result.layout.is_for(photo, shape)
+  claim if shape.is_point() { result.is_point() }
 
   plane = Layout(photo, shape, bands)
   proof mul_monotonic(shape.height() + group, 3 * plane.rows, plane.stride)

@@ -3,6 +3,7 @@ import ./blur { Blur }
 import ./guess { Guess }
 import ./layout
 import ./netpbm { Picture }
+import ./passes
 
 // A standard deviation, in the photo's own levels.
 pub type Noise = F64 where it >= 0.0, "can't be negative"
@@ -52,6 +53,10 @@ pub fn repair(
   // Samples are read and written exactly, so round 0 is the photo's own file.
   claim if result.last_round() == 0 and photo.is_within_white() { result.picture == photo }
 
+  // A single point misses nothing, so it fits at round 0, whatever the noise and the limit.
+  spec is_point = shape.is_point() and passes.zeros_add_up_to_zero()
+  claim if is_point { result.last_round() == 0 and result.ending == :fits }
+
   var current = Guess(photo, shape, cores)
   prove if photo.is_within_white() and current.finish() returns saved { saved == photo } by {
     guess.round_trip(photo, current)
@@ -59,6 +64,7 @@ pub fn repair(
 
   var mismatches = List<F64>()
   loop {
+    invariant not is_point or (mismatches.size == 0 and current.is_exact())
     invariant current.corrections == mismatches.size and mismatches.size <= max_rounds
     invariant identical(guess_of(mismatches.size, photo, shape, cores), some(current))
     invariant every round, mismatch in mismatches {
@@ -69,7 +75,9 @@ pub fn repair(
     // round that looks like the last is compared by itself first.
     is_limit = mismatches.size == max_rounds
     is_careful = is_limit or may_fit_next(mismatches, noise)
+    spec measured = current
     mismatch = if is_careful { current.compare() } else { current.advance() }
+    prove if is_point { mismatch == 0.0 } by { guess.exact_guess_fits(measured, mismatch) }
     mismatches.push(mismatch)
     if mismatch <= noise or is_limit {
       if not is_careful {

@@ -1,5 +1,6 @@
 import random
 import ./blur
+import ./crop
 import ./plain
 import ./scenes { distance_from_label, roomy, smeared_label }
 
@@ -87,6 +88,24 @@ test "a single-point blur returns the photo, even with no noise allowed" (seed: 
   (width, height, channels) = (1 + rng.below(20), 1 + rng.below(20), 1 + 2 * rng.below(2))
   photo = scenes.picture(width, height, (_, _, _) => rng.below(white + 1), channels, white)
   expect repair(photo, blur.disk(1.0, roomy), 0.0, 100)
+    == Repair { picture: photo, mismatches: [0.0], ending: :fits }
+}
+
+test "so does a streak or a crop of one pixel, across strips and on several cores" (seed: u32) {
+  set_time_limit(120s)
+  var rng = random.new(seed)
+  (long, short) = (1 + rng.below(1700), 1 + rng.below(9))
+  (width, height) = if rng.chance(0.5) { (long, short) } else { (short, long) }
+  white = [1, 255, 256, 65535][rng.below(4)]
+  photo =
+    scenes.picture(width, height, (_, _, _) => rng.below(white + 1), 1 + 2 * rng.below(2), white)
+
+  lit = (rng.below(5), rng.below(5))
+  level = 1 + rng.below(255)
+  dot = scenes.picture(5, 5, (x, y, _) => if (x, y) == lit { level } else { 0 })
+  streak = blur.streak(1.0 - rng.float(), 360.0 * rng.float(), roomy)
+  shape = if rng.chance(0.5) { streak } else { crop.shape(dot, roomy) }
+  expect repair(photo, shape, 0.0, rng.below(3), 1 + rng.below(8))
     == Repair { picture: photo, mismatches: [0.0], ending: :fits }
 }
 

@@ -67,6 +67,9 @@ pub fn deepest(indents: Indents) -> Size {
 // These indents shear a block, so that its rows follow the streak.
 pub fn indents_for(shape: Blur, channels: Channels) -> Indents {
   claim every row in 0..group { result[row] <= 2 * block and result[row] % channels == 0 }
+  claim if shape.is_point() {
+    every row in 0..group { result[row] == 0 }
+  }
 
   var drifts = [0; group]
   for down in 1..group { drifts[down] = drift(shape, down) }
@@ -82,7 +85,7 @@ const max_drift = 32
 // How far to the right a copy of the blur that's `down` rows lower overlaps it the most.
 fn drift(shape: Blur, down: Int) -> Int {
   proved require 0 <= down < group
-  claim -max_drift <= result <= max_drift
+  claim result.abs() <= min(2 * shape.reach_x, max_drift)
 
   var best = 0, most = 0
   for distance in 0..=min(2 * shape.reach_x, max_drift) {
@@ -126,6 +129,8 @@ pub fn Stencil.new(
   }
 
   claim result.reads_up_to(last_column, stride, indents)
+  spec is_copy = shape.is_point() and top == 0 and last_column == 0
+  claim if is_copy { result.copies(stride) }
 
   sign = match direction {
     :spread => -1
@@ -134,6 +139,7 @@ pub fn Stencil.new(
 
   var taps = List<Tap>(), row_ends = List<Size>()
   for y in 0..shape.height() + group - 1 {
+    invariant not is_copy or are_copies(taps, y, stride)
     invariant taps.size == 0 or row_ends.size > 0
     invariant every end in row_ends { end <= 1 << 53 }
     invariant every tap in taps {
@@ -144,6 +150,7 @@ pub fn Stencil.new(
     first = taps.size
     start = (top + y) * stride + indents[(top + y) % group] + left
     for x in -deepest(indents)..shape.width() * channels by channels {
+      invariant not is_copy or are_copies(taps, y + Int(x > 0), stride)
       invariant x % channels == 0 and taps.size >= first
       invariant every tap in taps {
         is_placed(tap, last_row, last_column, stride, left >= deepest(indents))
@@ -151,6 +158,7 @@ pub fn Stencil.new(
       }
 
       (lit, weights) = weights_at(shape, sign, channels, indents, x, y)
+      prove if is_copy { x == 0 and lit == u32(1) << y and weights[y] == 1.0 } by { cases y }
       if lit != 0 {
         prove top + y > 0 or x + indents[0] >= 0
         prove x <= 2 * shape.reach_x * channels

@@ -106,3 +106,19 @@ proof fn all_bands(problem: Problem, guess: [F32], squares: [F32], seam: Int) {
     prove at / strips < plane.height
   }
 }
+
+// The blur is a single point, and the guess is the photo.
+pub spec fn Guess.is_exact(self) -> Bool {
+  @problem.is_point() and @problem.is_drawn(@light, @problem.photo.count())
+}
+
+pub proof fn exact_guess_fits(guess: Guess, mismatch: F64) {
+  require guess.is_exact(), passes.zeros_add_up_to_zero(), guess.has_mismatch(mismatch)
+  claim mismatch == 0.0
+
+  (problem, strips) = (guess.problem, guess.problem.layout.strips())
+  squares = squares_of(problem, guess.light)
+  prove every at in 0..squares.size { squares[at] == 0.0 } by {
+    passes.point_has_no_square(problem, guess.light, at / strips, at % strips)
+  }
+}

@@ -357,3 +357,51 @@ pub spec fn Problem.are_misses(
     0 <= at < rows.size and identical(rows[at], @miss(guess, y + row, start + x))
   }
 }
+
+pub spec fn Problem.is_point(self) -> Bool {
+  @layout.margin_x == 0
+    and @layout.margin_y == 0
+    and @layout.max_indent == 0
+    and @spread.copies(@layout.stride)
+}
+
+// The prover can't follow the loops of `math.dot` and `math.sum`, so this is left to a test.
+pub spec fn zeros_add_up_to_zero() -> Bool {
+  (every xs: List<F32> {
+    not (every x in xs { x == 0.0 }) or (known_squared(xs) else 0.0) == 0.0
+  })
+    and every xs: List<F64> {
+      not (every x in xs { x == 0.0 }) or math.sum(xs) == 0.0
+    }
+}
+
+proof fn level_less_itself(level: u16) { claim F32(level) - F32(level).mul_add(1.0, 0.0) == 0.0 }
+
+// Blurring the photo by a single point misses nothing.
+proof fn point_misses_nothing(problem: Problem, guess: [F32], y: Int, x: Int) {
+  require problem.is_point(), problem.is_drawn(guess, problem.photo.count())
+  claim problem.miss(guess, y, x) == 0.0
+
+  (plane, i) = (problem.layout, y * problem.layout.row_size + x)
+  if 0 <= y < plane.height and 0 <= x < plane.row_size and 0 <= i < problem.photo.count() {
+    row = y.floor_mod(group)
+    sliding.remainder_in_row(y, plane.row_size, x)
+    prove plane.indents[row] == 0 and plane.place(i) == y * plane.stride + x
+    prove identical(guess[y * plane.stride + x], F32(problem.photo.level(i)))
+    sliding.sum_of_copy(problem.spread, plane.stride, guess, row, (y - row) * plane.stride + x)
+    level_less_itself(problem.photo.level(i))
+  }
+}
+
+pub proof fn point_has_no_square(problem: Problem, guess: [F32], y: Int, number: Int) {
+  require problem.is_point(), problem.is_drawn(guess, problem.photo.count()), zeros_add_up_to_zero()
+  claim (problem.square(guess, y, number) else 0.0) == 0.0
+
+  size = (problem.layout.row_size - number * strip).clamp(0, strip)
+  misses = range_list(0, size).map(x => problem.miss(guess, y, number * strip + x))
+  prove every x in 0..size { misses[x] == 0.0 } by {
+    point_misses_nothing(problem, guess, y, number * strip + x)
+  }
+
+  prove (known_squared(misses) else 0.0) == 0.0
+}

@@ -84,3 +84,22 @@ pub proof fn sum_is_intact(
 
   same_taps_same_sum(stencil.taps, stencil.taps.size, row, part[at..], i, whole, top + at + i)
 }
+
+// Each row of a block takes its own row of the source, with a weight of 1.
+pub spec fn Stencil.copies(self, stride: Int) -> Bool { are_copies(@taps, group, stride) }
+
+spec fn are_copies(taps: [Tap], count: Int, stride: Int) -> Bool {
+  taps.size == count <= group and every row in 0..count {
+    taps[row].offset == row * stride
+      and taps[row].lit == u32(1) << row
+      and taps[row].weights[row] == 1.0
+  }
+}
+
+pub proof fn sum_of_copy(stencil: Stencil, stride: Int, source: [F32], row: Int, i: Int) {
+  require stencil.copies(stride), 0 <= row < group, 0 <= row * stride + i < source.size
+  claim identical(stencil.sum(source, row, i), source[row * stride + i].mul_add(1.0, 0.0)) by {
+    cases row
+    unfold sum_of(stencil.taps, group, source, row, i) 5
+  }
+}
