@@ -58,6 +58,8 @@ pub fn of_light(reach_x: Int, reach_y: Int, frame: Frame, light: fn(Int, Int) ->
     result.reach_x == reach_x and result.reach_y == reach_y and result.fits(frame)
   }
 
+  claim fails == (2 * reach_x + 1 > frame.width or 2 * reach_y + 1 > frame.height)
+
   if reach_x > (frame.width - 1) / 2 or reach_y > (frame.height - 1) / 2 { fail TooLarge {} }
 
   var amounts = List<Amount>()
@@ -89,6 +91,10 @@ fn shares_of(amounts: [Amount]) -> List<F32> {
 // A straight shake, at an angle that runs counterclockwise from the horizontal.
 pub fn streak(length: Length, degrees: F64, frame: Frame) -> Blur {
   claim if succeeds { result.fits(frame) }
+  claim if length <= 1.0 { succeeds and result.is_point() }
+
+  // The light never leaves its own pixel, whichever way it goes.
+  if length <= 1.0 { return disk(length, frame) }
 
   angle = degrees.floor_mod(180.0).to_radians()
   (right, down) = (angle.cos(), -angle.sin())
@@ -112,7 +118,7 @@ pub fn streak(length: Length, degrees: F64, frame: Frame) -> Blur {
 // A missed focus.
 pub fn disk(diameter: Length, frame: Frame) -> Blur {
   claim if succeeds { result.fits(frame) }
-  claim if diameter <= 1.0 and succeeds { result.is_point() }
+  claim if diameter <= 1.0 { succeeds and result.is_point() }
 
   radius = diameter / 2.0
   reach = reach_of(radius)

@@ -37,6 +37,11 @@ Options is cli.Cli {
   table as "-t --table"
 }
 
+// The blur is a streak or a disk of at most one pixel.
+spec fn Options.states_a_point(self) -> Bool {
+  (@streak is some(length) and length <= 1.0) or (@disk is some(diameter) and diameter <= 1.0)
+}
+
 // The ways that a run can fail. Each one holds the message for the user.
 type Failure = bad_input(Text) | not_saved(Text)
 
@@ -56,7 +61,7 @@ fn chosen_blur(options: Options, photo: Picture) -> Blur {
     result.fits(blur.Frame { width: photo.width, height: photo.height })
   }
 
-  claim if succeeds and options.disk is some(diameter) and diameter <= 1.0 { result.is_point() }
+  claim if options.states_a_point() { succeeds and result.is_point() }
 
   frame = blur.Frame { width: photo.width, height: photo.height }
   match (options.streak, options.disk, options.point) {
@@ -79,9 +84,11 @@ fn save(path: Path, bytes: [u8]) {
 }
 
 fn run(options: Options) -> Repair {
-  // The rounds get the photo that was read, and the noise and the limit that were stated.
-  claim before rounds.repair(photo, _, noise, max_rounds, _) {
+  // The rounds get the photo that was read, and the blur, the noise and the limit that were stated.
+  claim before rounds.repair(photo, shape, noise, max_rounds, _) {
     read_picture(options.photo.path(), _) returned photo
+      and (last chosen_blur returned chosen and identical(chosen, shape))
+      and (shape.is_point() or not options.states_a_point())
       and identical(noise, options.noise)
       and max_rounds == options.max_rounds
   }
