@@ -50,6 +50,42 @@ test "one lit pixel is a single-point blur, wherever it is" {
   expect shape(crop, roomy) == blur.disk(1.0, roomy)
 }
 
+test "so is one pixel that's brighter than a flat background, at any depth" (seed: u32) {
+  var rng = random.new(seed)
+  (width, height, white) = (3 + rng.below(9), 3 + rng.below(9), [1, 255, 65535][rng.below(3)])
+  background = rng.below(white)
+  level = background + 1 + rng.below(white - background)
+  lit = (rng.below(width), rng.below(height))
+  crop = picture(
+    width,
+    height,
+    (x, y, _) => if (x, y) == lit { level } else { background },
+    1 + 2 * rng.below(2),
+    white,
+  )
+
+  expect shape(crop, blur.Frame { width: 1, height: 1 }).is_point()
+}
+
+// Finding the light isn't proved, and a blur checks as it's made that its light is in range.
+test "any crop gives a blur or is refused, without a crash" (seed: u32) {
+  var rng = random.new(seed)
+  (width, height, white) = (1 + rng.below(9), 1 + rng.below(9), [1, 255, 65535][rng.below(3)])
+  (lit_share, is_burnt_out) = (rng.float(), rng.chance(0.5))
+  crop = picture(width, height, (_, _, _) => {
+    if not rng.chance(lit_share) { 0 } else if is_burnt_out { white } else { rng.below(white + 1) }
+  }, 1 + 2 * rng.below(2), white)
+
+  found = shape(crop, roomy) catch NoLight(_) { return }
+  expect found.reach_x < width and found.reach_y < height
+}
+
+test "the brightest crop and the dimmest one both give a blur" {
+  (level, channels) = each((65535, 3), (1, 1))
+  crop = picture(3, 1, (_, _, _) => level, channels, 65535)
+  expect shape(crop, roomy) == blur.streak(3.0, 0.0, roomy)
+}
+
 test "a crop with no point of light is refused" {
   var rng = random.new(1)
   expect shape(picture(1, 1, (_, _, _) => 0), roomy) fails NoLight {}
