@@ -58,26 +58,42 @@ pixels that the blur covers. Memory is about 670 MB at 8 bits, and 750 MB at 16.
 
 ## How sure it is
 
-**Proved**
-- The rounds stop at the first whose measured mismatch is within the noise, and only then end as a
-  fit. Otherwise they stop exactly at the limit.
-- The saved guess counts exactly as many corrections as the table's last round. A round is usually
-  corrected while it's measured, so after a fit that wasn't foreseen, one correction is taken back.
-  That this restores the pixels is only tested.
-- A correction never makes a pixel negative or NaN.
-- A block's sums have the same bits with AVX-512 and without it.
-- Reading a picture can't crash, whatever its bytes, and a picture that's accepted keeps every byte
-  of its file. The result starts as a copy of the bytes around the samples. Filling in the samples
-  is only tested.
+**Proved,** for every photo and blur that's accepted, and on any number of cores
+- *Stopping.* The rounds stop at the first whose mismatch is within the noise, and only then end as
+  a fit. Otherwise they stop exactly at the limit.
+- *The saved picture* has the very pixels of the last round's guess, rounded: the photo, corrected
+  that many times and no more. Each mismatch in the table was measured on its own round's guess.
+- *The table* has one line for each round, in order, and only the last tells of the ending.
+- *The exit code* of a run is 0 if the saved round is within the noise and 1 if it isn't, and either
+  only once that picture and that table have been saved. A run that fails exits with 2 or 3.
+- *No pixel* is negative or NaN, in any round.
+- *Samples* are read and written back exactly, and the bytes around them are kept. So round 0 is the
+  photo's own file, byte for byte.
+- *A single-point blur* fits at round 0, and saves the bytes that were read. A streak or a disk of
+  at most 1 pixel is always accepted as one. The proof takes one fact from a test, which is that the
+  math library's sums of zeros are zero.
+- *A blur's weights* aren't negative, and add up to 1 but for rounding, which is about 2 parts in
+  ten million.
+- *Each round* compares every sample once with the guess as it was before the round, and gives every
+  pixel one correction, wherever the bands, seams and strips meet. The size of that correction is
+  only tested.
+- *A block's sums* have the same bits with AVX-512 and without it.
+- *No crash* can come of decoding a picture, whatever its bytes, or of the rounds. That leaves out
+  running out of memory, and a file of over 256 GiB.
 
 **Checked on every run**
-- The first guess has no negative pixel.
-- Neither output is the photo or the crop.
+- Neither output is the photo or the crop. It's proved that nothing is saved until that check has
+  passed, but another program could still move a file in between.
+- The light that a blur is scaled from isn't negative or all 0, and the photo's file is at most
+  256 GiB. If either check fails, the command crashes before it saves anything.
 
 **Only tested**
-- The mismatch and the correction themselves: whole rounds against a plain version, bit for bit and
-  on several numbers of cores, and against a textbook version.
-- A single-point blur leaves the samples alone, and so returns the input bytes exactly.
-- The shapes of streaks, disks and crops, and that a smeared label comes out nearer to the sharp one.
-- Which files are accepted, and that the saved picture, the table, the message and the exit code
-  match the last round.
+- That the sliding sums are the stated blur and its mirror image, how far a correction moves a
+  pixel, and how the squares are added up into a mismatch. Whole rounds are compared with a plain
+  version bit for bit, on drawn photos that end near a strip's end and on bands of drawn heights,
+  and also with a textbook version.
+- That the number of cores doesn't change a byte of the results.
+- The shapes of streaks, disks and crops, and that making one doesn't crash. That includes that a
+  crop with one lit pixel is a single point.
+- That a smeared label comes out nearer to the sharp one.
+- Which files and command lines are accepted, the messages, and the writing of the files themselves.
