@@ -90,18 +90,8 @@ fn draw_row(photo: Picture, y: Size, margin: Size, edit row: [Light]) {
 
   right = row.size - margin
   read_levels(photo.row(y), edit row[margin..right])
-  spec drawn = row
-  for i in reverse 0..margin {
-    invariant every x in margin..right { identical(row[x], drawn[x]) }
-
-    row[i] = row[i + photo.channels]
-  }
-
-  for i in right..row.size {
-    invariant every x in margin..right { identical(row[x], drawn[x]) }
-
-    row[i] = row[i - photo.channels]
-  }
+  for i in reverse 0..margin { row[i] = row[i + photo.channels] }
+  for i in right..row.size { row[i] = row[i - photo.channels] }
 }
 
 simd fn read_levels(bytes: [u8], edit light: [Light]) {
@@ -151,6 +141,7 @@ fn Guess.compare_bands(self, from: Size) -> Findings {
   var squares = List.filled(plane.bands() * squares_size, F32(0))
   guess = passes.snapshot(@light)
   parallel.each_index(plane.bands(), band => {
+    // The bands above this one have been measured.
     invariant squares.size == plane.bands() * squares_size
     invariant are_right(problem, guess, squares, band * plane.band_rows, from, plane.band_rows)
 
@@ -277,13 +268,7 @@ fn total_of(rows: [F32], strips: Size) -> F64 {
 
   var total = 0.0
   for strip in 0..strips {
-    invariant not is_exact or total == 0.0
-
-    for i in strip..rows.size by strips {
-      invariant not is_exact or total == 0.0
-
-      total += F64(rows[i])
-    }
+    for i in strip..rows.size by strips { total += F64(rows[i]) }
   }
 
   total

@@ -169,7 +169,6 @@ pub fn Layout.seam_start(self, y: Size) -> Int? {
     0 <= at <= @bands() * @seam_size() - group * @residual_size()
   }
 
-  proof groups_divide_bands(y, @band_rows)
   row = y % @band_rows - (@band_rows - @seam_rows)
   if row < 0 { return none }
   proof bands_are_small(self)

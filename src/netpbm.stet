@@ -127,10 +127,6 @@ pub spec fn Picture.is_framed_like(self, other: Picture) -> Bool {
 pub proof fn same_levels_same_file(a: Picture, b: Picture) {
   require a.is_framed_like(b), every i in 0..a.count() { a.level(i) == b.level(i) }
   claim a == b
-
-  prove every at in a.start..a.end { a.file[at] == b.file[at] } by {
-    prove a.level((at - a.start) / a.depth()) == b.level((at - a.start) / a.depth())
-  }
 }
 
 // The samples' bytes.

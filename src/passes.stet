@@ -51,7 +51,6 @@ pub fn Problem.new(photo: Picture, shape: Blur, bands: Int) -> Problem {
   claim if shape.is_point() { result.is_point() }
 
   plane = Layout(photo, shape, bands)
-  proof mul_monotonic(shape.height() + group, 3 * plane.rows, plane.stride)
   Problem {
     photo,
     layout: plane,
@@ -234,9 +233,6 @@ simd fn Problem.subtract_at_edge(self, y: Size, left: Int, edit row: [F32]) {
   bytes = @photo.row(y)[x * @photo.depth()..(x + count) * @photo.depth()]
   prove every i in 0..count {
     identical(@less(y, x + i, cells[i]), F32(netpbm.level_in(bytes, @photo.depth(), i)) - cells[i])
-  } by {
-    prove netpbm.level_in(@photo.row(y), @photo.depth(), x + i)
-      == netpbm.level_in(bytes, @photo.depth(), i)
   }
 
   if @photo.depth() == 1 {
@@ -267,8 +263,6 @@ pub simd fn Problem.measure(
 
   if start >= @layout.row_size { return }
   for row in 0..min(group, @layout.height - y) {
-    invariant @has_measured(sheet, squares, Cells.in_strip(start, y, y + row))
-
     misses = residual[row * stride + @layout.indents[row]..][..min(strip, @layout.row_size - start)]
     spec earlier = squares
     squares[row * @layout.strips() + start / strip] = squared(misses)
@@ -302,6 +296,7 @@ pub simd fn correct(
   for at in 0..count by block {
     spec done = Tile { stride, count: min(at, count - rest) }
 
+    // The whole blocks so far are corrected. The rest of a block waits for the next loop.
     invariant before.leads_to_tile(light, last_targets, done)
 
     for row in 0..group {
@@ -326,9 +321,7 @@ pub simd fn correct(
       }
 
       prove at + block <= count - rest
-      prove before.leads_to_tile(light, last_targets, Tile { stride, count: at + block })
     } else {
-      prove at == count - rest
       for row in 0..group { sliding.store(shortfall[row], edit partial[row]) }
     }
   }
@@ -360,11 +353,6 @@ inline fn correct_block(
   }
 
   for v in 0..vectors {
-    invariant every i in 0..v * lanes {
-      identical(targets[i], (old pixels)[i] + shortfall[i / lanes][i % lanes])
-        and has_stepped(pixels[i], targets[i], (old targets)[i], momentum)
-    }
-
     invariant every i in v * lanes..block {
       identical(pixels[i], (old pixels)[i]) and identical(targets[i], (old targets)[i])
     }

@@ -67,6 +67,8 @@ pub fn repair(
     invariant not is_point or (mismatches.size == 0 and current.is_exact())
     invariant current.corrections == mismatches.size and mismatches.size <= max_rounds
     invariant identical(guess_of(mismatches.size, photo, shape, cores), some(current))
+
+    // Each mismatch so far was measured on its own round's guess.
     invariant every round, mismatch in mismatches {
       is_mismatch_of(guess_of(round, photo, shape, cores), mismatch)
     }
@@ -151,8 +153,6 @@ pub fn Repair.csv(self) -> Text {
 
   var csv = "round,mismatch,status\n"
   for round, mismatch in @mismatches {
-    invariant csv.bytes == "round,mismatch,status\n".bytes + @lines(round)
-
     status = if round < @last_round() { "above_noise" } else { @ending.name }
     csv.add("{round},{mismatch.to_fixed(4)},{status}\n")
   }

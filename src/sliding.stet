@@ -95,8 +95,6 @@ fn drift(shape: Blur, down: Int) -> Int {
         invariant 0 <= shared <= (dy + shape.reach_y) * shape.width()
 
         for dx in -shape.reach_x..shape.reach_x + 1 {
-          invariant 0 <= shared <= (dy + shape.reach_y) * shape.width() + dx + shape.reach_x
-
           shared += Int(shape.weight(dx, dy) > 0.0 and shape.weight(dx + right, dy + down) > 0.0)
         }
       }
@@ -158,7 +156,7 @@ pub fn Stencil.new(
       }
 
       (lit, weights) = weights_at(shape, sign, channels, indents, x, y)
-      prove if is_copy { x == 0 and lit == u32(1) << y and weights[y] == 1.0 } by { cases y }
+      prove if is_copy { x == 0 and lit == u32(1) << y and weights[y] == 1.0 }
       if lit != 0 {
         prove top + y > 0 or x + indents[0] >= 0
         prove x <= 2 * shape.reach_x * channels
@@ -181,15 +179,9 @@ pub fn Stencil.new(
     if taps.size > first { row_ends.push(taps[taps.size - 1].offset + lanes - 1) }
   }
 
-  spec placed = taps
   var later = lookahead
   for i in 0..taps.size {
     invariant 0 <= later <= lookahead + i
-    invariant taps.size == placed.size
-    invariant every k in 0..taps.size {
-      identical(taps[k], Tap { ..placed[k], upcoming: taps[k].upcoming })
-        and taps[k].upcoming <= 3 << 54
-    }
 
     if not taps[i].is_first { continue }
     taps[i].upcoming = later / row_ends.size * block + row_ends[later % row_ends.size]
@@ -257,14 +249,12 @@ pub fn Stencil.turn(edit self, rows: Size, stride: Size) {
   for i in 0..@taps.size {
     invariant @taps.size == (old @taps).size and furthest < size
     invariant every k in 0..@taps.size { @taps[k].upcoming <= 3 << 54 }
-    invariant every k in i..@taps.size { @taps[k].offset == (old @taps)[k].offset }
     invariant every k in 0..i {
       @taps[k].offset <= furthest and @taps[k].offset % stride == (old @taps)[k].offset % stride
     }
 
     invariant furthest == 0 or any k in 0..i { @taps[k].offset == furthest }
 
-    proof turning_keeps_column(@taps[i].offset, rows, stride)
     @taps[i].offset = wrapped(@taps[i].offset + distance, size)
     @taps[i].upcoming = wrapped(@taps[i].upcoming + distance, size)
     furthest = max(furthest, @taps[i].offset)

@@ -71,7 +71,6 @@ proof fn one_more_band(
     }
   }
 
-  mul_monotonic(first + to, first + plane.band_rows, plane.strips())
   passes.measured_part(
     problem,
     Sheet { guess, first: 0, earlier },
@@ -80,12 +79,6 @@ proof fn one_more_band(
     band * size + size,
     due,
   )
-  prove every at in 0..squares.size {
-    y = at / plane.strips()
-    not (first <= y < first + plane.band_rows) or y % plane.band_rows == y - first
-  } by {
-    sliding.remainder_in_row(band, plane.band_rows, at / plane.strips() - first)
-  }
 }
 
 proof fn all_bands(problem: Problem, guess: [F32], squares: [F32], seam: Int) {
@@ -98,13 +91,6 @@ proof fn all_bands(problem: Problem, guess: [F32], squares: [F32], seam: Int) {
 
   claim 0 <= plane.height * strips <= squares.size
   claim identical(squares[..plane.height * strips], squares_of(problem, guess))
-
-  mul_monotonic(plane.height, rows, strips)
-  prove every at in 0..plane.height * strips {
-    identical(problem.square(guess, at / strips, at % strips), some(squares[at]))
-  } by {
-    prove at / strips < plane.height
-  }
 }
 
 // The blur is a single point, and the guess is the photo.

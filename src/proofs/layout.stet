@@ -9,19 +9,13 @@ pub proof fn bands_are_small(plane: Layout) {
   claim plane.bands() * (plane.band_rows * plane.strips()) <= 1 << 50
   claim plane.band_rows * plane.strips() <= 1 << 49
 
-  mul_monotonic(plane.band_rows, plane.rows, plane.stride)
   mul_monotonic(plane.strips(), plane.stride, plane.band_rows)
-  mul_monotonic(plane.bands() * plane.band_rows, 2 * plane.rows, plane.stride)
-  mul_monotonic(plane.strips(), plane.stride, plane.bands() * plane.band_rows)
   product_grows(plane.seam_rows, plane.residual_size(), plane.band_rows, plane.stride + block)
-  mul_monotonic(plane.seam_size(), plane.band_rows * (plane.stride + block), plane.bands())
 }
 
 pub proof fn groups_divide_bands(y: Int, band_rows: Int) {
   require y >= 0, y % group == 0, band_rows >= 1, band_rows % group == 0
   claim y % band_rows % group == 0 and y / band_rows * band_rows % group == 0
-
-  prove y / band_rows * band_rows == group * (y / band_rows * (band_rows / group))
 }
 
 pub proof fn band_start(plane: Layout, band: Int) {
@@ -34,13 +28,6 @@ pub proof fn band_start(plane: Layout, band: Int) {
   claim 0
     <= band * (plane.band_rows * plane.strips())
     <= (plane.bands() - 1) * (plane.band_rows * plane.strips())
-
-  mul_monotonic(band + 1, plane.bands(), plane.seam_size())
-  mul_monotonic(band + 1, plane.bands(), plane.band_rows * plane.strips())
-  mul_monotonic(band + 1, plane.bands(), plane.band_rows)
-  mul_monotonic(band * plane.band_rows, plane.rows, plane.stride)
-  sliding.remainder_in_row(band, plane.band_rows, 0)
-  prove band * plane.band_rows == group * (band * (plane.band_rows / group))
 }
 
 // Where sample i is, compared with the photo's row y.
@@ -56,15 +43,5 @@ pub proof fn place_in_rows(plane: Layout, i: Int, y: Int) {
           + plane.margin_x
           + i
           - y * plane.row_size
-  }
-
-  row = i / plane.row_size
-  prove row < plane.height
-  mul_monotonic(row + plane.margin_y + 1, plane.rows, plane.stride)
-  if i < y * plane.row_size {
-    prove row < y
-    mul_monotonic(row + 1, y, plane.stride)
-  } else if i < (y + 1) * plane.row_size {
-    prove row == y
   }
 }

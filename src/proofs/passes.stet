@@ -20,18 +20,6 @@ pub proof fn one_more_row(problem: Problem, earlier: [F32], light: [F32], y: Int
   claim problem.is_drawn(light, (y + 1) * plane.row_size)
 
   prove photo.count() == plane.height * plane.row_size
-  prove every i in 0..min((y + 1) * plane.row_size, photo.count()) {
-    0 <= plane.place(i) < light.size and identical(light[plane.place(i)], F32(photo.level(i)))
-  } by {
-    layout.place_in_rows(plane, i, y)
-    if i >= y * plane.row_size {
-      prove y < plane.height
-      prove identical(
-        light[plane.place(i)],
-        F32(photo.level(y * plane.row_size + (i - y * plane.row_size))),
-      )
-    }
-  }
 }
 
 // `light` is the guess from its row y on, and nothing from this column on has been corrected yet.
@@ -100,8 +88,6 @@ proof fn block_is_blurred(
       problem.less(y + row, x, blurred[row][i / lanes][i % lanes]),
     )
   } by {
-    prove (y + row).floor_mod(group) == row
-    prove identical(blurred[row][i / lanes][i % lanes], problem.spread.sum(light[at..], row, i))
     if 0 <= at - plane.indents[row] + i < plane.row_size {
       sliding.sum_is_intact(
         problem.spread,
@@ -142,9 +128,7 @@ proof fn row_inside(
       and identical(problem.miss(guess, y, left + i), problem.less(y, left + i, sum))
   }
 
-  claim every i in 0..block { identical(cells[i], problem.miss(guess, y, left + i)) } by {
-    prove photo.level(first + i) == netpbm.level_in(bytes, photo.depth(), i)
-  }
+  claim every i in 0..block { identical(cells[i], problem.miss(guess, y, left + i)) }
 }
 
 proof fn one_more_row_of_block(
@@ -170,23 +154,6 @@ proof fn one_more_row_of_block(
   }
 
   claim problem.has_compared(pass, buffer, Tile { stride, count: 0, ahead: row + 1, more: block })
-
-  prove (pass.y + row).floor_mod(group) == row
-  prove every at in row * stride..row * stride + block {
-    identical(
-      buffer[at],
-      problem.residual(pass.guess, pass.y + row, pass.start + (at - row * stride)),
-    )
-  } by {
-    prove identical(
-      buffer[row * stride + (at - row * stride)],
-      problem.miss(
-        pass.guess,
-        pass.y + row,
-        pass.start - problem.layout.indents[row] + (at - row * stride),
-      ),
-    )
-  }
 }
 
 proof fn one_more_block(
@@ -212,8 +179,6 @@ proof fn one_more_block(
 
   prove every i in count..buffer.size {
     Tile { stride, count: block }.has(i - count) or identical(buffer[i], earlier[i])
-  } by {
-    prove identical(buffer[count..][i - count], buffer[i])
   }
 
   prove every row in 0..group, i in count..buffer.size {
@@ -222,8 +187,6 @@ proof fn one_more_block(
         buffer[i],
         problem.residual(pass.guess, pass.y + row, pass.start + (i - row * stride)),
       )
-  } by {
-    prove identical(buffer[count..][i - count], buffer[i])
   }
 }
 
@@ -264,11 +227,6 @@ proof fn is_the_square(problem: Problem, guess: [F32], y: Int, number: Int, miss
   }
 
   claim identical(problem.square(guess, y, number), known_squared(misses))
-
-  prove identical(
-    range_list(0, misses.size).map(x => problem.miss(guess, y, number * strip + x)),
-    misses,
-  )
 }
 
 proof fn one_more_square(
@@ -292,15 +250,6 @@ proof fn one_more_square(
   require identical(problem.square(sheet.guess, y, start / strip), some(squares[cell]))
 
   claim problem.has_measured(sheet, squares, Cells.in_strip(start, sheet.first, y + 1))
-
-  sliding.remainder_in_row(row, strips, start / strip)
-  prove every at in 0..squares.size {
-    problem.is_measured(sheet, squares, Cells.in_strip(start, sheet.first, y + 1), at)
-  } by {
-    prove problem.is_measured(sheet, earlier, Cells.in_strip(start, sheet.first, y), at)
-    prove (at == cell) == (at / strips == row and at % strips == start / strip)
-    cases at == cell
-  }
 }
 
 // What was measured in the rows from `top` to `end` is measured in the whole sheet.
@@ -328,19 +277,6 @@ pub proof fn measured_part(
   )
 
   claim problem.has_measured(sheet, squares, due)
-
-  prove every at in 0..squares.size { problem.is_measured(sheet, squares, due, at) } by {
-    if at < from {
-      prove sheet.first + at / strips < top
-    } else if at >= end {
-      prove sheet.first + at / strips >= due.bottom
-    } else {
-      sliding.remainder_in_row(at / strips - (top - sheet.first), strips, at % strips)
-      prove (at - from) / strips == at / strips - (top - sheet.first)
-        and (at - from) % strips == at % strips
-      prove identical(squares[from..end][at - from], squares[at])
-    }
-  }
 }
 
 // The rows of the residual that begin at the strip at `start` have its misses, after their indents.
@@ -387,7 +323,6 @@ proof fn point_misses_nothing(problem: Problem, guess: [F32], y: Int, x: Int) {
     row = y.floor_mod(group)
     sliding.remainder_in_row(y, plane.row_size, x)
     prove plane.indents[row] == 0 and plane.place(i) == y * plane.stride + x
-    prove identical(guess[y * plane.stride + x], F32(problem.photo.level(i)))
     sliding.sum_of_copy(problem.spread, plane.stride, guess, row, (y - row) * plane.stride + x)
     level_less_itself(problem.photo.level(i))
   }
@@ -402,6 +337,4 @@ pub proof fn point_has_no_square(problem: Problem, guess: [F32], y: Int, number:
   prove every x in 0..size { misses[x] == 0.0 } by {
     point_misses_nothing(problem, guess, y, number * strip + x)
   }
-
-  prove (known_squared(misses) else 0.0) == 0.0
 }

@@ -1,4 +1,4 @@
-// Why a tap stays in its column as the stencil turns.
+// Lemmas on where a stencil reads, and on its sums.
 part of sliding
 
 pub proof fn remainder_in_row(row: Int, stride: Int, column: Int) {
@@ -7,26 +7,10 @@ pub proof fn remainder_in_row(row: Int, stride: Int, column: Int) {
   }
 }
 
-proof fn turning_keeps_column(offset: Int, rows: Int, stride: Int) {
-  require stride >= 1, offset >= 0
-  claim (offset + group * stride) % stride == offset % stride
-  claim if offset + group * stride >= rows * stride {
-    (offset + group * stride - rows * stride) % stride == offset % stride
-  }
-
-  remainder_in_row(offset / stride + group, stride, offset % stride)
-  remainder_in_row(offset / stride + group - rows, stride, offset % stride)
-}
-
 // Every tap has the rest of its row to read.
 pub proof fn has_room(stencil: Stencil, rows: Int, stride: Int, column: Int) {
   require stencil.stays_left_of(column, stride), stencil.furthest < rows * stride, column >= 0
   claim stencil.furthest <= (rows - 1) * stride + column
-
-  prove stencil.furthest % stride <= column
-  prove stencil.furthest / stride <= rows - 1
-
-  mul_monotonic(stencil.furthest / stride, rows - 1, stride)
 }
 
 // A sum only depends on what its lit taps read.
@@ -72,16 +56,6 @@ pub proof fn sum_is_intact(
 
   claim identical(stencil.sum(part[at..], row, i), stencil.sum(whole, row, top + at + i))
 
-  prove every tap in stencil.taps {
-    if tap.is_lit(row) {
-      identical(part[at..].get(tap.offset + i), whole.get(tap.offset + (top + at + i)))
-    }
-  } by {
-    place = tap.offset + indents[row]
-    remainder_in_row(place / stride, stride, place % stride + x)
-    prove (tap.offset + at + i) % stride >= column
-  }
-
   same_taps_same_sum(stencil.taps, stencil.taps.size, row, part[at..], i, whole, top + at + i)
 }
 
@@ -99,7 +73,6 @@ spec fn are_copies(taps: [Tap], count: Int, stride: Int) -> Bool {
 pub proof fn sum_of_copy(stencil: Stencil, stride: Int, source: [F32], row: Int, i: Int) {
   require stencil.copies(stride), 0 <= row < group, 0 <= row * stride + i < source.size
   claim identical(stencil.sum(source, row, i), source[row * stride + i].mul_add(1.0, 0.0)) by {
-    cases row
     unfold sum_of(stencil.taps, group, source, row, i) 5
   }
 }

@@ -6,23 +6,11 @@ proof fn next_group(newest: Int, rows: Int, stride: Int) {
   require 0 <= newest <= (rows - group) * stride, newest % (group * stride) == 0
   claim (newest + group * stride) % (rows * stride) <= (rows - group) * stride
   claim (newest + group * stride) % (rows * stride) % (group * stride) == 0
-
-  at = newest / (group * stride)
-  prove newest == at * (group * stride) and at <= rows / group - 1
-  if at == rows / group - 1 {
-    prove newest + group * stride == rows * stride
-  } else {
-    mul_monotonic(at + 2, rows / group, group * stride)
-    sliding.remainder_in_row(0, rows * stride, newest + group * stride)
-    sliding.remainder_in_row(at + 1, group * stride, 0)
-  }
 }
 
 proof fn first_is_whole(first: Int, band_rows: Int) {
   require first >= 0, band_rows >= 1, band_rows % group == 0, first % band_rows == 0
   claim first % group == 0
-
-  prove first == group * (first / band_rows * (band_rows / group))
 }
 
 // Where row y is in its band, and that the band's memory holds all that its group reads and writes.
@@ -45,22 +33,10 @@ proof fn row_in_band(plane: Layout, first: Int, y: Int) {
       <= min(plane.band_rows * plane.stride, plane.plane_size() - first * plane.stride)
   }
 
-  sliding.remainder_in_row(first / plane.band_rows, plane.band_rows, y - first)
-  sliding.remainder_in_row(
-    first / plane.band_rows - 1,
-    plane.band_rows,
-    y - first + plane.band_rows,
-  )
   mul_monotonic(-2 * plane.rows, y - first, plane.stride)
-  mul_monotonic(y - first, plane.rows, plane.stride)
-  if y >= first {
-    mul_monotonic(y - first, plane.band_rows - group, plane.stride)
-    mul_monotonic(y - first, plane.band_rows - group, plane.strips())
-    mul_monotonic(y, plane.rows, plane.stride)
-    if y < min(first + plane.band_rows - plane.seam_rows, plane.height) {
-      mul_monotonic(y + 2 * plane.margin_y, plane.rows, plane.stride)
-      mul_monotonic(y - first + group + plane.seam_rows, plane.band_rows, plane.stride)
-    }
+  if first <= y < min(first + plane.band_rows - plane.seam_rows, plane.height) {
+    mul_monotonic(y + 2 * plane.margin_y, plane.rows, plane.stride)
+    mul_monotonic(y - first + group + plane.seam_rows, plane.band_rows, plane.stride)
   }
 }
 
@@ -86,23 +62,6 @@ spec fn Progress.in_next_tile(self, at: Int) -> Bool {
   )
 }
 
-proof fn tile_is_next(now: Progress, at: Int) {
-  (stride, row, next) = (now.stride, now.row, Progress { ..now, row: now.row + group })
-
-  require at >= 0, 0 <= now.start < stride, 0 <= row <= now.rows - group
-
-  claim next.has_passed(at) == (now.has_passed(at) or now.in_next_tile(at))
-  claim not (now.has_passed(at) and now.in_next_tile(at))
-
-  sliding.remainder_in_row(row, stride, at - row * stride)
-  sliding.remainder_in_row(row + 1, stride, at - (row + 1) * stride)
-  sliding.remainder_in_row(row + 2, stride, at - (row + 2) * stride)
-  sliding.remainder_in_row(row + 3, stride, at - (row + 3) * stride)
-  prove (row <= at / stride < row + group) == (row * stride <= at < (row + group) * stride)
-  prove now.in_next_tile(at)
-    == (row <= at / stride < row + group and now.start <= at % stride < now.start + strip)
-}
-
 proof fn one_more_tile(
   now: Progress,
   before: Before,
@@ -118,10 +77,6 @@ proof fn one_more_tile(
   require every at in 0..light.size { earlier.leads_to(light, targets, at, now.in_next_tile(at)) }
 
   claim next.holds(before, light, targets)
-
-  prove every at in 0..light.size { before.leads_to(light, targets, at, next.has_passed(at)) } by {
-    tile_is_next(now, at)
-  }
 }
 
 proof fn one_more_strip(now: Progress, before: Before, light: [F32], targets: [F32]) {
@@ -131,11 +86,6 @@ proof fn one_more_strip(now: Progress, before: Before, light: [F32], targets: [F
 
   claim next.holds(before, light, targets)
   claim if next.start >= now.stride { before.leads_to_first(light, targets, now.rows * now.stride) }
-
-  prove every at in 0..light.size { next.has_passed(at) == now.has_passed(at) }
-  prove every at in 0..light.size {
-    next.start < now.stride or now.has_passed(at) == (at < now.rows * now.stride)
-  }
 }
 
 // What the sweep hasn't passed is still the guess that the round began with.
@@ -154,14 +104,6 @@ proof fn is_uncorrected(
     sliding.is_intact(before.light, guess, first * stride, stride, 0)
 
   claim sliding.is_intact(light[top..], guess, (first + now.row) * stride, stride, now.start)
-
-  prove every at in 0..light.size - top {
-    at % stride < now.start or identical(light[top..][at], guess[(first + now.row) * stride + at])
-  } by {
-    sliding.remainder_in_row(now.row + at / stride, stride, at % stride)
-    prove (top + at) / stride >= now.row and (top + at) % stride == at % stride
-    prove before.leads_to(light, targets, top + at, now.has_passed(top + at))
-  }
 }
 
 // The rows from `first` have the residual up to the lead of the strip at `start`, and the first
@@ -258,12 +200,6 @@ proof fn tile_in_rows(stride: Int, row: Int, from: Int, to: Int, at: Int) {
   require stride > 0, row >= 0, at >= 0, 0 <= from <= to, from == to or to <= stride
   claim Tile { stride, count: to - from }.has(at - (row * stride + from))
     == (row <= at / stride < row + group and from <= at % stride < to)
-
-  sliding.remainder_in_row(row, stride, at - row * stride)
-  sliding.remainder_in_row(row + 1, stride, at - (row + 1) * stride)
-  sliding.remainder_in_row(row + 2, stride, at - (row + 2) * stride)
-  sliding.remainder_in_row(row + 3, stride, at - (row + 3) * stride)
-  prove (row <= at / stride < row + group) == (row * stride <= at < (row + group) * stride)
 }
 
 // The ring's newest rows, which are for the group at row y in the strip at `start`.
@@ -306,16 +242,7 @@ proof fn has_new_columns(problem: Problem, ring: Ring, earlier: [F32], rows: [F3
     tile,
   )
 
-  claim every row in 0..group { ring.has(problem, rows, row, from, to) } by {
-    origin = row * ring.stride + ring.history - ring.start
-    prove every at in origin + from..origin + to {
-      0 <= at < rows.size
-        and identical(rows[at], problem.residual(ring.guess, ring.y + row, at - origin))
-    } by {
-      prove identical(rows[corner..][at - corner], rows[at])
-      prove tile.has_in(row, at - corner - row * ring.stride)
-    }
-  }
+  claim every row in 0..group { ring.has(problem, rows, row, from, to) }
 }
 
 proof fn has_misses(problem: Problem, ring: Ring, rows: [F32]) {
@@ -335,18 +262,10 @@ proof fn has_misses(problem: Problem, ring: Ring, rows: [F32]) {
     )
   } by {
     column = plane.indents[row] + x
-    prove ring.has(
-      problem,
-      rows,
-      row,
-      ring.start,
-      ring.start + min(strip + plane.lead(), ring.stride - ring.history),
-    )
     prove identical(
       rows[row * ring.stride + ring.history + column],
       problem.residual(ring.guess, ring.y + row, ring.start + column),
     )
-    prove (ring.y + row).floor_mod(group) == row
   }
 }
 
@@ -445,11 +364,7 @@ proof fn one_more_join(
   prove every at in history..history + width {
     y >= plane.height or identical(cells[at], problem.residual(guess, y, at - history + start))
   } by {
-    if start > 0 and at < size {
-      sliding.remainder_in_row(top + row, size, at)
-    } else if at >= history + to - start {
-      prove identical(problem.residual(guess, y, at - history + start), 0.0)
-    } else {
+    if (start == 0 or at >= size) and at < history + to - start {
       prove identical(new[at], earlier[left + at])
     }
   }
