@@ -37,6 +37,27 @@ test "noise in the crop hardly changes the shape" {
   }
 }
 
+// A background's level and its noise's deviation. The first two are a night sky that's cut off at
+// black, and in the last the noise is finer than a level. Most of their pixels show none of it.
+const hidden_noises: List<(F64, F64)> = [(-4.0, 3.0), (-6.0, 4.0), (15.0, 0.4)]
+
+test "noise that most pixels don't show isn't taken for light" {
+  var rng = random.new(each(0..5))
+  (background, deviation) = hidden_noises[each(0..hidden_noises.size)]
+  sky = List.filled_by(31 * 31, _ => background + deviation * rng.normal())
+  blank = picture(31, 31, (x, y, _) => sky[y * 31 + x].round().to_int_clamped(0, 255))
+  expect shape(blank, roomy) fails NoLight {}
+
+  // The hook's peak is 15 deviations.
+  lit = picture(31, 31, (x, y, _) => {
+    light = deviation * F64(hook(x - 15, y - 15)) / 10.0
+    (sky[y * 31 + x] + light).round().to_int_clamped(0, 255)
+  })
+
+  found = shape(lit, roomy)
+  expect found.reach_x <= 4 and found.reach_y <= 4
+}
+
 test "a dim tail and a second bright spot count, and a dim speck doesn't" {
   row = [0, 4, 0, 0, 95, 5, 0, 100, 0]
   crop = picture(9, 3, (x, y, _) => if y == 1 { row[x] } else { 0 })
