@@ -58,6 +58,37 @@ test "noise that most pixels don't show isn't taken for light" {
   expect found.reach_x <= 4 and found.reach_y <= 4
 }
 
+test "specks that the rim has too are never light, however few or bright they are" (seed: u32) {
+  var rng = random.new(seed)
+  (width, height) = (19 + rng.below(8), 19 + rng.below(8))
+  (background, faintest, share) = (rng.below(2) * 99, 1 + rng.below(100), 0.2 * rng.float())
+
+  // Two corners always have a speck, and the middle is left clear for the light.
+  sky = List.filled_by(width * height, i => {
+    is_clear = (i % width - 9).abs() <= 3 and (i / width - 9).abs() <= 2
+    is_speck = i == 0 or i == width * height - 1 or (not is_clear and rng.chance(share))
+    background + if is_speck { faintest + rng.below(faintest + 1) } else { 0 }
+  })
+
+  channels = 1 + 2 * rng.below(2)
+  blank = picture(width, height, (x, y, _) => sky[y * width + x], channels, 65535)
+  expect shape(blank, roomy) fails NoLight {}
+
+  // The hook's dimmest cells are just over twice as high as the brightest speck can be.
+  lit = picture(width, height, (x, y, _) => {
+    sky[y * width + x] + hook(x - 9, y - 9) / 50 * (4 * faintest + 1)
+  }, channels, 65535)
+
+  expect shape(lit, roomy) == hook_blur()
+}
+
+test "light that runs into a clean rim isn't taken for noise" {
+  (left, top) = each((2, 4), (7, 4), (4, 1), (4, 8), (2, 8))
+  background = each(0, 60)
+  expect shape(picture(9, 9, (x, y, _) => background + hook(x - left, y - top)), roomy)
+    == hook_blur()
+}
+
 test "a dim tail and a second bright spot count, and a dim speck doesn't" {
   row = [0, 4, 0, 0, 95, 5, 0, 100, 0]
   crop = picture(9, 3, (x, y, _) => if y == 1 { row[x] } else { 0 })
