@@ -25,6 +25,9 @@
 - A crop's background and noise are measured on its rim. A crop under 3 pixels wide or high is
   taken as it is. Light counts if it's 5 deviations above the background and a tenth of the peak,
   or is over 2 deviations above and joined to such light. A color crop's channels are added up.
+- Noise that's cut off at black, or is finer than a level, may only show as specks on the rim. Those
+  5 deviations are then measured on the specks, which are all that's above the background there,
+  apart from the brightest light. So a second light on a clean rim counts as noise.
 - The header, with its comments, and any whitespace after the last pixel are copied to the output.
   Anything else after the last pixel, such as a second picture, is refused.
 - The picture is saved before the table, each all or nothing. If the table can't be saved, the

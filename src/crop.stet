@@ -41,19 +41,26 @@ pub fn shape(crop: Picture, frame: blur.Frame) -> Blur {
   })
 }
 
-fn background_of(brightness: [Int], width: Int, height: Int) -> Background {
-  // A crop that's all rim has no background to measure, and is taken as it is.
-  if width < 3 or height < 3 { return Background { level: 0, grain: 0 } }
+// A crop that would be all rim has no background to measure, and is taken as it is.
+fn rim_of(width: Int, height: Int) -> List<(Int, Int)> {
+  if width < 3 or height < 3 { return [] }
 
-  var rim = List<Int>()
-  for i, value in brightness {
-    (x, y) = (i % width, i / width)
-    if x == 0 or y == 0 or x == width - 1 or y == height - 1 { rim.push(value) }
+  var rim = List<(Int, Int)>()
+  for y in 0..height {
+    for x in 0..width {
+      if x == 0 or y == 0 or x == width - 1 or y == height - 1 { rim.push((x, y)) }
+    }
   }
 
+  rim
+}
+
+fn background_of(brightness: [Int], width: Int, height: Int) -> Background {
+  rim = rim_of(width, height).map(((x, y)) => brightness[y * width + x]).sorted()
+  if rim.is_empty() { return Background { level: 0, grain: 0 } }
+
   // The 84th percentile is one deviation above the median. Unlike the usual formula, it isn't
-  // misled by noise that's cut off at black, or by a streak's end that touches the rim.
-  rim.sort()
+  // misled by a streak's end that touches the rim.
   level = rim[rim.size / 2]
   Background { level, grain: rim[rim.size * 84 / 100] - level }
 }
@@ -61,12 +68,34 @@ fn background_of(brightness: [Int], width: Int, height: Int) -> Background {
 // Starts from the pixels that are surely light, and follows them into the smear's dim fringe.
 // A speck of noise that touches neither is left out.
 fn find_smear(excess: [Int], width: Int, height: Int, grain: Int) -> Map<(Int, Int), Int> {
-  peak = excess.max() else panic("a picture has a pixel")
-  var pending = List<(Int, Int)>()
+  peak = excess.find_max_by(amount => amount) else panic("a picture has a pixel")
+  brightest = joined_to([(peak % width, peak / width)], excess, width, height, grain)
+
+  // Noise that's cut off at black, or is finer than a level, may leave the grain at 0 and only show
+  // as specks. One deviation is then 68% of the way up those on the rim.
+  specks = rim_of(width, height)
+    .filter(place => not brightest.has(place))
+    .map(((x, y)) => excess[y * width + x])
+    .filter(amount => amount > 0)
+    .sorted()
+  deviation = if specks.is_empty() { grain } else { max(grain, specks[specks.size * 68 / 100]) }
+
+  var sure = List<(Int, Int)>()
   for i, amount in excess {
-    if amount > 5 * grain and 10 * amount >= peak { pending.push((i % width, i / width)) }
+    if amount > 5 * deviation and 10 * amount >= excess[peak] { sure.push((i % width, i / width)) }
   }
 
+  joined_to(sure, excess, width, height, grain)
+}
+
+// The light that can be reached from these places, through pixels of over twice the grain.
+fn joined_to(
+  take pending: List<(Int, Int)>,
+  excess: [Int],
+  width: Int,
+  height: Int,
+  grain: Int,
+) -> Map<(Int, Int), Int> {
   var light = Map<(Int, Int), Int>()
   while pending.pop() is some((x, y)) {
     amount = excess[y * width + x]
