@@ -28,6 +28,10 @@ test "blackening keeps all but the samples" {
   expect decode("P5 #a\n2 1 255 ab\r\n").blackened().file == "P5 #a\n2 1 255 \0\0\r\n".bytes
 }
 
+test "a header that ends in CR LF is refused, even if the last pixel looks like whitespace" {
+  expect decode(file("P5\r\n2 1\r\n65535\r\n", [200, 1, 200, ' '])) fails _
+}
+
 test "damage is named" {
   expect decode(each("", "P", "P2 1 1 255 0", "GIF89a")) fails :other_format
   expect decode(each("P5", "P51 1 255 a", "P5 0 1 255 ", "P5 1 -1 255 a")) fails :bad_header
