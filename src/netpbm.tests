@@ -1,3 +1,5 @@
+import random
+
 fn file(header: Str, raster: [u8]) -> List<u8> { concat([header, raster]) }
 
 test "a gray picture of 8 bits" {
@@ -30,6 +32,23 @@ test "blackening keeps all but the samples" {
 
 test "a header that ends in CR LF is refused, even if the last pixel looks like whitespace" {
   expect decode(file("P5\r\n2 1\r\n65535\r\n", [200, 1, 200, ' '])) fails _
+}
+
+test "whatever ends its lines, a picture is read as it was written or is refused" (seed: u32) {
+  var rng = random.new(seed)
+  (line, after) = (each("\n", "\r", "\r\n"), each("", "\n", "\r\n"))
+  (width, (white, depth)) = (1 + rng.below(4), each((255, 1), (65535, 2)))
+
+  // Most of these bytes could be taken for part of the header, or for whitespace at the end.
+  raster = List.filled_by(width * depth, _ => "\n\r\t #7x"[rng.below(7)])
+  bytes = concat(["P5{line}{width} 1{line}{white}{line}", raster, after])
+  picture = decode(bytes) catch _ {
+    // A CR and a first sample of 10 look like a CR LF, unless the file's size tells them apart.
+    expect line == "\r\n" or (line == "\r" and raster[0] == '\n' and not after.is_empty())
+    return
+  }
+
+  expect picture.raster() == raster
 }
 
 test "damage is named" {
