@@ -30,6 +30,7 @@
   apart from the brightest light. So a second light on a clean rim counts as noise.
 - The header, with its comments, and any whitespace after the last pixel are copied to the output.
   Anything else after the last pixel, such as a second picture, is refused.
+- A header that ends in CR LF is refused, unless the file's size shows that the LF is a sample.
 - The picture is saved before the table, each all or nothing. If the table can't be saved, the
   picture stays. So does it when --out and --table turn out to name one new file.
 - An output replaces an existing file, unless that's the photo or the crop.

@@ -22,6 +22,7 @@ pub data Picture {
 pub table Damage | message: LogLine {
   other_format   | "it isn't a binary PGM or PPM picture (P5 or P6)"
   bad_header     | "its header needs a width, a height and a white level from 1 to 65535"
+  cr_lf          | "its header ends in CR LF, where the format allows only one of them"
   cut_short      | "it ends before its last pixel"
   extra_bytes    | "it goes on after its last pixel"
   above_white    | "it has a sample above its white level"
@@ -76,6 +77,9 @@ pub fn decode(take bytes: [u8]) -> Picture {
   size = pixels.checked_mul(channels * bytes_per_sample(white)) else fail Damage.cut_short
   if size > bytes.size - start { fail Damage.cut_short }
   end = start + size
+
+  // With a byte to spare, this LF is no sample, and to read it as one would shift all the others.
+  if end < bytes.size and bytes[at..].starts_with("\r\n") { fail Damage.cr_lf }
   if not bytes[end..].all(byte => blank.has(byte)) { fail Damage.extra_bytes }
   if is_above_white(bytes[start..end], white) { fail Damage.above_white }
   Picture { width, height, channels, white, file: bytes, start, end }

@@ -31,7 +31,7 @@ test "blackening keeps all but the samples" {
 }
 
 test "a header that ends in CR LF is refused, even if the last pixel looks like whitespace" {
-  expect decode(file("P5\r\n2 1\r\n65535\r\n", [200, 1, 200, ' '])) fails _
+  expect decode(file("P5\r\n2 1\r\n65535\r\n", [200, 1, 200, ' '])) fails :cr_lf
 }
 
 test "whatever ends its lines, a picture is read as it was written or is refused" (seed: u32) {
