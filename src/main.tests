@@ -118,16 +118,21 @@ test "a missing or damaged photo is named" with scenarios {
   })
 }
 
-test "neither output overwrites the photo or the other" with scenarios {
+test "neither output overwrites the photo" with scenarios {
   with_tool(() => {
     command = "star.pgm --streak 2 --noise 10"
     expect run_command("{command} -o ./star.pgm -t t") == refusal("--out would overwrite the photo")
     expect run_command("{command} -o o -t star.pgm") == refusal("--table would overwrite the photo")
     expect read_file_bytes("star.pgm") == star()
+  })
+}
 
-    expect run_command("{command} -o out -t ./out")
+test "one new file for both outputs is refused before anything is saved" with scenarios {
+  table = each("out", "./out")
+  with_tool(() => {
+    expect run_command("star.pgm --streak 2 --noise 10 -o out -t {table}")
       == refusal("--out and --table are the same file")
-    expect saved_samples() == [0, 43, 90, 43, 0]
+    expect read_file_bytes("out") is none
   })
 }
 
