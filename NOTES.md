@@ -32,5 +32,6 @@
   Anything else after the last pixel, such as a second picture, is refused.
 - A header that ends in CR LF is refused, unless the file's size shows that the LF is a sample.
 - The picture is saved before the table, each all or nothing. If the table can't be saved, the
-  picture stays. So does it when --out and --table turn out to name one new file.
+  picture stays. So does it when --out and --table only turn out to be one file once it exists, as
+  when one is a link to the other.
 - An output replaces an existing file, unless that's the photo or the crop.

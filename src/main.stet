@@ -79,6 +79,12 @@ fn require_apart(first: Path, second: Path, message: Str) {
   if is_same { fail Failure.bad_input(message) }
 }
 
+// Compares two names even if their file doesn't exist yet. A pipe's name, such as /dev/fd/63, can't
+// be resolved, so false only means that they aren't known to be the same.
+fn is_same_name(first: Path, second: Path) -> Bool {
+  (io.is_within(first, second) and io.is_within(second, first)) catch _ { false }
+}
+
 fn save(path: Path, bytes: [u8]) {
   io.save_or_print(path, add => add(bytes)) catch e { fail Failure.not_saved(e.unquoted()) }
 }
@@ -129,7 +135,9 @@ fn run(options: Options) -> Repair {
     require_apart(table, file.path(), "--table would overwrite the crop")
   }
 
-  require_apart(table, out, "--out and --table are the same file")
+  same_outputs = "--out and --table are the same file"
+  require_apart(table, out, same_outputs)
+  if is_same_name(table, out) { fail Failure.bad_input(same_outputs) }
 
   repaired = rounds.repair(
     photo,
@@ -140,8 +148,8 @@ fn run(options: Options) -> Repair {
   )
   save(out, repaired.picture.file)
 
-  // Two names for a new file can only be seen to be the same once it exists.
-  require_apart(table, out, "--out and --table are the same file")
+  // A link to a new file can only be seen to be the same as it once the file exists.
+  require_apart(table, out, same_outputs)
   save(table, repaired.csv())
   repaired
 }

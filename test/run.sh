@@ -11,9 +11,20 @@ cmp star.pgm same.pgm
 "$PROGRAM" star.pgm --streak 2 --noise 10 -o sharp.pgm -t /dev/stdout | tail -n 1 > last
 echo '1,9.4124,fits' | diff - last
 
+# So can the picture, by a name like the ones that a shell gives to >(...).
+"$PROGRAM" star.pgm --disk 1 --noise 0 -o /dev/fd/3 -t /dev/fd/4 3>&1 4> piped.csv | cmp - star.pgm
+cmp same.csv piped.csv
+
 # A link doesn't get an output past the check that protects the photo.
 ln -s star.pgm link.pgm
 code=0
 "$PROGRAM" star.pgm --streak 2 --noise 10 -o link.pgm -t rounds.csv || code=$?
 test "$code" = 2
 cmp star.pgm same.pgm
+
+# Nor does it put the table over the picture, though it leads nowhere until the picture is saved.
+ln -s new.pgm link.csv
+code=0
+"$PROGRAM" star.pgm --disk 1 --noise 0 -o new.pgm -t link.csv || code=$?
+test "$code" = 2
+cmp star.pgm new.pgm
