@@ -82,8 +82,8 @@ pixels that the blur covers. Memory is about 670 MB at 8 bits, and 750 MB at 16.
   running out of memory, and a file of over 256 GiB.
 
 **Checked on every run**
-- Neither output is the photo or the crop. It's proved that nothing is saved until that check has
-  passed, but another program could still move a file in between.
+- Neither output is the photo or the crop, and the table isn't the picture. It's proved that neither
+  is saved until its checks have passed, but another program could still move a file in between.
 - The light that a blur is scaled from isn't negative or all 0, and the photo's file is at most
   256 GiB. If either check fails, the command crashes before it saves anything.
 

@@ -86,6 +86,9 @@ fn is_same_name(first: Path, second: Path) -> Bool {
 }
 
 fn save(path: Path, bytes: [u8]) {
+  // A save that fails is never passed off as done.
+  claim if succeeds { io.save_or_print(some(path), _) returned _ }
+
   io.save_or_print(path, add => add(bytes)) catch e { fail Failure.not_saved(e.unquoted()) }
 }
 
@@ -124,6 +127,13 @@ fn run(options: Options) -> Repair {
   claim before save(path, _) { io.is_same_file(path, options.photo.path()) returned false }
   claim before save(path, _) {
     if options.point is some(file) { io.is_same_file(path, file.path()) returned false }
+  }
+
+  // Nor is the table saved over the picture.
+  claim before save(_, _) {
+    after save(_, _) returned _ {
+      io.is_same_file(options.table.path(), options.out.path()) returned false
+    }
   }
 
   (source, out, table) = (options.photo.path(), options.out.path(), options.table.path())
