@@ -7,6 +7,18 @@
   the photo's own levels. A round fits when the root mean square of (photo - blurred guess), over
   every sample, is at most that.
 - **Should gamma be undone first?** It isn't. Levels are taken to be proportional to light.
+- **Should a poor crop be refused?** It's used as it is, and the run usually ends as a fit, with a
+  picture that's hardly better than the photo. That goes for a light that's burnt out, cut by the
+  crop's edge or under about 8 deviations bright, and for noise whose specks all miss the rim. A hot
+  pixel counts as light, and one that's over ten times as bright as the smear takes its place.
+  Refusing these would also refuse some shapes that were drawn by hand.
+- **Should the mismatch be that of the saved picture?** It's that of the guess, which may be
+  brighter than white. On a label with nearly white paper, a round that fit a noise of 2 missed by 5
+  once it was cut off. Measuring after the cut would run such photos on towards the limit.
+- **Should blank areas count towards the mismatch?** They do, so a label that fills 1/64 of the
+  frame stops at round 6, still soft, where by itself it takes 23.
+- **Should the outputs be tried before the rounds?** They aren't, so a mistyped folder costs the
+  whole run. If only the table can't be saved, an earlier run's may stay beside the new picture.
 
 ## Rules that must always hold
 1. It stops at the first round that fits within the noise that I stated, and never goes past it.

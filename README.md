@@ -33,7 +33,7 @@ photo's format. Give one of the three blurs.
 |-|-|
 | `--streak PIXELS` | A straight shake of this length. `--angle DEGREES` turns it counterclockwise from level. |
 | `--disk PIXELS` | A missed focus of this diameter. |
-| `--point CROP` | A crop around one smeared point of light. Leave dark background on every side, and pick a light that isn't burnt out. |
+| `--point CROP` | A crop around one smeared point of light. Leave dark background on every side, and pick a bright light that isn't burnt out and has no hot pixel near it. The command can't tell if it's a poor one. |
 | `--noise LEVELS` | The standard deviation of a flat patch of the photo, in its own levels (0 to 255 for 8 bits). |
 | `--max-rounds N` | The limit, which is 100 by default. |
 | `-o PATH`, `-t PATH` | Where to save the picture and the table. |
@@ -65,7 +65,8 @@ pixels that the blur covers. Memory is about 670 MB at 8 bits, and 750 MB at 16.
   that many times and no more. Each mismatch in the table was measured on its own round's guess.
 - *The table* has one line for each round, in order, and only the last tells of the ending.
 - *The exit code* of a run is 0 if the saved round is within the noise and 1 if it isn't, and either
-  only once that picture and that table have been saved. A run that fails exits with 2 or 3.
+  only once that picture and that table have been saved. A run that fails exits with 2 or 3,
+  unless it crashes, runs out of memory or writes to a closed pipe.
 - *No pixel* is negative or NaN, in any round.
 - *Samples* are read and written back exactly, and the bytes around them are kept. So round 0 is the
   photo's own file, byte for byte.
@@ -94,6 +95,6 @@ pixels that the blur covers. Memory is about 670 MB at 8 bits, and 750 MB at 16.
   and also with a textbook version.
 - That the number of cores doesn't change a byte of the results.
 - The shapes of streaks, disks and crops, and that making one doesn't crash. That includes that a
-  crop with one lit pixel is a single point.
+  crop with one lit pixel is a single point, and telling a crop's light from its noise.
 - That a smeared label comes out nearer to the sharp one.
 - Which files and command lines are accepted, the messages, and the writing of the files themselves.
