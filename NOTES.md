@@ -1,22 +1,11 @@
 # Notes
 
 ## Open questions
-- **Which picture formats?** SPEC.md names none. The command takes binary PGM and PPM, of 8 or 16
-  bits, since they lose nothing and so can give back "the input bytes exactly".
-- **What does "fits within the stated noise" measure?** Here the noise is a standard deviation, in
-  the photo's own levels. A round fits when the root mean square of (photo - blurred guess), over
-  every sample, is at most that.
-- **Should gamma be undone first?** It isn't. Levels are taken to be proportional to light.
 - **Should a poor crop be refused?** It's used as it is, and the run usually ends as a fit, with a
   picture that's hardly better than the photo. That goes for a light that's burnt out, cut by the
   crop's edge or under about 8 deviations bright, and for noise whose specks all miss the rim. A hot
   pixel counts as light, and one that's over ten times as bright as the smear takes its place.
   Refusing these would also refuse some shapes that were drawn by hand.
-- **Should the mismatch be that of the saved picture?** It's that of the guess, which may be
-  brighter than white. On a label with nearly white paper, a round that fit a noise of 2 missed by 5
-  once it was cut off. Measuring after the cut would run such photos on towards the limit.
-- **Should blank areas count towards the mismatch?** They do, so a label that fills 1/64 of the
-  frame stops at round 6, still soft, where by itself it takes 23.
 - **Should the outputs be tried before the rounds?** They aren't, so a mistyped folder costs the
   whole run. If only the table can't be saved, an earlier run's may stay beside the new picture.
 
@@ -27,6 +16,7 @@
 4. A single-point blur gives me back my file, byte for byte.
 5. The saved picture is the table's last round, and the table has every round up to it.
 6. My photo is never overwritten, and a damaged file gets a message and not a crash.
+7. Speed never justifies changing a bit of an answer.
 
 ## Other rules
 - A mismatch that equals the noise fits. They're compared before the table rounds to four places.
@@ -46,4 +36,5 @@
 - The picture is saved before the table, each all or nothing. If the table can't be saved, the
   picture stays. So does it when --out and --table only turn out to be one file once it exists, as
   when one is a link to the other.
+- One device for both outputs, such as /dev/null, is refused as one file would be.
 - An output replaces an existing file, unless that's the photo or the crop.

@@ -27,7 +27,13 @@ standard error, and its table is:
 ## Using it
 
 Pictures are binary PGM or PPM, of 8 or 16 bits, which most editors can export. The result has the
-photo's format. Give one of the three blurs.
+photo's format. A header is refused if it has a form feed or a vertical tab as whitespace, or a
+comment directly after the white level.
+
+Levels are taken as proportional to light. A camera's gamma makes the result pale, so export the
+photo and the crop with linear levels if you can.
+
+Give one of the three blurs.
 
 | Option | Meaning |
 |-|-|
@@ -38,9 +44,10 @@ photo's format. Give one of the three blurs.
 | `--max-rounds N` | The limit, which is 100 by default. |
 | `-o PATH`, `-t PATH` | Where to save the picture and the table. |
 
-The *mismatch* is the root mean square of the photo less the blurred guess, and a round *fits* when
-that's at most the noise. Round 0 is the photo itself. The mismatch is that of the guess before it's
-rounded, cut off at white and trimmed to the frame. It may rise a little in a very long run.
+The *mismatch* is the root mean square, over every sample, of the photo less the blurred guess, and
+a round *fits* when that's at most the noise. Round 0 is the photo itself. The mismatch is that of
+the guess before it's rounded, cut off at white and trimmed to the frame. It may rise a little in a
+very long run.
 
 It's an average over the whole picture, so crop to the label first: a large blank area makes it stop
 early. If the result is still soft, state a little less noise, and if it's grainy, a little more.

@@ -56,6 +56,7 @@ test "damage is named" {
   expect decode(each("P5", "P51 1 255 a", "P5 0 1 255 ", "P5 1 -1 255 a")) fails :bad_header
   expect decode(each("P5 1 1 0 a", "P5 1 1 65536 aa", "P5 1 1 255xa")) fails :bad_header
   expect decode("P5 99999999999999999999 1 255 a") fails :bad_header
+  expect decode(each("P5\u{c}1 1 255 a", "P5 1 1 255\u{b}a", "P5 1 1 255#\na")) fails :bad_header
   expect decode(each("P5 1 1 255", "P6 1 1 255 ab", "P5 1 1 256 a")) fails :cut_short
   expect decode("P5 9999999999 9999999999 255 a") fails :cut_short
   expect decode("P5 1 1 255 ab") fails :extra_bytes
