@@ -143,3 +143,54 @@ test "an output that can't be saved is an error" with scenarios {
       == CommandResult { exit_code: 3, stderr: "unshake: missing/x: no such file or folder\n" }
   })
 }
+
+// The photo of the ticket's cases: a soft spot on a gray ground.
+const spot = "P5\n9 5\n255\n000000000000@P@00000@P`P@00000@P@000000000000"
+
+fn warning(name: Str, what: Str) -> Text { "unshake: warning: {name}: its light {what}" }
+
+// A crop of 7 by 5 from its white level on, the noise, the table's rows, and the warnings.
+const poor_crops: List<(Text, Int, Text, List<Text>)> = [
+  ("255\n        $$$               z        ", 2, "0,0.0000,fits\n", ["is a single pixel"]),
+  (
+    "255\n        PPP               P        ",
+    6,
+    "0,10.7662,above_noise\n1,7.3591,above_noise\n2,5.0803,fits\n",
+    ["is in separate pieces"],
+  ),
+  (
+    "255\n              PPP                  ",
+    2,
+    "0,3.3731,above_noise\n1,2.6882,above_noise\n2,2.2996,above_noise\n3,2.0239,above_noise\n"
+      + "4,1.7985,fits\n",
+    ["reaches the edge"],
+  ),
+  (
+    "126\n                O~O                ",
+    2,
+    "0,2.5298,above_noise\n1,1.8311,fits\n",
+    ["is burnt out"],
+  ),
+  // This one is only joined at corners, and what reaches its rim is under a tenth of the peak.
+  (
+    "255\n         P    $$ P       P         ",
+    4,
+    "0,6.3095,above_noise\n1,5.6105,above_noise\n2,5.0161,above_noise\n3,4.4641,above_noise\n"
+      + "4,3.9556,fits\n",
+    [],
+  ),
+]
+
+test "a poor crop gets a warning, and is used all the same" with scenarios {
+  (light, noise, rows, flaws) = poor_crops[each(0..poor_crops.size)]
+  with_tool(() => {
+    write_file("photo.pgm", spot)
+    write_file("light.pgm", "P5\n7 5\n{light}")
+    result = run_command("photo.pgm --point light.pgm --noise {noise} -o out -t /dev/stdout")
+    expect result.exit_code == 0 and result.stdout == "round,mismatch,status\n{rows}"
+
+    lines = result.stderr.lines().map(line => "{line}")
+    expect lines[..lines.size - 1] == flaws.map(what => warning("light.pgm", what))
+    expect lines[lines.size - 1].starts_with("unshake: saved round")
+  })
+}
