@@ -1,4 +1,5 @@
 // These tests run the real main on a simulated machine.
+import random
 import server/scenarios { CommandResult, read_file, read_file_bytes, run_command, write_file }
 import ./scenes
 
@@ -192,5 +193,97 @@ test "a poor crop gets a warning, and is used all the same" with scenarios {
     lines = result.stderr.lines().map(line => "{line}")
     expect lines[..lines.size - 1] == flaws.map(what => warning("light.pgm", what))
     expect lines[lines.size - 1].starts_with("unshake: saved round")
+  })
+}
+
+// A light that wanders over a background, and may jump, fade, burn out or run into the rim.
+fn draw_crop(edit rng: random.Rng) -> Picture {
+  (width, height, channels) = (1 + rng.below(9), 1 + rng.below(9), 1 + 2 * rng.below(2))
+  (white, background, grain) = ([126, 255, 4095][rng.below(3)], 9 * rng.below(2), rng.below(3))
+  var samples = List.filled_by(width * height * channels, _ => background + rng.below(grain + 1))
+  var x = width / 2, y = height / 2
+  for _ in 0..1 + rng.below(7) {
+    level = [4, 9, 10, 11, 100, 100, white - 1 - background, white - background][rng.below(8)]
+    samples[(y * width + x) * channels + rng.below(channels)] = background + level
+    stride = if rng.chance(0.2) { 2 } else { 1 }
+    x = (x + stride * (rng.below(3) - 1)).floor_mod(width)
+    y = (y + stride * (rng.below(3) - 1)).floor_mod(height)
+  }
+
+  scenes.picture(width, height, (at_x, at_y, channel) => {
+    samples[(at_y * width + at_x) * channels + channel]
+  }, channels, white)
+}
+
+// The warnings in the ticket's words. The light is read back from the blur's weights, where the
+// first of the heaviest is the first of the crop's brightest pixels.
+fn plain_flaws(picture: Picture, shape: Blur) -> List<Text> {
+  (width, height, samples) = (picture.width, picture.height, picture.samples())
+  brightness = List.filled_by(width * height, i => {
+    samples.chunk(i, picture.channels).sum(sample => Int(sample))
+  })
+
+  var cells = List<(Int, Int)>()
+  for dy in -shape.reach_y..=shape.reach_y {
+    for dx in -shape.reach_x..=shape.reach_x {
+      if shape.weight(dx, dy) > 0.0 { cells.push((dx, dy)) }
+    }
+  }
+
+  peak = brightness.find_max_by(value => value) else panic("a crop has a pixel")
+  heaviest = cells.max_by(((dx, dy)) => shape.weight(dx, dy)) else panic("a blur has light")
+  light = cells.map(((dx, dy)) => peak + (dy - heaviest.1) * width + dx - heaviest.0)
+
+  var rim = List<Int>()
+  for i in 0..width * height {
+    is_inside = 0 < i % width < width - 1 and 0 < i / width < height - 1
+    if width >= 3 and height >= 3 and not is_inside { rim.push(i) }
+  }
+
+  background = rim.map(i => brightness[i]).sorted().get(rim.size / 2) else 0
+  var joined = cells.first_items(1).map(cell => cell)
+  for _ in cells {
+    joined =
+      cells.filter(((x, y)) => joined.any(((a, b)) => max((x - a).abs(), (y - b).abs()) <= 1))
+  }
+
+  var flaws = List<Text>()
+  if light.any(i => samples.chunk(i, picture.channels).has(picture.white)) {
+    flaws.push("is burnt out")
+  }
+
+  if light.any(i => {
+    rim.has(i) and F64(brightness[i] - background) >= F64(brightness[peak] - background) / 10.0
+  }) {
+    flaws.push("reaches the edge")
+  }
+
+  if joined.size < cells.size { flaws.push("is in separate pieces") }
+  if cells.size == 1 { flaws.push("is a single pixel") }
+  flaws
+}
+
+test "any crop gets just the warnings that hold, and they change nothing" (seed: u32)
+    with scenarios {
+  var rng = random.new(seed)
+  light = draw_crop(edit rng)
+  photo = scenes.picture(9, 7, (x, y, _) => scenes.label(x, y))
+  with_tool(() => {
+    write_file("in", photo.file)
+    write_file("my crop", light.file)
+    result = run_command("in --point './my crop' --noise 30 --max-rounds 1 -o out -t table")
+    shape = crop.shape(light, blur.Frame { width: 9, height: 7 }) catch _ {
+      expect result.exit_code == 2 and not result.stderr.contains("warning")
+      return
+    }
+
+    repaired = rounds.repair(photo, shape, 30.0, 1)
+    warnings = plain_flaws(light, shape).map(what => "{warning("./my crop", what)}\n")
+    expect result == CommandResult {
+      exit_code: if repaired.ending == :fits { 0 } else { 1 },
+      stderr: "{warnings.join("")}unshake: {summary(repaired, 30.0)}\n",
+    }
+
+    expect read_file_bytes("out") == repaired.picture.file and read_file("table") == repaired.csv()
   })
 }
