@@ -1,11 +1,6 @@
 # Notes
 
 ## Open questions
-- **Should a poor crop be refused?** It's used as it is, and the run usually ends as a fit, with a
-  picture that's hardly better than the photo. That goes for a light that's burnt out, cut by the
-  crop's edge or under about 8 deviations bright, and for noise whose specks all miss the rim. A hot
-  pixel counts as light, and one that's over ten times as bright as the smear takes its place.
-  Refusing these would also refuse some shapes that were drawn by hand.
 - **Should the outputs be tried before the rounds?** They aren't, so a mistyped folder costs the
   whole run. If only the table can't be saved, an earlier run's may stay beside the new picture.
 
@@ -17,6 +12,7 @@
 5. The saved picture is the table's last round, and the table has every round up to it.
 6. My photo is never overwritten, and a damaged file gets a message and not a crash.
 7. Speed never justifies changing a bit of an answer.
+8. A warning never changes the picture, the table or the exit code.
 
 ## Other rules
 - A mismatch that equals the noise fits. They're compared before the table rounds to four places.
@@ -30,6 +26,8 @@
 - Noise that's cut off at black, or is finer than a level, may only show as specks on the rim. Those
   5 deviations are then measured on the specks, which are all that's above the background there,
   apart from the brightest light. So a second light on a clean rim counts as noise.
+- A run that's refused before the rounds prints no warning. One that fails after them has already
+  printed its warnings. The summary, or the failure, is the last line.
 - The header, with its comments, and any whitespace after the last pixel are copied to the output.
   Anything else after the last pixel, such as a second picture, is refused.
 - A header that ends in CR LF is refused, unless the file's size shows that the LF is a sample.

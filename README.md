@@ -39,7 +39,7 @@ Give one of the three blurs.
 |-|-|
 | `--streak PIXELS` | A straight shake of this length. `--angle DEGREES` turns it counterclockwise from level. |
 | `--disk PIXELS` | A missed focus of this diameter. |
-| `--point CROP` | A crop around one smeared point of light. Leave dark background on every side, and pick a bright light that isn't burnt out and has no hot pixel near it. The command can't tell if it's a poor one. |
+| `--point CROP` | A crop around one smeared point of light. Leave dark background on every side, and pick a bright light that isn't burnt out and has no hot pixel near it. |
 | `--noise LEVELS` | The standard deviation of a flat patch of the photo, in its own levels (0 to 255 for 8 bits). |
 | `--max-rounds N` | The limit, which is 100 by default. |
 | `-o PATH`, `-t PATH` | Where to save the picture and the table. |
@@ -51,6 +51,20 @@ very long run.
 
 It's an average over the whole picture, so crop to the label first: a large blank area makes it stop
 early. If the result is still soft, state a little less noise, and if it's grainy, a little more.
+
+A poor crop can give a picture that's worse than the photo, and still fit. It's used all the same,
+but just before the rounds you get a line such as `unshake: warning: light.pgm: its light is burnt
+out` for each of these that holds. The *light* is the pixels that go into the blur.
+
+| Its light | When | What to do |
+|-|-|-|
+| `is burnt out` | A pixel of it has the crop's white level in any channel. | Pick a dimmer light, since this one no longer shows where the smear is strongest. |
+| `reaches the edge` | A pixel of it on the rim is at least a tenth as far above the background as the peak is. A crop under 3 pixels wide or high has no rim. | Crop wider, so that there's dark background all around the smear. |
+| `is in separate pieces` | It isn't all joined, side to side or corner to corner. | Crop out or paint over any second light or hot pixel. If the smear itself breaks up, pick a brighter light. |
+| `is a single pixel` | There's just one pixel of it, so the photo comes back unchanged. | It's probably a hot pixel that outshines the smear. Paint over it, or pick another light. |
+
+A dim crop can be poor without a warning, since the faint parts of its smear are lost in the noise.
+If you drew the shape by hand and meant it, ignore the warning.
 
 | Exit code | Meaning |
 |-|-|
@@ -74,6 +88,8 @@ pixels that the blur covers. Memory is about 670 MB at 8 bits, and 750 MB at 16.
 - *The exit code* of a run is 0 if the saved round is within the noise and 1 if it isn't, and either
   only once that picture and that table have been saved. A run that fails exits with 2 or 3,
   unless it crashes, runs out of memory or writes to a closed pipe.
+- *Warnings* are only given by a run that goes on to the rounds, and before them. Giving them
+  touches no file.
 - *No pixel* is negative or NaN, in any round.
 - *Samples* are read and written back exactly, and the bytes around them are kept. So round 0 is the
   photo's own file, byte for byte.
@@ -103,5 +119,7 @@ pixels that the blur covers. Memory is about 670 MB at 8 bits, and 750 MB at 16.
 - That the number of cores doesn't change a byte of the results.
 - The shapes of streaks, disks and crops, and that making one doesn't crash. That includes that a
   crop with one lit pixel is a single point, and telling a crop's light from its noise.
+- Which warnings a crop gets, and that they change neither the results nor the exit code. Drawn
+  crops are compared with a plain version that reads the light back from the blur.
 - That a smeared label comes out nearer to the sharp one.
 - Which files and command lines are accepted, the messages, and the writing of the files themselves.

@@ -4,11 +4,23 @@ import ./netpbm { Picture }
 
 pub type NoLight {}
 
+// The signs of a poor crop, in the order that the user is told of them.
+pub table Flaw | message: Str {
+  burnt_out    | "is burnt out"
+  at_edge      | "reaches the edge"
+  in_pieces    | "is in separate pieces"
+  single_pixel | "is a single pixel"
+}
+
 // What the crop's rim shows: the background's brightness, and the standard deviation of its noise.
 data Background { level: Int, grain: Int }
 
-pub fn shape(crop: Picture, frame: blur.Frame) -> Blur {
-  claim if succeeds { result.fits(frame) }
+// The pixels that go into the blur, with how far each of them and the peak is above the background.
+data Smear { light: Map<(Int, Int), Int>, peak: Int, is_joined: Bool }
+
+// A flaw may be just what the user meant, so it has no effect on the blur.
+pub fn shape_and_flaws(crop: Picture, frame: blur.Frame) -> (Blur, List<Flaw>) {
+  claim if succeeds { result.0.fits(frame) }
 
   samples = crop.samples()
   brightness = List.filled_by(crop.width * crop.height, i => {
@@ -17,7 +29,8 @@ pub fn shape(crop: Picture, frame: blur.Frame) -> Blur {
 
   background = background_of(brightness, crop.width, crop.height)
   excess = brightness.map(value => value - background.level)
-  light = find_smear(excess, crop.width, crop.height, background.grain)
+  smear = find_smear(excess, crop.width, crop.height, background.grain)
+  light = smear.light
   if light.is_empty() { fail NoLight {} }
 
   // Centering the blur on its center of mass keeps the picture in place, wherever the crop was cut.
@@ -36,9 +49,23 @@ pub fn shape(crop: Picture, frame: blur.Frame) -> Blur {
     reach_y = max(reach_y, (y - center_y).abs())
   }
 
-  blur.of_light(reach_x, reach_y, frame, (dx, dy) => {
+  shape = blur.of_light(reach_x, reach_y, frame, (dx, dy) => {
     F64(light.get((center_x + dx, center_y + dy)) else 0)
   })
+
+  (shape, Flaw.all.filter(flaw => smear.has(flaw, crop, samples)))
+}
+
+fn Smear.has(self, flaw: Flaw, crop: Picture, samples: [u16]) -> Bool {
+  match flaw {
+    :burnt_out => @light.any(((x, y), _) => {
+      samples.chunk(y * crop.width + x, crop.channels).has(crop.white)
+    })
+    :at_edge => rim_of(crop.width, crop.height)
+      .any(place => @light.get(place) is some(amount) and 10 * amount >= @peak)
+    :in_pieces => not @is_joined
+    :single_pixel => @light.size == 1
+  }
 }
 
 // A crop that would be all rim has no background to measure, and is taken as it is.
@@ -67,7 +94,7 @@ fn background_of(brightness: [Int], width: Int, height: Int) -> Background {
 
 // Starts from the pixels that are surely light, and follows them into the smear's dim fringe.
 // A speck of noise that touches neither is left out.
-fn find_smear(excess: [Int], width: Int, height: Int, grain: Int) -> Map<(Int, Int), Int> {
+fn find_smear(excess: [Int], width: Int, height: Int, grain: Int) -> Smear {
   peak = excess.find_max_by(amount => amount) else panic("a picture has a pixel")
   brightest = joined_to([(peak % width, peak / width)], excess, width, height, grain)
 
@@ -85,7 +112,9 @@ fn find_smear(excess: [Int], width: Int, height: Int, grain: Int) -> Map<(Int, I
     if amount > 5 * deviation and 10 * amount >= excess[peak] { sure.push((i % width, i / width)) }
   }
 
-  joined_to(sure, excess, width, height, grain)
+  // If there's any light, the brightest piece is part of it.
+  light = joined_to(sure, excess, width, height, grain)
+  Smear { peak: excess[peak], is_joined: light.size == brightest.size, light }
 }
 
 // The light that can be reached from these places, through pixels of over twice the grain.

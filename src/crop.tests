@@ -2,6 +2,8 @@ import random
 import ./rounds
 import ./scenes { picture, roomy }
 
+fn shape(crop: Picture, frame: blur.Frame) -> Blur { shape_and_flaws(crop, frame).0 }
+
 // A shake with a hook in it, which isn't its own mirror image. Its light adds up to 400.
 table hook(dx: Int, dy: Int) -> Int {
   -2 | 0  => 50
@@ -136,6 +138,32 @@ test "the brightest crop and the dimmest one both give a blur" {
   (level, channels) = each((65535, 3), (1, 1))
   crop = picture(3, 1, (_, _, _) => level, channels, 65535)
   expect shape(crop, roomy) == blur.streak(3.0, 0.0, roomy)
+}
+
+// A crop whose middle row has these levels above a background of 20.
+fn flaws_of(row: [Int], height: Int = 3) -> List<Flaw> {
+  crop = picture(row.size, height, (x, y, _) => 20 + if y == height / 2 { row[x] } else { 0 })
+  shape_and_flaws(crop, roomy).1
+}
+
+test "light reaches the edge from exactly a tenth of the peak, and only if there's a rim" {
+  expect flaws_of([10, 100, 50, 0]) == [:at_edge]
+  expect flaws_of([9, 100, 50, 0]) == []
+  expect flaws_of([100, 100, 100], height: 2) == []
+}
+
+test "light is burnt out at white, and a white speck that isn't light doesn't count" {
+  expect flaws_of([0, 235, 50, 0]) == [:burnt_out]
+  expect flaws_of([0, 234, 50, 0]) == []
+
+  // One red speck is at white, and the rim's three dimmer ones show that it's noise.
+  reds = [255, 60, 60, 60]
+  crop = picture(7, 7, (x, y, channel) => {
+    is_speck = y == 0 and x % 2 == 0 and channel == 0
+    if is_speck { reds[x / 2] } else if y == 3 and x is 3 | 4 { 254 } else { 0 }
+  }, 3)
+
+  expect shape_and_flaws(crop, roomy).1 == []
 }
 
 test "a crop with no point of light is refused" {

@@ -50,23 +50,28 @@ fn read_picture(path: Path, name: Str) -> Picture {
   netpbm.decode(bytes) catch damage { fail Failure.bad_input("{name}: {damage.message}") }
 }
 
-fn cropped_blur(path: Path, name: Str, frame: blur.Frame) -> Blur {
-  crop.shape(read_picture(path, name), frame) catch crop.NoLight(_) {
+// The blur that the command line describes, and what to warn the user of before it's used.
+data Choice { shape: Blur, warnings: List<Text> = [] }
+
+fn cropped_blur(path: Path, name: Str, frame: blur.Frame) -> Choice {
+  (shape, flaws) = crop.shape_and_flaws(read_picture(path, name), frame) catch crop.NoLight(_) {
     fail Failure.bad_input("{name}: no light stands out from the background at its rim")
   }
+
+  Choice { shape, warnings: flaws.map(flaw => "{name}: its light {flaw.message}") }
 }
 
-fn chosen_blur(options: Options, photo: Picture) -> Blur {
+fn chosen_blur(options: Options, photo: Picture) -> Choice {
   claim if succeeds {
-    result.fits(blur.Frame { width: photo.width, height: photo.height })
+    result.shape.fits(blur.Frame { width: photo.width, height: photo.height })
   }
 
-  claim if options.states_a_point() { succeeds and result.is_point() }
+  claim if options.states_a_point() { succeeds and result.shape.is_point() }
 
   frame = blur.Frame { width: photo.width, height: photo.height }
   match (options.streak, options.disk, options.point) {
-    (some(length), _, _) => blur.streak(length, options.angle else 0.0, frame)
-    (_, some(diameter), _) => blur.disk(diameter, frame)
+    (some(length), _, _) => Choice { shape: blur.streak(length, options.angle else 0.0, frame) }
+    (_, some(diameter), _) => Choice { shape: blur.disk(diameter, frame) }
     (_, _, some(file)) => cropped_blur(file.path(), file.text(), frame)
     else => panic("Options has exactly one blur")
   } catch blur.TooLarge(_) {
@@ -92,11 +97,19 @@ fn save(path: Path, bytes: [u8]) {
   io.save_or_print(path, add => add(bytes)) catch e { fail Failure.not_saved(e.unquoted()) }
 }
 
+fn warn(warnings: [Text]) {
+  claim never uses files
+
+  for warning in warnings {
+    Log.line("unshake: warning: {system.unquoted_line(warning)}")
+  }
+}
+
 fn run(options: Options) -> Repair {
   // The rounds get the photo that was read, and the blur, the noise and the limit that were stated.
   claim before rounds.repair(photo, shape, noise, max_rounds, _) {
     read_picture(options.photo.path(), _) returned photo
-      and (last chosen_blur returned chosen and identical(chosen, shape))
+      and (last chosen_blur returned chosen and identical(chosen.shape, shape))
       and (shape.is_point() or not options.states_a_point())
       and identical(noise, options.noise)
       and max_rounds == options.max_rounds
@@ -136,6 +149,14 @@ fn run(options: Options) -> Repair {
     }
   }
 
+  // The rounds only start once the user has been warned, and a run that's refused gives no warning.
+  claim before rounds.repair(_, _, _, _, _) {
+    last chosen_blur returned chosen and warn(chosen.warnings) returned _
+  }
+
+  claim before warn(_) { rounds.repair never called }
+  claim not warn called or rounds.repair called
+
   (source, out, table) = (options.photo.path(), options.out.path(), options.table.path())
   photo = read_picture(source, options.photo.text())
   require_apart(out, source, "--out would overwrite the photo")
@@ -149,13 +170,9 @@ fn run(options: Options) -> Repair {
   require_apart(table, out, same_outputs)
   if is_same_name(table, out) { fail Failure.bad_input(same_outputs) }
 
-  repaired = rounds.repair(
-    photo,
-    chosen_blur(options, photo),
-    options.noise,
-    options.max_rounds,
-    cores.count(),
-  )
+  choice = chosen_blur(options, photo)
+  warn(choice.warnings)
+  repaired = rounds.repair(photo, choice.shape, options.noise, options.max_rounds, cores.count())
   save(out, repaired.picture.file)
 
   // A link to a new file can only be seen to be the same as it once the file exists.

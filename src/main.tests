@@ -196,6 +196,19 @@ test "a poor crop gets a warning, and is used all the same" with scenarios {
   })
 }
 
+test "warnings come in the ticket's order, and before a summary of the limit" with scenarios {
+  with_tool(() => {
+    write_file("photo.pgm", spot)
+    write_file("light", "P5 5 3 126      ~~ ~      ")
+    result = run_command("photo.pgm --point light --noise 0 --max-rounds 1 -o out -t table")
+    warnings = ["is burnt out", "reaches the edge", "is in separate pieces"].map(
+      what => "{warning("light", what)}\n"
+    )
+    expect result.exit_code == 1
+    expect result.stderr.starts_with("{warnings.join("")}unshake: hit the limit")
+  })
+}
+
 // A light that wanders over a background, and may jump, fade, burn out or run into the rim.
 fn draw_crop(edit rng: random.Rng) -> Picture {
   (width, height, channels) = (1 + rng.below(9), 1 + rng.below(9), 1 + 2 * rng.below(2))
@@ -263,6 +276,16 @@ fn plain_flaws(picture: Picture, shape: Blur) -> List<Text> {
   flaws
 }
 
+// A whole run is too slow for the rarer cases to be drawn.
+test "any crop has just the flaws that the plain version finds" (seed: u32) {
+  var rng = random.new(seed)
+  for _ in 0..10 {
+    light = draw_crop(edit rng)
+    (shape, flaws) = crop.shape_and_flaws(light, scenes.roomy) catch crop.NoLight(_) { continue }
+    expect flaws.map(flaw => "{flaw.message}") == plain_flaws(light, shape)
+  }
+}
+
 test "any crop gets just the warnings that hold, and they change nothing" (seed: u32)
     with scenarios {
   var rng = random.new(seed)
@@ -272,7 +295,7 @@ test "any crop gets just the warnings that hold, and they change nothing" (seed:
     write_file("in", photo.file)
     write_file("my crop", light.file)
     result = run_command("in --point './my crop' --noise 30 --max-rounds 1 -o out -t table")
-    shape = crop.shape(light, blur.Frame { width: 9, height: 7 }) catch _ {
+    (shape, _) = crop.shape_and_flaws(light, blur.Frame { width: 9, height: 7 }) catch _ {
       expect result.exit_code == 2 and not result.stderr.contains("warning")
       return
     }

@@ -104,7 +104,7 @@ test "so does a streak or a crop of one pixel, across strips and on several core
   level = 1 + rng.below(255)
   dot = scenes.picture(5, 5, (x, y, _) => if (x, y) == lit { level } else { 0 })
   streak = blur.streak(1.0 - rng.float(), 360.0 * rng.float(), roomy)
-  shape = if rng.chance(0.5) { streak } else { crop.shape(dot, roomy) }
+  shape = if rng.chance(0.5) { streak } else { crop.shape_and_flaws(dot, roomy).0 }
   expect repair(photo, shape, 0.0, rng.below(3), 1 + rng.below(8))
     == Repair { picture: photo, mismatches: [0.0], ending: :fits }
 }

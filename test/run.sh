@@ -15,6 +15,12 @@ echo '1,9.4124,fits' | diff - last
 "$PROGRAM" star.pgm --disk 1 --noise 0 -o /dev/fd/3 -t /dev/fd/4 3>&1 4> piped.csv | cmp - star.pgm
 cmp same.csv piped.csv
 
+# A warning changes nothing, even if it can't be printed.
+printf 'P5 3 3 255 ....x....' > hot.pgm
+"$PROGRAM" star.pgm --point hot.pgm --noise 0 -o full.pgm -t full.csv 2> /dev/full
+"$PROGRAM" star.pgm --point hot.pgm --noise 0 -o closed.pgm -t closed.csv 2>&-
+for name in full closed; do cmp same.pgm $name.pgm; cmp same.csv $name.csv; done
+
 # A link doesn't get an output past the check that protects the photo.
 ln -s star.pgm link.pgm
 code=0
