@@ -310,3 +310,26 @@ test "any crop gets just the warnings that hold, and they change nothing" (seed:
     expect read_file_bytes("out") == repaired.picture.file and read_file("table") == repaired.csv()
   })
 }
+
+test "a missing folder is found before the rounds" with scenarios {
+  with_tool(() => {
+    write_file("photo.pgm", spot)
+    endless = "photo.pgm --disk 3 --noise 0 --max-rounds 1000000000"
+    expect run_command("{endless} -o missing/out.pgm -t /dev/stdout") == CommandResult {
+      exit_code: 3,
+      stderr: "unshake: missing/out.pgm: no such file or folder\n",
+    }
+  })
+}
+
+test "a table that's a folder is refused before the picture is saved" with scenarios {
+  out = each("/dev/stdout", "out")
+  with_tool(() => {
+    write_file("photo.pgm", spot)
+    write_file("tables/old.csv", "round,mismatch,status\n")
+    write_file("out", "an earlier picture")
+    expect run_command("photo.pgm --streak 3 --noise 2 -o {out} -t tables")
+      == CommandResult { exit_code: 3, stderr: "unshake: tables: it's a folder\n" }
+    expect read_file("out") == "an earlier picture"
+  })
+}
