@@ -1,6 +1,9 @@
 // These tests run the real main on a simulated machine.
+import file_details
 import random
-import server/scenarios { CommandResult, read_file, read_file_bytes, run_command, write_file }
+import server/scenarios {
+  CommandResult, main_host, read_file, read_file_bytes, run_command, write_file,
+}
 import ./scenes
 
 // A star of 160, shaken over a streak of 2 pixels.
@@ -331,5 +334,82 @@ test "a table that's a folder is refused before the picture is saved" with scena
     expect run_command("photo.pgm --streak 3 --noise 2 -o {out} -t tables")
       == CommandResult { exit_code: 3, stderr: "unshake: tables: it's a folder\n" }
     expect read_file("out") == "an earlier picture"
+  })
+}
+
+// Each kind of name that an output can have below a folder from `make_places`, and what's wrong.
+const places: List<(Text, Text?)> = [
+  ("new", none),
+  ("old", none),
+  ("to_new", none),
+  ("locked/to_old", none),
+  ("locked", "it's a folder"),
+  ("locked/", "it's a folder"),
+  ("to_folder", "it's a folder"),
+  ("new/", "the path or the operation is invalid"),
+  ("missing/x", "no such file or folder"),
+  ("old/x", "it isn't a folder"),
+  ("locked/new", "access is denied"),
+  ("locked/old", "access is denied"),
+  ("to_locked", "access is denied"),
+  ("protected", "access is denied"),
+]
+
+fn make_places(top: Path) {
+  io.make_folders("{top}/locked")
+  io.save("{top}/old", "old")
+  io.save("{top}/protected", "old")
+  io.save("{top}/locked/old", "old")
+  file_details.make_symlink("new", "{top}/to_new")
+  file_details.make_symlink("locked", "{top}/to_folder")
+  file_details.make_symlink("locked/new", "{top}/to_locked")
+  file_details.make_symlink("../old", "{top}/locked/to_old")
+  file_details.chmod("{top}/protected", 0o444)
+  file_details.chmod("{top}/locked", 0o555)
+}
+
+fn read_through_links(name: Str) -> List<u8> {
+  main_host().run_function(() => io.read(system.any_path(name)) catch e { panic("{e}") })
+}
+
+fn changes_tried() -> Int { main_host().edit_disk(disk => disk.changes_tried) }
+
+// The crop's warning shows whether a run got as far as the rounds.
+test "both outputs are saved, or the first bad one is refused with the disk untouched"
+    with scenarios {
+  set_time_limit(120s)
+  (out, out_fault) = places[each(0..places.size)]
+  (table, table_fault) = places[each(0..places.size)]
+  with_tool(() => {
+    main_host().run_function(() => {
+      make_places("o") catch e { panic("{e}") }
+      make_places("t") catch e { panic("{e}") }
+    })
+
+    before = changes_tried()
+    result = run_command("star.pgm --point dot.pgm --noise 0 -o o/{out} -t t/{table}")
+    refused = out_fault.map(why => "o/{out}: {why}") else table_fault.map(why => "t/{table}: {why}")
+    if refused is some(message) {
+      expect result == CommandResult { exit_code: 3, stderr: "unshake: {message}\n" }
+      expect changes_tried() == before
+    } else {
+      expect result.exit_code == 0 and result.stderr.starts_with("unshake: warning")
+      expect read_through_links("o/{out}") == star()
+      expect read_through_links("t/{table}") == "round,mismatch,status\n0,0.0000,fits\n".bytes
+    }
+  })
+}
+
+test "what exits with 2 comes before an output that can't be saved" with scenarios {
+  (command, message) = each(
+    ("gone --disk 1 -t t", "gone: no such file or folder"),
+    ("star.pgm --point gone -t t", "gone: no such file or folder"),
+    ("star.pgm --disk 9 -t t", "the blur doesn't fit in a photo of 5 by 1"),
+    ("star.pgm --point dot.pgm -t dot.pgm", "--table would overwrite the crop"),
+    ("star.pgm --point dot.pgm -t missing/x", "--out and --table are the same file"),
+  )
+
+  with_tool(() => {
+    expect run_command("{command} --noise 0 -o missing/x") == refusal(message)
   })
 }
