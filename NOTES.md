@@ -1,8 +1,7 @@
 # Notes
 
 ## Open questions
-- **Should the outputs be tried before the rounds?** They aren't, so a mistyped folder costs the
-  whole run. If only the table can't be saved, an earlier run's may stay beside the new picture.
+None.
 
 ## Rules that must always hold
 1. It stops at the first round that fits within the noise that I stated, and never goes past it.
@@ -13,6 +12,7 @@
 6. My photo is never overwritten, and a damaged file gets a message and not a crash.
 7. Speed never justifies changing a bit of an answer.
 8. A warning never changes the picture, the table or the exit code.
+9. A run that's refused before the rounds creates, changes and leaves behind no file.
 
 ## Other rules
 - A mismatch that equals the noise fits. They're compared before the table rounds to four places.
@@ -31,6 +31,10 @@
 - The header, with its comments, and any whitespace after the last pixel are copied to the output.
   Anything else after the last pixel, such as a second picture, is refused.
 - A header that ends in CR LF is refused, unless the file's size shows that the LF is a sample.
+- What exits with 2 before the rounds comes first, then a bad picture, and then a bad table.
+- An output that's a link is judged by where it leads, and named as it was typed. One that's a
+  write-protected file, ends in a slash, or is a new name in /dev (but not /dev/shm) or /sys, is
+  refused before the rounds too, since its save is sure to fail.
 - The picture is saved before the table, each all or nothing. If the table can't be saved, the
   picture stays. So does it when --out and --table only turn out to be one file once it exists, as
   when one is a link to the other.

@@ -73,6 +73,10 @@ If you drew the shape by hand and meant it, ignore the warning.
 | 2 | The command line or an input is wrong. |
 | 3 | An output couldn't be saved. |
 
+An output is refused before the rounds if it's a folder, or if its folder is missing, isn't a folder
+or can't be written to. Neither output is then saved. Pipes and devices aren't tried until the end,
+and a save can still fail then, as on a full disk.
+
 On four cores with AVX-512, 20 rounds of a 24-megapixel color photo take about 1.5 s for a streak of
 21 pixels or 4 s for a disk of 15, and twice that without it. The time grows with the number of
 pixels that the blur covers. Memory is about 670 MB at 8 bits, and 750 MB at 16.
@@ -88,6 +92,9 @@ pixels that the blur covers. Memory is about 670 MB at 8 bits, and 750 MB at 16.
 - *The exit code* of a run is 0 if the saved round is within the noise and 1 if it isn't, and either
   only once that picture and that table have been saved. A run that fails exits with 2 or 3,
   unless it crashes, runs out of memory or writes to a closed pipe.
+- *No file* is created or changed until the rounds are over, so a run that's refused before them
+  leaves none. They only start once both outputs have passed their check. What that check finds is
+  only tested.
 - *Warnings* are only given by a run that goes on to the rounds, and before them. Giving them
   touches no file.
 - *No pixel* is negative or NaN, in any round.
@@ -122,4 +129,5 @@ pixels that the blur covers. Memory is about 670 MB at 8 bits, and 750 MB at 16.
 - Which warnings a crop gets, and that they change neither the results nor the exit code. Drawn
   crops are compared with a plain version that reads the light back from the blur.
 - That a smeared label comes out nearer to the sharp one.
-- Which files and command lines are accepted, the messages, and the writing of the files themselves.
+- Which files, outputs and command lines are accepted, the messages, and the writing of the files
+  themselves.

@@ -1,8 +1,10 @@
 // The command: it reads the files, runs the rounds and saves the results.
 import cli
 import cores
+import file_details
 import io
 import system
+import unix { FileControl, FileInfo }
 import ./blur { Blur }
 import ./crop
 import ./netpbm { Picture }
@@ -90,6 +92,56 @@ fn is_same_name(first: Path, second: Path) -> Bool {
   (io.is_within(first, second) and io.is_within(second, first)) catch _ { false }
 }
 
+fn require_savable(file: cli.File) {
+  check_output(file.path()) catch e { fail Failure.not_saved("{file.text()}: {e.reason}") }
+}
+
+// Fails if a save is sure to. It only asks the system, since a trial save would create a file
+// beside the output, and to open a named pipe would end its reader's input.
+fn check_output(path: Path) {
+  // These are printed to by name, even on a system that has no such file.
+  if path.display() is "/dev/stdout" | "/dev/fd/1" { return }
+
+  kind = io.stat(path)?.kind
+  if kind == :folder { fail io.error(path, :is_folder) }
+  is_new = kind is none
+  if not is_new and kind != :file { return }  // It's a pipe or a device.
+
+  // A link to a standard stream can't be resolved, and looks like a file if that's redirected.
+  target = file_details.resolve_link(path) catch e {
+    if is_new { fail e }
+    return
+  }
+
+  if is_device_name(target) {
+    if is_new { fail io.error(path, :missing) }
+    return
+  }
+
+  name = target.name() else fail io.error(path, :invalid)
+  if target.display().ends_with("/") { fail io.error(path, :invalid) }
+  folder = match FileInfo.open_parent(target, :manage) {
+    :ok(opened) => opened
+    :failed(reason) => fail io.error(path, reason)
+  }
+
+  // If the system can't be asked, the save itself will tell.
+  if FileControl.check_write_access_in(folder, name.bytes, tests: true) is :failed(reason) {
+    fail io.error(path, reason)
+  }
+}
+
+// A save writes straight into what has such a name, and never creates it, even for root.
+fn is_device_name(path: Path) -> Bool {
+  text = path.display()
+  names = text.split('/').filter(name => not name.is_empty())
+  text.starts_with("/") and not names.has("..") and match names {
+    ["dev", "shm", ..] => false
+    ["dev" | "sys", ..] => true
+    else => false
+  }
+}
+
 fn save(path: Path, bytes: [u8]) {
   // A save that fails is never passed off as done.
   claim if succeeds { io.save_or_print(some(path), _) returned _ }
@@ -149,6 +201,15 @@ fn run(options: Options) -> Repair {
     }
   }
 
+  // Both outputs are checked before the rounds, but only once the blur has been accepted. Nothing
+  // is saved until the rounds are over.
+  claim before rounds.repair(_, _, _, _, _) {
+    check_output(options.out.path()) returned _ and check_output(options.table.path()) returned _
+  }
+
+  claim before check_output(_) { chosen_blur returned _ }
+  claim before save(_, _) { rounds.repair returned _ }
+
   // The rounds only start once the user has been warned, and a run that's refused gives no warning.
   claim before rounds.repair(_, _, _, _, _) {
     last chosen_blur returned chosen and warn(chosen.warnings) returned _
@@ -171,6 +232,8 @@ fn run(options: Options) -> Repair {
   if is_same_name(table, out) { fail Failure.bad_input(same_outputs) }
 
   choice = chosen_blur(options, photo)
+  require_savable(options.out)
+  require_savable(options.table)
   warn(choice.warnings)
   repaired = rounds.repair(photo, choice.shape, options.noise, options.max_rounds, cores.count())
   save(out, repaired.picture.file)
@@ -198,7 +261,13 @@ fn report(exit_code: u8, message: Str) -> u8 {
 }
 
 fn main() -> u8 {
-  claim never uses files except [files.read, save]
+  // Only a save changes a file. The last two just ask whether one could be saved.
+  claim never uses files except [
+    files.read,
+    save,
+    FileInfo.open_parent,
+    FileControl.check_write_access_in,
+  ]
 
   // After a run, the exit code is 0 if the saved round is within the stated noise, and 1 if not.
   claim every run(options) returned repaired {
