@@ -2,7 +2,7 @@
 import file_details
 import random
 import server/scenarios {
-  CommandResult, main_host, read_file, read_file_bytes, run_command, write_file,
+  CommandResult, main_host, read_file, read_file_bytes, run_command, set_disk_fault, write_file,
 }
 import ./scenes
 
@@ -411,5 +411,17 @@ test "what exits with 2 comes before an output that can't be saved" with scenari
 
   with_tool(() => {
     expect run_command("{command} --noise 0 -o missing/x") == refusal(message)
+  })
+}
+
+test "a table that fails after the rounds says that the picture was saved" with scenarios {
+  with_tool(() => {
+    write_file("photo.pgm", spot)
+    set_disk_fault(:full)
+    expect run_command("photo.pgm --disk 1 --noise 0 -o /dev/stdout -t table") == CommandResult {
+      exit_code: 3,
+      stdout: spot,
+      stderr: "unshake: table: the disk is full; the picture was saved, but not its table\n",
+    }
   })
 }
