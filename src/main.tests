@@ -425,3 +425,23 @@ test "a table that fails after the rounds says that the picture was saved" with 
     }
   })
 }
+
+test "whichever change to the disk fails, the message is true of the picture" with scenarios {
+  failing = each(0..16)
+  with_tool(() => {
+    write_file("out", "old")
+    write_file("table", "old")
+    main_host().edit_disk(disk => { disk.failing_changes = [failing] })
+    result = run_command("star.pgm --disk 1 --noise 0 -o out -t table")
+    if result.exit_code == 0 {
+      expect read_file_bytes("out") == star() and read_file("table") != "old"
+    } else if result.stderr.starts_with("unshake: out: ") {
+      expect result.exit_code == 3 and not result.stderr.contains("was saved")
+      expect read_file("table") == "old"
+    } else {
+      expect result.exit_code == 3 and result.stderr.starts_with("unshake: table: ")
+      expect result.stderr.ends_with("; the picture was saved, but not its table\n")
+      expect read_file_bytes("out") == star()
+    }
+  })
+}
