@@ -35,8 +35,7 @@ None.
 - An output that's a link is judged by where it leads, and named as it was typed. One that's a
   write-protected file, ends in a slash, or is a new name in /dev (but not /dev/shm) or /sys, is
   refused before the rounds too, since its save is sure to fail.
-- The picture is saved before the table, each all or nothing. If the table can't be saved, the
-  picture stays. So does it when --out and --table only turn out to be one file once it exists, as
-  when one is a link to the other.
+- The picture is saved before the table, each all or nothing. The picture stays when --out and
+  --table only turn out to be one file once it exists, as when one is a link to the other.
 - One device for both outputs, such as /dev/null, is refused as one file would be.
 - An output replaces an existing file, unless that's the photo or the crop.

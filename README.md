@@ -75,7 +75,8 @@ If you drew the shape by hand and meant it, ignore the warning.
 
 An output is refused before the rounds if it's a folder, or if its folder is missing, isn't a folder
 or can't be written to. Neither output is then saved. Pipes and devices aren't tried until the end,
-and a save can still fail then, as on a full disk.
+and a save can still fail then, as on a full disk. If only the table fails, the picture stays, and
+the message adds `the picture was saved, but not its table`.
 
 On four cores with AVX-512, 20 rounds of a 24-megapixel color photo take about 1.5 s for a streak of
 21 pixels or 4 s for a disk of 15, and twice that without it. The time grows with the number of

@@ -240,7 +240,10 @@ fn run(options: Options) -> Repair {
 
   // A link to a new file can only be seen to be the same as it once the file exists.
   require_apart(table, out, same_outputs)
-  save(table, repaired.csv())
+  save(table, repaired.csv()) catch Failure.not_saved(reason) {
+    fail Failure.not_saved("{reason}; the picture was saved, but not its table")
+  }
+
   repaired
 }
 

@@ -33,6 +33,11 @@ for bad in ("to_missing", "/proc/x", "/sys/x", "/dev/stdot", "/dev/missing/x", "
         assert run.stderr.startswith(f"unshake: {bad}: ".encode()), (outputs, run)
         assert run.stderr.count(b"\n") == 1 and os.stat("saved").st_mtime == 0, (outputs, run)
 
+# A device can only fail once the rounds are over.
+run = unshake("--disk 1 --noise 0", "/dev/stdout", "/dev/full")
+assert (run.returncode, run.stdout, run.stderr) == (
+    3, STAR, b"unshake: /dev/full: the disk is full; the picture was saved, but not its table\n")
+
 # A standard stream is written in order, even when it leads to a file.
 for stream in ("/dev/stdout", "//dev/stdout", "/dev/fd/1", "/proc/self/fd/1", "to_stdout"):
     assert unshake("--disk 1 --noise 0", "/dev/null", stream).stdout == TABLE, stream
