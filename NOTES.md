@@ -28,6 +28,7 @@ None.
   apart from the brightest light. So a second light on a clean rim counts as noise.
 - A run that's refused before the rounds prints no warning. One that fails after them has already
   printed its warnings. The summary, or the failure, is the last line.
+- An output that's sent to the same place as standard error has the warnings ahead of it there.
 - The header, with its comments, and any whitespace after the last pixel are copied to the output.
   Anything else after the last pixel, such as a second picture, is refused.
 - A header that ends in CR LF is refused, unless the file's size shows that the LF is a sample.

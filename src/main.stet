@@ -201,14 +201,12 @@ fn run(options: Options) -> Repair {
     }
   }
 
-  // Both outputs are checked before the rounds, but only once the blur has been accepted. Nothing
-  // is saved until the rounds are over.
+  // Both outputs are checked before the rounds, but only once the blur has been accepted.
   claim before rounds.repair(_, _, _, _, _) {
     check_output(options.out.path()) returned _ and check_output(options.table.path()) returned _
   }
 
   claim before check_output(_) { chosen_blur returned _ }
-  claim before save(_, _) { rounds.repair returned _ }
 
   // The rounds only start once the user has been warned, and a run that's refused gives no warning.
   claim before rounds.repair(_, _, _, _, _) {
@@ -217,6 +215,7 @@ fn run(options: Options) -> Repair {
 
   claim before warn(_) { rounds.repair never called }
   claim not warn called or rounds.repair called
+  claim never uses Log except [warn]
 
   (source, out, table) = (options.photo.path(), options.out.path(), options.table.path())
   photo = read_picture(source, options.photo.text())
@@ -264,7 +263,8 @@ fn report(exit_code: u8, message: Str) -> u8 {
 }
 
 fn main() -> u8 {
-  // Only a save changes a file. The last two just ask whether one could be saved.
+  // Only a save changes a file, and not until the rounds are over. The other exceptions just look.
+  claim before save(_, _) { rounds.repair returned _ }
   claim never uses files except [
     files.read,
     save,
