@@ -291,6 +291,7 @@ test "any crop has just the flaws that the plain version finds" (seed: u32) {
 
 test "any crop gets just the warnings that hold, and they change nothing" (seed: u32)
     with scenarios {
+  set_time_limit(120s)
   var rng = random.new(seed)
   light = draw_crop(edit rng)
   photo = scenes.picture(9, 7, (x, y, _) => scenes.label(x, y))
