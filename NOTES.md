@@ -4,20 +4,34 @@
 None.
 
 ## Rules that must always hold
-1. It stops at the first round that fits within the noise that I stated, and never goes past it.
+1. It stops at the first round that fits within the noise that I stated or had measured, and never
+   goes past it.
 2. If no round fits, it stops at my limit and says so. It never calls that a fit.
 3. No pixel goes negative, in any round.
 4. A single-point blur gives me back my file, byte for byte.
-5. The saved picture is the table's last round, and the table has every round up to it.
+5. The saved picture, or its region, is the table's last round, and the table has every round up to
+   it.
 6. My photo is never overwritten, and a damaged file gets a message and not a crash.
 7. Speed never justifies changing a bit of an answer.
 8. A warning never changes the picture, the table or the exit code.
 9. A run that's refused before the rounds creates, changes and leaves behind no file.
+10. Every byte of the saved file outside the region is my photo's own.
+11. The region's pixels and the table are exactly what I'd get by cutting out the window and
+    repairing it alone.
+12. Stating the measured noise that the summary shows gives the very same picture, table and exit
+    code.
 
 ## Other rules
 - A mismatch that equals the noise fits. They're compared before the table rounds to four places.
 - Color channels share one blur, one mismatch and one stopping round.
-- A blur has to fit inside the photo, measured from its center to its furthest light on each axis.
+- A blur has to fit inside the photo, and inside any region's window, measured from its center to
+  its furthest light on each axis. The window grows by that much on both sides, even if the blur is
+  lopsided.
+- A rectangle's numbers may have leading zeros, but no sign, space or decimal point.
+- Each rectangle is read from the photo as it came, so they may overlap.
+- A measured noise is rounded as the table's mismatches are, with a tie going up. It can be 0, which
+  is used as `--noise 0` would be.
+- The warning about a patch comes after any about the light.
 - A streak is centered on its middle, and a crop on the pixel nearest its center of mass.
 - A streak or a disk of at most 1 pixel is a single point, and so is a crop with one lit pixel.
 - A crop's background and noise are measured on its rim. A crop under 3 pixels wide or high is
