@@ -138,6 +138,15 @@ pub fn Picture.raster(self) -> [u8] { @file[@start..@end] }
 
 pub fn Picture.depth(self) -> Int { bytes_per_sample(@white) }
 
+pub fn Picture.pixel_size(self) -> Int { @channels * @depth() }
+
+// Where a pixel's bytes begin in the file.
+pub fn Picture.offset(self, x: Int, y: Int) -> Int {
+  require 0 <= x < @width, 0 <= y < @height
+
+  @start + (y * @width + x) * @pixel_size()
+}
+
 pub fn Picture.row(self, y: Int) -> [u8] {
   require 0 <= y < @height
   spec row_size = @width * @channels

@@ -2,6 +2,7 @@
 import random
 import ./blur { Blur }
 import ./netpbm { Picture }
+import ./rectangle { Rectangle }
 
 pub const roomy = blur.Frame { width: 999, height: 999 }
 
@@ -52,4 +53,30 @@ pub fn distance_from_label(samples: [u16]) -> F64 {
   var squares = 0
   for i, sample in samples { squares += (Int(sample) - label(i % 32, i / 32)).pow(2) }
   (F64(squares) / F64(samples.size)).sqrt()
+}
+
+// A small photo of any kind, whose sides are at least `least`.
+pub fn draw_photo(edit rng: random.Rng, least: Int) -> Picture {
+  (width, height, channels) = (least + rng.below(9), least + rng.below(9), 1 + 2 * rng.below(2))
+  white = [126, 255, 256, 65535][rng.below(4)]
+  picture(width, height, (_, _, _) => rng.below(white + 1), channels, white)
+}
+
+// A rectangle inside the photo, whose sides are at least `least`.
+pub fn draw_rectangle(edit rng: random.Rng, photo: Picture, least: Int) -> Rectangle {
+  (left, top) = (rng.below(photo.width - least + 1), rng.below(photo.height - least + 1))
+  Rectangle {
+    left,
+    top,
+    width: least + rng.below(photo.width - left - least + 1),
+    height: least + rng.below(photo.height - top - least + 1),
+  }
+}
+
+// What another program would cut out, a sample at a time.
+pub fn plain_cut(photo: Picture, area: Rectangle) -> Picture {
+  samples = photo.samples()
+  picture(area.width, area.height, (x, y, channel) => {
+    Int(samples[((area.top + y) * photo.width + area.left + x) * photo.channels + channel])
+  }, photo.channels, photo.white)
 }

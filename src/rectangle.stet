@@ -1,0 +1,53 @@
+// A part of a picture, as the command line names it, and the copying of its pixels.
+must only panic explicitly
+
+import ./netpbm { Picture, Side }
+
+// In pixels, where a picture's top left one is 0,0. It's never empty.
+pub data Rectangle { left: Size, top: Size, width: Side, height: Side }
+
+pub Rectangle is Shown {
+  fn text(self) -> Text { "{@left},{@top},{@width},{@height}" }
+}
+
+pub Rectangle is FromText {
+  misfit = "must be X,Y,W,H in plain digits, with a width and a height of at least 1"
+
+  fn read(text: Str) -> Rectangle? {
+    [left, top, width, height] = text.split(',').list() else return none
+    Rectangle {
+      left: try Size.of(try left.parse_digits(10)),
+      top: try Size.of(try top.parse_digits(10)),
+      width: try Side.of(try width.parse_digits(10)),
+      height: try Side.of(try height.parse_digits(10)),
+    }
+  }
+}
+
+pub fn Rectangle.is_inside(self, picture: Picture) -> Bool {
+  @left + @width <= picture.width and @top + @height <= picture.height
+}
+
+// That part of the photo, as a picture of its own.
+pub fn cut(photo: Picture, area: Rectangle) -> Picture {
+  proved require area.is_inside(photo)
+
+  magic = if photo.channels == 1 { "P5" } else { "P6" }
+  var file = concat(["{magic}\n{area.width} {area.height}\n{photo.white}\n"])
+  start = file.size
+  row_size = area.width * photo.pixel_size()
+  file.reserve(area.height * row_size)
+  for y in 0..area.height {
+    file.extend(photo.file[photo.offset(area.left, area.top + y)..][..row_size])
+  }
+
+  Picture {
+    width: area.width,
+    height: area.height,
+    channels: photo.channels,
+    white: photo.white,
+    start,
+    end: file.size,
+    file,
+  }
+}
