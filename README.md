@@ -33,16 +33,20 @@ comment directly after the white level.
 Levels are taken as proportional to light. A camera's gamma makes the result pale, so export the
 photo and the crop with linear levels if you can.
 
-Give one of the three blurs.
+Give one of the four blurs.
 
 | Option | Meaning |
 |-|-|
 | `--streak PIXELS` | A straight shake of this length. `--angle DEGREES` turns it counterclockwise from level. |
 | `--disk PIXELS` | A missed focus of this diameter. |
 | `--point CROP` | A crop around one smeared point of light. Leave dark background on every side, and pick a bright light that isn't burnt out and has no hot pixel near it. |
+| `--point-at X,Y,W,H` | The same, with the crop cut from the photo. Warnings and refusals call it `--point-at`. |
 | `--noise LEVELS` | The standard deviation of a flat patch of the photo, in its own levels (0 to 255 for 8 bits). |
 | `--max-rounds N` | The limit, which is 100 by default. |
 | `-o PATH`, `-t PATH` | Where to save the picture and the table. |
+
+A rectangle `X,Y,W,H` is a left, a top, a width and a height in pixels, where the photo's top left
+pixel is 0,0. It has to be wholly inside the photo.
 
 The *mismatch* is the root mean square, over every sample, of the photo less the blurred guess, and
 a round *fits* when that's at most the noise. Round 0 is the photo itself. The mismatch is that of

@@ -9,6 +9,7 @@ import ./blur { Blur }
 import ./crop
 import ./netpbm { Picture }
 import ./passes
+import ./rectangle { Rectangle }
 import ./rounds { Repair }
 
 // Sharpens a PGM or PPM photo that a known shake or missed focus has smeared, and stops at the
@@ -19,13 +20,14 @@ data Options {
   angle: F64?,             // the streak's direction, counterclockwise from level (default: 0)
   disk: blur.Length?,      // the blur is a missed focus of this diameter
   point: cli.File?,        // the blur is shown by this crop around a smeared point of light
+  point_at: Rectangle?,    // the blur is shown by the point of light in this part of the photo
   noise: rounds.Noise,     // the noise's standard deviation, in the photo's own levels
   max_rounds: Size = 100,  // stop here if no round has fit
   out: cli.File,           // where to save the sharpened picture
   table: cli.File,         // where to save each round's mismatch, as CSV
 }
-  where Int(streak is not none) + Int(disk is not none) + Int(point is not none) == 1,
-    "give one of --streak, --disk and --point",
+  where Int(streak is none) + Int(disk is none) + Int(point is none) + Int(point_at is none) == 3,
+    "give one of --streak, --disk, --point and --point-at",
     angle is none or streak is not none, "--angle only goes with --streak"
 
 Options is cli.Cli {
@@ -34,6 +36,7 @@ Options is cli.Cli {
   angle as "--angle DEGREES",
   disk as "--disk PIXELS",
   point as "--point CROP",
+  point_at as "--point-at X,Y,W,H",
   noise as "--noise LEVELS",
   out as "-o --out",
   table as "-t --table"
@@ -52,11 +55,21 @@ fn read_picture(path: Path, name: Str) -> Picture {
   netpbm.decode(bytes) catch damage { fail Failure.bad_input("{name}: {damage.message}") }
 }
 
+fn require_inside(area: Rectangle, photo: Picture, option: Str) {
+  claim succeeds == area.is_inside(photo)
+
+  if not area.is_inside(photo) {
+    fail Failure.bad_input(
+      "{option}: {area} isn't wholly inside a photo of {photo.width} by {photo.height}"
+    )
+  }
+}
+
 // The blur that the command line describes, and what to warn the user of before it's used.
 data Choice { shape: Blur, warnings: List<Text> = [] }
 
-fn cropped_blur(path: Path, name: Str, frame: blur.Frame) -> Choice {
-  (shape, flaws) = crop.shape_and_flaws(read_picture(path, name), frame) catch crop.NoLight(_) {
+fn cropped_blur(light: Picture, name: Str, frame: blur.Frame) -> Choice {
+  (shape, flaws) = crop.shape_and_flaws(light, frame) catch crop.NoLight(_) {
     fail Failure.bad_input("{name}: no light stands out from the background at its rim")
   }
 
@@ -71,10 +84,16 @@ fn chosen_blur(options: Options, photo: Picture) -> Choice {
   claim if options.states_a_point() { succeeds and result.shape.is_point() }
 
   frame = blur.Frame { width: photo.width, height: photo.height }
-  match (options.streak, options.disk, options.point) {
-    (some(length), _, _) => Choice { shape: blur.streak(length, options.angle else 0.0, frame) }
-    (_, some(diameter), _) => Choice { shape: blur.disk(diameter, frame) }
-    (_, _, some(file)) => cropped_blur(file.path(), file.text(), frame)
+  match (options.streak, options.disk, options.point, options.point_at) {
+    (some(length), _, _, _) => Choice { shape: blur.streak(length, options.angle else 0.0, frame) }
+    (_, some(diameter), _, _) => Choice { shape: blur.disk(diameter, frame) }
+    (_, _, some(file), _) => {
+      cropped_blur(read_picture(file.path(), file.text()), file.text(), frame)
+    }
+    (_, _, _, some(area)) => {
+      require_inside(area, photo, "--point-at")
+      cropped_blur(rectangle.cut(photo, area), "--point-at", frame)
+    }
     else => panic("Options has exactly one blur")
   } catch blur.TooLarge(_) {
     fail Failure.bad_input("the blur doesn't fit in a photo of {frame.width} by {frame.height}")

@@ -95,6 +95,11 @@ test "a wrong command line saves nothing" with scenarios {
     ("--noise 1", "give one of"),
     ("--streak 2 --disk 2 --noise 1", "give one of"),
     ("--disk 1 --point dot.pgm --noise 1", "give one of"),
+    ("--disk 1 --point-at 0,0,5,1 --noise 1", "give one of"),
+    ("--point dot.pgm --point-at 0,0,5,1 --noise 1", "give one of"),
+    ("--point-at 0,0,5,1 --angle 5 --noise 1", "--angle only goes with --streak"),
+    ("--point-at 0,0,5 --noise 1", "--point-at"),
+    ("--point-at 0,0,0,1 --noise 1", "--point-at"),
     ("--disk 1 --angle 5 --noise 1", "--angle only goes with --streak"),
     ("--streak 0 --noise 1", "must be above 0"),
     ("--streak 2 --angle inf --noise 1", "--angle"),
@@ -315,6 +320,42 @@ test "any crop gets just the warnings that hold, and they change nothing" (seed:
   })
 }
 
+// All that a run prints and saves. It removes the outputs, so that the next run starts without
+// them.
+fn outcome_of(arguments: Str) -> (CommandResult, List<u8>?, Text?) {
+  result = run_command("{arguments} -o out -t table")
+  saved = (result, read_file_bytes("out"), read_file("table"))
+  main_host().run_function(() => {
+    io.remove("out") catch e { panic("{e}") }
+    io.remove("table") catch e { panic("{e}") }
+  })
+
+  saved
+}
+
+test "pointing at a light is the same as cropping it, but for the name" (seed: u32) with scenarios {
+  set_time_limit(120s)
+  var rng = random.new(seed)
+  light = draw_crop(edit rng)
+  (left, top, samples) = (rng.below(4), rng.below(4), light.samples())
+  (width, height) = (left + light.width + rng.below(4), top + light.height + rng.below(4))
+  photo = scenes.picture(width, height, (x, y, channel) => {
+    is_light = 0 <= x - left < light.width and 0 <= y - top < light.height
+    at = ((y - top) * light.width + x - left) * light.channels + channel
+    if is_light { Int(samples[at]) } else { rng.below(light.white + 1) }
+  }, light.channels, light.white)
+
+  with_tool(() => {
+    write_file("in", photo.file)
+    write_file("CROP", light.file)
+    command = "in --noise 9 --max-rounds 2"
+    (cropped, out, table) = outcome_of("{command} --point CROP")
+    renamed = CommandResult { ..cropped, stderr: cropped.stderr.replace("CROP", "--point-at") }
+    expect outcome_of("{command} --point-at {left},{top},{light.width},{light.height}")
+      == (renamed, out, table)
+  })
+}
+
 test "a missing folder is found before the rounds" with scenarios {
   with_tool(() => {
     write_file("photo.pgm", spot)
@@ -406,6 +447,14 @@ test "what exits with 2 comes before an output that can't be saved" with scenari
     ("gone --disk 1 -t t", "gone: no such file or folder"),
     ("star.pgm --point gone -t t", "gone: no such file or folder"),
     ("star.pgm --disk 9 -t t", "the blur doesn't fit in a photo of 5 by 1"),
+    (
+      "star.pgm --point-at 1,0,5,1 -t t",
+      "--point-at: 1,0,5,1 isn't wholly inside a photo of 5 by 1",
+    ),
+    (
+      "star.pgm --point-at 0,0,1,1 -t t",
+      "--point-at: no light stands out from the background at its rim",
+    ),
     ("star.pgm --point dot.pgm -t dot.pgm", "--table would overwrite the crop"),
     ("star.pgm --point dot.pgm -t missing/x", "--out and --table are the same file"),
   )
