@@ -33,7 +33,7 @@ comment directly after the white level.
 Levels are taken as proportional to light. A camera's gamma makes the result pale, so export the
 photo and the crop with linear levels if you can.
 
-Give one of the four blurs.
+Give one of the four blurs, and one of the two noises.
 
 | Option | Meaning |
 |-|-|
@@ -42,6 +42,7 @@ Give one of the four blurs.
 | `--point CROP` | A crop around one smeared point of light. Leave dark background on every side, and pick a bright light that isn't burnt out and has no hot pixel near it. |
 | `--point-at X,Y,W,H` | The same, with the crop cut from the photo. Warnings and refusals call it `--point-at`. |
 | `--noise LEVELS` | The standard deviation of a flat patch of the photo, in its own levels (0 to 255 for 8 bits). |
+| `--noise-from X,Y,W,H` | Measure that on this flat patch, of at least 8 by 8. |
 | `--max-rounds N` | The limit, which is 100 by default. |
 | `-o PATH`, `-t PATH` | Where to save the picture and the table. |
 
@@ -55,6 +56,13 @@ very long run.
 
 It's an average over the whole picture, so crop to the label first: a large blank area makes it stop
 early. If the result is still soft, state a little less noise, and if it's grainy, a little more.
+
+Uneven lighting on a patch isn't noise, so the tilted plane that fits best is taken away from each
+channel. The squares of what's left are added up and divided by channels × (pixels − 3). The square
+root of that, to four places, is the noise, and the summary shows it. **A patch with print in it
+measures too high, and the rounds stop early.** That isn't detected. A patch with a sample at 0 or
+the white level may measure too low, and gets `unshake: warning: --noise-from: its patch is cut off
+at black or white`.
 
 A poor crop can give a picture that's worse than the photo, and still fit. It's used all the same,
 but just before the rounds you get a line such as `unshake: warning: light.pgm: its light is burnt

@@ -9,6 +9,7 @@ import ./blur { Blur }
 import ./crop
 import ./netpbm { Picture }
 import ./passes
+import ./patch
 import ./rectangle { Rectangle }
 import ./rounds { Repair }
 
@@ -16,19 +17,21 @@ import ./rounds { Repair }
 // first round that fits within the noise.
 data Options {
   photo: cli.File,
-  streak: blur.Length?,    // the blur is a straight shake of this length
-  angle: F64?,             // the streak's direction, counterclockwise from level (default: 0)
-  disk: blur.Length?,      // the blur is a missed focus of this diameter
-  point: cli.File?,        // the blur is shown by this crop around a smeared point of light
-  point_at: Rectangle?,    // the blur is shown by the point of light in this part of the photo
-  noise: rounds.Noise,     // the noise's standard deviation, in the photo's own levels
-  max_rounds: Size = 100,  // stop here if no round has fit
-  out: cli.File,           // where to save the sharpened picture
-  table: cli.File,         // where to save each round's mismatch, as CSV
+  streak: blur.Length?,     // the blur is a straight shake of this length
+  angle: F64?,              // the streak's direction, counterclockwise from level (default: 0)
+  disk: blur.Length?,       // the blur is a missed focus of this diameter
+  point: cli.File?,         // the blur is shown by this crop around a smeared point of light
+  point_at: Rectangle?,     // the blur is shown by the point of light in this part of the photo
+  noise: rounds.Noise?,     // the noise's standard deviation, in the photo's own levels
+  noise_from: patch.Area?,  // measure the noise on this flat patch of the photo
+  max_rounds: Size = 100,   // stop here if no round has fit
+  out: cli.File,            // where to save the sharpened picture
+  table: cli.File,          // where to save each round's mismatch, as CSV
 }
   where Int(streak is none) + Int(disk is none) + Int(point is none) + Int(point_at is none) == 3,
     "give one of --streak, --disk, --point and --point-at",
-    angle is none or streak is not none, "--angle only goes with --streak"
+    angle is none or streak is not none, "--angle only goes with --streak",
+    (noise is none) != (noise_from is none), "give one of --noise and --noise-from"
 
 Options is cli.Cli {
   photo as "PHOTO",
@@ -38,6 +41,7 @@ Options is cli.Cli {
   point as "--point CROP",
   point_at as "--point-at X,Y,W,H",
   noise as "--noise LEVELS",
+  noise_from as "--noise-from X,Y,W,H",
   out as "-o --out",
   table as "-t --table"
 }
@@ -66,17 +70,17 @@ fn require_inside(area: Rectangle, photo: Picture, option: Str) {
 }
 
 // The blur that the command line describes, and what to warn the user of before it's used.
-data Choice { shape: Blur, warnings: List<Text> = [] }
+data BlurChoice { shape: Blur, warnings: List<Text> = [] }
 
-fn cropped_blur(light: Picture, name: Str, frame: blur.Frame) -> Choice {
+fn cropped_blur(light: Picture, name: Str, frame: blur.Frame) -> BlurChoice {
   (shape, flaws) = crop.shape_and_flaws(light, frame) catch crop.NoLight(_) {
     fail Failure.bad_input("{name}: no light stands out from the background at its rim")
   }
 
-  Choice { shape, warnings: flaws.map(flaw => "{name}: its light {flaw.message}") }
+  BlurChoice { shape, warnings: flaws.map(flaw => "{name}: its light {flaw.message}") }
 }
 
-fn chosen_blur(options: Options, photo: Picture) -> Choice {
+fn chosen_blur(options: Options, photo: Picture) -> BlurChoice {
   claim if succeeds {
     result.shape.fits(blur.Frame { width: photo.width, height: photo.height })
   }
@@ -85,8 +89,10 @@ fn chosen_blur(options: Options, photo: Picture) -> Choice {
 
   frame = blur.Frame { width: photo.width, height: photo.height }
   match (options.streak, options.disk, options.point, options.point_at) {
-    (some(length), _, _, _) => Choice { shape: blur.streak(length, options.angle else 0.0, frame) }
-    (_, some(diameter), _, _) => Choice { shape: blur.disk(diameter, frame) }
+    (some(length), _, _, _) => BlurChoice {
+      shape: blur.streak(length, options.angle else 0.0, frame),
+    }
+    (_, some(diameter), _, _) => BlurChoice { shape: blur.disk(diameter, frame) }
     (_, _, some(file), _) => {
       cropped_blur(read_picture(file.path(), file.text()), file.text(), frame)
     }
@@ -97,6 +103,24 @@ fn chosen_blur(options: Options, photo: Picture) -> Choice {
     else => panic("Options has exactly one blur")
   } catch blur.TooLarge(_) {
     fail Failure.bad_input("the blur doesn't fit in a photo of {frame.width} by {frame.height}")
+  }
+}
+
+// The noise that the command line states or points at, and what to warn the user of.
+data NoiseChoice { level: rounds.Noise, warnings: List<Text> = [] }
+
+fn chosen_noise(options: Options, photo: Picture) -> NoiseChoice {
+  claim if options.noise is some(stated) { succeeds and identical(result.level, stated) }
+
+  if options.noise is some(level) { return NoiseChoice { level } }
+
+  area = options.noise_from else panic("Options has exactly one noise")
+  require_inside(area, photo, "--noise-from")
+  flat = rectangle.cut(photo, area)
+  warning = "--noise-from: its patch is cut off at black or white"
+  NoiseChoice {
+    level: patch.noise_of(flat),
+    warnings: if patch.is_cut_off(flat) { [warning] } else { [] },
   }
 }
 
@@ -176,24 +200,29 @@ fn warn(warnings: [Text]) {
   }
 }
 
-fn run(options: Options) -> Repair {
-  // The rounds get the photo that was read, and the blur, the noise and the limit that were stated.
+// What was saved, and the noise that the rounds had to fit within.
+data Outcome { repaired: Repair, noise: rounds.Noise }
+
+fn run(options: Options) -> Outcome {
+  // The rounds get the photo that was read, and the blur, the noise and the limit that were chosen.
   claim before rounds.repair(photo, shape, noise, max_rounds, _) {
     read_picture(options.photo.path(), _) returned photo
       and (last chosen_blur returned chosen and identical(chosen.shape, shape))
       and (shape.is_point() or not options.states_a_point())
-      and identical(noise, options.noise)
+      and (last chosen_noise returned found and identical(found.level, noise))
+      and (options.noise is not some(stated) or identical(noise, stated))
       and max_rounds == options.max_rounds
   }
 
   // It only succeeds once their picture and their table are both saved, and it saves nothing else.
   claim if succeeds {
-    (last rounds.repair returned repaired and identical(repaired, result))
+    (last rounds.repair(_, _, noise, _, _) returned repaired
+        and identical(Outcome { repaired, noise }, result))
       and (any save(path, bytes) returned _ {
-        path == options.out.path() and bytes == result.picture.file
+        path == options.out.path() and bytes == result.repaired.picture.file
       })
       and (any save(path, bytes) returned _ {
-        path == options.table.path() and bytes == result.csv().bytes
+        path == options.table.path() and bytes == result.repaired.csv().bytes
       })
   }
 
@@ -203,7 +232,7 @@ fn run(options: Options) -> Repair {
   claim if succeeds and passes.zeros_add_up_to_zero() {
     (every rounds.repair(_, shape, _, _, _) returned _ { not shape.is_point() })
       or any io.read(path, _) returned bytes {
-        path == options.photo.path() and bytes == result.picture.file
+        path == options.photo.path() and bytes == result.repaired.picture.file
       }
   }
 
@@ -220,16 +249,18 @@ fn run(options: Options) -> Repair {
     }
   }
 
-  // Both outputs are checked before the rounds, but only once the blur has been accepted.
+  // Both outputs are checked before the rounds, but only once the inputs have been accepted.
   claim before rounds.repair(_, _, _, _, _) {
     check_output(options.out.path()) returned _ and check_output(options.table.path()) returned _
   }
 
-  claim before check_output(_) { chosen_blur returned _ }
+  claim before check_output(_) { chosen_blur returned _ and chosen_noise returned _ }
 
   // The rounds only start once the user has been warned, and a run that's refused gives no warning.
   claim before rounds.repair(_, _, _, _, _) {
-    last chosen_blur returned chosen and warn(chosen.warnings) returned _
+    last chosen_blur returned chosen
+      and last chosen_noise returned found
+      and warn(chosen.warnings + found.warnings) returned _
   }
 
   claim before warn(_) { rounds.repair never called }
@@ -250,10 +281,11 @@ fn run(options: Options) -> Repair {
   if is_same_name(table, out) { fail Failure.bad_input(same_outputs) }
 
   choice = chosen_blur(options, photo)
+  noise = chosen_noise(options, photo)
   require_savable(options.out)
   require_savable(options.table)
-  warn(choice.warnings)
-  repaired = rounds.repair(photo, choice.shape, options.noise, options.max_rounds, cores.count())
+  warn(choice.warnings + noise.warnings)
+  repaired = rounds.repair(photo, choice.shape, noise.level, options.max_rounds, cores.count())
   save(out, repaired.picture.file)
 
   // A link to a new file can only be seen to be the same as it once the file exists.
@@ -262,7 +294,7 @@ fn run(options: Options) -> Repair {
     fail Failure.not_saved("{reason}; the picture was saved, but not its table")
   }
 
-  repaired
+  Outcome { repaired, noise: noise.level }
 }
 
 fn summary(repaired: Repair, noise: F64) -> Text {
@@ -291,9 +323,9 @@ fn main() -> u8 {
     FileControl.check_write_access_in,
   ]
 
-  // After a run, the exit code is 0 if the saved round is within the stated noise, and 1 if not.
-  claim every run(options) returned repaired {
-    result == if repaired.last_mismatch() <= options.noise { 0 } else { 1 }
+  // After a run, the exit code is 0 if the saved round is within the noise, and 1 if not.
+  claim every run(_) returned outcome {
+    result == if outcome.repaired.last_mismatch() <= outcome.noise { 0 } else { 1 }
   }
 
   // A command line that's accepted is run, and a run that fails never exits with either of those.
@@ -301,7 +333,7 @@ fn main() -> u8 {
   claim if run failed _ { result == 2 or result == 3 }
 
   options = cli.read<Options>("unshake") catch e { return cli.report(e) }
-  repaired = run(options) catch failure {
+  Outcome { repaired, noise } = run(options) catch failure {
     return match failure {
       :bad_input(message) => report(2, message)
       :not_saved(message) => report(3, message)
@@ -313,6 +345,6 @@ fn main() -> u8 {
       :fits => 0
       :hit_limit => 1
     },
-    summary(repaired, options.noise),
+    summary(repaired, noise),
   )
 }
