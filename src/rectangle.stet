@@ -51,3 +51,16 @@ pub fn cut(photo: Picture, area: Rectangle) -> Picture {
     file,
   }
 }
+
+// Writes a picture over that part of the photo.
+pub fn paste(edit photo: Picture, area: Rectangle, piece: Picture) {
+  proved require area.is_inside(photo)
+  proved require (piece.width, piece.height) == (area.width, area.height)
+  proved require (piece.channels, piece.white) == (photo.channels, photo.white)
+
+  row_size = area.width * photo.pixel_size()
+  for y in 0..area.height {
+    at = photo.offset(area.left, area.top + y)
+    photo.file[at..at + row_size].copy_from(piece.row(y))
+  }
+}
