@@ -28,7 +28,6 @@ None.
   its furthest light on each axis. The window grows by that much on both sides, even if the blur is
   lopsided.
 - A rectangle's numbers may have leading zeros, but no sign, space or decimal point.
-- Each rectangle is read from the photo as it came, so they may overlap.
 - A measured noise is rounded as the table's mismatches are, with a tie going up. It can be 0, which
   is used as `--noise 0` would be.
 - The warning about a patch comes after any about the light.

@@ -43,19 +43,25 @@ Give one of the four blurs, and one of the two noises.
 | `--point-at X,Y,W,H` | The same, with the crop cut from the photo. Warnings and refusals call it `--point-at`. |
 | `--noise LEVELS` | The standard deviation of a flat patch of the photo, in its own levels (0 to 255 for 8 bits). |
 | `--noise-from X,Y,W,H` | Measure that on this flat patch, of at least 8 by 8. |
+| `--region X,Y,W,H` | Repair only this rectangle. The rest of the saved file is the photo's own. |
 | `--max-rounds N` | The limit, which is 100 by default. |
 | `-o PATH`, `-t PATH` | Where to save the picture and the table. |
 
 A rectangle `X,Y,W,H` is a left, a top, a width and a height in pixels, where the photo's top left
-pixel is 0,0. It has to be wholly inside the photo.
+pixel is 0,0. It has to be wholly inside the photo. Rectangles may overlap.
 
 The *mismatch* is the root mean square, over every sample, of the photo less the blurred guess, and
 a round *fits* when that's at most the noise. Round 0 is the photo itself. The mismatch is that of
 the guess before it's rounded, cut off at white and trimmed to the frame. It may rise a little in a
 very long run.
 
-It's an average over the whole picture, so crop to the label first: a large blank area makes it stop
-early. If the result is still soft, state a little less noise, and if it's grainy, a little more.
+It's an average over the whole picture, and a large blank area makes it stop early, so give the label
+as a `--region`. If the result is still soft, state a little less noise, and if it's grainy, a little
+more.
+
+A region's letters were smeared past its edge, so the rounds work on a *window*. That's the region,
+grown on each side by the blur's reach on that axis, and cut off at the photo's edges. They treat it
+as the whole photo, so the mismatch and the table are the window's, and the blur has to fit in it.
 
 Uneven lighting on a patch isn't noise, so the tilted plane that fits best is taken away from each
 channel. The squares of what's left are added up and divided by channels × (pixels − 3). The square

@@ -11,6 +11,7 @@ import ./netpbm { Picture }
 import ./passes
 import ./patch
 import ./rectangle { Rectangle }
+import ./region
 import ./rounds { Repair }
 
 // Sharpens a PGM or PPM photo that a known shake or missed focus has smeared, and stops at the
@@ -24,6 +25,7 @@ data Options {
   point_at: Rectangle?,     // the blur is shown by the point of light in this part of the photo
   noise: rounds.Noise?,     // the noise's standard deviation, in the photo's own levels
   noise_from: patch.Area?,  // measure the noise on this flat patch of the photo
+  region: Rectangle?,       // repair only this part of the photo
   max_rounds: Size = 100,   // stop here if no round has fit
   out: cli.File,            // where to save the sharpened picture
   table: cli.File,          // where to save each round's mismatch, as CSV
@@ -42,6 +44,7 @@ Options is cli.Cli {
   point_at as "--point-at X,Y,W,H",
   noise as "--noise LEVELS",
   noise_from as "--noise-from X,Y,W,H",
+  region as "--region X,Y,W,H",
   out as "-o --out",
   table as "-t --table"
 }
@@ -121,6 +124,14 @@ fn chosen_noise(options: Options, photo: Picture) -> NoiseChoice {
   NoiseChoice {
     level: patch.noise_of(flat),
     warnings: if patch.is_cut_off(flat) { [warning] } else { [] },
+  }
+}
+
+fn require_repairable(area: Rectangle, shape: Blur, photo: Picture) {
+  require_inside(area, photo, "--region")
+  Rectangle { width, height, .. } = region.window_of(area, shape, photo)
+  if shape.width() > width or shape.height() > height {
+    fail Failure.bad_input("--region: the blur doesn't fit in its window of {width} by {height}")
   }
 }
 
@@ -204,9 +215,11 @@ fn warn(warnings: [Text]) {
 data Outcome { repaired: Repair, noise: rounds.Noise }
 
 fn run(options: Options) -> Outcome {
-  // The rounds get the photo that was read, and the blur, the noise and the limit that were chosen.
-  claim before rounds.repair(photo, shape, noise, max_rounds, _) {
+  // The repair gets the photo that was read, and the region, the blur, the noise and the limit that
+  // were chosen.
+  claim before region.repair(photo, area, shape, noise, max_rounds, _) {
     read_picture(options.photo.path(), _) returned photo
+      and area == options.region
       and (last chosen_blur returned chosen and identical(chosen.shape, shape))
       and (shape.is_point() or not options.states_a_point())
       and (last chosen_noise returned found and identical(found.level, noise))
@@ -214,9 +227,9 @@ fn run(options: Options) -> Outcome {
       and max_rounds == options.max_rounds
   }
 
-  // It only succeeds once their picture and their table are both saved, and it saves nothing else.
+  // It only succeeds once its picture and its table are both saved, and it saves nothing else.
   claim if succeeds {
-    (last rounds.repair(_, _, noise, _, _) returned repaired
+    (last region.repair(_, _, _, noise, _, _) returned repaired
         and identical(Outcome { repaired, noise }, result))
       and (any save(path, bytes) returned _ {
         path == options.out.path() and bytes == result.repaired.picture.file
@@ -230,7 +243,7 @@ fn run(options: Options) -> Outcome {
 
   // A single-point blur saves the very bytes that were read.
   claim if succeeds and passes.zeros_add_up_to_zero() {
-    (every rounds.repair(_, shape, _, _, _) returned _ { not shape.is_point() })
+    (every region.repair(_, _, shape, _, _, _) returned _ { not shape.is_point() })
       or any io.read(path, _) returned bytes {
         path == options.photo.path() and bytes == result.repaired.picture.file
       }
@@ -254,7 +267,11 @@ fn run(options: Options) -> Outcome {
     check_output(options.out.path()) returned _ and check_output(options.table.path()) returned _
   }
 
-  claim before check_output(_) { chosen_blur returned _ and chosen_noise returned _ }
+  claim before check_output(_) {
+    chosen_blur returned _
+      and chosen_noise returned _
+      and (options.region is none or require_repairable returned _)
+  }
 
   // The rounds only start once the user has been warned, and a run that's refused gives no warning.
   claim before rounds.repair(_, _, _, _, _) {
@@ -282,10 +299,18 @@ fn run(options: Options) -> Outcome {
 
   choice = chosen_blur(options, photo)
   noise = chosen_noise(options, photo)
+  if options.region is some(area) { require_repairable(area, choice.shape, photo) }
   require_savable(options.out)
   require_savable(options.table)
   warn(choice.warnings + noise.warnings)
-  repaired = rounds.repair(photo, choice.shape, noise.level, options.max_rounds, cores.count())
+  repaired = region.repair(
+    photo,
+    options.region,
+    choice.shape,
+    noise.level,
+    options.max_rounds,
+    cores.count(),
+  )
   save(out, repaired.picture.file)
 
   // A link to a new file can only be seen to be the same as it once the file exists.

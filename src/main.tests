@@ -80,11 +80,12 @@ test "a crop is refused if it's blank, too large or about to be overwritten" wit
 
 test "a single-point blur returns the input bytes exactly" with scenarios {
   point = each("--disk 1", "--streak 1 --angle 30", "--point dot.pgm")
+  part = each("", "--region 1,0,2,1")
   color = scenes.picture(4, 3, (x, y, c) => 65535 - 7919 * x - 257 * y - c, 3, 65535)
   input = each(star(), concat([color.file, "\n"]))
   with_tool(() => {
     write_file("in", input)
-    expect run_command("in {point} --noise 0 -o out -t table").exit_code == 0
+    expect run_command("in {point} {part} --noise 0 -o out -t table").exit_code == 0
     expect read_file_bytes("out") == input
     expect read_file("table") == "round,mismatch,status\n0,0.0000,fits\n"
   })
@@ -108,6 +109,8 @@ test "a wrong command line saves nothing" with scenarios {
     ("--streak 2 --noise-from 0,0,8", "--noise-from"),
     ("--streak 2 --noise-from 0,0,7,99", "--noise-from: must be at least 8 by 8"),
     ("--streak 2 --noise-from 0,0,99,7", "--noise-from: must be at least 8 by 8"),
+    ("--streak 2 --noise 1 --region -1,0,2,1", "--region"),
+    ("--streak 2 --noise 1 --region 1,0,2,0", "--region"),
     ("--streak 2 --noise -1", "can't be negative"),
     ("--streak 2 --noise nan", "--noise"),
     ("--streak 2 --noise 1 --max-rounds -1", "--max-rounds"),
@@ -415,6 +418,101 @@ test "a patch outside the photo is refused first, and a refused run isn't warned
       == refusal("--noise-from: 0,1,8,8 isn't wholly inside a photo of 8 by 8")
     expect run_command("{command} 0,0,8,8")
       == CommandResult { exit_code: 3, stderr: "unshake: missing/x: no such file or folder\n" }
+  })
+}
+
+// The ticket's photo of a label, which has another one to its right.
+const shelf = "mmlkklkkllmWXXjmlnXDEXmllYYXkllmlmXD1CXknlYYXjmlmklmmkkl"
+
+test "only the region is replaced, and the table is its window's" with scenarios {
+  (header, after) = each(("P5\n14 4\n126\n", ""), ("P5\n# shelf 4\n14 4\n126\n", "\n"))
+  with_tool(() => {
+    write_file("photo.pgm", "{header}{shelf}{after}")
+    expect run_command("photo.pgm --streak 3 --region 5,1,4,2 --noise 2 -o out -t table")
+      == CommandResult {
+        stderr: "unshake: saved round 6, whose mismatch of 1.6741 fits within the noise of 2\n",
+      }
+
+    expect read_file("out")
+      == "{header}mmlkklkkllmWXXjmlnX@3^tllYYXkllmlpf10CXknlYYXjmlmklmmkkl{after}"
+    expect read_file("table")
+      == "round,mismatch,status\n0,5.9582,above_noise\n"
+        + "1,4.8636,above_noise\n2,4.0778,above_noise\n3,3.3923,above_noise\n"
+        + "4,2.7588,above_noise\n5,2.1819,above_noise\n6,1.6741,fits\n"
+  })
+}
+
+test "a region in a color photo's corner is saved at the limit too" with scenarios {
+  (header, below) = ("P6\n6 5\n126\n", "l`We_SicXjaU`\\PaYRe`Vf]Tg]UqdYqd[pfZiaVf^UhaWpeYqdZpdY")
+  with_tool(() => {
+    write_file("in", header + "rcZpeYpcYj`W`\\Q^]QodZpcZneYg_U]ZL]YO" + below)
+    result =
+      run_command("in --disk 3 --region 4,0,2,2 --noise 0 --max-rounds 2 -o /dev/stdout -t table")
+    expect result.exit_code == 1 and result.stderr.starts_with("unshake: hit the limit")
+    expect result.stdout == header + "rcZpeYpcYj`W_\\P\\\\PodZpcZneYg_U\\ZK[XN" + below
+  })
+}
+
+test "a region that's outside the photo or too small is refused before an output" with scenarios {
+  (options, message) = each(
+    ("--streak 3 --region 11,1,4,2", "11,1,4,2 isn't wholly inside a photo of 14 by 4"),
+    ("--streak 5 --region 0,1,2,2", "the blur doesn't fit in its window of 4 by 2"),
+    ("--disk 3 --region 5,3,1,1", "the blur doesn't fit in its window of 3 by 2"),
+  )
+
+  out = each("out", "missing/out")
+  with_tool(() => {
+    write_file("photo.pgm", "P5\n14 4\n126\n{shelf}")
+    before = changes_tried()
+    expect run_command("photo.pgm {options} --noise 3 -o {out} -t table")
+      == refusal("--region: {message}")
+    expect changes_tried() == before
+  })
+}
+
+test "a blur that just fills the window fits" with scenarios {
+  options = each("--streak 5 --region 0,1,3,1", "--disk 3 --region 5,2,1,1")
+  with_tool(() => {
+    write_file("photo.pgm", "P5\n14 4\n126\n{shelf}")
+    expect run_command("photo.pgm {options} --noise 99 -o out -t table").exit_code == 0
+  })
+}
+
+// From the left, the ticket's flat patch, its light and its label.
+const all_three = "P5\n26 8\n126\n"
+  + "YZ][^]aacO3\"!\"!\"8Whjhghghh"
+  + "\\[\\^`__daO3$! #!7Whhhijhhi"
+  + "[Z\\^^_`abM4\"!#\"\"8YiYQVNifh"
+  + "[\\][``ab`N1$Sl\"#8WgTOIPZgh"
+  + "XZ[]``aabO2 !!L#8XhXQIPZfh"
+  + "Y[\\]\\aaaaO3\"\" !#7UgVNJO[hf"
+  + "Y][\\__`c`P1!!#\" 6XigjZgZij"
+  + "[[[\\^^``bN1!!!#\"6Whihhghih"
+
+test "the light, the patch and the region can all be pointed at" with scenarios {
+  with_tool(() => {
+    write_file("photo.pgm", all_three)
+    options = "--point-at 11,1,5,6 --region 19,2,5,4 --noise-from 0,0,8,8"
+    expect run_command("photo.pgm {options} -o out -t /dev/stdout") == CommandResult {
+      stdout: "round,mismatch,status\n0,4.2100,above_noise\n1,2.9849,above_noise\n"
+        + "2,2.4285,above_noise\n3,2.0539,above_noise\n4,1.7750,above_noise\n"
+        + "5,1.5504,above_noise\n6,1.3587,above_noise\n7,1.1885,above_noise\n8,1.0332,fits\n",
+      stderr: "unshake: saved round 8, whose mismatch of 1.0332 fits within the noise of 1.1598\n",
+    }
+  })
+}
+
+test "rectangles may overlap, and the patch's warning follows the light's" with scenarios {
+  plain = "~~~~~~~~((((("
+  photo = "P5\n13 8\n126\n{plain.repeat(4)}~~~~~~~~((d(({plain.repeat(3)}"
+  with_tool(() => {
+    write_file("photo.pgm", photo)
+    options = "--point-at 8,2,5,5 --region 2,2,9,3 --noise-from 0,0,8,8"
+    expect run_command("photo.pgm {options} -o /dev/stdout -t table") == CommandResult {
+      stdout: photo,
+      stderr: "{warning("--point-at", "is a single pixel")}\n{cut_off}"
+        + "unshake: saved round 0, whose mismatch of 0.0000 fits within the noise of 0\n",
+    }
   })
 }
 
