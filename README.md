@@ -24,6 +24,16 @@ standard error, and its table is:
     25,2.0053,above_noise
     26,1.9610,fits
 
+shelf.pgm is 1500 by 1000, and the label is a small part of it. Point at the label, a smeared light
+and a patch of bare wall:
+
+    ./unshake shelf.pgm --region 900,600,240,100 --point-at 200,150,33,30 \
+        --noise-from 500,400,100,100 -o out.pgm -t rounds.csv
+
+That prints `unshake: saved round 15, whose mismatch of 2.0325 fits within the noise of 2.0524`, and
+out.pgm is the whole photo with just the label sharpened. Without `--region`, the wall stops the
+rounds at 5, and the label stays soft.
+
 ## Using it
 
 Pictures are binary PGM or PPM, of 8 or 16 bits, which most editors can export. The result has the

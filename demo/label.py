@@ -1,4 +1,4 @@
-"""Writes a label, three smeared photos of it and a crop of a shaken light to the working folder.
+"""Writes a label, four smeared photos of it and a crop of a shaken light to the working folder.
 
 Each photo averages the label over the places where the camera pointed, and gets noise of 2 levels.
 None of this uses the command's own idea of a streak or a disk.
@@ -55,3 +55,21 @@ save("sharp.pgm", label, noise=0)
 for name, path in [("streak.pgm", streak), ("disk.pgm", disk), ("hook.pgm", hook)]:
     save(name, smear(lambda x, y: sharp[x, y], path))
 save("light.pgm", smear(lambda x, y: 3500 if (x, y) == (17, 12) else 15, hook), 33, 30)
+
+
+def shelf(x, y):
+    """The label on an unevenly lit wall, and a point of light in a dark doorway."""
+    if 900 <= x < 900 + WIDTH and 600 <= y < 600 + HEIGHT:
+        return sharp[x - 900, y - 600]
+    if 180 <= x < 260 and 130 <= y < 200:
+        return 3500 if (x, y) == (217, 162) else 15
+    return 100 + x / 30 + y / 50
+
+
+def shaken_shelf(x, y, shaken=smear(shelf, hook)):
+    """A shake leaves the bare wall as it is, so it's skipped there to save time."""
+    is_bare = not (880 <= x < 1160 and 580 <= y < 720 or 160 <= x < 280 and 110 <= y < 220)
+    return shelf(x, y) if is_bare else shaken(x, y)
+
+
+save("shelf.pgm", shaken_shelf, 1500, 1000)

@@ -34,3 +34,23 @@ for photo, blur in [
     code, mismatches, overdone = unshake(f"{photo} {blur} --noise 0 --max-rounds 300")
     assert code == 1 and len(mismatches) == 301, (photo, code)
     assert overdone > 1.25 * stopped, (photo, overdone, stopped)
+
+
+def repair_shelf(region):
+    """Returns the summary, and how far the saved label is from the sharp one."""
+    arguments = f"shelf.pgm {region} --point-at 200,150,33,30 --noise-from 500,400,100,100"
+    command = [os.environ["PROGRAM"], *arguments.split(), "-o", "out.pgm", "-t", "rounds.csv"]
+    summary = subprocess.run(command, check=True, capture_output=True, text=True).stderr
+    pixels = open("out.pgm", "rb").read()[-1500 * 1000:]
+    with open("label.pgm", "wb") as file:
+        file.write(b"P5\n240 100\n255\n")
+        file.writelines(pixels[1500 * y + 900:][:240] for y in range(600, 700))
+    return summary, error("label.pgm")
+
+
+summary, in_region = repair_shelf("--region 900,600,240,100")
+assert summary == (
+    "unshake: saved round 15, whose mismatch of 2.0325 fits within the noise of 2.0524\n"), summary
+summary, in_whole = repair_shelf("")
+assert summary.startswith("unshake: saved round 5,") and in_region < 0.65 * in_whole, (
+    summary, in_region, in_whole)

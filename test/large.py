@@ -31,3 +31,25 @@ arguments = "--streak 21 --angle 70 --noise 2 --max-rounds 3"
 code, out, table = unshake(photo, arguments)
 assert code == 1 and len(out) == len(photo) and out != photo and table.endswith(",hit_limit\n")
 assert unshake(photo, arguments, STET_CORES="1") == (code, out, table)
+
+# A region gets what its window would alone, here at the photo's right edge. The disk's reach is 7.
+start = len(photo) - 4001 * 3001 * 3
+window = b"P6 1508 714 255\n" + b"".join(
+    photo[start + 3 * (4001 * y + 2493):start + 3 * 4001 * (y + 1)] for y in range(993, 1707))
+arguments = "--disk 15 --noise 2 --max-rounds 3"
+code, alone, table = unshake(window, arguments)
+expected = bytearray(photo)
+for y in range(700):
+    at, source = start + 3 * (4001 * (1000 + y) + 2500), 16 + 3 * (1508 * (7 + y) + 7)
+    expected[at:at + 3 * 1501] = alone[source:source + 3 * 1501]
+assert unshake(photo, f"{arguments} --region 2500,1000,1501,700") == (code, expected, table)
+
+# The smallest noise isn't lost on a large, bright patch. One sample in 12 million is off by 1,
+# which is a deviation of 0.00029.
+rows = [struct.pack(">4001H", *range(65534 - 4000 - y, 65535 - y)) for y in range(3001)]
+rows[1500] = struct.pack(">H", 65534 - 4000 - 1500 + 1) + rows[1500][2:]
+with open("in", "wb") as file:
+    file.write(b"P5 4001 3001 65535\n" + b"".join(rows))
+arguments = "in --disk 1 --noise-from 0,0,4001,3001 -o out -t table"
+run = subprocess.run([os.environ["PROGRAM"], *arguments.split()], capture_output=True, check=True)
+assert run.stderr.endswith(b"fits within the noise of 0.0003\n"), run
