@@ -66,8 +66,8 @@ the guess before it's rounded, cut off at white and trimmed to the frame. It may
 very long run.
 
 It's an average over the whole picture, and a large blank area makes it stop early, so give the label
-as a `--region`. If the result is still soft, state a little less noise, and if it's grainy, a little
-more.
+as a `--region`. If the result is still soft, state a little less noise, and if it's grainy, a
+little more.
 
 A region's letters were smeared past its edge, so the rounds work on a *window*. That's the region,
 grown on each side by the blur's reach on that axis, and cut off at the photo's edges. They treat it
@@ -108,7 +108,9 @@ the message adds `the picture was saved, but not its table`.
 
 On four cores with AVX-512, 20 rounds of a 24-megapixel color photo take about 1.5 s for a streak of
 21 pixels or 4 s for a disk of 15, and twice that without it. The time grows with the number of
-pixels that the blur covers. Memory is about 670 MB at 8 bits, and 750 MB at 16.
+pixels that the blur covers. Memory is about 670 MB at 8 bits, and 750 MB at 16. With a
+region, the rounds' time and memory follow the window's size, but the whole photo is still read and
+saved: a region of 300 by 200 in that photo takes about 0.1 s and 140 MB at 8 bits.
 
 ## How sure it is
 
@@ -117,10 +119,16 @@ pixels that the blur covers. Memory is about 670 MB at 8 bits, and 750 MB at 16.
   a fit. Otherwise they stop exactly at the limit.
 - *The saved picture* has the very pixels of the last round's guess, rounded: the photo, corrected
   that many times and no more. Each mismatch in the table was measured on its own round's guess.
+  With a region, that's so of the window's picture.
+- *A region* gets the pixels and the table that come of running the rounds on just its window's
+  pixels. Every other byte of the saved file is the photo's own. The window is the region, grown by
+  the blur's reach and cut off at the photo's edges, and no round starts unless the blur fits in it.
+  That the reach ends at the blur's furthest light is only tested.
 - *The table* has one line for each round, in order, and only the last tells of the ending.
 - *The exit code* of a run is 0 if the saved round is within the noise and 1 if it isn't, and either
   only once that picture and that table have been saved. A run that fails exits with 2 or 3,
-  unless it crashes, runs out of memory or writes to a closed pipe.
+  unless it crashes, runs out of memory or writes to a closed pipe. A stated noise is used as it is,
+  but measuring one is only tested.
 - *No file* is created or changed until the rounds are over, so a run that's refused before them
   leaves none. They only start once both outputs have passed their check. What that check finds is
   only tested.
@@ -144,8 +152,8 @@ pixels that the blur covers. Memory is about 670 MB at 8 bits, and 750 MB at 16.
 **Checked on every run**
 - Neither output is the photo or the crop, and the table isn't the picture. It's proved that neither
   is saved until its checks have passed, but another program could still move a file in between.
-- The light that a blur is scaled from isn't negative or all 0, and the photo's file is at most
-  256 GiB. If either check fails, the command crashes before it saves anything.
+- The light that a blur is scaled from isn't negative or all 0, and the photo's file, or a region's
+  window, is at most 256 GiB. If either check fails, the command crashes before it saves anything.
 
 **Only tested**
 - That the sliding sums are the stated blur and its mirror image, how far a correction moves a
@@ -157,6 +165,10 @@ pixels that the blur covers. Memory is about 670 MB at 8 bits, and 750 MB at 16.
   crop with one lit pixel is a single point, and telling a crop's light from its noise.
 - Which warnings a crop gets, and that they change neither the results nor the exit code. Drawn
   crops are compared with a plain version that reads the light back from the blur.
+- That `--point-at` gives what `--point` would with that rectangle cut out, on drawn photos.
+- The noise that's measured on a patch, which is compared with a textbook fit, and when a patch gets
+  its warning. That stating the noise that the summary shows gives the same picture, table and exit
+  code is tried on drawn photos.
 - That a smeared label comes out nearer to the sharp one.
 - Which files, outputs and command lines are accepted, the messages, and the writing of the files
   themselves.

@@ -128,6 +128,8 @@ fn chosen_noise(options: Options, photo: Picture) -> NoiseChoice {
 }
 
 fn require_repairable(area: Rectangle, shape: Blur, photo: Picture) {
+  claim succeeds == region.is_repairable(area, shape, photo)
+
   require_inside(area, photo, "--region")
   Rectangle { width, height, .. } = region.window_of(area, shape, photo)
   if shape.width() > width or shape.height() > height {
