@@ -98,6 +98,10 @@ pub fn paste(edit photo: Picture, area: Rectangle, piece: Picture) {
   row_size = area.width * photo.pixel_size()
   for y in 0..area.height {
     at = photo.offset(area.left, area.top + y)
+    prove every i in at..at + row_size { area.has_byte(photo, i) } by {
+      byte_of_row(photo, area, y, i)
+    }
+
     photo.file[at..at + row_size].copy_from(piece.row(y))
   }
 }

@@ -6,7 +6,6 @@ pub proof fn cut_is_within_white(piece: Picture, photo: Picture, area: Rectangle
   claim piece.is_within_white()
 
   row_size = piece.width * piece.channels
-  prove piece.count() == piece.height * row_size
   prove every i in 0..piece.count() { piece.level(i) <= piece.white } by {
     sample_is_within_white(piece, photo, area, i % row_size, i / row_size)
   }
@@ -20,12 +19,9 @@ proof fn sample_is_within_white(piece: Picture, photo: Picture, area: Rectangle,
 
   claim y * row_size + x < piece.count() and piece.level(y * row_size + x) <= piece.white
 
-  cut_row(photo, area, y)
   (depth, skipped) = (photo.depth(), area.left * photo.channels)
-  prove piece.row(y) == area.row_in(photo, y)
   prove netpbm.level_in(piece.row(y), depth, x)
     == netpbm.level_in(photo.row(area.top + y), depth, skipped + x)
-  prove netpbm.level_in(photo.row(area.top + y), depth, skipped + x) <= photo.white
 }
 
 // A rectangle's row is a stretch of the photo's.
@@ -54,8 +50,14 @@ pub proof fn cut_of_cut(
 
   prove every y in 0..area.height { piece.row(y) == area.row_in(photo, y) } by {
     cut_row(between, inner, y)
-    cut_row(photo, outer, inner.top + y)
     cut_row(photo, area, y)
     prove between.row(inner.top + y) == outer.row_in(photo, inner.top + y)
   }
+}
+
+// Every byte in one of a rectangle's rows belongs to a pixel of the rectangle.
+proof fn byte_of_row(photo: Picture, area: Rectangle, y: Int, i: Int) {
+  require area.is_inside(photo), 0 <= y < area.height
+  require 0 <= i - photo.offset(area.left, area.top + y) < area.width * photo.pixel_size()
+  claim area.has_byte(photo, i)
 }
