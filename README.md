@@ -65,8 +65,8 @@ a round *fits* when that's at most the noise. Round 0 is the photo itself. The m
 the guess before it's rounded, cut off at white and trimmed to the frame. It may rise a little in a
 very long run.
 
-It's an average over the whole picture, and a large blank area makes it stop early, so give the label
-as a `--region`. If the result is still soft, state a little less noise, and if it's grainy, a
+It's an average over the whole picture, and a large blank area makes it stop early, so give the
+label as a `--region`. If the result is still soft, state a little less noise, and if it's grainy, a
 little more.
 
 A region's letters were smeared past its edge, so the rounds work on a *window*. That's the region,
@@ -108,9 +108,10 @@ the message adds `the picture was saved, but not its table`.
 
 On four cores with AVX-512, 20 rounds of a 24-megapixel color photo take about 1.5 s for a streak of
 21 pixels or 4 s for a disk of 15, and twice that without it. The time grows with the number of
-pixels that the blur covers. Memory is about 670 MB at 8 bits, and 750 MB at 16. With a
-region, the rounds' time and memory follow the window's size, but the whole photo is still read and
-saved: a region of 300 by 200 in that photo takes about 0.1 s and 140 MB at 8 bits.
+pixels that the blur covers. Memory is about 670 MB at 8 bits, and 750 MB at 16.
+
+With a region, the rounds' time and memory follow the window's size, but the whole photo is still
+read and saved. A region of 300 by 200 in that photo takes about 0.1 s and 140 MB at 8 bits.
 
 ## How sure it is
 
