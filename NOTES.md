@@ -1,7 +1,12 @@
 # Notes
 
 ## Open questions
-None.
+The limits in package.stet let `--into` reach FOLDER and nothing above it. Should they be widened,
+to end these two?
+- If the disk fills up or fails while FOLDER is being created, the run is refused, and the empty
+  folders that were already made stay. That's the one known way for a refusal to leave anything.
+- A photo or a crop is refused with 2 if its path goes through a link that's inside FOLDER and leads
+  out of it, as `card/a.pgm --into .` may. Its real path works.
 
 ## Rules that must always hold
 1. It stops at the first round that fits within the noise that I stated or had measured, and never
@@ -20,6 +25,9 @@ None.
     repairing it alone.
 12. Stating the measured noise that the summary shows gives the very same picture, table and exit
     code.
+13. The picture and the table that `--into` saves have the very bytes that `-o` and `-t` would have
+    saved, and nothing else in its folder is touched.
+14. A command line without `--into` creates no folder.
 
 ## Other rules
 - A mismatch that equals the noise fits. They're compared before the table rounds to four places.
@@ -53,3 +61,14 @@ None.
   --table only turn out to be one file once it exists, as when one is a link to the other.
 - One device for both outputs, such as /dev/null, is refused as one file would be.
 - An output replaces an existing file, unless that's the photo or the crop.
+- With `--into`, a name that's the photo or the crop is refused with 2, as when FOLDER is the
+  photo's own folder.
+- A missing FOLDER is created just before the rounds, once all else has been accepted. It stays if
+  the run is then interrupted, or a save fails.
+- In FOLDER, a link at either name is refused with 3, wherever it leads, since to follow it would
+  touch some other file. So are a pipe, a device and a write-protected file. FOLDER itself may be a
+  link to a folder.
+- A link, or a name in FOLDER that can't be looked up, is refused before either name is compared
+  with the photo and the crop. A bad FOLDER comes before a bad name in it.
+- FOLDER is refused with 3 if it's in /dev (but not /dev/shm) or /sys, or has `..` after a missing
+  folder. A missing one isn't created if a name in it, or the table's, is over 255 bytes.
