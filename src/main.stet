@@ -27,10 +27,14 @@ data Options {
   noise_from: patch.Area?,  // measure the noise on this flat patch of the photo
   region: Rectangle?,       // repair only this part of the photo
   max_rounds: Size = 100,   // stop here if no round has fit
-  out: cli.File,            // where to save the sharpened picture
-  table: cli.File,          // where to save each round's mismatch, as CSV
+  out: cli.File?,           // where to save the sharpened picture
+  table: cli.File?,         // where to save each round's mismatch, as CSV
+  into: cli.File?,          // in place of -o and -t, save both here, named after the photo
 }
-  where Int(streak is none) + Int(disk is none) + Int(point is none) + Int(point_at is none) == 3,
+  where into is none or (out is none and table is none), "--into doesn't go with --out or --table",
+    into is not none or out is not none, "--out is needed",
+    into is not none or table is not none, "--table is needed",
+    Int(streak is none) + Int(disk is none) + Int(point is none) + Int(point_at is none) == 3,
     "give one of --streak, --disk, --point and --point-at",
     angle is none or streak is not none, "--angle only goes with --streak",
     (noise is none) != (noise_from is none), "give one of --noise and --noise-from"
@@ -46,12 +50,37 @@ Options is cli.Cli {
   noise_from as "--noise-from X,Y,W,H",
   region as "--region X,Y,W,H",
   out as "-o --out",
-  table as "-t --table"
+  table as "-t --table",
+  into as "--into FOLDER"
 }
 
 // The blur is a streak or a disk of at most one pixel.
 spec fn Options.states_a_point(self) -> Bool {
   (@streak is some(length) and length <= 1.0) or (@disk is some(diameter) and diameter <= 1.0)
+}
+
+// Where a result is saved, with its name and the option that chose it, for messages.
+data Output { path: Path, name: Text, option: Text }
+
+fn named_output(file: cli.File, option: Str) -> Output {
+  Output { path: file.path(), name: file.text(), option }
+}
+
+fn output_in(folder: cli.File, name: Str) -> Output {
+  slash = if folder.text().ends_with("/") { "" } else { "/" }
+  Output { path: "{folder.path()}/{name}", name: "{folder.text()}{slash}{name}", option: "--into" }
+}
+
+// The picture's output, and the table's.
+fn Options.outputs(self) -> (Output, Output) {
+  match (@out, @table, @into) {
+    (some(out), some(table), _) => (named_output(out, "--out"), named_output(table, "--table"))
+    (_, _, some(folder)) => {
+      name = @photo.text().cut_last('/').1 else @photo.text()
+      (output_in(folder, name), output_in(folder, "{name}.csv"))
+    }
+    else => panic("Options has both outputs or a folder")
+  }
 }
 
 // The ways that a run can fail. Each one holds the message for the user.
@@ -142,14 +171,23 @@ fn require_apart(first: Path, second: Path, message: Str) {
   if is_same { fail Failure.bad_input(message) }
 }
 
+fn require_inputs_spared(options: Options, out: Output, table: Output) {
+  require_apart(out.path, options.photo.path(), "{out.option} would overwrite the photo")
+  require_apart(table.path, options.photo.path(), "{table.option} would overwrite the photo")
+  if options.point is some(file) {
+    require_apart(out.path, file.path(), "{out.option} would overwrite the crop")
+    require_apart(table.path, file.path(), "{table.option} would overwrite the crop")
+  }
+}
+
 // Compares two names even if their file doesn't exist yet. A pipe's name, such as /dev/fd/63, can't
 // be resolved, so false only means that they aren't known to be the same.
 fn is_same_name(first: Path, second: Path) -> Bool {
   (io.is_within(first, second) and io.is_within(second, first)) catch _ { false }
 }
 
-fn require_savable(file: cli.File) {
-  check_output(file.path()) catch e { fail Failure.not_saved("{file.text()}: {e.reason}") }
+fn require_savable(output: Output) {
+  check_output(output.path) catch e { fail Failure.not_saved("{output.name}: {e.reason}") }
 }
 
 // Fails if a save is sure to. It only asks the system, since a trial save would create a file
@@ -174,15 +212,21 @@ fn check_output(path: Path) {
     return
   }
 
-  name = target.name() else fail io.error(path, :invalid)
-  if target.display().ends_with("/") { fail io.error(path, :invalid) }
-  folder = match FileInfo.open_parent(target, :manage) {
+  check_writable(target)
+}
+
+// Fails unless the path's folder can be written to, and has nothing by that name but a writable
+// file. With `tests_name: false`, it only asks about the folder.
+fn check_writable(path: Path, tests_name: Bool = true) {
+  name = path.name() else fail io.error(path, :invalid)
+  if path.display().ends_with("/") { fail io.error(path, :invalid) }
+  folder = match FileInfo.open_parent(path, :manage) {
     :ok(opened) => opened
     :failed(reason) => fail io.error(path, reason)
   }
 
   // If the system can't be asked, the save itself will tell.
-  if FileControl.check_write_access_in(folder, name.bytes, tests: true) is :failed(reason) {
+  if FileControl.check_write_access_in(folder, name.bytes, tests: tests_name) is :failed(reason) {
     fail io.error(path, reason)
   }
 }
@@ -196,6 +240,38 @@ fn is_device_name(path: Path) -> Bool {
     ["dev" | "sys", ..] => true
     else => false
   }
+}
+
+// A link isn't followed, since it would lead a save to some other file.
+fn require_no_link(output: Output) {
+  kind = io.stat_no_follow(output.path)?.kind catch e {
+    fail Failure.not_saved("{output.name}: {e.reason}")
+  }
+
+  if kind == :link { fail Failure.not_saved("{output.name}: it's a link") }
+}
+
+// Fails if a save in the folder is sure to, or would overwrite an input.
+fn require_usable(folder: cli.File, options: Options, out: Output, table: Output) {
+  check_folder(folder.path()) catch e { fail Failure.not_saved("{folder.text()}: {e.reason}") }
+  require_no_link(out)
+  require_no_link(table)
+  require_inputs_spared(options, out, table)
+  check_writable(out.path, tests_name: false) catch e {
+    fail Failure.not_saved("{folder.text()}: {e.reason}")
+  }
+
+  check_writable(out.path) catch e { fail Failure.not_saved("{out.name}: {e.reason}") }
+  check_writable(table.path) catch e { fail Failure.not_saved("{table.name}: {e.reason}") }
+}
+
+// Fails unless it's a folder whose names can be looked up.
+fn check_folder(path: Path) {
+  if is_device_name(path) { fail io.error(path, :denied) }
+
+  found = io.stat(path) else fail io.error(path, :missing)
+  if found.kind != :folder { fail io.error(path, :not_folder) }
+  if FileInfo.check_access(path, :execute) is :failed(reason) { fail io.error(path, reason) }
 }
 
 fn save(path: Path, bytes: [u8]) {
@@ -234,10 +310,10 @@ fn run(options: Options) -> Outcome {
     (last region.repair(_, _, _, noise, _, _) returned repaired
         and identical(Outcome { repaired, noise }, result))
       and (any save(path, bytes) returned _ {
-        path == options.out.path() and bytes == result.repaired.picture.file
+        path == options.outputs().0.path and bytes == result.repaired.picture.file
       })
       and (any save(path, bytes) returned _ {
-        path == options.table.path() and bytes == result.repaired.csv().bytes
+        path == options.outputs().1.path and bytes == result.repaired.csv().bytes
       })
   }
 
@@ -260,13 +336,18 @@ fn run(options: Options) -> Outcome {
   // Nor is the table saved over the picture.
   claim before save(_, _) {
     after save(_, _) returned _ {
-      io.is_same_file(options.table.path(), options.out.path()) returned false
+      io.is_same_file(options.outputs().1.path, options.outputs().0.path) returned false
     }
   }
 
   // Both outputs are checked before the rounds, but only once the inputs have been accepted.
   claim before rounds.repair(_, _, _, _, _) {
-    check_output(options.out.path()) returned _ and check_output(options.table.path()) returned _
+    (out, table) = options.outputs()
+    if options.into is none {
+      check_output(out.path) returned _ and check_output(table.path) returned _
+    } else {
+      check_writable(out.path, true) returned _ and check_writable(table.path, true) returned _
+    }
   }
 
   claim before check_output(_) {
@@ -286,24 +367,25 @@ fn run(options: Options) -> Outcome {
   claim not warn called or rounds.repair called
   claim never uses Log except [warn]
 
-  (source, out, table) = (options.photo.path(), options.out.path(), options.table.path())
-  photo = read_picture(source, options.photo.text())
-  require_apart(out, source, "--out would overwrite the photo")
-  require_apart(table, source, "--table would overwrite the photo")
-  if options.point is some(file) {
-    require_apart(out, file.path(), "--out would overwrite the crop")
-    require_apart(table, file.path(), "--table would overwrite the crop")
-  }
-
+  (out, table) = options.outputs()
+  photo = read_picture(options.photo.path(), options.photo.text())
   same_outputs = "--out and --table are the same file"
-  require_apart(table, out, same_outputs)
-  if is_same_name(table, out) { fail Failure.bad_input(same_outputs) }
+  if options.into is none {
+    require_inputs_spared(options, out, table)
+    require_apart(table.path, out.path, same_outputs)
+    if is_same_name(table.path, out.path) { fail Failure.bad_input(same_outputs) }
+  }
 
   choice = chosen_blur(options, photo)
   noise = chosen_noise(options, photo)
   if options.region is some(area) { require_repairable(area, choice.shape, photo) }
-  require_savable(options.out)
-  require_savable(options.table)
+  if options.into is some(folder) {
+    require_usable(folder, options, out, table)
+  } else {
+    require_savable(out)
+    require_savable(table)
+  }
+
   warn(choice.warnings + noise.warnings)
   repaired = region.repair(
     photo,
@@ -313,11 +395,11 @@ fn run(options: Options) -> Outcome {
     options.max_rounds,
     cores.count(),
   )
-  save(out, repaired.picture.file)
+  save(out.path, repaired.picture.file)
 
   // A link to a new file can only be seen to be the same as it once the file exists.
-  require_apart(table, out, same_outputs)
-  save(table, repaired.csv()) catch Failure.not_saved(reason) {
+  require_apart(table.path, out.path, same_outputs)
+  save(table.path, repaired.csv()) catch Failure.not_saved(reason) {
     fail Failure.not_saved("{reason}; the picture was saved, but not its table")
   }
 

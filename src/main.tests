@@ -655,3 +655,189 @@ test "whichever change to the disk fails, the message is true of the picture" wi
     }
   })
 }
+
+// Every file on the disk, and every folder that was made.
+fn disk_contents() -> (Map<Text, List<u8>>, Map<Text, Bool>) {
+  main_host().edit_disk(disk => (copy disk.files, copy disk.folders))
+}
+
+test "--into replaces its two files with what -o and -t would save, and touches no other"
+    with scenarios {
+  set_time_limit(120s)
+  shape = each("--streak 3 --angle 10", "--disk 3", "--point dot.pgm", "--point-at 11,1,5,6")
+  noise = each("--noise 0", "--noise 9", "--noise-from 0,0,8,8")
+  part = each("", "--region 19,2,5,4")
+  with_tool(() => {
+    write_file("shots/a.pgm", all_three)
+    for name in ["a.pgm", "a.pgm.csv", "a.csv"] { write_file("done/{name}", "old") }
+    command = "shots/a.pgm {shape} {noise} {part} --max-rounds 3"
+    (result, some(out), some(table)) = outcome_of(command) else panic("both are saved")
+
+    var expected = disk_contents()
+    expected.0["done/a.pgm"] = out
+    expected.0["done/a.pgm.csv"] = table.into_bytes()
+    expect run_command("{command} --into done") == result
+    expect disk_contents() == expected
+  })
+}
+
+test "the results are named after the photo as it was typed" with scenarios {
+  (photo, name) = each(
+    ("star.pgm", "star.pgm"),
+    ("/here/shots/../star.pgm", "star.pgm"),
+    ("shots//to_star", "to_star"),
+    ("'shots/.é 1'", ".é 1"),
+  )
+
+  folder = each("done", "done/", "done//", "./done/.", "shots/../done", "/here/done", "to_done")
+  with_tool(() => {
+    write_file("shots/.é 1", star())
+    main_host().run_function(() => {
+      {
+        io.make_folders("done")
+        file_details.make_symlink("done", "to_done")
+        file_details.make_symlink("../star.pgm", "shots/to_star")
+      } catch e {
+        panic("{e}")
+      }
+    })
+
+    expect run_command("--into {folder} {photo} --disk 1 --noise 0").exit_code == 0
+    expect read_file_bytes("done/{name}") == star()
+    expect read_file("done/{name}.csv") == "round,mismatch,status\n0,0.0000,fits\n"
+  })
+}
+
+test "give --into or both outputs" with scenarios {
+  (outputs, message) = each(
+    ("--into done -t /dev/stdout", "--into doesn't go with --out or --table"),
+    ("--into done -o out", "--into doesn't go with --out or --table"),
+    ("--into done -o out -t table", "--into doesn't go with --out or --table"),
+    ("--into ''", "--into: the path is empty"),
+    ("--into=", "--into: the path is empty"),
+    ("", "--out is needed"),
+    ("-t table", "--out is needed"),
+    ("-o out", "--table is needed"),
+  )
+
+  with_tool(() => {
+    write_file("done/notes.txt", "june\n")
+    before = changes_tried()
+    expect run_command("star.pgm --streak 3 --noise 2 {outputs}")
+      == refusal("{message} (see --help)")
+    expect changes_tried() == before
+  })
+}
+
+test "the help shows --into" with scenarios {
+  with_tool(() => {
+    expect run_command("--help").stdout.contains("--into FOLDER")
+  })
+}
+
+test "--into overwrites neither the photo nor the crop" with scenarios {
+  (command, input) = each(
+    ("star.pgm --disk 3 --into .", "photo"),
+    ("shots/a --disk 3 --into shots", "photo"),
+    ("shots/a --disk 3 --into ./shots/../shots/", "photo"),
+    ("shots/a --disk 3 --into to_shots", "photo"),
+    ("shots/a --disk 3 --into hard", "photo"),
+    ("links/a --disk 3 --into shots", "photo"),
+    ("links/b --disk 3 --into shots", "photo"),
+    ("other/a --point shots/a --into shots", "crop"),
+    ("other/b --point shots/b.csv --into shots", "crop"),
+  )
+
+  mode = each(0o755, 0o555)
+  with_tool(() => {
+    for name in ["shots/a", "shots/b.csv", "other/a", "other/b"] { write_file(name, spot) }
+    write_file("star.pgm", spot)
+    main_host().run_function(() => {
+      {
+        io.make_folders("links")
+        io.make_folders("hard")
+        file_details.make_symlink("shots", "to_shots")
+        file_details.make_symlink("../shots/a", "links/a")
+        file_details.make_symlink("../shots/b.csv", "links/b")
+        file_details.make_hard_link("shots/a", "hard/a")
+        file_details.chmod("shots", mode)
+      } catch e {
+        panic("{e}")
+      }
+    })
+
+    before = changes_tried()
+    expect run_command("{command} --noise 0") == refusal("--into would overwrite the {input}")
+    expect changes_tried() == before
+  })
+}
+
+// Runs a command that would be warned of its crop if it got as far as the rounds.
+fn expect_unsavable(folder: Str, message: Str, photo: Str = "star.pgm") {
+  before = disk_contents()
+  expect run_command("{photo} --point dot.pgm --noise 0 --into {folder}")
+    == CommandResult { exit_code: 3, stderr: "unshake: {message}\n" }
+  expect disk_contents() == before
+
+  // What exits with 2 still comes first.
+  expect run_command("{photo} --disk 9 --noise 0 --into {folder}")
+    == refusal("the blur doesn't fit in a photo of 5 by 1")
+}
+
+test "a folder that can't be saved in is refused by the name that was typed" with scenarios {
+  (folder, why) = each(
+    ("o/old", "it isn't a folder"),
+    ("o/locked", "access is denied"),
+    ("./o//locked/", "access is denied"),
+    ("o/to_folder", "access is denied"),
+    ("shut", "access is denied"),
+    ("/dev", "access is denied"),
+    ("/sys/done", "access is denied"),
+  )
+
+  with_tool(() => {
+    main_host().run_function(() => {
+      {
+        make_places("o")
+        file_details.make_folder("shut", 0o600)
+      } catch e {
+        panic("{e}")
+      }
+    })
+
+    expect_unsavable(folder, "{folder}: {why}")
+  })
+}
+
+table Obstacle | message: Str {
+  folder       | "it's a folder"
+  pipe         | "it's a pipe, a socket or a device that can't be used here"
+  protected    | "access is denied"
+  inner_link   | "it's a link"
+  photo_link   | "it's a link"
+  broken_link  | "it's a link"
+}
+
+fn Obstacle.put_at(self, path: Path) {
+  match self {
+    :folder => io.make_folders(path)
+    :pipe => file_details.make_pipe(path, 0o644)
+    :protected => {
+      io.save(path, "old")
+      file_details.chmod(path, 0o444)
+    }
+    :inner_link => file_details.make_symlink("notes.txt", path)
+    :photo_link => file_details.make_symlink("../star.pgm", path)
+    :broken_link => file_details.make_symlink("star.pgm", path)
+  }
+}
+
+test "a name in the folder that can't be replaced is refused" with scenarios {
+  (obstacle, name) = (each(Obstacle.all), each("star.pgm", "star.pgm.csv"))
+  folder = each("done", "done/")
+  with_tool(() => {
+    write_file("done/notes.txt", "june\n")
+    main_host().run_function(() => obstacle.put_at("done/{name}") catch e { panic("{e}") })
+    expect_unsavable(folder, "done/{name}: {obstacle.message}")
+  })
+}
