@@ -186,8 +186,10 @@ fn is_same_name(first: Path, second: Path) -> Bool {
   (io.is_within(first, second) and io.is_within(second, first)) catch _ { false }
 }
 
+fn unsavable(name: Str, cause: io.Error) -> Failure { :not_saved("{name}: {cause.reason}") }
+
 fn require_savable(output: Output) {
-  check_output(output.path) catch e { fail Failure.not_saved("{output.name}: {e.reason}") }
+  check_output(output.path) catch e { fail unsavable(output.name, e) }
 }
 
 // Fails if a save is sure to. It only asks the system, since a trial save would create a file
@@ -244,34 +246,50 @@ fn is_device_name(path: Path) -> Bool {
 
 // A link isn't followed, since it would lead a save to some other file.
 fn require_no_link(output: Output) {
-  kind = io.stat_no_follow(output.path)?.kind catch e {
-    fail Failure.not_saved("{output.name}: {e.reason}")
-  }
-
+  kind = io.stat_no_follow(output.path)?.kind catch e { fail unsavable(output.name, e) }
   if kind == :link { fail Failure.not_saved("{output.name}: it's a link") }
 }
 
-// Fails if a save in the folder is sure to, or would overwrite an input.
-fn require_usable(folder: cli.File, options: Options, out: Output, table: Output) {
-  check_folder(folder.path()) catch e { fail Failure.not_saved("{folder.text()}: {e.reason}") }
+// Creates the folder if it's missing. Fails if a save in it is sure to, or would overwrite an
+// input.
+fn prepare_folder(folder: cli.File, options: Options, out: Output, table: Output) {
+  is_there = find_folder(folder.path()) catch e { fail unsavable(folder.text(), e) }
+  if not is_there { create_folder(folder, table) }
+
   require_no_link(out)
   require_no_link(table)
   require_inputs_spared(options, out, table)
-  check_writable(out.path, tests_name: false) catch e {
-    fail Failure.not_saved("{folder.text()}: {e.reason}")
-  }
-
-  check_writable(out.path) catch e { fail Failure.not_saved("{out.name}: {e.reason}") }
-  check_writable(table.path) catch e { fail Failure.not_saved("{table.name}: {e.reason}") }
+  check_writable(out.path, tests_name: false) catch e { fail unsavable(folder.text(), e) }
+  check_writable(out.path) catch e { fail unsavable(out.name, e) }
+  check_writable(table.path) catch e { fail unsavable(table.name, e) }
 }
 
-// Fails unless it's a folder whose names can be looked up.
-fn check_folder(path: Path) {
+// Returns false if it's missing. Otherwise fails unless it's a folder whose names can be looked up.
+fn find_folder(path: Path) -> Bool {
   if is_device_name(path) { fail io.error(path, :denied) }
 
-  found = io.stat(path) else fail io.error(path, :missing)
+  found = io.stat(path) else return false
   if found.kind != :folder { fail io.error(path, :not_folder) }
   if FileInfo.check_access(path, :execute) is :failed(reason) { fail io.error(path, reason) }
+  true
+}
+
+// The limits don't let the folders above this one be looked at or removed. So only trying shows
+// whether it can be created, and a path that's too long has to be refused before any of it is.
+fn create_folder(folder: cli.File, table: Output) {
+  check_length(folder.path()) catch e { fail unsavable(folder.text(), e) }
+  check_length(table.path) catch e { fail unsavable(table.name, e) }  // The picture's is shorter.
+  io.make_folders(folder.path()) catch e { fail unsavable(folder.text(), e) }
+}
+
+const max_name_bytes = 255  // This is the limit of most disks.
+
+// The system refuses to look up a path that's too long, but stops at its first missing name.
+fn check_length(path: Path) {
+  _ = io.stat(path)
+  if system.raw_name_bytes(path.display()).split('/').any(name => name.size > max_name_bytes) {
+    fail io.error(path, :invalid)
+  }
 }
 
 fn save(path: Path, bytes: [u8]) {
@@ -291,6 +309,12 @@ fn warn(warnings: [Text]) {
 
 // What was saved, and the noise that the rounds had to fit within.
 data Outcome { repaired: Repair, noise: rounds.Noise }
+
+spec fn are_inputs_accepted(options: Options) -> Bool {
+  chosen_blur returned _
+    and chosen_noise returned _
+    and (options.region is none or require_repairable returned _)
+}
 
 fn run(options: Options) -> Outcome {
   // The repair gets the photo that was read, and the region, the blur, the noise and the limit that
@@ -350,11 +374,8 @@ fn run(options: Options) -> Outcome {
     }
   }
 
-  claim before check_output(_) {
-    chosen_blur returned _
-      and chosen_noise returned _
-      and (options.region is none or require_repairable returned _)
-  }
+  claim before check_output(_) { are_inputs_accepted(options) }
+  claim before prepare_folder(_, _, _, _) { are_inputs_accepted(options) }
 
   // The rounds only start once the user has been warned, and a run that's refused gives no warning.
   claim before rounds.repair(_, _, _, _, _) {
@@ -366,6 +387,11 @@ fn run(options: Options) -> Outcome {
   claim before warn(_) { rounds.repair never called }
   claim not warn called or rounds.repair called
   claim never uses Log except [warn]
+
+  // The only folder that's made is the one that --into names, once the inputs have been accepted.
+  claim before io.make_folders(path, _) {
+    options.into is some(folder) and path == folder.path() and are_inputs_accepted(options)
+  }
 
   (out, table) = options.outputs()
   photo = read_picture(options.photo.path(), options.photo.text())
@@ -380,7 +406,7 @@ fn run(options: Options) -> Outcome {
   noise = chosen_noise(options, photo)
   if options.region is some(area) { require_repairable(area, choice.shape, photo) }
   if options.into is some(folder) {
-    require_usable(folder, options, out, table)
+    prepare_folder(folder, options, out, table)
   } else {
     require_savable(out)
     require_savable(table)
@@ -423,11 +449,13 @@ fn report(exit_code: u8, message: Str) -> u8 {
 }
 
 fn main() -> u8 {
-  // Only a save changes a file, and not until the rounds are over. The other exceptions just look.
+  // Only a save changes a file, and not until the rounds are over. Apart from making the folder,
+  // the other exceptions just look.
   claim before save(_, _) { rounds.repair returned _ }
   claim never uses files except [
     files.read,
     save,
+    io.make_folders,
     FileInfo.open_parent,
     FileControl.check_write_access_in,
   ]

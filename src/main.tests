@@ -784,9 +784,22 @@ fn expect_unsavable(folder: Str, message: Str, photo: Str = "star.pgm") {
     == refusal("the blur doesn't fit in a photo of 5 by 1")
 }
 
+const too_long = "the path or the operation is invalid"
+
 test "a folder that can't be saved in is refused by the name that was typed" with scenarios {
   (folder, why) = each(
     ("o/old", "it isn't a folder"),
+    ("o/old/", "it isn't a folder"),
+    ("o/old/june", "it isn't a folder"),
+    ("o/to_new", "no such file or folder"),
+    ("o/to_new/june", "no such file or folder"),
+    ("new/../done", "access is denied"),  // The limits deny new/.., which leads nowhere.
+    ("new/june/..", "no such file or folder"),
+    ("new/{"é".repeat(128)}/june", too_long),
+    ("new/{"june/".repeat(900)}", too_long),
+    ("o/locked/new", "access is denied"),
+    ("o/locked/new/june", "access is denied"),
+    ("shut/new", "access is denied"),
     ("o/locked", "access is denied"),
     ("./o//locked/", "access is denied"),
     ("o/to_folder", "access is denied"),
@@ -839,5 +852,105 @@ test "a name in the folder that can't be replaced is refused" with scenarios {
     write_file("done/notes.txt", "june\n")
     main_host().run_function(() => obstacle.put_at("done/{name}") catch e { panic("{e}") })
     expect_unsavable(folder, "done/{name}: {obstacle.message}")
+  })
+}
+
+test "a table whose name is too long is refused, and its folder isn't created" with scenarios {
+  folder = each("done", "new/june")
+  with_tool(() => {
+    write_file("done/notes.txt", "june\n")
+    (longest, longer) = ("a".repeat(251), "a".repeat(252))
+    write_file(longest, star())
+    write_file(longer, star())
+    expect_unsavable(folder, "{folder}/{longer}.csv: {too_long}", longer)
+    expect run_command("{longest} --disk 1 --noise 0 --into {folder}").exit_code == 0
+  })
+}
+
+test "the ticket's photo goes into a new folder, and is tried again there" with scenarios {
+  with_tool(() => {
+    write_file("shots/shelf.pgm", spot)
+    expect run_command("shots/shelf.pgm --streak 3 --noise 2 --into done/june") == CommandResult {
+      stderr: "unshake: saved round 4, whose mismatch of 1.7985 fits within the noise of 2\n",
+    }
+
+    expect read_file("done/june/shelf.pgm")
+      == "P5\n9 5\n255\n0000000004,)DYD),4--8YeY8--4,)DYD),4000000000"
+    expect read_file("done/june/shelf.pgm.csv")?.ends_with("\n4,1.7985,fits\n") == true
+
+    again = "shots/shelf.pgm --disk 3 --noise 0 --region 3,1,3,3 --max-rounds 2 --into done/june/"
+    expect run_command(again) == CommandResult {
+      exit_code: 1,
+      stderr: "unshake: hit the limit: saved round 2, whose mismatch of 5.2408 is still above "
+        + "the noise of 0\n",
+    }
+
+    expect read_file("done/june/shelf.pgm")
+      == "P5\n9 5\n255\n000000000000DWD00000@YoY@00000DWD000000000000"
+    expect read_file("done/june/shelf.pgm.csv")?.ends_with("\n2,5.2408,hit_limit\n") == true
+  })
+}
+
+test "the ticket's bad folders are found before the rounds" with scenarios {
+  (folder, message) = each(
+    ("done/notes.txt/june", "done/notes.txt/june: it isn't a folder"),
+    ("done", "done/shelf.pgm.csv: it's a folder"),
+  )
+
+  with_tool(() => {
+    write_file("shots/shelf.pgm", spot)
+    write_file("done/notes.txt", "june\n")
+    write_file("done/shelf.pgm.csv/old.csv", "round,mismatch,status\n")
+    expect run_command("shots/shelf.pgm --disk 3 --noise 0 --max-rounds 1000000000 --into {folder}")
+      == CommandResult { exit_code: 3, stderr: "unshake: {message}\n" }
+  })
+}
+
+test "a run whose input is refused creates no folder" with scenarios {
+  command = each(
+    "gone --disk 1 --noise 0",
+    "shots/ --disk 1 --noise 0",
+    ".. --disk 1 --noise 0",
+    "shots/damaged --disk 1 --noise 0",
+    "star.pgm --point gone --noise 0",
+    "star.pgm --disk 9 --noise 0",
+    "star.pgm --disk 1 --noise-from 0,0,8,8",
+    "star.pgm --disk 1 --noise 0 --region 0,1,1,1",
+  )
+
+  with_tool(() => {
+    write_file("shots/damaged", "P5 2 2 255 abc")
+    before = changes_tried()
+    expect run_command("{command} --into done/june").exit_code == 2
+    expect changes_tried() == before
+  })
+}
+
+test "whichever change to a new folder fails, the message is true of the results" with scenarios {
+  failing = each(0..24)
+  with_tool(() => {
+    main_host().edit_disk(disk => { disk.failing_changes = [failing] })
+    result = run_command("star.pgm --disk 1 --noise 0 --into done/june")
+    (out, table) = (read_file_bytes("done/june/star.pgm"), read_file("done/june/star.pgm.csv"))
+    expect result.exit_code == 0 or failing < 23  // The last run is past every change.
+    if result.exit_code == 0 {
+      expect out == star() and table == "round,mismatch,status\n0,0.0000,fits\n"
+    } else if result.stderr.starts_with("unshake: done/june: ") {
+      expect result.exit_code == 3 and out is none and table is none
+    } else if result.stderr.starts_with("unshake: done/june/star.pgm: ") {
+      expect result.exit_code == 3 and not result.stderr.contains("was saved") and table is none
+    } else {
+      expect result.exit_code == 3
+        and result.stderr.starts_with("unshake: done/june/star.pgm.csv: ")
+      expect result.stderr.ends_with("; the picture was saved, but not its table\n")
+      expect out == star()
+    }
+  })
+}
+
+test "two runs may create the same folder at once" with scenarios {
+  with_tool(() => {
+    options = "--disk 1 --noise 0 --into done/june"
+    scenarios.check_concurrent("star.pgm {options}", "dot.pgm {options}")
   })
 }
