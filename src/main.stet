@@ -73,6 +73,9 @@ fn output_in(folder: cli.File, name: Str) -> Output {
 
 // The picture's output, and the table's.
 fn Options.outputs(self) -> (Output, Output) {
+  claim if @out is some(file) { result.0.path == file.path() }
+  claim if @table is some(file) { result.1.path == file.path() }
+
   match (@out, @table, @into) {
     (some(out), some(table), _) => (named_output(out, "--out"), named_output(table, "--table"))
     (_, _, some(folder)) => {
