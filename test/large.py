@@ -32,6 +32,11 @@ code, out, table = unshake(photo, arguments)
 assert code == 1 and len(out) == len(photo) and out != photo and table.endswith(",hit_limit\n")
 assert unshake(photo, arguments, STET_CORES="1") == (code, out, table)
 
+# Nor does saving in a folder.
+command = [os.environ["PROGRAM"], "in", *arguments.split(), "--into", "done"]
+assert subprocess.run(command).returncode == code
+assert (open("done/in", "rb").read(), open("done/in.csv").read()) == (out, table)
+
 # A region gets what its window would alone, here at the photo's right edge. The disk's reach is 7.
 start = len(photo) - 4001 * 3001 * 3
 window = b"P6 1508 714 255\n" + b"".join(
