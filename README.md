@@ -34,6 +34,10 @@ That prints `unshake: saved round 15, whose mismatch of 2.0325 fits within the n
 out.pgm is the whole photo with just the label sharpened. Without `--region`, the wall stops the
 rounds at 5, and the label stays soft.
 
+To name just a folder, give `--into`. This saves done/june/disk.pgm and done/june/disk.pgm.csv:
+
+    ./unshake disk.pgm --disk 15 --noise 2 --into done/june
+
 ## Using it
 
 Pictures are binary PGM or PPM, of 8 or 16 bits, which most editors can export. The result has the
@@ -43,7 +47,7 @@ comment directly after the white level.
 Levels are taken as proportional to light. A camera's gamma makes the result pale, so export the
 photo and the crop with linear levels if you can.
 
-Give one of the four blurs, and one of the two noises.
+Give one of the four blurs, one of the two noises, and either `--into` or both `-o` and `-t`.
 
 | Option | Meaning |
 |-|-|
@@ -56,6 +60,7 @@ Give one of the four blurs, and one of the two noises.
 | `--region X,Y,W,H` | Repair only this rectangle. The rest of the saved file is the photo's own. |
 | `--max-rounds N` | The limit, which is 100 by default. |
 | `-o PATH`, `-t PATH` | Where to save the picture and the table. |
+| `--into FOLDER` | Save the picture there under the photo's file name, and the table under that name with `.csv` added. |
 
 A rectangle `X,Y,W,H` is a left, a top, a width and a height in pixels, where the photo's top left
 pixel is 0,0. It has to be wholly inside the photo. Rectangles may overlap.
@@ -106,6 +111,12 @@ or can't be written to. Neither output is then saved. Pipes and devices aren't t
 and a save can still fail then, as on a full disk. If only the table fails, the picture stays, and
 the message adds `the picture was saved, but not its table`.
 
+`--into` creates its folder if it's missing, with any missing folders above it. It replaces files
+that have the two names, and touches nothing else there. So two photos with one file name need two
+folders. It's refused with 3 before the rounds if the folder isn't one, can't be created or can't be
+written to, or if either name is a folder, a link or anything else but a writable file. It's refused
+with 2 if it would overwrite the photo or the crop, as it would in the photo's own folder.
+
 On four cores with AVX-512, 20 rounds of a 24-megapixel color photo take about 1.5 s for a streak of
 21 pixels or 4 s for a disk of 15, and twice that without it. The time grows with the number of
 pixels that the blur covers. Memory is about 670 MB at 8 bits, and 750 MB at 16.
@@ -133,6 +144,9 @@ read and saved. A region of 300 by 200 in that photo takes about 0.1 s and 140 M
 - *No file* is created or changed until the rounds are over, so a run that's refused before them
   leaves none. They only start once both outputs have passed their check. What that check finds is
   only tested.
+- *A folder* is only created for `--into`, by the path that it gives, and once the photo, the blur,
+  the noise and any region have been accepted. That a refused output leaves no folder is only
+  tested, and a disk that fails partway may leave empty ones.
 - *Warnings* are only given by a run that goes on to the rounds, and before them. Giving them
   touches no file.
 - *No pixel* is negative or NaN, in any round.
@@ -170,6 +184,7 @@ read and saved. A region of 300 by 200 in that photo takes about 0.1 s and 140 M
 - The noise that's measured on a patch, which is compared with a textbook fit, and when a patch gets
   its warning. That stating the noise that the summary shows gives the same picture, table and exit
   code is tried on drawn photos.
+- The two names that `--into` saves under, and that it saves the bytes that `-o` and `-t` would.
 - That a smeared label comes out nearer to the sharp one.
 - Which files, outputs and command lines are accepted, the messages, and the writing of the files
   themselves.
