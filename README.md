@@ -126,65 +126,70 @@ read and saved. A region of 300 by 200 in that photo takes about 0.1 s and 140 M
 
 ## How sure it is
 
-**Proved,** for every photo and blur that's accepted, and on any number of cores
+**Proved,** for every photo and blur that's accepted
+
+These say that the rounds are run, stopped and saved as described. That a round's arithmetic is
+right, so that the mismatch is the true one and the picture gets sharper, is only tested. So are
+reading the command line and the photo's header, and writing the results to the disk.
+
 - *Stopping.* The rounds stop at the first whose mismatch is within the noise, and only then end as
-  a fit. Otherwise they stop exactly at the limit.
-- *The saved picture* has the very pixels of the last round's guess, rounded: the photo, corrected
-  that many times and no more. Each mismatch in the table was measured on its own round's guess.
-  With a region, that's so of the window's picture.
-- *A region* gets the pixels and the table that come of running the rounds on just its window's
-  pixels. Every other byte of the saved file is the photo's own. The window is the region, grown by
-  the blur's reach and cut off at the photo's edges, and no round starts unless the blur fits in it.
+  a fit. Otherwise they stop exactly at the limit. A stated noise is used as it is, but measuring
+  one is only tested.
+- *The saved picture* is the last round's guess, rounded and cut off at white: the photo, corrected
+  that many times and no more. With a region, that's so of the window.
+- *The table* has one line for each round, in order, with the mismatch of that round's own guess.
+  Only the last line says `fits` or `hit_limit`.
+- *A region* gets the pixels and the table that its window would get if it were repaired alone.
+  Every other byte of the saved file is the photo's own. The window is the region, grown by the
+  blur's reach and cut off at the photo's edges, and no round starts unless the blur fits in it.
   That the reach ends at the blur's furthest light is only tested.
-- *The table* has one line for each round, in order, and only the last tells of the ending.
-- *The exit code* of a run is 0 if the saved round is within the noise and 1 if it isn't, and either
-  only once that picture and that table have been saved. A run that fails exits with 2 or 3,
-  unless it crashes, runs out of memory or writes to a closed pipe. A stated noise is used as it is,
-  but measuring one is only tested.
+- *The exit code,* once the command line is accepted, is 0 if the saved round is within the noise
+  and 1 if it isn't, and either only after both results are saved. A run that fails exits with 2 or
+  3, unless it crashes, runs out of memory or writes to a closed pipe.
 - *No file* is created or changed until the rounds are over, so a run that's refused before them
-  leaves none. They only start once both outputs have passed their check. What that check finds is
+  leaves none. Both outputs are checked before the rounds, but that the check catches a bad one is
   only tested.
-- *A folder* is only created for `--into`, by the path that it gives, and once the photo, the blur,
-  the noise and any region have been accepted. That a refused output leaves no folder is only
-  tested, and a disk that fails partway may leave empty ones.
-- *Warnings* are only given by a run that goes on to the rounds, and before them. Giving them
-  touches no file.
+- *No folder* is created but the one that `--into` names and those above it, and only once the
+  photo, the blur, the noise and any region are accepted. That a refused output leaves no folder is
+  only tested, and a disk that fails partway may leave empty ones.
+- *Warnings* come before the rounds, and only in a run that goes on to them. Giving them touches no
+  file.
 - *No pixel* is negative or NaN, in any round.
-- *Samples* are read and written back exactly, and the bytes around them are kept. So round 0 is the
-  photo's own file, byte for byte.
+- *Round 0* is the photo's own file, byte for byte. In every round, the header and anything after
+  the last pixel are kept.
 - *A single-point blur* fits at round 0, and saves the bytes that were read. A streak or a disk of
   at most 1 pixel is always accepted as one. The proof takes one fact from a test, which is that the
   math library's sums of zeros are zero.
-- *A blur's weights* aren't negative, and add up to 1 but for rounding, which is about 2 parts in
-  ten million.
-- *Each round* compares every sample once with the guess as it was before the round, and gives every
-  pixel one correction, wherever the bands, seams and strips meet. The size of that correction is
-  only tested.
-- *A block's sums* have the same bits with AVX-512 and without it.
+- *A blur's weights* aren't negative, and add up to 1, to within about 2 parts in ten million.
+- *Each round* compares every sample once, with the guess as it was before the round, and corrects
+  every pixel once, however many cores share the work.
+- *The sliding sums* have the same bits with AVX-512 and without it. That isn't proved of the rest
+  of the arithmetic, so it's no promise of the same results on every processor.
 - *No crash* can come of decoding a picture, whatever its bytes, or of the rounds. That leaves out
   running out of memory, and a file of over 256 GiB.
 
 **Checked on every run**
 - Neither output is the photo or the crop, and the table isn't the picture. It's proved that neither
-  is saved until its checks have passed, but another program could still move a file in between.
-- The light that a blur is scaled from isn't negative or all 0, and the photo's file, or a region's
-  window, is at most 256 GiB. If either check fails, the command crashes before it saves anything.
+  is saved until its checks have passed. The photo and the crop are only checked before the rounds,
+  so one that's moved to an output's name while they run is overwritten.
+- The blur has some light, and none that's negative, and the photo's file, or a region's window, is
+  at most 256 GiB. If either check fails, the command crashes before it saves anything.
 
 **Only tested**
-- That the sliding sums are the stated blur and its mirror image, how far a correction moves a
-  pixel, and how the squares are added up into a mismatch. Whole rounds are compared with a plain
-  version bit for bit, on drawn photos that end near a strip's end and on bands of drawn heights,
-  and also with a textbook version.
+- A round's arithmetic: that it blurs the guess by the stated blur, which way and how far it moves
+  each pixel, and how it adds up the mismatch. Whole rounds on random photos are compared with a
+  plain version bit for bit, and also with a textbook version.
 - That the number of cores doesn't change a byte of the results.
 - The shapes of streaks, disks and crops, and that making one doesn't crash. That includes that a
   crop with one lit pixel is a single point, and telling a crop's light from its noise.
-- Which warnings a crop gets, and that they change neither the results nor the exit code. Drawn
+- Which warnings a crop gets, and that they change neither the results nor the exit code. Random
   crops are compared with a plain version that reads the light back from the blur.
-- That `--point-at` gives what `--point` would with that rectangle cut out, on drawn photos.
+- That `--point-at` gives what `--point` would with that rectangle cut out, on random photos.
 - The noise that's measured on a patch, which is compared with a textbook fit, and when a patch gets
   its warning. That stating the noise that the summary shows gives the same picture, table and exit
-  code is tried on drawn photos.
-- The two names that `--into` saves under, and that it saves the bytes that `-o` and `-t` would.
+  code is tried on random photos.
+- That `--into` saves in its folder under the right two names, touches nothing else there, and saves
+  the bytes that `-o` and `-t` would.
 - That a smeared label comes out nearer to the sharp one.
-- Which files, outputs and command lines are accepted, the messages, and the writing of the files
-  themselves.
+- Which files, outputs and command lines are accepted, that a bad command line exits with 2, and the
+  messages.
