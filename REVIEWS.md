@@ -42,3 +42,54 @@ An *error* is the root mean square of how far a picture is from the demo's sharp
    links to a folder elsewhere, `unshake card/c.pgm … --into .` exits with 2 and `access is denied`,
    after a line that tells the user to edit package.stet. `-o ./c.pgm -t ./c.pgm.csv` works. A crop
    there is refused too. Nothing is lost, but the ticket allows this, and README.md is silent on it.
+
+## 2027-01-07, of 1e99e76
+
+Two small bugs were found, both in `--into`. Neither loses data or changes a picture.
+
+**What I tried,** on the built program, where the review above didn't look
+- About 2,000 drawn runs against my own version of the rounds, with streaks of up to 700 pixels,
+  crops up to 3,400 wide or 900 high, and `STET_CORES` from 1 to 256. They agreed but for rounding.
+- 46 runs without AVX-512, as valgrind emulates that, which gave the same bytes. 500 runs of up to
+  5,000 rounds on harsh patterns, in which the mismatch never rose by as much as 0.4.
+- 6,000 drawn trees of folders and links, with the photo and the outputs reached through them.
+- Permissions and umasks, as root without its right to ignore them. Redirected and closed streams,
+  repeated options, and too little memory.
+- About 2,200 runs with a system call made to fail, as on a full or failing disk. No result was ever
+  half written, and 0 always meant that both were saved. It hangs if every `poll` fails, which I
+  don't count, since no real fault that I know of does that.
+- Photos with a burnt-out lamp, a date stamp, dead pixels or a black border, and misjudged blurs.
+- Not tried: a real second user, a real processor without AVX-512, and a disk that's really full.
+
+**Bugs,** worst first. disk.pgm is the demo's.
+
+1. **FOLDER is refused if it's a link to a folder above the link.**
+   - Input: in `photos/inbox`, run `ln -s .. done`, and then
+     `unshake disk.pgm --disk 15 --noise 2 --into done`. An absolute link does the same.
+   - Right: it saves `photos/disk.pgm` and its table, and exits with 0. That folder exists and can
+     be written to, and NOTES.md says "FOLDER itself may be a link to a folder". `--into ..`,
+     `--into done/june` and `-o done/disk.pgm -t done/disk.pgm.csv` all work.
+   - Seen: it exits with 3 and `unshake: done: access is denied`, after a line that tells the user
+     to edit package.stet. NOTES.md's open question only covers a photo or a crop behind a link.
+2. **A refused run leaves the folder that it made, under a strict umask.**
+   - Input: after `umask 177`, run `unshake disk.pgm --disk 15 --noise 2 --into done`, where `done`
+     is missing. 133, 117 and 222 do the same. Permissions have to apply, so as root, first drop
+     `CAP_DAC_OVERRIDE` and `CAP_DAC_READ_SEARCH`.
+   - Right: it either saves both results, or is refused and leaves nothing. That's rule 9 in
+     NOTES.md, whose one known exception is a disk that fills up or fails.
+   - Seen: it exits with 3 and `unshake: done/disk.pgm: access is denied` before the rounds, and
+     leaves an empty `done` with mode 600. That blocks every later run until it's removed or mended.
+
+**For the owner to decide,** worst first. An *error* is as in the review above.
+
+1. **A misjudged streak or disk can spoil the picture, and still fit.** README.md only says that of
+   a crop. On the demo's streak.pgm, `--streak 25` for the true 21 takes the error from 55 to 73,
+   where 21 gives 31. On disk.pgm, `--disk 7.5`, which is the radius, takes it from 58 to 62, where
+   15 gives 36. Both exit with 0 and no warning.
+2. **A repeated option silently drops the first.** With two labels and two `--region`s, only the
+   second is repaired, and it exits with 0. `-o` and `--into` do the same. Should that be refused?
+3. **A picture can be replaced by a save that's reported as failed.** If the disk fails as the
+   folder is synced (`strace -e inject=fsync:error=EIO:when=2`), it exits with 3 and names the
+   picture. The new picture is there all the same, beside the earlier run's table.
+4. **An output in a folder that the user may not enter exits with 2,** where README.md's table and
+   `--into` give 3. The ticket on outputs asks for 3, but also keeps whatever exited with 2 before.
