@@ -125,6 +125,31 @@ test "a wrong command line saves nothing" with scenarios {
   })
 }
 
+test "an option that's given twice is refused, even with the same value" with scenarios {
+  (options, name) = each(
+    ("--streak 3 --noise 2 --region 1,1,3,3 --region 5,1,3,3 -o out -t /dev/stdout", "--region"),
+    ("--streak 3 --noise 2 -o first.pgm --out second.pgm -t /dev/stdout", "--out"),
+    ("--streak 3 --noise 2 --noise 2 --into done", "--noise"),
+    ("--streak 3 --noise 2 --out out -t table -oout", "--out"),
+    ("--streak 3 --noise 2 -o out --table=first -t second", "--table"),
+    ("--into done --streak 3 --noise 2 --into other", "--into"),
+    ("--streak 3 --streak 2 --noise 2 --into done", "--streak"),
+    ("--streak 3 --angle 0 --angle=0 --noise 2 --into done", "--angle"),
+    ("--disk 3 --disk 1 --noise 2 --into done", "--disk"),
+    ("--point dot.pgm --point star.pgm --noise 2 --into done", "--point"),
+    ("--point-at 1,0,7,5 --point-at 1,0,7,5 --noise 2 --into done", "--point-at"),
+    ("--disk 3 --noise-from 0,0,8,8 --noise-from 1,0,8,8 --into done", "--noise-from"),
+    ("--disk 3 --noise 2 --max-rounds 100 --max-rounds 100 --into done", "--max-rounds"),
+  )
+
+  with_tool(() => {
+    write_file("photo.pgm", spot)
+    before = changes_tried()
+    expect run_command("photo.pgm {options}") == refusal("{name} was given twice (see --help)")
+    expect changes_tried() == before
+  })
+}
+
 test "a missing or damaged photo is named" with scenarios {
   with_tool(() => {
     command = "in --disk 1 --noise 1 -o out -t table"
