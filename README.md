@@ -47,7 +47,8 @@ comment directly after the white level.
 Levels are taken as proportional to light. A camera's gamma makes the result pale, so export the
 photo and the crop with linear levels if you can.
 
-Give one of the four blurs, one of the two noises, and either `--into` or both `-o` and `-t`.
+Give one of the four blurs, one of the two noises, and either `--into` or both `-o` and `-t`. An
+option that's given twice is refused, so a run repairs one region.
 
 | Option | Meaning |
 |-|-|

@@ -472,7 +472,7 @@ fn main() -> u8 {
   claim run called or cli.read<Options> failed _
   claim if run failed _ { result == 2 or result == 3 }
 
-  options = cli.read<Options>("unshake") catch e { return cli.report(e) }
+  options = cli.read<Options>("unshake", reject_repeats: true) catch e { return cli.report(e) }
   Outcome { repaired, noise } = run(options) catch failure {
     return match failure {
       :bad_input(message) => report(2, message)
