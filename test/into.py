@@ -39,11 +39,28 @@ for folder in ("a/b/c", "../d/e/", "away/f/g", "away/../h/i", f"{os.getcwd()}/j/
     assert run.returncode == 0 and run.stderr.count(b"\n") == 1, run
     assert contents(folder) == {"star": STAR, "star.csv": TABLE}, folder
 
-# The name keeps its very bytes, and a photo that's piped in has one too.
-for number, photo in enumerate([f"shots/{name}" for name in odd_names] + ["/dev/stdin"]):
-    assert unshake(photo, QUICK, f"named{number}").returncode == 0, photo
-    name = os.path.basename(photo)
-    assert contents(f"named{number}") == {name: STAR, f"{name}.csv": TABLE}, photo
+# The name keeps its very bytes.
+for number, name in enumerate(odd_names):
+    assert unshake(f"shots/{name}", QUICK, f"named{number}").returncode == 0, name
+    assert contents(f"named{number}") == {name: STAR, f"{name}.csv": TABLE}, name
+
+# A photo that's piped in has no name of its own, so it needs -o and -t.
+for photo in ("/dev/stdin", "/dev/fd/0", "/proc/self/fd/0"):
+    before = everything()
+    run = unshake(photo, QUICK, "day")
+    assert (run.returncode, run.stdout) == (2, b""), run
+    assert b"--into" in run.stderr and b"use -o and -t" in run.stderr, run
+    assert everything() == before, photo
+
+    command = [os.environ["PROGRAM"], photo, *QUICK, "-o", "/dev/stdout", "-t", "/dev/null"]
+    assert subprocess.run(command, input=STAR, capture_output=True, timeout=60).stdout == STAR
+
+# A named pipe does have one, and a crop needs none.
+os.mkfifo("shots/pipe")
+writer = subprocess.Popen(["timeout", "60", "cp", "shots/star", "shots/pipe"])
+assert unshake("shots/pipe", QUICK, "piped").returncode == 0 and writer.wait() == 0
+assert contents("piped") == {"pipe": STAR, "pipe.csv": TABLE}
+assert unshake("shots/star", ["--point", "/dev/stdin", "--noise", "10"], "cropped").returncode == 0
 
 # A refusal comes before the rounds, and leaves no folder, however far it might have got.
 os.mkdir("linked")
