@@ -733,6 +733,43 @@ test "the results are named after the photo as it was typed" with scenarios {
   })
 }
 
+// Where a photo is, and whether a number there stands for a pipe and not for a file of its own.
+const photo_folders: List<(Text, Bool)> = [
+  ("/dev/fd/", true),
+  ("/proc/self/fd/", true),
+  ("", false),
+  ("dev/", false),
+  ("dev/fd/", false),
+  ("/here/proc/self/fd/", false),
+  ("/dev/shm/", false),
+  ("/dev/fd/70000/", false),
+]
+
+test "--into takes a photo if and only if it has a name of its own" (number: u16) with scenarios {
+  set_time_limit(120s)
+  with_tool(() => {
+    var photos: List<(Text, Bool)> = [("/dev/stdin", false)]
+    for (folder, has_descriptors) in photo_folders {
+      photos.push(("{folder}{number}", not has_descriptors))
+      photos.push(("{folder}{number}.pgm", true))
+      photos.push(("{folder}stdin", true))
+    }
+
+    for (photo, has_own_name) in photos {
+      write_file(photo, star())
+      before = changes_tried()
+      result = run_command("{photo} --disk 1 --noise 0 --into day")
+      if has_own_name {
+        expect result.exit_code == 0
+      } else {
+        expect result
+          == refusal("--into can't name results after a piped photo, so use -o and -t (see --help)")
+        expect changes_tried() == before
+      }
+    }
+  })
+}
+
 test "give --into or both outputs" with scenarios {
   (outputs, message) = each(
     ("--into done -t /dev/stdout", "--into doesn't go with --out or --table"),
