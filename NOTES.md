@@ -63,6 +63,8 @@ to end these two?
 - An output replaces an existing file, unless that's the photo or the crop.
 - With `--into`, a name that's the photo or the crop is refused with 2, as when FOLDER is the
   photo's own folder.
+- A piped photo is refused with the command line, before it's read. Only the spellings in README.md
+  count, so `//dev/stdin` and a link to `/dev/stdin` are saved under their last names.
 - A missing FOLDER is created just before the rounds, once all else has been accepted. It stays if
   the run is then interrupted, or a save fails.
 - In FOLDER, a link at either name is refused with 3, wherever it leads, since to follow it would

@@ -118,6 +118,10 @@ folders. It's refused with 3 before the rounds if the folder isn't one, can't be
 written to, or if either name is a folder, a link or anything else but a writable file. It's refused
 with 2 if it would overwrite the photo or the crop, as it would in the photo's own folder.
 
+A photo that's piped in has no name of its own, so use `-o` and `-t` for it. `--into` refuses it
+with 2 if it's typed as `/dev/stdin`, or as a number in `/dev/fd` or `/proc/self/fd`, which is what
+a shell makes of `<(…)`. A named pipe and a piped crop are fine.
+
 On four cores with AVX-512, 20 rounds of a 24-megapixel color photo take about 1.5 s for a streak of
 21 pixels or 4 s for a disk of 15, and twice that without it. The time grows with the number of
 pixels that the blur covers. Memory is about 670 MB at 8 bits, and 750 MB at 16.

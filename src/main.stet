@@ -32,6 +32,8 @@ data Options {
   into: cli.File?,          // in place of -o and -t, save both here, named after the photo
 }
   where into is none or (out is none and table is none), "--into doesn't go with --out or --table",
+    into is none or not is_descriptor_name(photo.text()),
+    "--into can't name results after a piped photo, so use -o and -t",
     into is not none or out is not none, "--out is needed",
     into is not none or table is not none, "--table is needed",
     Int(streak is none) + Int(disk is none) + Int(point is none) + Int(point_at is none) == 3,
@@ -52,6 +54,12 @@ Options is cli.Cli {
   out as "-o --out",
   table as "-t --table",
   into as "--into FOLDER"
+}
+
+// Whatever is piped in gets such a name, so it doesn't tell one photo from another.
+fn is_descriptor_name(path: Str) -> Bool {
+  number = path.strip_prefix("/dev/fd/") else path.strip_prefix("/proc/self/fd/") else ""
+  path == "/dev/stdin" or (not number.is_empty() and number.bytes.all(byte => byte.is_digit()))
 }
 
 // The blur is a streak or a disk of at most one pixel.
