@@ -855,7 +855,7 @@ test "a folder that can't be saved in is refused by the name that was typed" wit
     ("o/old/june", "it isn't a folder"),
     ("o/to_new", "no such file or folder"),
     ("o/to_new/june", "no such file or folder"),
-    ("new/../done", "access is denied"),  // The limits deny new/.., which leads nowhere.
+    ("new/../done", "no such file or folder"),
     ("new/june/..", "no such file or folder"),
     ("new/{"é".repeat(128)}/june", too_long),
     ("new/{"june/".repeat(900)}", too_long),
@@ -881,6 +881,49 @@ test "a folder that can't be saved in is refused by the name that was typed" wit
     })
 
     expect_unsavable(folder, "{folder}: {why}")
+  })
+}
+
+fn link(target: Str, at: Str) {
+  main_host().run_function(() => {
+    file_details.make_symlink(system.any_path(target), system.any_path(at)) catch e { panic("{e}") }
+  })
+}
+
+test "a photo or a crop may be behind a link in the folder, or be one" with scenarios {
+  inputs = each(
+    "work/card/c.pgm --disk 1",
+    "work/picks/c.pgm --disk 1",
+    "card/c.pgm --point work/card/dot.pgm",
+    "card/c.pgm --point work/light",
+  )
+
+  with_tool(() => {
+    write_file("card/c.pgm", star())
+    write_file("card/dot.pgm", "P5 1 1 255 x")
+    write_file("work/picks/notes.txt", "june\n")
+    link("../card", "work/card")
+    link("../../card/c.pgm", "work/picks/c.pgm")
+    link("../card/dot.pgm", "work/light")
+    expect run_command("{inputs} --noise 0 --into work").exit_code == 0
+    expect read_file_bytes("work/c.pgm") == star() and read_file("work/c.pgm.csv") is not none
+  })
+}
+
+test "a folder that's reached through a link in itself needs its real path" with scenarios {
+  folder = each("photos/inbox/done", "photos/inbox/done/", "to_done", "photos/away/../photos")
+  with_tool(() => {
+    write_file("photos/inbox/notes.txt", "june\n")
+    write_file("card/notes.txt", "june\n")
+    link("..", "photos/inbox/done")
+    link("photos/inbox/done", "to_done")
+    link("/here/card", "photos/away")
+    expect_unsavable(
+      folder,
+      "{folder}: it's reached through a link inside itself, so give its real path",
+    )
+    expect run_command("star.pgm --disk 1 --noise 0 --into photos").exit_code == 0
+    expect run_command("star.pgm --disk 1 --noise 0 --into {folder}/june").exit_code == 0
   })
 }
 

@@ -77,8 +77,8 @@ for photo, folder, named in (
 ):
     run = unshake(f"shots/{photo}", ENDLESS, folder)
     assert (run.returncode, run.stdout) == (3, b""), run
-    assert run.stderr.splitlines()[-1].startswith(f"unshake: {named}: ".encode()), run
-    assert everything() == before, folder
+    assert run.stderr.startswith(f"unshake: {named}: ".encode()), run
+    assert run.stderr.count(b"\n") == 1 and everything() == before, run
 
 run = unshake("shots/star", ENDLESS, "away/../work/shots")
 assert (run.returncode, run.stderr) == (2, b"unshake: --into would overwrite the photo\n"), run

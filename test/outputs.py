@@ -25,10 +25,6 @@ for bad in ("to_missing", "/proc/x", "/sys/x", "/dev/stdot", "/dev/missing/x", "
             "/dev/fd/99", "/dev", "."):
     for outputs in ((bad, "saved/x"), ("saved/x", bad), ("pipe", bad), ("/dev/stdout", bad)):
         run = unshake("--streak 2 --noise 0 --max-rounds 1000000000000", *outputs)
-        if outputs == ("/dev/stdout", "/dev"):
-            # The limits deny a link that leads out of a listed folder, which is found sooner.
-            assert (run.returncode, run.stdout) == (2, b""), run
-            continue
         assert (run.returncode, run.stdout) == (3, b""), (outputs, run)
         assert run.stderr.startswith(f"unshake: {bad}: ".encode()), (outputs, run)
         assert run.stderr.count(b"\n") == 1 and os.stat("saved").st_mtime == 0, (outputs, run)
