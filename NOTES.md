@@ -1,12 +1,7 @@
 # Notes
 
 ## Open questions
-The limits in package.stet let `--into` reach FOLDER and nothing above it. Should they be widened,
-to end these two?
-- If the disk fills up or fails while FOLDER is being created, the run is refused, and the empty
-  folders that were already made stay. That's the one known way for a refusal to leave anything.
-- A photo or a crop is refused with 2 if its path goes through a link that's inside FOLDER and leads
-  out of it, as `card/a.pgm --into .` may. Its real path works.
+None.
 
 ## Rules that must always hold
 1. It stops at the first round that fits within the noise that I stated or had measured, and never
@@ -19,7 +14,8 @@ to end these two?
 6. My photo is never overwritten, and a damaged file gets a message and not a crash.
 7. Speed never justifies changing a bit of an answer.
 8. A warning never changes the picture, the table or the exit code.
-9. A run that's refused before the rounds creates, changes and leaves behind no file.
+9. A run that's refused before the rounds creates, changes and leaves behind no file. It leaves no
+   folder either, unless the disk failed while FOLDER was being created.
 10. Every byte of the saved file outside the region is my photo's own.
 11. The region's pixels and the table are exactly what I'd get by cutting out the window and
     repairing it alone.
@@ -28,6 +24,8 @@ to end these two?
 13. The picture and the table that `--into` saves have the very bytes that `-o` and `-t` would have
     saved, and nothing else in its folder is touched.
 14. A command line without `--into` creates no folder.
+15. The command may read wherever my paths lead, but its limits only let it write to `-o`, `-t` and
+    FOLDER. No refusal of a path speaks of those limits.
 
 ## Other rules
 - A mismatch that equals the noise fits. They're compared before the table rounds to four places.
@@ -53,7 +51,8 @@ to end these two?
 - The header, with its comments, and any whitespace after the last pixel are copied to the output.
   Anything else after the last pixel, such as a second picture, is refused.
 - A header that ends in CR LF is refused, unless the file's size shows that the LF is a sample.
-- What exits with 2 before the rounds comes first, then a bad picture, and then a bad table.
+- What exits with 2 before the rounds comes first, then a bad picture, and then a bad table. But a
+  table that's a folder comes before a picture whose path follows a link inside that folder.
 - An output that's a link is judged by where it leads, and named as it was typed. One that's a
   write-protected file, ends in a slash, or is a new name in /dev (but not /dev/shm) or /sys, is
   refused before the rounds too, since its save is sure to fail.
@@ -68,8 +67,8 @@ to end these two?
 - A missing FOLDER is created just before the rounds, once all else has been accepted. It stays if
   the run is then interrupted, or a save fails.
 - In FOLDER, a link at either name is refused with 3, wherever it leads, since to follow it would
-  touch some other file. So are a pipe, a device and a write-protected file. FOLDER itself may be a
-  link to a folder.
+  touch some other file. So are a pipe, a device and a write-protected file. That includes a photo
+  that's itself a link directly in FOLDER, since it has the picture's name.
 - A link, or a name in FOLDER that can't be looked up, is refused before either name is compared
   with the photo and the crop. A bad FOLDER comes before a bad name in it.
 - FOLDER is refused with 3 if it's in /dev (but not /dev/shm) or /sys, or has `..` after a missing

@@ -118,6 +118,10 @@ folders. It's refused with 3 before the rounds if the folder isn't one, can't be
 written to, or if either name is a folder, a link or anything else but a writable file. It's refused
 with 2 if it would overwrite the photo or the crop, as it would in the photo's own folder.
 
+The photo and the crop may be behind any link, and FOLDER may be a link too, with one limit. If the
+way to FOLDER follows a link that's inside FOLDER, as after `ln -s .. done`, the run is refused with
+3 before the rounds. Give the folder's real path instead, which there is `--into ..`.
+
 A photo that's piped in has no name of its own, so use `-o` and `-t` for it. `--into` refuses it
 with 2 if it's typed as `/dev/stdin`, or as a number in `/dev/fd` or `/proc/self/fd`, which is what
 a shell makes of `<(…)`. A named pipe and a piped crop are fine.
@@ -195,6 +199,7 @@ reading the command line and the photo's header, and writing the results to the 
   code is tried on random photos.
 - That `--into` saves in its folder under the right two names, touches nothing else there, and saves
   the bytes that `-o` and `-t` would.
+- That good paths through links are accepted, and bad ones refused in one line, on random trees.
 - That a smeared label comes out nearer to the sharp one.
 - Which files, outputs and command lines are accepted, that a bad command line exits with 2, and the
   messages.

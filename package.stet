@@ -1,7 +1,8 @@
 stet 55 sha384:26ddffcae810c9e652173bd82c143449b901fbec22662ef3d37be99e9c436ea6b13803723d2f2c6d0cbd96cded67af8a
 
 // All that this program may access. If its code needs more, stet check says what to add.
+// It may read anything, since a link inside the folder of --into can lead to the photo.
 limits src/main.stet
-  may read $1, $--point
+  may read anything
   may edit $--out, $--table, $--into
   only src/main may use files

@@ -203,6 +203,14 @@ fn require_savable(output: Output) {
   check_output(output.path) catch e { fail unsavable(output.name, e) }
 }
 
+fn require_both_savable(out: Output, table: Output) {
+  // A table that's a folder comes first if it keeps the picture from being asked about.
+  if follows_link_inside(out.path, table.path) { require_savable(table) }
+
+  require_savable(out)
+  require_savable(table)
+}
+
 // Fails if a save is sure to. It only asks the system, since a trial save would create a file
 // beside the output, and to open a named pipe would end its reader's input.
 fn check_output(path: Path) {
@@ -255,6 +263,46 @@ fn is_device_name(path: Path) -> Bool {
   }
 }
 
+// A symbolic link, and the folder that it's in.
+data Link { path: Path, folder: Path }
+
+const max_links = 40  // The system gives up on a path that needs more.
+
+// The links that the system follows to look up a path, including those in other links' targets.
+fn links_followed(path: Path) -> List<Link> {
+  var links = List<Link>(), reached = ".", ahead = path.display()
+  if ahead.starts_with("/") { reached = "" }
+  while not ahead.is_empty() and links.size < max_links {
+    (name, rest) = ahead.cut('/')
+    next = system.any_path("{reached}/{name}")
+    stored: List<u8>? = file_details.link_target(next) catch _ { none }
+    if stored is some(target) {
+      links.push(Link { path: next, folder: system.any_path("{reached}/") })
+      if target.starts_with("/") { reached = "" }
+      ahead = "{system.decode_file_name(target)}/{rest else ""}"
+    } else {
+      reached = "{reached}/{name}"
+      ahead = rest else ""
+    }
+  }
+
+  links
+}
+
+// The limits deny a write through a link that's inside a folder that the command may edit, and they
+// print a line that's no use to the user. So this has to be asked before any such write is tried.
+fn follows_link_inside(path: Path, folder: Path) -> Bool {
+  links_followed(path).any(link => io.is_within(link.folder, folder) catch _ { false })
+}
+
+fn require_reachable(folder: cli.File) {
+  if follows_link_inside(folder.path(), folder.path()) {
+    fail Failure.not_saved(
+      "{folder.text()}: it's reached through a link inside itself, so give its real path"
+    )
+  }
+}
+
 // A link isn't followed, since it would lead a save to some other file.
 fn require_no_link(output: Output) {
   kind = io.stat_no_follow(output.path)?.kind catch e { fail unsavable(output.name, e) }
@@ -265,7 +313,7 @@ fn require_no_link(output: Output) {
 // input.
 fn prepare_folder(folder: cli.File, options: Options, out: Output, table: Output) {
   is_there = find_folder(folder.path()) catch e { fail unsavable(folder.text(), e) }
-  if not is_there { create_folder(folder, table) }
+  if is_there { require_reachable(folder) } else { create_folder(folder, table) }
 
   require_no_link(out)
   require_no_link(table)
@@ -285,12 +333,18 @@ fn find_folder(path: Path) -> Bool {
   true
 }
 
-// The limits don't let the folders above this one be looked at or removed. So only trying shows
-// whether it can be created, and a path that's too long has to be refused before any of it is.
+// The limits don't let the folders above this one be removed, so a path that's too long has to be
+// refused before any of it is created.
 fn create_folder(folder: cli.File, table: Output) {
   check_length(folder.path()) catch e { fail unsavable(folder.text(), e) }
   check_length(table.path) catch e { fail unsavable(table.name, e) }  // The picture's is shorter.
+  check_links(folder.path()) catch e { fail unsavable(folder.text(), e) }
   io.make_folders(folder.path()) catch e { fail unsavable(folder.text(), e) }
+}
+
+// Fails if a link on the way leads nowhere, where the limits would deny a try at making a folder.
+fn check_links(path: Path) {
+  if links_followed(path).any(link => io.stat(link.path) is none) { fail io.error(path, :missing) }
 }
 
 const max_name_bytes = 255  // This is the limit of most disks.
@@ -419,8 +473,7 @@ fn run(options: Options) -> Outcome {
   if options.into is some(folder) {
     prepare_folder(folder, options, out, table)
   } else {
-    require_savable(out)
-    require_savable(table)
+    require_both_savable(out, table)
   }
 
   warn(choice.warnings + noise.warnings)
