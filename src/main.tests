@@ -996,6 +996,16 @@ test "the ticket's photo goes into a new folder, and is tried again there" with 
   })
 }
 
+test "a new folder can be saved in under a umask of 177" with scenarios {
+  folder = each("done", "a/b/c")
+  with_tool(() => {
+    main_host().edit_disk(disk => { disk.default_umask = 0o177 })
+    expect run_command("star.pgm --disk 1 --noise 0 --into {folder}").exit_code == 0
+    expect read_file_bytes("{folder}/star.pgm") == star()
+    expect read_file("{folder}/star.pgm.csv") == "round,mismatch,status\n0,0.0000,fits\n"
+  })
+}
+
 test "the ticket's bad folders are found before the rounds" with scenarios {
   (folder, message) = each(
     ("done/notes.txt/june", "done/notes.txt/june: it isn't a folder"),
