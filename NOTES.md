@@ -1,7 +1,10 @@
 # Notes
 
 ## Open questions
-None.
+- A default ACL takes the umask's place. If one keeps the owner out of new folders, as after
+  `setfacl -d -m u::rw .`, a missing FOLDER is refused, and the first folder that was made stays,
+  against rule 9. The limits don't let a folder above FOLDER be mended or removed. Is that worth
+  reading the ACL for beforehand?
 
 ## Rules that must always hold
 1. It stops at the first round that fits within the noise that I stated or had measured, and never
@@ -66,6 +69,8 @@ None.
   count, so `//dev/stdin` and a link to `/dev/stdin` are saved under their last names.
 - A missing FOLDER is created just before the rounds, once all else has been accepted. It stays if
   the run is then interrupted, or a save fails.
+- The owner can always read, write and enter the folders that are created. The umask decides the
+  rest of their modes, and all of the two files'.
 - In FOLDER, a link at either name is refused with 3, wherever it leads, since to follow it would
   touch some other file. So are a pipe, a device and a write-protected file. That includes a photo
   that's itself a link directly in FOLDER, since it has the picture's name.

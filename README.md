@@ -160,7 +160,8 @@ reading the command line and the photo's header, and writing the results to the 
   only tested.
 - *No folder* is created but the one that `--into` names and those above it, and only once the
   photo, the blur, the noise and any region are accepted. That a refused output leaves no folder is
-  only tested, and a disk that fails partway may leave empty ones.
+  only tested, under every umask. A disk that fails partway may leave empty ones, and so may a
+  default ACL that keeps their owner out.
 - *Warnings* come before the rounds, and only in a run that goes on to them. Giving them touches no
   file.
 - *No pixel* is negative or NaN, in any round.

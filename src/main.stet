@@ -4,7 +4,7 @@ import cores
 import file_details
 import io
 import system
-import unix { FileControl, FileInfo }
+import unix { FileControl, FileInfo, ProcessControl }
 import ./blur { Blur }
 import ./crop
 import ./netpbm { Picture }
@@ -339,7 +339,19 @@ fn create_folder(folder: cli.File, table: Output) {
   check_length(folder.path()) catch e { fail unsavable(folder.text(), e) }
   check_length(table.path) catch e { fail unsavable(table.name, e) }  // The picture's is shorter.
   check_links(folder.path()) catch e { fail unsavable(folder.text(), e) }
-  io.make_folders(folder.path()) catch e { fail unsavable(folder.text(), e) }
+  make_usable_folders(folder.path()) catch e { fail unsavable(folder.text(), e) }
+}
+
+// The owner can always use the new folders, whatever the umask, which still decides for others.
+fn make_usable_folders(path: Path) {
+  umask = ProcessControl.umask(0o077)  // The only way to read it is to set it.
+  _ = ProcessControl.umask(umask & 0o077)
+  io.make_folders(path) catch e {
+    _ = ProcessControl.umask(umask)
+    fail e
+  }
+
+  _ = ProcessControl.umask(umask)
 }
 
 // Fails if a link on the way leads nowhere, where the limits would deny a try at making a folder.
