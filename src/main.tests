@@ -1,8 +1,10 @@
 // These tests run the real main on a simulated machine.
 import file_details
 import random
+import sim
 import server/scenarios {
-  CommandResult, main_host, read_file, read_file_bytes, run_command, set_disk_fault, write_file,
+  CommandResult, main_host, read_file, read_file_bytes, run_command, set_disk_fault, start_command,
+  write_file,
 }
 import ./scenes
 
@@ -1067,5 +1069,47 @@ test "two runs may create the same folder at once" with scenarios {
   with_tool(() => {
     options = "--disk 1 --noise 0 --into done/june"
     scenarios.check_concurrent("star.pgm {options}", "dot.pgm {options}")
+  })
+}
+
+// Runs a command whose crop gets a warning, and calls `meddle` while the rounds run, which is after
+// that warning and before the next use of the disk. The result leaves the warning out.
+fn run_while(command: Str, meddle: concurrent fn() fails io.Error) -> CommandResult {
+  for operation in 1..200 {
+    process = start_command(command)
+    (exit_code, _) = sim.pause_at_file_operation(
+      operation,
+      1m,
+      () => process.wait_for_exit(1m),
+      _ => {
+        if process.stderr().is_empty() {
+          process.signal(:kill)  // It's too soon, so the next try pauses it later.
+        } else {
+          main_host().run_function(() => meddle() catch e { panic("{e}") })
+        }
+      },
+    )
+
+    if process.stderr().cut('\n').1 is some(rest) {
+      return CommandResult { exit_code: exit_code else panic("it ends"), stderr: rest }
+    }
+  }
+
+  panic("the rounds never began")
+}
+
+test "a photo that's moved into the folder during the rounds isn't overwritten" with scenarios {
+  with_tool(() => {
+    write_file("done/notes.txt", "june\n")
+    result = run_while("star.pgm --point dot.pgm --noise 0 --into done", () => {
+      io.rename("star.pgm", "done/star.pgm")
+    })
+
+    expect result == CommandResult {
+      exit_code: 3,
+      stderr: "unshake: done/star.pgm: it would overwrite the photo\n",
+    }
+
+    expect read_file("done/star.pgm.csv") is none
   })
 }
