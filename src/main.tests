@@ -1113,3 +1113,76 @@ test "a photo that's moved into the folder during the rounds isn't overwritten" 
     expect read_file("done/star.pgm.csv") is none
   })
 }
+
+// What a user may do with an input during the rounds, and whether an output's name then leads to
+// it.
+table Meddling       | endangers: Bool {
+  move_there         | true
+  move_and_replace   | true
+  move_and_edit      | true
+  hard_link          | true
+  link               | true
+  move_away_and_link | true
+  move_away          | false
+  delete             | false
+  copy_there         | false
+  leave_link_behind  | false
+}
+
+fn Meddling.apply(self, input: Path, output: Path) {
+  match self {
+    :move_there => io.rename(input, output)
+    :move_and_replace => {
+      io.rename(input, output)
+      io.save(input, "another")
+    }
+    :move_and_edit => {
+      io.rename(input, output)
+      file_details.append(output, "\n", 0o644)
+    }
+    :hard_link => file_details.make_hard_link(input, output)
+    :link => file_details.make_symlink(input, output)
+    :move_away_and_link => {
+      io.rename(input, "away")
+      file_details.make_symlink("../away", output)
+    }
+    :move_away => io.rename(input, "away")
+    :delete => io.remove(input)
+    :copy_there => io.copy_file(input, output)
+    :leave_link_behind => {
+      io.rename(input, "away")
+      io.save(output, "old")
+      file_details.make_symlink(output, input)
+    }
+  }
+}
+
+test "whatever is done with an input during the rounds, it survives, and only danger stops the saves"
+    with scenarios {
+  set_time_limit(120s)
+  meddling = each(Meddling.all)
+  (input, role) = each(("star.pgm", "photo"), ("dot.pgm", "crop"))
+  output = each("done/star.pgm", "done/star.pgm.csv")
+  outputs = each("--into done", "-o done/star.pgm -t done/star.pgm.csv")
+  with_tool(() => {
+    write_file("done/notes.txt", "june\n")
+    original = read_through_links(input)
+    result = run_while("star.pgm --point dot.pgm --noise 0 {outputs}", () => {
+      meddling.apply(system.any_path("/here/{input}"), system.any_path("/here/{output}"))
+    })
+
+    if meddling.endangers {
+      expect result == CommandResult {
+        exit_code: 3,
+        stderr: "unshake: {output}: it would overwrite the {role}\n",
+      }
+
+      expect read_through_links(output).starts_with(original)
+      names = main_host().run_function(() => io.list_names("done") catch e { panic("{e}") })
+      expect names.map(name => "done/{name}") == ["done/notes.txt", output]
+    } else {
+      expect result.exit_code == 0 and read_file_bytes("done/star.pgm") == star()
+      expect read_file("done/star.pgm.csv") == "round,mismatch,status\n0,0.0000,fits\n"
+    }
+  })
+}
