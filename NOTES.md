@@ -14,7 +14,8 @@
 4. A single-point blur gives me back my file, byte for byte.
 5. The saved picture, or its region, is the table's last round, and the table has every round up to
    it.
-6. My photo is never overwritten, and a damaged file gets a message and not a crash.
+6. My photo and my crop are never overwritten, even if I move or link them while the rounds run. A
+   damaged file gets a message and not a crash.
 7. Speed never justifies changing a bit of an answer.
 8. A warning never changes the picture, the table or the exit code.
 9. A run that's refused before the rounds creates, changes and leaves behind no file. It leaves no
@@ -61,6 +62,8 @@
   refused before the rounds too, since its save is sure to fail.
 - The picture is saved before the table, each all or nothing. The picture stays when --out and
   --table only turn out to be one file once it exists, as when one is a link to the other.
+- After the rounds, neither result is saved if an output's name can't be looked up. The table's name
+  is looked at once more after the picture is saved, and the picture then stays.
 - One device for both outputs, such as /dev/null, is refused as one file would be.
 - An output replaces an existing file, unless that's the photo or the crop.
 - With `--into`, a name that's the photo or the crop is refused with 2, as when FOLDER is the

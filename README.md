@@ -112,6 +112,13 @@ or can't be written to. Neither output is then saved. Pipes and devices aren't t
 and a save can still fail then, as on a full disk. If only the table fails, the picture stays, and
 the message adds `the picture was saved, but not its table`.
 
+Once the rounds are over, both outputs' names are looked at again. If the photo or the crop that was
+read has been moved or linked to either, neither is saved, and it exits with 3. Moving it anywhere
+else, or deleting it, doesn't stop the saves. **This only knows the very file that was read.** It
+can't see a copy, which is replaced like any other file. A move to another disk makes a copy, and so
+do many editors when they save. Nor can it see the file that a piped photo came from, or a move in
+the moment between that look and the end of a save.
+
 `--into` creates its folder if it's missing, with any missing folders above it. It replaces files
 that have the two names, and touches nothing else there. So two photos with one file name need two
 folders. It's refused with 3 before the rounds if the folder isn't one, can't be created or can't be
@@ -180,8 +187,9 @@ reading the command line and the photo's header, and writing the results to the 
 
 **Checked on every run**
 - Neither output is the photo or the crop, and the table isn't the picture. It's proved that neither
-  is saved until its checks have passed. The photo and the crop are only checked before the rounds,
-  so one that's moved to an output's name while they run is overwritten.
+  is saved until its checks have passed, and that both names are looked at again between the rounds
+  and the first save. That this look knows a photo or a crop that was moved or linked is only
+  tested.
 - The blur has some light, and none that's negative, and the photo's file, or a region's window, is
   at most 256 GiB. If either check fails, the command crashes before it saves anything.
 

@@ -191,6 +191,35 @@ fn require_inputs_spared(options: Options, out: Output, table: Output) {
   }
 }
 
+// The photo or the crop. Its stat says which file was read, wherever that's moved or linked later.
+data Input { role: Text, path: Path, stat: io.Stat? }
+
+// Call this just before the file is read. If it's missing, the read will say so.
+fn identify(file: cli.File, role: Str) -> Input {
+  claim if succeeds { result.path == file.path() }
+
+  stat = io.stat(file.path()) catch e { fail Failure.bad_input(e.unquoted()) }
+  Input { role, path: file.path(), stat }
+}
+
+// While a file is open, no new one gets its number, even if it's deleted. A pipe isn't opened
+// again, since that would take the place of its next reader.
+fn Input.hold(self) -> io.File? {
+  if @stat?.kind != :file { return none }
+  io.open(@path) catch _ { none }  // It has been moved already.
+}
+
+// Fails if the output's name now leads to one of the inputs.
+fn require_no_input(output: Output, inputs: [Input]) {
+  found = io.stat(output.path.any_links()) catch e { fail unsavable(output.name, e) }
+  now = found else return
+  for input in inputs {
+    if input.stat is some(seen) and seen.is_same_file(now) and seen.kind == now.kind {
+      fail Failure.not_saved("{output.name}: it would overwrite the {input.role}")
+    }
+  }
+}
+
 // Compares two names even if their file doesn't exist yet. A pipe's name, such as /dev/fd/63, can't
 // be resolved, so false only means that they aren't known to be the same.
 fn is_same_name(first: Path, second: Path) -> Bool {
@@ -393,6 +422,14 @@ spec fn are_inputs_accepted(options: Options) -> Bool {
     and (options.region is none or require_repairable returned _)
 }
 
+spec fn is_clear_of_inputs(output: Output, options: Options) -> Bool {
+  any require_no_input(checked, inputs) returned _ {
+    checked.path == output.path
+      and inputs.any(input => input.path == options.photo.path())
+      and (options.point is not some(file) or inputs.any(input => input.path == file.path()))
+  }
+}
+
 fn run(options: Options) -> Outcome {
   // The repair gets the photo that was read, and the region, the blur, the noise and the limit that
   // were chosen.
@@ -434,6 +471,14 @@ fn run(options: Options) -> Outcome {
     if options.point is some(file) { io.is_same_file(path, file.path()) returned false }
   }
 
+  // That's looked at again once the rounds are over, and for both outputs before either is saved.
+  claim before save(_, _) {
+    after rounds.repair(_, _, _, _, _) returned _ {
+      is_clear_of_inputs(options.outputs().0, options)
+        and is_clear_of_inputs(options.outputs().1, options)
+    }
+  }
+
   // Nor is the table saved over the picture.
   claim before save(_, _) {
     after save(_, _) returned _ {
@@ -471,6 +516,7 @@ fn run(options: Options) -> Outcome {
   }
 
   (out, table) = options.outputs()
+  var inputs: List<Input> = [identify(options.photo, "photo")]
   photo = read_picture(options.photo.path(), options.photo.text())
   same_outputs = "--out and --table are the same file"
   if options.into is none {
@@ -479,6 +525,7 @@ fn run(options: Options) -> Outcome {
     if is_same_name(table.path, out.path) { fail Failure.bad_input(same_outputs) }
   }
 
+  if options.point is some(file) { inputs.push(identify(file, "crop")) }
   choice = chosen_blur(options, photo)
   noise = chosen_noise(options, photo)
   if options.region is some(area) { require_repairable(area, choice.shape, photo) }
@@ -488,6 +535,9 @@ fn run(options: Options) -> Outcome {
     require_both_savable(out, table)
   }
 
+  // Any sooner, and a path such as /dev/fd/5 that leads nowhere would be taken to name one of
+  // these.
+  _held = inputs.map(input => input.hold())
   warn(choice.warnings + noise.warnings)
   repaired = region.repair(
     photo,
@@ -497,11 +547,19 @@ fn run(options: Options) -> Outcome {
     options.max_rounds,
     cores.count(),
   )
+
+  // The user may have moved or linked files while the rounds ran.
+  require_no_input(out, inputs)
+  require_no_input(table, inputs)
+  if options.into is some(folder) { require_reachable(folder) }
   save(out.path, repaired.picture.file)
 
   // A link to a new file can only be seen to be the same as it once the file exists.
   require_apart(table.path, out.path, same_outputs)
-  save(table.path, repaired.csv()) catch Failure.not_saved(reason) {
+  {
+    require_no_input(table, inputs)  // The picture may have waited a long time for a pipe's reader.
+    save(table.path, repaired.csv())
+  } catch Failure.not_saved(reason) {
     fail Failure.not_saved("{reason}; the picture was saved, but not its table")
   }
 

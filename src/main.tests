@@ -1157,7 +1157,7 @@ fn Meddling.apply(self, input: Path, output: Path) {
   }
 }
 
-test "whatever is done with an input during the rounds, it survives, and only danger stops the saves"
+test "an input survives whatever is done with it during the rounds, and only danger stops the saves"
     with scenarios {
   set_time_limit(120s)
   meddling = each(Meddling.all)

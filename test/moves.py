@@ -7,7 +7,7 @@ import sys
 import termios
 import time
 
-PHOTO = b"P5 400 400 255 " + b"ab" * 80000  # It's more than a pipe holds.
+PHOTO = b"P5 2000 1000 255 " + b"ab" * 1000000  # The runtime grows a pipe, but not this far.
 CROP = b"P5 3 3 255 ....\xff...."  # It gets two warnings.
 PAGE = os.sysconf("SC_PAGE_SIZE")
 START = os.getcwd()
