@@ -74,6 +74,13 @@ assert run_while("beside", ["--into", "done"], "rmdir done; ln -s . done") == (
 assert run_while("above", ["--into", "done"], "rmdir done; ln -s .. done") == (
     3, ["unshake: done: it's reached through a link inside itself, so give its real path"])
 
+# So may a name in it, which is then refused in the command's own words.
+assert run_while("picture", ["--into", "done"], "touch other; ln -s ../other done/photo") == (
+    3, ["unshake: done/photo: it's a link"])
+assert run_while("table", ["--into", "done"], "touch other; ln -s ../other done/photo.csv") == (
+    3, ["unshake: done/photo.csv: it's a link; the picture was saved, but not its table"])
+assert contents("done") == {"photo": PHOTO, "photo.csv": b""}
+
 # A picture that goes down a pipe can take any time, so the table's name is looked at once more.
 process = start("slow", ["-o", "/dev/stdout", "-t", "done/table"], stdout=subprocess.PIPE,
                 stderr=subprocess.PIPE, bufsize=0)
