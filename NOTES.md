@@ -63,7 +63,8 @@
 - The picture is saved before the table, each all or nothing. The picture stays when --out and
   --table only turn out to be one file once it exists, as when one is a link to the other.
 - After the rounds, neither result is saved if an output's name can't be looked up. The table's name
-  is looked at once more after the picture is saved, and the picture then stays.
+  is looked at once more after the picture is saved, and the picture then stays. So it does if that
+  name in FOLDER has become a link to anything but the photo or the crop.
 - One device for both outputs, such as /dev/null, is refused as one file would be.
 - An output replaces an existing file, unless that's the photo or the crop.
 - With `--into`, a name that's the photo or the crop is refused with 2, as when FOLDER is the

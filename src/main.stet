@@ -482,7 +482,7 @@ fn run(options: Options) -> Outcome {
   // Nor is the table saved over the picture.
   claim before save(_, _) {
     after save(_, _) returned _ {
-      io.is_same_file(options.outputs().1.path, options.outputs().0.path) returned false
+      io.is_same_file(options.outputs().1.path.any_links(), options.outputs().0.path) returned false
     }
   }
 
@@ -535,8 +535,7 @@ fn run(options: Options) -> Outcome {
     require_both_savable(out, table)
   }
 
-  // Any sooner, and a path such as /dev/fd/5 that leads nowhere would be taken to name one of
-  // these.
+  // If they were opened any sooner, a mistaken path such as /dev/fd/5 could lead to one of them.
   _held = inputs.map(input => input.hold())
   warn(choice.warnings + noise.warnings)
   repaired = region.repair(
@@ -551,13 +550,18 @@ fn run(options: Options) -> Outcome {
   // The user may have moved or linked files while the rounds ran.
   require_no_input(out, inputs)
   require_no_input(table, inputs)
-  if options.into is some(folder) { require_reachable(folder) }
+  if options.into is some(folder) {
+    require_reachable(folder)
+    require_no_link(out)
+  }
+
   save(out.path, repaired.picture.file)
 
   // A link to a new file can only be seen to be the same as it once the file exists.
-  require_apart(table.path, out.path, same_outputs)
+  require_apart(table.path.any_links(), out.path, same_outputs)
   {
     require_no_input(table, inputs)  // The picture may have waited a long time for a pipe's reader.
+    if options.into is not none { require_no_link(table) }
     save(table.path, repaired.csv())
   } catch Failure.not_saved(reason) {
     fail Failure.not_saved("{reason}; the picture was saved, but not its table")
