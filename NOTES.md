@@ -5,6 +5,9 @@
   `setfacl -d -m u::rw .`, a missing FOLDER is refused, and the first folder that was made stays,
   against rule 9. The limits don't let a folder above FOLDER be mended or removed. Is that worth
   reading the ACL for beforehand?
+- The runtime can't be asked quietly what its limits allow, so the command works that out. Two odd
+  refusals still get the runtime's line, against rule 15: `-o /proc/self/cwd/o -t /proc`, and
+  `--into link/../link/new` from below a folder that the user can't enter. Do they matter?
 
 ## Rules that must always hold
 1. It stops at the first round that fits within the noise that I stated or had measured, and never
