@@ -57,6 +57,61 @@ test "it says when it hit the limit, and still saves the last round" with scenar
   })
 }
 
+test "a slanted streak is undone along its angle" with scenarios {
+  with_tool(() => {
+    write_file(
+      "photo.pgm",
+      "P5\n11 6\n255\n----.-/,-.,---./.--G6.-+--,GI[@-/,,-BZKF,-,,-.6G./-.,-.-,/,,,.,.--",
+    )
+    expect run_command("photo.pgm --streak 4 --angle 30 --noise 2 -o out.pgm -t /dev/stdout")
+      == CommandResult {
+        stdout: "round,mismatch,status\n0,4.2414,above_noise\n1,3.4778,above_noise\n"
+          + "2,2.9599,above_noise\n3,2.5801,above_noise\n4,2.2829,above_noise\n"
+          + "5,2.0349,above_noise\n6,1.8216,fits\n",
+        stderr: "unshake: saved round 6, whose mismatch of 1.8216 fits within the noise of 2\n",
+      }
+  })
+}
+
+test "a photo of 16 bits is repaired and saved in 16 bits" with scenarios {
+  with_tool(() => {
+    write_file("photo.pgm", "P5\n6 1\n65535\nFOBKKMLQLUG_")
+    expect run_command("photo.pgm --streak 3 --noise 0 --max-rounds 2 -o /dev/stdout -t rounds.csv")
+      == CommandResult {
+        exit_code: 1,
+        stdout: "P5\n6 1\n65535\nD^B6J4OEL?G4",
+        stderr: "unshake: hit the limit: saved round 2, whose mismatch of 466.5560 is still above "
+          + "the noise of 0\n",
+      }
+  })
+}
+
+// The middle sample is saved as d, which is 100.
+test "a highlight is cut off at the photo's own white level" with scenarios {
+  with_tool(() => {
+    write_file("photo.pgm", "P5\n9 1\n100\nFFF___FFF")
+    expect run_command("photo.pgm --streak 3 --noise 2 -o /dev/stdout -t rounds.csv")
+      == CommandResult {
+        stdout: "P5\n9 1\n100\nM;HVdVH;M",
+        stderr: "unshake: saved round 6, whose mismatch of 1.7873 fits within the noise of 2\n",
+      }
+  })
+}
+
+test "a limit of 0 saves the photo's own file, however its header is spelled" with scenarios {
+  photo = "P5 # shelf 4\n09\t5\n255\n000000000000@P@00000@P`P@00000@P@000000000000\n"
+  with_tool(() => {
+    write_file("photo.pgm", photo)
+    expect run_command("photo.pgm --disk 3 --noise 2 --max-rounds 0 -o /dev/stdout -t rounds.csv")
+      == CommandResult {
+        exit_code: 1,
+        stdout: photo,
+        stderr: "unshake: hit the limit: saved round 0, whose mismatch of 5.3801 is still above "
+          + "the noise of 2\n",
+      }
+  })
+}
+
 test "a crop of the star describes the same blur as its streak" with scenarios {
   with_tool(() => {
     expect run_command("star.pgm --point star.pgm --noise 10 -o out -t table").exit_code == 0
@@ -158,6 +213,26 @@ test "a missing or damaged photo is named" with scenarios {
     expect run_command(command) == refusal("in: no such file or folder")
     write_file("in", "P5 2 2 255 abc")
     expect run_command(command) == refusal("in: it ends before its last pixel")
+  })
+}
+
+test "a photo that's one byte short is refused with the disk untouched" with scenarios {
+  with_tool(() => {
+    write_file("photo.pgm", spot[..spot.size - 1])
+    before = changes_tried()
+    expect run_command("photo.pgm --streak 3 --noise 2 -o /dev/stdout -t rounds.csv")
+      == refusal("photo.pgm: it ends before its last pixel")
+    expect changes_tried() == before
+  })
+}
+
+test "a table that's the photo is refused before a picture that can't be saved" with scenarios {
+  with_tool(() => {
+    write_file("photo.pgm", spot)
+    before = changes_tried()
+    expect run_command("photo.pgm --streak 3 --noise 2 -o missing/out.pgm -t ./photo.pgm")
+      == refusal("--table would overwrite the photo")
+    expect changes_tried() == before
   })
 }
 
@@ -836,6 +911,17 @@ test "--into overwrites neither the photo nor the crop" with scenarios {
   })
 }
 
+test "--into spares a crop in the folder that has the photo's name" with scenarios {
+  with_tool(() => {
+    write_file("shots/a.pgm", spot)
+    write_file("crops/a.pgm", "P5\n5 3\n255\n      PPP      ")
+    before = changes_tried()
+    expect run_command("shots/a.pgm --point crops/a.pgm --noise 2 --into crops")
+      == refusal("--into would overwrite the crop")
+    expect changes_tried() == before
+  })
+}
+
 // Runs a command that would be warned of its crop if it got as far as the rounds.
 fn expect_unsavable(folder: Str, message: Str, photo: Str = "star.pgm") {
   before = disk_contents()
@@ -1012,14 +1098,17 @@ test "the ticket's bad folders are found before the rounds" with scenarios {
   (folder, message) = each(
     ("done/notes.txt/june", "done/notes.txt/june: it isn't a folder"),
     ("done", "done/shelf.pgm.csv: it's a folder"),
+    ("new/../done", "new/../done: no such file or folder"),
   )
 
   with_tool(() => {
     write_file("shots/shelf.pgm", spot)
     write_file("done/notes.txt", "june\n")
     write_file("done/shelf.pgm.csv/old.csv", "round,mismatch,status\n")
+    before = disk_contents()
     expect run_command("shots/shelf.pgm --disk 3 --noise 0 --max-rounds 1000000000 --into {folder}")
       == CommandResult { exit_code: 3, stderr: "unshake: {message}\n" }
+    expect disk_contents() == before
   })
 }
 
