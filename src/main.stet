@@ -6,6 +6,7 @@ import io
 import system
 import unix { FileControl, FileInfo, ProcessControl }
 import ./blur { Blur }
+import ./command_line { Options }
 import ./crop
 import ./netpbm { Picture }
 import ./passes
@@ -13,59 +14,6 @@ import ./patch
 import ./rectangle { Rectangle }
 import ./region
 import ./rounds { Repair }
-
-// Sharpens a PGM or PPM photo that a known shake or missed focus has smeared, and stops at the
-// first round that fits within the noise.
-data Options {
-  photo: cli.File,
-  streak: blur.Length?,     // the blur is a straight shake of this length
-  angle: F64?,              // the streak's direction, counterclockwise from level (default: 0)
-  disk: blur.Length?,       // the blur is a missed focus of this diameter
-  point: cli.File?,         // the blur is shown by this crop around a smeared point of light
-  point_at: Rectangle?,     // the blur is shown by the point of light in this part of the photo
-  noise: rounds.Noise?,     // the noise's standard deviation, in the photo's own levels
-  noise_from: patch.Area?,  // measure the noise on this flat patch of the photo
-  region: Rectangle?,       // repair only this part of the photo
-  max_rounds: Size = 100,   // stop here if no round has fit
-  out: cli.File?,           // where to save the sharpened picture
-  table: cli.File?,         // where to save each round's mismatch, as CSV
-  into: cli.File?,          // in place of -o and -t, save both here, named after the photo
-}
-  where into is none or (out is none and table is none), "--into doesn't go with --out or --table",
-    into is none or not is_descriptor_name(photo.text()),
-    "--into can't name results after a piped photo, so use -o and -t",
-    into is not none or out is not none, "--out is needed",
-    into is not none or table is not none, "--table is needed",
-    Int(streak is none) + Int(disk is none) + Int(point is none) + Int(point_at is none) == 3,
-    "give one of --streak, --disk, --point and --point-at",
-    angle is none or streak is not none, "--angle only goes with --streak",
-    (noise is none) != (noise_from is none), "give one of --noise and --noise-from"
-
-Options is cli.Cli {
-  photo as "PHOTO",
-  streak as "--streak PIXELS",
-  angle as "--angle DEGREES",
-  disk as "--disk PIXELS",
-  point as "--point CROP",
-  point_at as "--point-at X,Y,W,H",
-  noise as "--noise LEVELS",
-  noise_from as "--noise-from X,Y,W,H",
-  region as "--region X,Y,W,H",
-  out as "-o --out",
-  table as "-t --table",
-  into as "--into FOLDER"
-}
-
-// Whatever is piped in gets such a name, so it doesn't tell one photo from another.
-fn is_descriptor_name(path: Str) -> Bool {
-  number = path.strip_prefix("/dev/fd/") else path.strip_prefix("/proc/self/fd/") else ""
-  path == "/dev/stdin" or (not number.is_empty() and number.bytes.all(byte => byte.is_digit()))
-}
-
-// The blur is a streak or a disk of at most one pixel.
-spec fn Options.states_a_point(self) -> Bool {
-  (@streak is some(length) and length <= 1.0) or (@disk is some(diameter) and diameter <= 1.0)
-}
 
 // Where a result is saved, with its name and the option that chose it, for messages.
 data Output { path: Path, name: Text, option: Text }
@@ -80,14 +28,14 @@ fn output_in(folder: cli.File, name: Str) -> Output {
 }
 
 // The picture's output, and the table's.
-fn Options.outputs(self) -> (Output, Output) {
-  claim if @out is some(file) { result.0.path == file.path() }
-  claim if @table is some(file) { result.1.path == file.path() }
+fn outputs_of(options: Options) -> (Output, Output) {
+  claim if options.out is some(file) { result.0.path == file.path() }
+  claim if options.table is some(file) { result.1.path == file.path() }
 
-  match (@out, @table, @into) {
+  match (options.out, options.table, options.into) {
     (some(out), some(table), _) => (named_output(out, "--out"), named_output(table, "--table"))
     (_, _, some(folder)) => {
-      name = @photo.text().cut_last('/').1 else @photo.text()
+      name = options.photo.text().cut_last('/').1 else options.photo.text()
       (output_in(folder, name), output_in(folder, "{name}.csv"))
     }
     else => panic("Options has both outputs or a folder")
@@ -448,10 +396,10 @@ fn run(options: Options) -> Outcome {
     (last region.repair(_, _, _, noise, _, _) returned repaired
         and identical(Outcome { repaired, noise }, result))
       and (any save(path, bytes) returned _ {
-        path == options.outputs().0.path and bytes == result.repaired.picture.file
+        path == outputs_of(options).0.path and bytes == result.repaired.picture.file
       })
       and (any save(path, bytes) returned _ {
-        path == options.outputs().1.path and bytes == result.repaired.csv().bytes
+        path == outputs_of(options).1.path and bytes == result.repaired.csv().bytes
       })
   }
 
@@ -474,21 +422,24 @@ fn run(options: Options) -> Outcome {
   // That's looked at again once the rounds are over, and for both outputs before either is saved.
   claim before save(_, _) {
     after rounds.repair(_, _, _, _, _) returned _ {
-      is_clear_of_inputs(options.outputs().0, options)
-        and is_clear_of_inputs(options.outputs().1, options)
+      is_clear_of_inputs(outputs_of(options).0, options)
+        and is_clear_of_inputs(outputs_of(options).1, options)
     }
   }
 
   // Nor is the table saved over the picture.
   claim before save(_, _) {
     after save(_, _) returned _ {
-      io.is_same_file(options.outputs().1.path.any_links(), options.outputs().0.path) returned false
+      io.is_same_file(
+        outputs_of(options).1.path.any_links(),
+        outputs_of(options).0.path,
+      ) returned false
     }
   }
 
   // Both outputs are checked before the rounds, but only once the inputs have been accepted.
   claim before rounds.repair(_, _, _, _, _) {
-    (out, table) = options.outputs()
+    (out, table) = outputs_of(options)
     if options.into is none {
       check_output(out.path) returned _ and check_output(table.path) returned _
     } else {
@@ -515,7 +466,7 @@ fn run(options: Options) -> Outcome {
     options.into is some(folder) and path == folder.path() and are_inputs_accepted(options)
   }
 
-  (out, table) = options.outputs()
+  (out, table) = outputs_of(options)
   var inputs: List<Input> = [identify(options.photo, "photo")]
   photo = read_picture(options.photo.path(), options.photo.text())
   same_outputs = "--out and --table are the same file"
