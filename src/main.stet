@@ -1,49 +1,24 @@
 // The command: it reads the files, runs the rounds and saves the results.
 import cli
 import cores
-import file_details
 import io
 import system
-import unix { FileControl, FileInfo, ProcessControl }
+import unix { FileControl, FileInfo }
 import ./blur { Blur }
 import ./command_line { Options }
 import ./crop
+import ./failure { Failure }
 import ./netpbm { Picture }
+import ./outputs {
+  Input, Output, identify, is_same_name, outputs_of, prepare_folder, require_apart,
+  require_both_savable, require_inputs_spared, require_no_input, require_no_link, require_reachable,
+  save,
+}
 import ./passes
 import ./patch
 import ./rectangle { Rectangle }
 import ./region
 import ./rounds { Repair }
-
-// Where a result is saved, with its name and the option that chose it, for messages.
-data Output { path: Path, name: Text, option: Text }
-
-fn named_output(file: cli.File, option: Str) -> Output {
-  Output { path: file.path(), name: file.text(), option }
-}
-
-fn output_in(folder: cli.File, name: Str) -> Output {
-  slash = if folder.text().ends_with("/") { "" } else { "/" }
-  Output { path: "{folder.path()}/{name}", name: "{folder.text()}{slash}{name}", option: "--into" }
-}
-
-// The picture's output, and the table's.
-fn outputs_of(options: Options) -> (Output, Output) {
-  claim if options.out is some(file) { result.0.path == file.path() }
-  claim if options.table is some(file) { result.1.path == file.path() }
-
-  match (options.out, options.table, options.into) {
-    (some(out), some(table), _) => (named_output(out, "--out"), named_output(table, "--table"))
-    (_, _, some(folder)) => {
-      name = options.photo.text().cut_last('/').1 else options.photo.text()
-      (output_in(folder, name), output_in(folder, "{name}.csv"))
-    }
-    else => panic("Options has both outputs or a folder")
-  }
-}
-
-// The ways that a run can fail. Each one holds the message for the user.
-type Failure = bad_input(Text) | not_saved(Text)
 
 fn read_picture(path: Path, name: Str) -> Picture {
   bytes = io.read(path) catch e { fail Failure.bad_input(e.unquoted()) }
@@ -123,234 +98,6 @@ fn require_repairable(area: Rectangle, shape: Blur, photo: Picture) {
   if shape.width() > width or shape.height() > height {
     fail Failure.bad_input("--region: the blur doesn't fit in its window of {width} by {height}")
   }
-}
-
-fn require_apart(first: Path, second: Path, message: Str) {
-  is_same = io.is_same_file(first, second) catch e { fail Failure.bad_input(e.unquoted()) }
-  if is_same { fail Failure.bad_input(message) }
-}
-
-fn require_inputs_spared(options: Options, out: Output, table: Output) {
-  require_apart(out.path, options.photo.path(), "{out.option} would overwrite the photo")
-  require_apart(table.path, options.photo.path(), "{table.option} would overwrite the photo")
-  if options.point is some(file) {
-    require_apart(out.path, file.path(), "{out.option} would overwrite the crop")
-    require_apart(table.path, file.path(), "{table.option} would overwrite the crop")
-  }
-}
-
-// The photo or the crop. Its stat says which file was read, wherever that's moved or linked later.
-data Input { role: Text, path: Path, stat: io.Stat? }
-
-// Call this just before the file is read. If it's missing, the read will say so.
-fn identify(file: cli.File, role: Str) -> Input {
-  claim if succeeds { result.path == file.path() }
-
-  stat = io.stat(file.path()) catch e { fail Failure.bad_input(e.unquoted()) }
-  Input { role, path: file.path(), stat }
-}
-
-// While a file is open, no new one gets its number, even if it's deleted. A pipe isn't opened
-// again, since that would take the place of its next reader.
-fn Input.hold(self) -> io.File? {
-  if @stat?.kind != :file { return none }
-  io.open(@path) catch _ { none }  // It has been moved already.
-}
-
-// Fails if the output's name now leads to one of the inputs.
-fn require_no_input(output: Output, inputs: [Input]) {
-  found = io.stat(output.path.any_links()) catch e { fail unsavable(output.name, e) }
-  now = found else return
-  for input in inputs {
-    if input.stat is some(seen) and seen.is_same_file(now) and seen.kind == now.kind {
-      fail Failure.not_saved("{output.name}: it would overwrite the {input.role}")
-    }
-  }
-}
-
-// Compares two names even if their file doesn't exist yet. A pipe's name, such as /dev/fd/63, can't
-// be resolved, so false only means that they aren't known to be the same.
-fn is_same_name(first: Path, second: Path) -> Bool {
-  (io.is_within(first, second) and io.is_within(second, first)) catch _ { false }
-}
-
-fn unsavable(name: Str, cause: io.Error) -> Failure { :not_saved("{name}: {cause.reason}") }
-
-fn require_savable(output: Output) {
-  check_output(output.path) catch e { fail unsavable(output.name, e) }
-}
-
-fn require_both_savable(out: Output, table: Output) {
-  // A table that's a folder comes first if it keeps the picture from being asked about.
-  if follows_link_inside(out.path, table.path) { require_savable(table) }
-
-  require_savable(out)
-  require_savable(table)
-}
-
-// Fails if a save is sure to. It only asks the system, since a trial save would create a file
-// beside the output, and to open a named pipe would end its reader's input.
-fn check_output(path: Path) {
-  // These are printed to by name, even on a system that has no such file.
-  if path.display() is "/dev/stdout" | "/dev/fd/1" { return }
-
-  kind = io.stat(path)?.kind
-  if kind == :folder { fail io.error(path, :is_folder) }
-  is_new = kind is none
-  if not is_new and kind != :file { return }  // It's a pipe or a device.
-
-  // A link to a standard stream can't be resolved, and looks like a file if that's redirected.
-  target = file_details.resolve_link(path) catch e {
-    if is_new { fail e }
-    return
-  }
-
-  if is_device_name(target) {
-    if is_new { fail io.error(path, :missing) }
-    return
-  }
-
-  check_writable(target)
-}
-
-// Fails unless the path's folder can be written to, and has nothing by that name but a writable
-// file. With `tests_name: false`, it only asks about the folder.
-fn check_writable(path: Path, tests_name: Bool = true) {
-  name = path.name() else fail io.error(path, :invalid)
-  if path.display().ends_with("/") { fail io.error(path, :invalid) }
-  folder = match FileInfo.open_parent(path, :manage) {
-    :ok(opened) => opened
-    :failed(reason) => fail io.error(path, reason)
-  }
-
-  // If the system can't be asked, the save itself will tell.
-  if FileControl.check_write_access_in(folder, name.bytes, tests: tests_name) is :failed(reason) {
-    fail io.error(path, reason)
-  }
-}
-
-// A save writes straight into what has such a name, and never creates it, even for root.
-fn is_device_name(path: Path) -> Bool {
-  text = path.display()
-  names = text.split('/').filter(name => not name.is_empty())
-  text.starts_with("/") and not names.has("..") and match names {
-    ["dev", "shm", ..] => false
-    ["dev" | "sys", ..] => true
-    else => false
-  }
-}
-
-// A symbolic link, and the folder that it's in.
-data Link { path: Path, folder: Path }
-
-const max_links = 40  // The system gives up on a path that needs more.
-
-// The links that the system follows to look up a path, including those in other links' targets.
-fn links_followed(path: Path) -> List<Link> {
-  var links = List<Link>(), reached = ".", ahead = path.display()
-  if ahead.starts_with("/") { reached = "" }
-  while not ahead.is_empty() and links.size < max_links {
-    (name, rest) = ahead.cut('/')
-    next = system.any_path("{reached}/{name}")
-    stored: List<u8>? = file_details.link_target(next) catch _ { none }
-    if stored is some(target) {
-      links.push(Link { path: next, folder: system.any_path("{reached}/") })
-      if target.starts_with("/") { reached = "" }
-      ahead = "{system.decode_file_name(target)}/{rest else ""}"
-    } else {
-      reached = "{reached}/{name}"
-      ahead = rest else ""
-    }
-  }
-
-  links
-}
-
-// The limits deny a write through a link that's inside a folder that the command may edit, and they
-// print a line that's no use to the user. So this has to be asked before any such write is tried.
-fn follows_link_inside(path: Path, folder: Path) -> Bool {
-  links_followed(path).any(link => io.is_within(link.folder, folder) catch _ { false })
-}
-
-fn require_reachable(folder: cli.File) {
-  if follows_link_inside(folder.path(), folder.path()) {
-    fail Failure.not_saved(
-      "{folder.text()}: it's reached through a link inside itself, so give its real path"
-    )
-  }
-}
-
-// A link isn't followed, since it would lead a save to some other file.
-fn require_no_link(output: Output) {
-  kind = io.stat_no_follow(output.path)?.kind catch e { fail unsavable(output.name, e) }
-  if kind == :link { fail Failure.not_saved("{output.name}: it's a link") }
-}
-
-// Creates the folder if it's missing. Fails if a save in it is sure to, or would overwrite an
-// input.
-fn prepare_folder(folder: cli.File, options: Options, out: Output, table: Output) {
-  is_there = find_folder(folder.path()) catch e { fail unsavable(folder.text(), e) }
-  if is_there { require_reachable(folder) } else { create_folder(folder, table) }
-
-  require_no_link(out)
-  require_no_link(table)
-  require_inputs_spared(options, out, table)
-  check_writable(out.path, tests_name: false) catch e { fail unsavable(folder.text(), e) }
-  check_writable(out.path) catch e { fail unsavable(out.name, e) }
-  check_writable(table.path) catch e { fail unsavable(table.name, e) }
-}
-
-// Returns false if it's missing. Otherwise fails unless it's a folder whose names can be looked up.
-fn find_folder(path: Path) -> Bool {
-  if is_device_name(path) { fail io.error(path, :denied) }
-
-  found = io.stat(path) else return false
-  if found.kind != :folder { fail io.error(path, :not_folder) }
-  if FileInfo.check_access(path, :execute) is :failed(reason) { fail io.error(path, reason) }
-  true
-}
-
-// The limits don't let the folders above this one be removed, so a path that's too long has to be
-// refused before any of it is created.
-fn create_folder(folder: cli.File, table: Output) {
-  check_length(folder.path()) catch e { fail unsavable(folder.text(), e) }
-  check_length(table.path) catch e { fail unsavable(table.name, e) }  // The picture's is shorter.
-  check_links(folder.path()) catch e { fail unsavable(folder.text(), e) }
-  make_usable_folders(folder.path()) catch e { fail unsavable(folder.text(), e) }
-}
-
-// The owner can always use the new folders, whatever the umask, which still decides for others.
-fn make_usable_folders(path: Path) {
-  umask = ProcessControl.umask(0o077)  // The only way to read it is to set it.
-  _ = ProcessControl.umask(umask & 0o077)
-  io.make_folders(path) catch e {
-    _ = ProcessControl.umask(umask)
-    fail e
-  }
-
-  _ = ProcessControl.umask(umask)
-}
-
-// Fails if a link on the way leads nowhere, where the limits would deny a try at making a folder.
-fn check_links(path: Path) {
-  if links_followed(path).any(link => io.stat(link.path) is none) { fail io.error(path, :missing) }
-}
-
-const max_name_bytes = 255  // This is the limit of most disks.
-
-// The system refuses to look up a path that's too long, but stops at its first missing name.
-fn check_length(path: Path) {
-  _ = io.stat(path)
-  if system.raw_name_bytes(path.display()).split('/').any(name => name.size > max_name_bytes) {
-    fail io.error(path, :invalid)
-  }
-}
-
-fn save(path: Path, bytes: [u8]) {
-  // A save that fails is never passed off as done.
-  claim if succeeds { io.save_or_print(some(path), _) returned _ }
-
-  io.save_or_print(path, add => add(bytes)) catch e { fail Failure.not_saved(e.unquoted()) }
 }
 
 fn warn(warnings: [Text]) {
@@ -441,13 +188,14 @@ fn run(options: Options) -> Outcome {
   claim before rounds.repair(_, _, _, _, _) {
     (out, table) = outputs_of(options)
     if options.into is none {
-      check_output(out.path) returned _ and check_output(table.path) returned _
+      outputs.check_output(out.path) returned _ and outputs.check_output(table.path) returned _
     } else {
-      check_writable(out.path, true) returned _ and check_writable(table.path, true) returned _
+      outputs.check_writable(out.path, true) returned _
+        and outputs.check_writable(table.path, true) returned _
     }
   }
 
-  claim before check_output(_) { are_inputs_accepted(options) }
+  claim before outputs.check_output(_) { are_inputs_accepted(options) }
   claim before prepare_folder(_, _, _, _) { are_inputs_accepted(options) }
 
   // The rounds only start once the user has been warned, and a run that's refused gives no warning.
