@@ -11,8 +11,8 @@ import ./failure { Failure }
 import ./netpbm { Picture }
 import ./outputs {
   Input, Output, identify, is_same_name, outputs_of, prepare_folder, require_apart,
-  require_both_savable, require_inputs_spared, require_no_input, require_no_link, require_reachable,
-  save,
+  require_both_savable, require_no_input_named, require_no_input_moved_to, require_no_link,
+  require_reachable, save,
 }
 import ./passes
 import ./patch
@@ -118,7 +118,7 @@ spec fn are_inputs_accepted(options: Options) -> Bool {
 }
 
 spec fn is_clear_of_inputs(output: Output, options: Options) -> Bool {
-  any require_no_input(checked, inputs) returned _ {
+  any require_no_input_moved_to(checked, inputs) returned _ {
     checked.path == output.path
       and inputs.any(input => input.path == options.photo.path())
       and (options.point is not some(file) or inputs.any(input => input.path == file.path()))
@@ -188,14 +188,15 @@ fn run(options: Options) -> Outcome {
   claim before rounds.repair(_, _, _, _, _) {
     (out, table) = outputs_of(options)
     if options.into is none {
-      outputs.check_output(out.path) returned _ and outputs.check_output(table.path) returned _
+      outputs.check_file_or_stream(out.path) returned _
+        and outputs.check_file_or_stream(table.path) returned _
     } else {
-      outputs.check_writable(out.path, true) returned _
-        and outputs.check_writable(table.path, true) returned _
+      outputs.check_plain_file(out.path) returned _
+        and outputs.check_plain_file(table.path) returned _
     }
   }
 
-  claim before outputs.check_output(_) { are_inputs_accepted(options) }
+  claim before outputs.check_file_or_stream(_) { are_inputs_accepted(options) }
   claim before prepare_folder(_, _, _, _) { are_inputs_accepted(options) }
 
   // The rounds only start once the user has been warned, and a run that's refused gives no warning.
@@ -219,7 +220,7 @@ fn run(options: Options) -> Outcome {
   photo = read_picture(options.photo.path(), options.photo.text())
   same_outputs = "--out and --table are the same file"
   if options.into is none {
-    require_inputs_spared(options, out, table)
+    require_no_input_named(options, out, table)
     require_apart(table.path, out.path, same_outputs)
     if is_same_name(table.path, out.path) { fail Failure.bad_input(same_outputs) }
   }
@@ -229,7 +230,7 @@ fn run(options: Options) -> Outcome {
   noise = chosen_noise(options, photo)
   if options.region is some(area) { require_repairable(area, choice.shape, photo) }
   if options.into is some(folder) {
-    prepare_folder(folder, options, out, table)
+    prepare_folder(outputs.named_output(folder, "--into"), options, out, table)
   } else {
     require_both_savable(out, table)
   }
@@ -247,10 +248,10 @@ fn run(options: Options) -> Outcome {
   )
 
   // The user may have moved or linked files while the rounds ran.
-  require_no_input(out, inputs)
-  require_no_input(table, inputs)
+  require_no_input_moved_to(out, inputs)
+  require_no_input_moved_to(table, inputs)
   if options.into is some(folder) {
-    require_reachable(folder)
+    require_reachable(outputs.named_output(folder, "--into"))
     require_no_link(out)
   }
 
@@ -259,7 +260,8 @@ fn run(options: Options) -> Outcome {
   // A link to a new file can only be seen to be the same as it once the file exists.
   require_apart(table.path.any_links(), out.path, same_outputs)
   {
-    require_no_input(table, inputs)  // The picture may have waited a long time for a pipe's reader.
+    // The picture may have waited a long time for a pipe's reader.
+    require_no_input_moved_to(table, inputs)
     if options.into is not none { require_no_link(table) }
     save(table.path, repaired.csv())
   } catch Failure.not_saved(reason) {

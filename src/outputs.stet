@@ -9,10 +9,17 @@ import unix { FileControl, FileInfo, ProcessControl }
 import ./command_line { Options }
 import ./failure { Failure }
 
-// Where a result is saved, with its name and the option that chose it, for messages.
+// A place that the command writes to, with its name and the option that chose it, for messages.
 pub data Output { path: Path, name: Text, option: Text }
 
-fn named_output(file: cli.File, option: Str) -> Output {
+fn Output.refusal(self, reason: Str) -> Failure { :not_saved("{@name}: {reason}") }
+
+// Calls `step` with the output's path. If that fails, the output is refused by its own name.
+fn Output.attempt<R>(self, step: fn(Path) -> R fails io.Error) -> R {
+  step(@path) catch e { fail @refusal("{e.reason}") }
+}
+
+pub fn named_output(file: cli.File, option: Str) -> Output {
   Output { path: file.path(), name: file.text(), option }
 }
 
@@ -41,7 +48,8 @@ pub fn require_apart(first: Path, second: Path, message: Str) {
   if is_same { fail Failure.bad_input(message) }
 }
 
-pub fn require_inputs_spared(options: Options, out: Output, table: Output) {
+// Goes by the paths that were typed, so a match is a mistake in the command line.
+pub fn require_no_input_named(options: Options, out: Output, table: Output) {
   require_apart(out.path, options.photo.path(), "{out.option} would overwrite the photo")
   require_apart(table.path, options.photo.path(), "{table.option} would overwrite the photo")
   if options.point is some(file) {
@@ -68,66 +76,55 @@ pub fn Input.hold(self) -> io.File? {
   io.open(@path) catch _ { none }  // It has been moved already.
 }
 
-// Fails if the output's name now leads to one of the inputs.
-pub fn require_no_input(output: Output, inputs: [Input]) {
-  found = io.stat(output.path.any_links()) catch e { fail unsavable(output.name, e) }
-  now = found else return
+// Goes by the very files that were read, which the user may since have moved or linked.
+pub fn require_no_input_moved_to(output: Output, inputs: [Input]) {
+  now = output.attempt(path => io.stat(path.any_links())) else return
   for input in inputs {
     if input.stat is some(seen) and seen.is_same_file(now) and seen.kind == now.kind {
-      fail Failure.not_saved("{output.name}: it would overwrite the {input.role}")
+      fail output.refusal("it would overwrite the {input.role}")
     }
   }
 }
 
-fn unsavable(name: Str, cause: io.Error) -> Failure { :not_saved("{name}: {cause.reason}") }
-
-fn require_savable(output: Output) {
-  check_output(output.path) catch e { fail unsavable(output.name, e) }
-}
-
 pub fn require_both_savable(out: Output, table: Output) {
   // A table that's a folder comes first if it keeps the picture from being asked about.
-  if follows_link_inside(out.path, table.path) { require_savable(table) }
+  if follows_link_inside(out.path, table.path) { table.attempt(check_file_or_stream) }
 
-  require_savable(out)
-  require_savable(table)
+  out.attempt(check_file_or_stream)
+  table.attempt(check_file_or_stream)
 }
 
-pub fn require_reachable(folder: cli.File) {
-  if follows_link_inside(folder.path(), folder.path()) {
-    fail Failure.not_saved(
-      "{folder.text()}: it's reached through a link inside itself, so give its real path"
-    )
+pub fn require_reachable(folder: Output) {
+  if follows_link_inside(folder.path, folder.path) {
+    fail folder.refusal("it's reached through a link inside itself, so give its real path")
   }
 }
 
 // A link isn't followed, since it would lead a save to some other file.
 pub fn require_no_link(output: Output) {
-  kind = io.stat_no_follow(output.path)?.kind catch e { fail unsavable(output.name, e) }
-  if kind == :link { fail Failure.not_saved("{output.name}: it's a link") }
+  if output.attempt(io.stat_no_follow)?.kind == :link { fail output.refusal("it's a link") }
 }
 
 // Creates the folder if it's missing. Fails if a save in it is sure to, or would overwrite an
 // input.
-pub fn prepare_folder(folder: cli.File, options: Options, out: Output, table: Output) {
-  is_there = find_folder(folder.path()) catch e { fail unsavable(folder.text(), e) }
-  if is_there { require_reachable(folder) } else { create_folder(folder, table) }
+pub fn prepare_folder(folder: Output, options: Options, out: Output, table: Output) {
+  if folder.attempt(find_folder) { require_reachable(folder) } else { create_folder(folder, table) }
 
   require_no_link(out)
   require_no_link(table)
-  require_inputs_spared(options, out, table)
-  check_writable(out.path, tests_name: false) catch e { fail unsavable(folder.text(), e) }
-  check_writable(out.path) catch e { fail unsavable(out.name, e) }
-  check_writable(table.path) catch e { fail unsavable(table.name, e) }
+  require_no_input_named(options, out, table)
+  folder.attempt(_ => check_parent_folder(out.path))
+  out.attempt(check_plain_file)
+  table.attempt(check_plain_file)
 }
 
 // The limits don't let the folders above this one be removed, so a path that's too long has to be
 // refused before any of it is created.
-fn create_folder(folder: cli.File, table: Output) {
-  check_length(folder.path()) catch e { fail unsavable(folder.text(), e) }
-  check_length(table.path) catch e { fail unsavable(table.name, e) }  // The picture's is shorter.
-  check_links(folder.path()) catch e { fail unsavable(folder.text(), e) }
-  make_usable_folders(folder.path()) catch e { fail unsavable(folder.text(), e) }
+fn create_folder(folder: Output, table: Output) {
+  folder.attempt(check_length)
+  table.attempt(check_length)  // The picture's name is shorter.
+  folder.attempt(check_no_broken_link)
+  folder.attempt(make_usable_folders)
 }
 
 pub fn save(path: Path, bytes: [u8]) {

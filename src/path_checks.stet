@@ -7,9 +7,10 @@ pub fn is_same_name(first: Path, second: Path) -> Bool {
   (io.is_within(first, second) and io.is_within(second, first)) catch _ { false }
 }
 
-// Fails if a save is sure to. It only asks the system, since a trial save would create a file
-// beside the output, and to open a named pipe would end its reader's input.
-fn check_output(path: Path) {
+// Fails if a save is sure to, at a path that may be a link, a pipe or a device. It only asks the
+// system, since a trial save would create a file beside the output, and to open a named pipe would
+// end its reader's input.
+fn check_file_or_stream(path: Path) {
   // These are printed to by name, even on a system that has no such file.
   if path.display() is "/dev/stdout" | "/dev/fd/1" { return }
 
@@ -29,22 +30,33 @@ fn check_output(path: Path) {
     return
   }
 
-  check_writable(target)
+  check_plain_file(target)
 }
 
 // Fails unless the path's folder can be written to, and has nothing by that name but a writable
-// file. With `tests_name: false`, it only asks about the folder.
-fn check_writable(path: Path, tests_name: Bool = true) {
+// file. If the system can't be asked, the save itself will tell.
+fn check_plain_file(path: Path) {
+  (folder, name) = open_parent(path)
+  if FileControl.check_write_access_in(folder, name.bytes, tests: true) is :failed(reason) {
+    fail io.error(path, reason)
+  }
+}
+
+// Fails unless the path's folder can be written to, whatever is at the path itself.
+fn check_parent_folder(path: Path) {
+  (folder, name) = open_parent(path)
+  if FileControl.check_write_access_in(folder, name.bytes, tests: false) is :failed(reason) {
+    fail io.error(path, reason)
+  }
+}
+
+// The folder that a file would be saved in, and the file's name there.
+fn open_parent(path: Path) -> (system.OpenFile, system.FileName) {
   name = path.name() else fail io.error(path, :invalid)
   if path.display().ends_with("/") { fail io.error(path, :invalid) }
-  folder = match FileInfo.open_parent(path, :manage) {
-    :ok(opened) => opened
+  match FileInfo.open_parent(path, :manage) {
+    :ok(folder) => (folder, name)
     :failed(reason) => fail io.error(path, reason)
-  }
-
-  // If the system can't be asked, the save itself will tell.
-  if FileControl.check_write_access_in(folder, name.bytes, tests: tests_name) is :failed(reason) {
-    fail io.error(path, reason)
   }
 }
 
@@ -114,7 +126,7 @@ fn make_usable_folders(path: Path) {
 }
 
 // Fails if a link on the way leads nowhere, where the limits would deny a try at making a folder.
-fn check_links(path: Path) {
+fn check_no_broken_link(path: Path) {
   if links_followed(path).any(link => io.stat(link.path) is none) { fail io.error(path, :missing) }
 }
 
