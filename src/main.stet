@@ -9,11 +9,7 @@ import ./command_line { Options }
 import ./crop
 import ./failure { Failure }
 import ./netpbm { Picture }
-import ./outputs {
-  Input, Output, identify, is_same_name, outputs_of, prepare_folder, require_apart,
-  require_both_savable, require_no_input_named, require_no_input_moved_to, require_no_link,
-  require_reachable, save,
-}
+import ./outputs { Destination, Input, Output }
 import ./passes
 import ./patch
 import ./rectangle { Rectangle }
@@ -118,7 +114,7 @@ spec fn are_inputs_accepted(options: Options) -> Bool {
 }
 
 spec fn is_clear_of_inputs(output: Output, options: Options) -> Bool {
-  any require_no_input_moved_to(checked, inputs) returned _ {
+  any Output.require_no_input_moved_here(checked, inputs) returned _ {
     checked.path == output.path
       and inputs.any(input => input.path == options.photo.path())
       and (options.point is not some(file) or inputs.any(input => input.path == file.path()))
@@ -142,15 +138,15 @@ fn run(options: Options) -> Outcome {
   claim if succeeds {
     (last region.repair(_, _, _, noise, _, _) returned repaired
         and identical(Outcome { repaired, noise }, result))
-      and (any save(path, bytes) returned _ {
-        path == outputs_of(options).0.path and bytes == result.repaired.picture.file
+      and (any outputs.save(path, bytes) returned _ {
+        path == Destination(options).picture.path and bytes == result.repaired.picture.file
       })
-      and (any save(path, bytes) returned _ {
-        path == outputs_of(options).1.path and bytes == result.repaired.csv().bytes
+      and (any outputs.save(path, bytes) returned _ {
+        path == Destination(options).table.path and bytes == result.repaired.csv().bytes
       })
   }
 
-  claim save.calls.size <= 2
+  claim outputs.save.calls.size <= 2
 
   // A single-point blur saves the very bytes that were read.
   claim if succeeds and passes.zeros_add_up_to_zero() {
@@ -161,43 +157,43 @@ fn run(options: Options) -> Outcome {
   }
 
   // Nothing is saved over the photo or the crop.
-  claim before save(path, _) { io.is_same_file(path, options.photo.path()) returned false }
-  claim before save(path, _) {
+  claim before outputs.save(path, _) { io.is_same_file(path, options.photo.path()) returned false }
+  claim before outputs.save(path, _) {
     if options.point is some(file) { io.is_same_file(path, file.path()) returned false }
   }
 
   // That's looked at again once the rounds are over, and for both outputs before either is saved.
-  claim before save(_, _) {
+  claim before outputs.save(_, _) {
     after rounds.repair(_, _, _, _, _) returned _ {
-      is_clear_of_inputs(outputs_of(options).0, options)
-        and is_clear_of_inputs(outputs_of(options).1, options)
+      is_clear_of_inputs(Destination(options).picture, options)
+        and is_clear_of_inputs(Destination(options).table, options)
     }
   }
 
   // Nor is the table saved over the picture.
-  claim before save(_, _) {
-    after save(_, _) returned _ {
+  claim before outputs.save(_, _) {
+    after outputs.save(_, _) returned _ {
       io.is_same_file(
-        outputs_of(options).1.path.any_links(),
-        outputs_of(options).0.path,
+        Destination(options).table.path.any_links(),
+        Destination(options).picture.path,
       ) returned false
     }
   }
 
   // Both outputs are checked before the rounds, but only once the inputs have been accepted.
   claim before rounds.repair(_, _, _, _, _) {
-    (out, table) = outputs_of(options)
+    Destination { picture, table, .. } = Destination(options)
     if options.into is none {
-      outputs.check_file_or_stream(out.path) returned _
+      outputs.check_file_or_stream(picture.path) returned _
         and outputs.check_file_or_stream(table.path) returned _
     } else {
-      outputs.check_plain_file(out.path) returned _
+      outputs.check_plain_file(picture.path) returned _
         and outputs.check_plain_file(table.path) returned _
     }
   }
 
   claim before outputs.check_file_or_stream(_) { are_inputs_accepted(options) }
-  claim before prepare_folder(_, _, _, _) { are_inputs_accepted(options) }
+  claim before Destination.prepare(_, _) { are_inputs_accepted(options) }
 
   // The rounds only start once the user has been warned, and a run that's refused gives no warning.
   claim before rounds.repair(_, _, _, _, _) {
@@ -215,25 +211,16 @@ fn run(options: Options) -> Outcome {
     options.into is some(folder) and path == folder.path() and are_inputs_accepted(options)
   }
 
-  (out, table) = outputs_of(options)
-  var inputs: List<Input> = [identify(options.photo, "photo")]
+  destination = Destination(options)
+  var inputs: List<Input> = [Input(options.photo, "photo")]
   photo = read_picture(options.photo.path(), options.photo.text())
-  same_outputs = "--out and --table are the same file"
-  if options.into is none {
-    require_no_input_named(options, out, table)
-    require_apart(table.path, out.path, same_outputs)
-    if is_same_name(table.path, out.path) { fail Failure.bad_input(same_outputs) }
-  }
+  destination.require_no_clash(options)
 
-  if options.point is some(file) { inputs.push(identify(file, "crop")) }
+  if options.point is some(file) { inputs.push(Input(file, "crop")) }
   choice = chosen_blur(options, photo)
   noise = chosen_noise(options, photo)
   if options.region is some(area) { require_repairable(area, choice.shape, photo) }
-  if options.into is some(folder) {
-    prepare_folder(outputs.named_output(folder, "--into"), options, out, table)
-  } else {
-    require_both_savable(out, table)
-  }
+  destination.prepare(options)
 
   // If they were opened any sooner, a mistaken path such as /dev/fd/5 could lead to one of them.
   _held = inputs.map(input => input.hold())
@@ -247,27 +234,7 @@ fn run(options: Options) -> Outcome {
     cores.count(),
   )
 
-  // The user may have moved or linked files while the rounds ran.
-  require_no_input_moved_to(out, inputs)
-  require_no_input_moved_to(table, inputs)
-  if options.into is some(folder) {
-    require_reachable(outputs.named_output(folder, "--into"))
-    require_no_link(out)
-  }
-
-  save(out.path, repaired.picture.file)
-
-  // A link to a new file can only be seen to be the same as it once the file exists.
-  require_apart(table.path.any_links(), out.path, same_outputs)
-  {
-    // The picture may have waited a long time for a pipe's reader.
-    require_no_input_moved_to(table, inputs)
-    if options.into is not none { require_no_link(table) }
-    save(table.path, repaired.csv())
-  } catch Failure.not_saved(reason) {
-    fail Failure.not_saved("{reason}; the picture was saved, but not its table")
-  }
-
+  destination.save_results(repaired, inputs)
   Outcome { repaired, noise: noise.level }
 }
 
@@ -290,10 +257,10 @@ fn report(exit_code: u8, message: Str) -> u8 {
 fn main() -> u8 {
   // Only a save changes a file, and not until the rounds are over. Apart from making the folder,
   // the other exceptions just look.
-  claim before save(_, _) { rounds.repair returned _ }
+  claim before outputs.save(_, _) { rounds.repair returned _ }
   claim never uses files except [
     files.read,
-    save,
+    outputs.save,
     io.make_folders,
     FileInfo.open_parent,
     FileControl.check_write_access_in,

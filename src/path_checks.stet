@@ -3,7 +3,7 @@ part of outputs
 
 // Compares two names even if their file doesn't exist yet. A pipe's name, such as /dev/fd/63, can't
 // be resolved, so false only means that they aren't known to be the same.
-pub fn is_same_name(first: Path, second: Path) -> Bool {
+fn is_same_name(first: Path, second: Path) -> Bool {
   (io.is_within(first, second) and io.is_within(second, first)) catch _ { false }
 }
 
