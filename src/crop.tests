@@ -166,6 +166,81 @@ test "light is burnt out at white, and a white speck that isn't light doesn't co
   expect shape_and_flaws(crop, roomy).1 == []
 }
 
+// A light that wanders over a background, and may jump, fade, burn out or run into the rim.
+pub fn draw_crop(edit rng: random.Rng) -> Picture {
+  (width, height, channels) = (1 + rng.below(9), 1 + rng.below(9), 1 + 2 * rng.below(2))
+  (white, background, grain) = ([126, 255, 4095][rng.below(3)], 9 * rng.below(2), rng.below(3))
+  var samples = List.filled_by(width * height * channels, _ => background + rng.below(grain + 1))
+  var x = width / 2, y = height / 2
+  for _ in 0..1 + rng.below(7) {
+    level = [4, 9, 10, 11, 100, 100, white - 1 - background, white - background][rng.below(8)]
+    samples[(y * width + x) * channels + rng.below(channels)] = background + level
+    stride = if rng.chance(0.2) { 2 } else { 1 }
+    x = (x + stride * (rng.below(3) - 1)).floor_mod(width)
+    y = (y + stride * (rng.below(3) - 1)).floor_mod(height)
+  }
+
+  picture(width, height, (at_x, at_y, channel) => {
+    samples[(at_y * width + at_x) * channels + channel]
+  }, channels, white)
+}
+
+// The warnings as README.md defines them. The light is read back from the blur's weights, where
+// the first of the heaviest is the first of the crop's brightest pixels.
+pub fn plain_flaws(crop: Picture, shape: Blur) -> List<Text> {
+  (width, height, samples) = (crop.width, crop.height, crop.samples())
+  brightness = List.filled_by(width * height, i => {
+    samples.chunk(i, crop.channels).sum(sample => Int(sample))
+  })
+
+  var cells = List<(Int, Int)>()
+  for dy in -shape.reach_y..=shape.reach_y {
+    for dx in -shape.reach_x..=shape.reach_x {
+      if shape.weight(dx, dy) > 0.0 { cells.push((dx, dy)) }
+    }
+  }
+
+  peak = brightness.find_max_by(value => value) else panic("a crop has a pixel")
+  heaviest = cells.max_by(((dx, dy)) => shape.weight(dx, dy)) else panic("a blur has light")
+  light = cells.map(((dx, dy)) => peak + (dy - heaviest.1) * width + dx - heaviest.0)
+
+  var rim = List<Int>()
+  for i in 0..width * height {
+    is_inside = 0 < i % width < width - 1 and 0 < i / width < height - 1
+    if width >= 3 and height >= 3 and not is_inside { rim.push(i) }
+  }
+
+  background = rim.map(i => brightness[i]).sorted().get(rim.size / 2) else 0
+  var joined = cells.first_items(1).map(cell => cell)
+  for _ in cells {
+    joined =
+      cells.filter(((x, y)) => joined.any(((a, b)) => max((x - a).abs(), (y - b).abs()) <= 1))
+  }
+
+  var flaws = List<Text>()
+  if light.any(i => samples.chunk(i, crop.channels).has(crop.white)) { flaws.push("is burnt out") }
+
+  if light.any(i => {
+    rim.has(i) and F64(brightness[i] - background) >= F64(brightness[peak] - background) / 10.0
+  }) {
+    flaws.push("reaches the edge")
+  }
+
+  if joined.size < cells.size { flaws.push("is in separate pieces") }
+  if cells.size == 1 { flaws.push("is a single pixel") }
+  flaws
+}
+
+// The command's own test of this is too slow for the rarer cases to be drawn.
+test "any crop has just the flaws that the plain version finds" (seed: u32) {
+  var rng = random.new(seed)
+  for _ in 0..10 {
+    light = draw_crop(edit rng)
+    (shape, flaws) = shape_and_flaws(light, roomy) catch NoLight(_) { continue }
+    expect flaws.map(flaw => "{flaw.message}") == plain_flaws(light, shape)
+  }
+}
+
 test "a crop with no point of light is refused" {
   var rng = random.new(1)
   expect shape(picture(1, 1, (_, _, _) => 0), roomy) fails NoLight {}

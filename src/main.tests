@@ -326,88 +326,11 @@ test "warnings come in the ticket's order, and before a summary of the limit" wi
   })
 }
 
-// A light that wanders over a background, and may jump, fade, burn out or run into the rim.
-fn draw_crop(edit rng: random.Rng) -> Picture {
-  (width, height, channels) = (1 + rng.below(9), 1 + rng.below(9), 1 + 2 * rng.below(2))
-  (white, background, grain) = ([126, 255, 4095][rng.below(3)], 9 * rng.below(2), rng.below(3))
-  var samples = List.filled_by(width * height * channels, _ => background + rng.below(grain + 1))
-  var x = width / 2, y = height / 2
-  for _ in 0..1 + rng.below(7) {
-    level = [4, 9, 10, 11, 100, 100, white - 1 - background, white - background][rng.below(8)]
-    samples[(y * width + x) * channels + rng.below(channels)] = background + level
-    stride = if rng.chance(0.2) { 2 } else { 1 }
-    x = (x + stride * (rng.below(3) - 1)).floor_mod(width)
-    y = (y + stride * (rng.below(3) - 1)).floor_mod(height)
-  }
-
-  scenes.picture(width, height, (at_x, at_y, channel) => {
-    samples[(at_y * width + at_x) * channels + channel]
-  }, channels, white)
-}
-
-// The warnings in the ticket's words. The light is read back from the blur's weights, where the
-// first of the heaviest is the first of the crop's brightest pixels.
-fn plain_flaws(picture: Picture, shape: Blur) -> List<Text> {
-  (width, height, samples) = (picture.width, picture.height, picture.samples())
-  brightness = List.filled_by(width * height, i => {
-    samples.chunk(i, picture.channels).sum(sample => Int(sample))
-  })
-
-  var cells = List<(Int, Int)>()
-  for dy in -shape.reach_y..=shape.reach_y {
-    for dx in -shape.reach_x..=shape.reach_x {
-      if shape.weight(dx, dy) > 0.0 { cells.push((dx, dy)) }
-    }
-  }
-
-  peak = brightness.find_max_by(value => value) else panic("a crop has a pixel")
-  heaviest = cells.max_by(((dx, dy)) => shape.weight(dx, dy)) else panic("a blur has light")
-  light = cells.map(((dx, dy)) => peak + (dy - heaviest.1) * width + dx - heaviest.0)
-
-  var rim = List<Int>()
-  for i in 0..width * height {
-    is_inside = 0 < i % width < width - 1 and 0 < i / width < height - 1
-    if width >= 3 and height >= 3 and not is_inside { rim.push(i) }
-  }
-
-  background = rim.map(i => brightness[i]).sorted().get(rim.size / 2) else 0
-  var joined = cells.first_items(1).map(cell => cell)
-  for _ in cells {
-    joined =
-      cells.filter(((x, y)) => joined.any(((a, b)) => max((x - a).abs(), (y - b).abs()) <= 1))
-  }
-
-  var flaws = List<Text>()
-  if light.any(i => samples.chunk(i, picture.channels).has(picture.white)) {
-    flaws.push("is burnt out")
-  }
-
-  if light.any(i => {
-    rim.has(i) and F64(brightness[i] - background) >= F64(brightness[peak] - background) / 10.0
-  }) {
-    flaws.push("reaches the edge")
-  }
-
-  if joined.size < cells.size { flaws.push("is in separate pieces") }
-  if cells.size == 1 { flaws.push("is a single pixel") }
-  flaws
-}
-
-// A whole run is too slow for the rarer cases to be drawn.
-test "any crop has just the flaws that the plain version finds" (seed: u32) {
-  var rng = random.new(seed)
-  for _ in 0..10 {
-    light = draw_crop(edit rng)
-    (shape, flaws) = crop.shape_and_flaws(light, scenes.roomy) catch crop.NoLight(_) { continue }
-    expect flaws.map(flaw => "{flaw.message}") == plain_flaws(light, shape)
-  }
-}
-
 test "any crop gets just the warnings that hold, and they change nothing" (seed: u32)
     with scenarios {
   set_time_limit(120s)
   var rng = random.new(seed)
-  light = draw_crop(edit rng)
+  light = crop.draw_crop(edit rng)
   photo = scenes.picture(9, 7, (x, y, _) => scenes.label(x, y))
   with_tool(() => {
     write_file("in", photo.file)
@@ -419,7 +342,7 @@ test "any crop gets just the warnings that hold, and they change nothing" (seed:
     }
 
     repaired = rounds.repair(photo, shape, 30.0, 1)
-    warnings = plain_flaws(light, shape).map(what => "{warning("./my crop", what)}\n")
+    warnings = crop.plain_flaws(light, shape).map(what => "{warning("./my crop", what)}\n")
     expect result == CommandResult {
       exit_code: if repaired.ending == :fits { 0 } else { 1 },
       stderr: "{warnings.join("")}unshake: {summary(repaired, 30.0)}\n",
@@ -445,7 +368,7 @@ fn outcome_of(arguments: Str) -> (CommandResult, List<u8>?, Text?) {
 test "pointing at a light is the same as cropping it, but for the name" (seed: u32) with scenarios {
   set_time_limit(120s)
   var rng = random.new(seed)
-  light = draw_crop(edit rng)
+  light = crop.draw_crop(edit rng)
   (left, top, samples) = (rng.below(4), rng.below(4), light.samples())
   (width, height) = (left + light.width + rng.below(4), top + light.height + rng.below(4))
   photo = scenes.picture(width, height, (x, y, channel) => {
