@@ -254,7 +254,7 @@ fn report(exit_code: u8, message: Str) -> u8 {
   io.report(exit_code, "unshake: {system.unquoted_line(message)}")
 }
 
-fn main() -> u8 {
+pub fn main() -> u8 {
   // Only a save changes a file, and not until the rounds are over. Apart from making the folder,
   // the other exceptions just look.
   claim before outputs.save(_, _) { rounds.repair returned _ }

@@ -6,27 +6,13 @@ import server/scenarios {
   CommandResult, main_host, read_file, read_file_bytes, run_command, set_disk_fault, start_command,
   write_file,
 }
+import ./command/machine {
+  all_three, changes_tried, disk_contents, light_warning, link, make_places, not_saved, on_disk,
+  outcome_of, patch_warning, read_through_links, refusal, round_0_table, spot, star, with_tool,
+}
 import ./scenes
 
-// A star of 160, shaken over a streak of 2 pixels.
-fn star() -> List<u8> { concat(["P5\n# a star\n5 1\n255\n", [u8(0), 40, 80, 40, 0]]) }
-
-fn with_tool(scene: fn()) {
-  scenarios.run(main, autostart: false, () => {
-    write_file("star.pgm", star())
-    write_file(
-      "dot.pgm",
-      scenes.picture(4, 4, (x, y, _) => if (x, y) == (1, 2) { 99 } else { 9 }).file,
-    )
-    scene()
-  })
-}
-
 fn saved_samples() -> List<u16> { netpbm.decode(read_file_bytes("out") else []).samples() }
-
-fn refusal(message: Str) -> CommandResult {
-  CommandResult { exit_code: 2, stderr: "unshake: {message}\n" }
-}
 
 // By hand: the photo blurs to 10 40 60 40 10, which misses by -10 0 20 0 -10, or sqrt(120). Those
 // gather to -5 2.5 10 2.5 -5, so round 1 is 0 42.5 90 42.5 0. That blurs to 10.625 43.75 66.25 ...
@@ -144,7 +130,7 @@ test "a single-point blur returns the input bytes exactly" with scenarios {
     write_file("in", input)
     expect run_command("in {point} {part} --noise 0 -o out -t table").exit_code == 0
     expect read_file_bytes("out") == input
-    expect read_file("table") == "round,mismatch,status\n0,0.0000,fits\n"
+    expect read_file("table") == round_0_table
   })
 }
 
@@ -258,14 +244,9 @@ test "an output that can't be saved is an error" with scenarios {
   outputs = each("-o missing/x -t table", "-o out -t missing/x")
   with_tool(() => {
     expect run_command("star.pgm --streak 2 --noise 10 {outputs}")
-      == CommandResult { exit_code: 3, stderr: "unshake: missing/x: no such file or folder\n" }
+      == not_saved("missing/x: no such file or folder")
   })
 }
-
-// The photo of the ticket's cases: a soft spot on a gray ground.
-const spot = "P5\n9 5\n255\n000000000000@P@00000@P`P@00000@P@000000000000"
-
-fn warning(name: Str, what: Str) -> Text { "unshake: warning: {name}: its light {what}" }
 
 // A crop of 7 by 5 from its white level on, the noise, the table's rows, and the warnings.
 const poor_crops: List<(Text, Int, Text, List<Text>)> = [
@@ -307,8 +288,8 @@ test "a poor crop gets a warning, and is used all the same" with scenarios {
     result = run_command("photo.pgm --point light.pgm --noise {noise} -o out -t /dev/stdout")
     expect result.exit_code == 0 and result.stdout == "round,mismatch,status\n{rows}"
 
-    lines = result.stderr.lines().map(line => "{line}")
-    expect lines[..lines.size - 1] == flaws.map(what => warning("light.pgm", what))
+    lines = result.stderr.lines().map(line => "{line}\n")
+    expect lines[..lines.size - 1] == flaws.map(what => light_warning("light.pgm", what))
     expect lines[lines.size - 1].starts_with("unshake: saved round")
   })
 }
@@ -319,7 +300,7 @@ test "warnings come in the ticket's order, and before a summary of the limit" wi
     write_file("light", "P5 5 3 126      ~~ ~      ")
     result = run_command("photo.pgm --point light --noise 0 --max-rounds 1 -o out -t table")
     warnings = ["is burnt out", "reaches the edge", "is in separate pieces"].map(
-      what => "{warning("light", what)}\n"
+      what => light_warning("light", what)
     )
     expect result.exit_code == 1
     expect result.stderr.starts_with("{warnings.join("")}unshake: hit the limit")
@@ -342,7 +323,7 @@ test "any crop gets just the warnings that hold, and they change nothing" (seed:
     }
 
     repaired = rounds.repair(photo, shape, 30.0, 1)
-    warnings = crop.plain_flaws(light, shape).map(what => "{warning("./my crop", what)}\n")
+    warnings = crop.plain_flaws(light, shape).map(what => light_warning("./my crop", what))
     expect result == CommandResult {
       exit_code: if repaired.ending == :fits { 0 } else { 1 },
       stderr: "{warnings.join("")}unshake: {summary(repaired, 30.0)}\n",
@@ -350,19 +331,6 @@ test "any crop gets just the warnings that hold, and they change nothing" (seed:
 
     expect read_file_bytes("out") == repaired.picture.file and read_file("table") == repaired.csv()
   })
-}
-
-// All that a run prints and saves. It removes the outputs, so that the next run starts without
-// them.
-fn outcome_of(arguments: Str) -> (CommandResult, List<u8>?, Text?) {
-  result = run_command("{arguments} -o out -t table")
-  saved = (result, read_file_bytes("out"), read_file("table"))
-  main_host().run_function(() => {
-    io.remove("out") catch e { panic("{e}") }
-    io.remove("table") catch e { panic("{e}") }
-  })
-
-  saved
 }
 
 test "pointing at a light is the same as cropping it, but for the name" (seed: u32) with scenarios {
@@ -428,11 +396,10 @@ test "stating the noise that the summary shows gives the very same results" (see
 
     (stated, stated_out, stated_table) = outcome_of("{command} --noise {shown}")
     expect (stated.exit_code, stated_out, stated_table) == (measured.exit_code, out, table)
-    expect measured.stderr == "{if flat.samples().has(0) { cut_off } else { "" }}{stated.stderr}"
+    expect measured.stderr
+      == "{if flat.samples().has(0) { patch_warning } else { "" }}{stated.stderr}"
   })
 }
-
-const cut_off = "unshake: warning: --noise-from: its patch is cut off at black or white\n"
 
 test "a patch outside the photo is refused first, and a refused run isn't warned of a patch"
     with scenarios {
@@ -441,8 +408,7 @@ test "a patch outside the photo is refused first, and a refused run isn't warned
     command = "black --disk 1 -o missing/x -t table --noise-from"
     expect run_command("{command} 0,1,8,8")
       == refusal("--noise-from: 0,1,8,8 isn't wholly inside a photo of 8 by 8")
-    expect run_command("{command} 0,0,8,8")
-      == CommandResult { exit_code: 3, stderr: "unshake: missing/x: no such file or folder\n" }
+    expect run_command("{command} 0,0,8,8") == not_saved("missing/x: no such file or folder")
   })
 }
 
@@ -503,17 +469,6 @@ test "a blur that just fills the window fits" with scenarios {
   })
 }
 
-// From the left, the ticket's flat patch, its light and its label.
-const all_three = "P5\n26 8\n126\n"
-  + "YZ][^]aacO3\"!\"!\"8Whjhghghh"
-  + "\\[\\^`__daO3$! #!7Whhhijhhi"
-  + "[Z\\^^_`abM4\"!#\"\"8YiYQVNifh"
-  + "[\\][``ab`N1$Sl\"#8WgTOIPZgh"
-  + "XZ[]``aabO2 !!L#8XhXQIPZfh"
-  + "Y[\\]\\aaaaO3\"\" !#7UgVNJO[hf"
-  + "Y][\\__`c`P1!!#\" 6XigjZgZij"
-  + "[[[\\^^``bN1!!!#\"6Whihhghih"
-
 test "the light, the patch and the region can all be pointed at" with scenarios {
   with_tool(() => {
     write_file("photo.pgm", all_three)
@@ -535,7 +490,8 @@ test "rectangles may overlap, and the patch's warning follows the light's" with 
     options = "--point-at 8,2,5,5 --region 2,2,9,3 --noise-from 0,0,8,8"
     expect run_command("photo.pgm {options} -o /dev/stdout -t table") == CommandResult {
       stdout: photo,
-      stderr: "{warning("--point-at", "is a single pixel")}\n{cut_off}"
+      stderr: light_warning("--point-at", "is a single pixel")
+        + patch_warning
         + "unshake: saved round 0, whose mismatch of 0.0000 fits within the noise of 0\n",
     }
   })
@@ -545,10 +501,8 @@ test "a missing folder is found before the rounds" with scenarios {
   with_tool(() => {
     write_file("photo.pgm", spot)
     endless = "photo.pgm --disk 3 --noise 0 --max-rounds 1000000000"
-    expect run_command("{endless} -o missing/out.pgm -t /dev/stdout") == CommandResult {
-      exit_code: 3,
-      stderr: "unshake: missing/out.pgm: no such file or folder\n",
-    }
+    expect run_command("{endless} -o missing/out.pgm -t /dev/stdout")
+      == not_saved("missing/out.pgm: no such file or folder")
   })
 }
 
@@ -559,7 +513,7 @@ test "a table that's a folder is refused before the picture is saved" with scena
     write_file("tables/old.csv", "round,mismatch,status\n")
     write_file("out", "an earlier picture")
     expect run_command("photo.pgm --streak 3 --noise 2 -o {out} -t tables")
-      == CommandResult { exit_code: 3, stderr: "unshake: tables: it's a folder\n" }
+      == not_saved("tables: it's a folder")
     expect read_file("out") == "an earlier picture"
   })
 }
@@ -582,25 +536,6 @@ const places: List<(Text, Text?)> = [
   ("protected", "access is denied"),
 ]
 
-fn make_places(top: Path) {
-  io.make_folders("{top}/locked")
-  io.save("{top}/old", "old")
-  io.save("{top}/protected", "old")
-  io.save("{top}/locked/old", "old")
-  file_details.make_symlink("new", "{top}/to_new")
-  file_details.make_symlink("locked", "{top}/to_folder")
-  file_details.make_symlink("locked/new", "{top}/to_locked")
-  file_details.make_symlink("../old", "{top}/locked/to_old")
-  file_details.chmod("{top}/protected", 0o444)
-  file_details.chmod("{top}/locked", 0o555)
-}
-
-fn read_through_links(name: Str) -> List<u8> {
-  main_host().run_function(() => io.read(system.any_path(name)) catch e { panic("{e}") })
-}
-
-fn changes_tried() -> Int { main_host().edit_disk(disk => disk.changes_tried) }
-
 // The crop's warning shows whether a run got as far as the rounds.
 test "both outputs are saved, or the first bad one is refused with the disk untouched"
     with scenarios {
@@ -608,21 +543,21 @@ test "both outputs are saved, or the first bad one is refused with the disk unto
   (out, out_fault) = places[each(0..places.size)]
   (table, table_fault) = places[each(0..places.size)]
   with_tool(() => {
-    main_host().run_function(() => {
-      make_places("o") catch e { panic("{e}") }
-      make_places("t") catch e { panic("{e}") }
+    on_disk(() => {
+      make_places("o")
+      make_places("t")
     })
 
     before = changes_tried()
     result = run_command("star.pgm --point dot.pgm --noise 0 -o o/{out} -t t/{table}")
     refused = out_fault.map(why => "o/{out}: {why}") else table_fault.map(why => "t/{table}: {why}")
     if refused is some(message) {
-      expect result == CommandResult { exit_code: 3, stderr: "unshake: {message}\n" }
+      expect result == not_saved(message)
       expect changes_tried() == before
     } else {
       expect result.exit_code == 0 and result.stderr.starts_with("unshake: warning")
       expect read_through_links("o/{out}") == star()
-      expect read_through_links("t/{table}") == "round,mismatch,status\n0,0.0000,fits\n".bytes
+      expect read_through_links("t/{table}") == round_0_table.bytes
     }
   })
 }
@@ -681,11 +616,6 @@ test "whichever change to the disk fails, the message is true of the picture" wi
   })
 }
 
-// Every file on the disk, and every folder that was made.
-fn disk_contents() -> (Map<Text, List<u8>>, Map<Text, Bool>) {
-  main_host().edit_disk(disk => (copy disk.files, copy disk.folders))
-}
-
 test "--into replaces its two files with what -o and -t would save, and touches no other"
     with scenarios {
   set_time_limit(120s)
@@ -717,19 +647,15 @@ test "the results are named after the photo as it was typed" with scenarios {
   folder = each("done", "done/", "done//", "./done/.", "shots/../done", "/here/done", "to_done")
   with_tool(() => {
     write_file("shots/.é 1", star())
-    main_host().run_function(() => {
-      {
-        io.make_folders("done")
-        file_details.make_symlink("done", "to_done")
-        file_details.make_symlink("../star.pgm", "shots/to_star")
-      } catch e {
-        panic("{e}")
-      }
+    on_disk(() => {
+      io.make_folders("done")
+      file_details.make_symlink("done", "to_done")
+      file_details.make_symlink("../star.pgm", "shots/to_star")
     })
 
     expect run_command("--into {folder} {photo} --disk 1 --noise 0").exit_code == 0
     expect read_file_bytes("done/{name}") == star()
-    expect read_file("done/{name}.csv") == "round,mismatch,status\n0,0.0000,fits\n"
+    expect read_file("done/{name}.csv") == round_0_table
   })
 }
 
@@ -814,18 +740,14 @@ test "--into overwrites neither the photo nor the crop" with scenarios {
   with_tool(() => {
     for name in ["shots/a", "shots/b.csv", "other/a", "other/b"] { write_file(name, spot) }
     write_file("star.pgm", spot)
-    main_host().run_function(() => {
-      {
-        io.make_folders("links")
-        io.make_folders("hard")
-        file_details.make_symlink("shots", "to_shots")
-        file_details.make_symlink("../shots/a", "links/a")
-        file_details.make_symlink("../shots/b.csv", "links/b")
-        file_details.make_hard_link("shots/a", "hard/a")
-        file_details.chmod("shots", mode)
-      } catch e {
-        panic("{e}")
-      }
+    on_disk(() => {
+      io.make_folders("links")
+      io.make_folders("hard")
+      file_details.make_symlink("shots", "to_shots")
+      file_details.make_symlink("../shots/a", "links/a")
+      file_details.make_symlink("../shots/b.csv", "links/b")
+      file_details.make_hard_link("shots/a", "hard/a")
+      file_details.chmod("shots", mode)
     })
 
     before = changes_tried()
@@ -848,8 +770,7 @@ test "--into spares a crop in the folder that has the photo's name" with scenari
 // Runs a command that would be warned of its crop if it got as far as the rounds.
 fn expect_unsavable(folder: Str, message: Str, photo: Str = "star.pgm") {
   before = disk_contents()
-  expect run_command("{photo} --point dot.pgm --noise 0 --into {folder}")
-    == CommandResult { exit_code: 3, stderr: "unshake: {message}\n" }
+  expect run_command("{photo} --point dot.pgm --noise 0 --into {folder}") == not_saved(message)
   expect disk_contents() == before
 
   // What exits with 2 still comes first.
@@ -882,22 +803,12 @@ test "a folder that can't be saved in is refused by the name that was typed" wit
   )
 
   with_tool(() => {
-    main_host().run_function(() => {
-      {
-        make_places("o")
-        file_details.make_folder("shut", 0o600)
-      } catch e {
-        panic("{e}")
-      }
+    on_disk(() => {
+      make_places("o")
+      file_details.make_folder("shut", 0o600)
     })
 
     expect_unsavable(folder, "{folder}: {why}")
-  })
-}
-
-fn link(target: Str, at: Str) {
-  main_host().run_function(() => {
-    file_details.make_symlink(system.any_path(target), system.any_path(at)) catch e { panic("{e}") }
   })
 }
 
@@ -966,7 +877,7 @@ test "a name in the folder that can't be replaced is refused" with scenarios {
   folder = each("done", "done/")
   with_tool(() => {
     write_file("done/notes.txt", "june\n")
-    main_host().run_function(() => obstacle.put_at("done/{name}") catch e { panic("{e}") })
+    on_disk(() => obstacle.put_at("done/{name}"))
     expect_unsavable(folder, "done/{name}: {obstacle.message}")
   })
 }
@@ -1013,7 +924,7 @@ test "a new folder can be saved in under a umask of 177" with scenarios {
     main_host().edit_disk(disk => { disk.default_umask = 0o177 })
     expect run_command("star.pgm --disk 1 --noise 0 --into {folder}").exit_code == 0
     expect read_file_bytes("{folder}/star.pgm") == star()
-    expect read_file("{folder}/star.pgm.csv") == "round,mismatch,status\n0,0.0000,fits\n"
+    expect read_file("{folder}/star.pgm.csv") == round_0_table
   })
 }
 
@@ -1030,7 +941,7 @@ test "the ticket's bad folders are found before the rounds" with scenarios {
     write_file("done/shelf.pgm.csv/old.csv", "round,mismatch,status\n")
     before = disk_contents()
     expect run_command("shots/shelf.pgm --disk 3 --noise 0 --max-rounds 1000000000 --into {folder}")
-      == CommandResult { exit_code: 3, stderr: "unshake: {message}\n" }
+      == not_saved(message)
     expect disk_contents() == before
   })
 }
@@ -1063,7 +974,7 @@ test "whichever change to a new folder fails, the message is true of the results
     (out, table) = (read_file_bytes("done/june/star.pgm"), read_file("done/june/star.pgm.csv"))
     expect result.exit_code == 0 or failing < 23  // The last run is past every change.
     if result.exit_code == 0 {
-      expect out == star() and table == "round,mismatch,status\n0,0.0000,fits\n"
+      expect out == star() and table == round_0_table
     } else if result.stderr.starts_with("unshake: done/june: ") {
       expect result.exit_code == 3 and out is none and table is none
     } else if result.stderr.starts_with("unshake: done/june/star.pgm: ") {
@@ -1097,7 +1008,7 @@ fn run_while(command: Str, meddle: concurrent fn() fails io.Error) -> CommandRes
         if process.stderr().is_empty() {
           process.signal(:kill)  // It's too soon, so the next try pauses it later.
         } else {
-          main_host().run_function(() => meddle() catch e { panic("{e}") })
+          on_disk(meddle)
         }
       },
     )
@@ -1117,10 +1028,7 @@ test "a photo that's moved into the folder during the rounds isn't overwritten" 
       io.rename("star.pgm", "done/star.pgm")
     })
 
-    expect result == CommandResult {
-      exit_code: 3,
-      stderr: "unshake: done/star.pgm: it would overwrite the photo\n",
-    }
+    expect result == not_saved("done/star.pgm: it would overwrite the photo")
 
     expect read_file("done/star.pgm.csv") is none
   })
@@ -1184,17 +1092,14 @@ test "an input survives whatever is done with it during the rounds, and only dan
     })
 
     if meddling.endangers {
-      expect result == CommandResult {
-        exit_code: 3,
-        stderr: "unshake: {output}: it would overwrite the {role}\n",
-      }
+      expect result == not_saved("{output}: it would overwrite the {role}")
 
       expect read_through_links(output).starts_with(original)
-      names = main_host().run_function(() => io.list_names("done") catch e { panic("{e}") })
+      names = on_disk(() => io.list_names("done"))
       expect names.map(name => "done/{name}") == ["done/notes.txt", output]
     } else {
       expect result.exit_code == 0 and read_file_bytes("done/star.pgm") == star()
-      expect read_file("done/star.pgm.csv") == "round,mismatch,status\n0,0.0000,fits\n"
+      expect read_file("done/star.pgm.csv") == round_0_table
     }
   })
 }
