@@ -238,7 +238,7 @@ fn run(options: Options) -> Outcome {
   Outcome { repaired, noise: noise.level }
 }
 
-fn summary(repaired: Repair, noise: F64) -> Text {
+pub fn summary(repaired: Repair, noise: F64) -> Text {
   claim result.starts_with("hit the limit") == (repaired.ending == :hit_limit)
 
   (round, mismatch) = (repaired.last_round(), repaired.last_mismatch().to_fixed(4))

@@ -1,14 +1,13 @@
 // These tests run the real main on a simulated machine.
 import file_details
-import random
 import sim
 import server/scenarios {
   CommandResult, main_host, read_file, read_file_bytes, run_command, set_disk_fault, start_command,
   write_file,
 }
 import ./command/machine {
-  all_three, changes_tried, disk_contents, light_warning, link, make_places, not_saved, on_disk,
-  outcome_of, patch_warning, read_through_links, refusal, round_0_table, spot, star, with_tool,
+  all_three, changes_tried, disk_contents, link, make_places, not_saved, on_disk, outcome_of,
+  read_through_links, refusal, round_0_table, spot, star, with_tool,
 }
 import ./scenes
 
@@ -106,21 +105,6 @@ test "a crop of the star describes the same blur as its streak" with scenarios {
   })
 }
 
-test "a crop is refused if it's blank, too large or about to be overwritten" with scenarios {
-  with_tool(() => {
-    write_file("blank", "P5 3 3 255 aaaaaaaaa")
-    expect run_command("star.pgm --point blank --noise 1 -o out -t table")
-      == refusal("blank: no light stands out from the background at its rim")
-    write_file("tall", "P5 1 3 255 aaa")
-    expect run_command("star.pgm --point tall --noise 1 -o out -t table")
-      == refusal("the blur doesn't fit in a photo of 5 by 1")
-
-    command = "star.pgm --point dot.pgm --noise 1"
-    expect run_command("{command} -o dot.pgm -t t") == refusal("--out would overwrite the crop")
-    expect run_command("{command} -o o -t dot.pgm") == refusal("--table would overwrite the crop")
-  })
-}
-
 test "a single-point blur returns the input bytes exactly" with scenarios {
   point = each("--disk 1", "--streak 1 --angle 30", "--point dot.pgm")
   part = each("", "--region 1,0,2,1")
@@ -131,65 +115,6 @@ test "a single-point blur returns the input bytes exactly" with scenarios {
     expect run_command("in {point} {part} --noise 0 -o out -t table").exit_code == 0
     expect read_file_bytes("out") == input
     expect read_file("table") == round_0_table
-  })
-}
-
-test "a wrong command line saves nothing" with scenarios {
-  (options, message) = each(
-    ("--noise 1", "give one of"),
-    ("--streak 2 --disk 2 --noise 1", "give one of"),
-    ("--disk 1 --point dot.pgm --noise 1", "give one of"),
-    ("--disk 1 --point-at 0,0,5,1 --noise 1", "give one of"),
-    ("--point dot.pgm --point-at 0,0,5,1 --noise 1", "give one of"),
-    ("--point-at 0,0,5,1 --angle 5 --noise 1", "--angle only goes with --streak"),
-    ("--point-at 0,0,5 --noise 1", "--point-at"),
-    ("--point-at 0,0,0,1 --noise 1", "--point-at"),
-    ("--disk 1 --angle 5 --noise 1", "--angle only goes with --streak"),
-    ("--streak 0 --noise 1", "must be above 0"),
-    ("--streak 2 --angle inf --noise 1", "--angle"),
-    ("--streak 2", "--noise"),
-    ("--streak 2 --noise 1 --noise-from 0,0,8,8", "give one of --noise and --noise-from"),
-    ("--streak 2 --noise-from 0,0,8", "--noise-from"),
-    ("--streak 2 --noise-from 0,0,7,99", "--noise-from: must be at least 8 by 8"),
-    ("--streak 2 --noise-from 0,0,99,7", "--noise-from: must be at least 8 by 8"),
-    ("--streak 2 --noise 1 --region -1,0,2,1", "--region"),
-    ("--streak 2 --noise 1 --region 1,0,2,0", "--region"),
-    ("--streak 2 --noise -1", "can't be negative"),
-    ("--streak 2 --noise nan", "--noise"),
-    ("--streak 2 --noise 1 --max-rounds -1", "--max-rounds"),
-    ("--streak 2 --angle 90 --noise 1", "the blur doesn't fit in a photo of 5 by 1"),
-    ("--disk 1e300 --noise 1", "the blur doesn't fit in a photo of 5 by 1"),
-  )
-
-  with_tool(() => {
-    result = run_command("star.pgm {options} -o out -t table")
-    expect result.exit_code == 2 and result.stderr.lines()[0].contains(message)
-    expect read_file("out") is none and read_file("table") is none
-  })
-}
-
-test "an option that's given twice is refused, even with the same value" with scenarios {
-  (options, name) = each(
-    ("--streak 3 --noise 2 --region 1,1,3,3 --region 5,1,3,3 -o out -t /dev/stdout", "--region"),
-    ("--streak 3 --noise 2 -o first.pgm --out second.pgm -t /dev/stdout", "--out"),
-    ("--streak 3 --noise 2 --noise 2 --into done", "--noise"),
-    ("--streak 3 --noise 2 --out out -t table -oout", "--out"),
-    ("--streak 3 --noise 2 -o out --table=first -t second", "--table"),
-    ("--into done --streak 3 --noise 2 --into other", "--into"),
-    ("--streak 3 --streak 2 --noise 2 --into done", "--streak"),
-    ("--streak 3 --angle 0 --angle=0 --noise 2 --into done", "--angle"),
-    ("--disk 3 --disk 1 --noise 2 --into done", "--disk"),
-    ("--point dot.pgm --point star.pgm --noise 2 --into done", "--point"),
-    ("--point-at 1,0,7,5 --point-at 1,0,7,5 --noise 2 --into done", "--point-at"),
-    ("--disk 3 --noise-from 0,0,8,8 --noise-from 1,0,8,8 --into done", "--noise-from"),
-    ("--disk 3 --noise 2 --max-rounds 100 --max-rounds 100 --into done", "--max-rounds"),
-  )
-
-  with_tool(() => {
-    write_file("photo.pgm", spot)
-    before = changes_tried()
-    expect run_command("photo.pgm {options}") == refusal("{name} was given twice (see --help)")
-    expect changes_tried() == before
   })
 }
 
@@ -245,255 +170,6 @@ test "an output that can't be saved is an error" with scenarios {
   with_tool(() => {
     expect run_command("star.pgm --streak 2 --noise 10 {outputs}")
       == not_saved("missing/x: no such file or folder")
-  })
-}
-
-// A crop of 7 by 5 from its white level on, the noise, the table's rows, and the warnings.
-const poor_crops: List<(Text, Int, Text, List<Text>)> = [
-  ("255\n        $$$               z        ", 2, "0,0.0000,fits\n", ["is a single pixel"]),
-  (
-    "255\n        PPP               P        ",
-    6,
-    "0,10.7662,above_noise\n1,7.3591,above_noise\n2,5.0803,fits\n",
-    ["is in separate pieces"],
-  ),
-  (
-    "255\n              PPP                  ",
-    2,
-    "0,3.3731,above_noise\n1,2.6882,above_noise\n2,2.2996,above_noise\n3,2.0239,above_noise\n"
-      + "4,1.7985,fits\n",
-    ["reaches the edge"],
-  ),
-  (
-    "126\n                O~O                ",
-    2,
-    "0,2.5298,above_noise\n1,1.8311,fits\n",
-    ["is burnt out"],
-  ),
-  // This one is only joined at corners, and what reaches its rim is under a tenth of the peak.
-  (
-    "255\n         P    $$ P       P         ",
-    4,
-    "0,6.3095,above_noise\n1,5.6105,above_noise\n2,5.0161,above_noise\n3,4.4641,above_noise\n"
-      + "4,3.9556,fits\n",
-    [],
-  ),
-]
-
-test "a poor crop gets a warning, and is used all the same" with scenarios {
-  (light, noise, rows, flaws) = poor_crops[each(0..poor_crops.size)]
-  with_tool(() => {
-    write_file("photo.pgm", spot)
-    write_file("light.pgm", "P5\n7 5\n{light}")
-    result = run_command("photo.pgm --point light.pgm --noise {noise} -o out -t /dev/stdout")
-    expect result.exit_code == 0 and result.stdout == "round,mismatch,status\n{rows}"
-
-    lines = result.stderr.lines().map(line => "{line}\n")
-    expect lines[..lines.size - 1] == flaws.map(what => light_warning("light.pgm", what))
-    expect lines[lines.size - 1].starts_with("unshake: saved round")
-  })
-}
-
-test "warnings come in the ticket's order, and before a summary of the limit" with scenarios {
-  with_tool(() => {
-    write_file("photo.pgm", spot)
-    write_file("light", "P5 5 3 126      ~~ ~      ")
-    result = run_command("photo.pgm --point light --noise 0 --max-rounds 1 -o out -t table")
-    warnings = ["is burnt out", "reaches the edge", "is in separate pieces"].map(
-      what => light_warning("light", what)
-    )
-    expect result.exit_code == 1
-    expect result.stderr.starts_with("{warnings.join("")}unshake: hit the limit")
-  })
-}
-
-test "any crop gets just the warnings that hold, and they change nothing" (seed: u32)
-    with scenarios {
-  set_time_limit(120s)
-  var rng = random.new(seed)
-  light = crop.draw_crop(edit rng)
-  photo = scenes.picture(9, 7, (x, y, _) => scenes.label(x, y))
-  with_tool(() => {
-    write_file("in", photo.file)
-    write_file("my crop", light.file)
-    result = run_command("in --point './my crop' --noise 30 --max-rounds 1 -o out -t table")
-    (shape, _) = crop.shape_and_flaws(light, blur.Frame { width: 9, height: 7 }) catch _ {
-      expect result.exit_code == 2 and not result.stderr.contains("warning")
-      return
-    }
-
-    repaired = rounds.repair(photo, shape, 30.0, 1)
-    warnings = crop.plain_flaws(light, shape).map(what => light_warning("./my crop", what))
-    expect result == CommandResult {
-      exit_code: if repaired.ending == :fits { 0 } else { 1 },
-      stderr: "{warnings.join("")}unshake: {summary(repaired, 30.0)}\n",
-    }
-
-    expect read_file_bytes("out") == repaired.picture.file and read_file("table") == repaired.csv()
-  })
-}
-
-test "pointing at a light is the same as cropping it, but for the name" (seed: u32) with scenarios {
-  set_time_limit(120s)
-  var rng = random.new(seed)
-  light = crop.draw_crop(edit rng)
-  (left, top, samples) = (rng.below(4), rng.below(4), light.samples())
-  (width, height) = (left + light.width + rng.below(4), top + light.height + rng.below(4))
-  photo = scenes.picture(width, height, (x, y, channel) => {
-    is_light = 0 <= x - left < light.width and 0 <= y - top < light.height
-    at = ((y - top) * light.width + x - left) * light.channels + channel
-    if is_light { Int(samples[at]) } else { rng.below(light.white + 1) }
-  }, light.channels, light.white)
-
-  with_tool(() => {
-    write_file("in", photo.file)
-    write_file("CROP", light.file)
-    command = "in --noise 9 --max-rounds 2"
-    (cropped, out, table) = outcome_of("{command} --point CROP")
-    renamed = CommandResult { ..cropped, stderr: cropped.stderr.replace("CROP", "--point-at") }
-    expect outcome_of("{command} --point-at {left},{top},{light.width},{light.height}")
-      == (renamed, out, table)
-  })
-}
-
-// The ticket's color photo, which is lit unevenly and has print to the right of a flat patch.
-const lit_unevenly = "P6\n14 8\n126\n"
-  + "FfOIcPMbPMcPO_OO]NP^PT]NV\\QWZMYWN^VQ^XQaYP"
-  + "FcRIbUH`RJdOO_UNaRS]TS]TZXUZZSZ\\S]YS_WV^RS"
-  + "HeVJcWKaYO`YQ_TR^TR]XU[WX]XZ[VHKILHFMFFaVT"
-  + "JdWHc[LaXP`ZQaYS]XU_YV^ZY[X\\\\XKIHOJHOHHcXV"
-  + "Je]Jc[Oc\\O`]Qa]Tc\\Y[YY^\\ZY[Z[]KJJMIJQFNcY["
-  + "Md`Nb]Ld^PabP`^V\\^X`aX]_YZ`][aJJMNIMPHPeY`"
-  + "KeaPbaPccSaaU`aW_aY\\a[[bZ]a^Yaa[_cZafVbhYd"
-  + "KafMccScfSaeV`fVbe[`dX_d]\\e][daVfcVdeYeiWc"
-
-test "a measured noise is used and shown as a stated one" with scenarios {
-  with_tool(() => {
-    write_file("photo.ppm", lit_unevenly)
-    expect run_command("photo.ppm --streak 3 --noise-from 0,0,8,8 -o out.ppm -t /dev/stdout")
-      == CommandResult {
-        stdout: "round,mismatch,status\n0,2.4842,above_noise\n1,2.1514,above_noise\n"
-          + "2,1.8648,above_noise\n3,1.6068,above_noise\n4,1.3783,fits\n",
-        stderr: "unshake: saved round 4, whose mismatch of 1.3783 fits within the noise of 1.5083\n",
-      }
-  })
-}
-
-test "stating the noise that the summary shows gives the very same results" (seed: u32)
-    with scenarios {
-  set_time_limit(120s)
-  var rng = random.new(seed)
-  (grain, tilt) = ([1, 2, 9, 30000][rng.below(4)], rng.below(100))
-  photo = scenes.picture(12, 10, (x, _, _) => tilt * x + rng.below(grain), 1, 65535)
-  area = scenes.draw_rectangle(edit rng, photo, 8)
-  with_tool(() => {
-    write_file("in", photo.file)
-    command = "in --streak 3 --max-rounds 3"
-    (measured, out, table) = outcome_of("{command} --noise-from {area}")
-    shown = measured.stderr.trim().cut_last(' ').1 else panic("the summary ends with the noise")
-    flat = scenes.plain_cut(photo, area)
-    expect shown.to_float() == patch.noise_of(flat)
-
-    (stated, stated_out, stated_table) = outcome_of("{command} --noise {shown}")
-    expect (stated.exit_code, stated_out, stated_table) == (measured.exit_code, out, table)
-    expect measured.stderr
-      == "{if flat.samples().has(0) { patch_warning } else { "" }}{stated.stderr}"
-  })
-}
-
-test "a patch outside the photo is refused first, and a refused run isn't warned of a patch"
-    with scenarios {
-  with_tool(() => {
-    write_file("black", scenes.picture(8, 8, (_, _, _) => 0).file)
-    command = "black --disk 1 -o missing/x -t table --noise-from"
-    expect run_command("{command} 0,1,8,8")
-      == refusal("--noise-from: 0,1,8,8 isn't wholly inside a photo of 8 by 8")
-    expect run_command("{command} 0,0,8,8") == not_saved("missing/x: no such file or folder")
-  })
-}
-
-// The ticket's photo of a label, which has another one to its right.
-const shelf = "mmlkklkkllmWXXjmlnXDEXmllYYXkllmlmXD1CXknlYYXjmlmklmmkkl"
-
-test "only the region is replaced, and the table is its window's" with scenarios {
-  (header, after) = each(("P5\n14 4\n126\n", ""), ("P5\n# shelf 4\n14 4\n126\n", "\n"))
-  with_tool(() => {
-    write_file("photo.pgm", "{header}{shelf}{after}")
-    expect run_command("photo.pgm --streak 3 --region 5,1,4,2 --noise 2 -o out -t table")
-      == CommandResult {
-        stderr: "unshake: saved round 6, whose mismatch of 1.6741 fits within the noise of 2\n",
-      }
-
-    expect read_file("out")
-      == "{header}mmlkklkkllmWXXjmlnX@3^tllYYXkllmlpf10CXknlYYXjmlmklmmkkl{after}"
-    expect read_file("table")
-      == "round,mismatch,status\n0,5.9582,above_noise\n"
-        + "1,4.8636,above_noise\n2,4.0778,above_noise\n3,3.3923,above_noise\n"
-        + "4,2.7588,above_noise\n5,2.1819,above_noise\n6,1.6741,fits\n"
-  })
-}
-
-test "a region in a color photo's corner is saved at the limit too" with scenarios {
-  (header, below) = ("P6\n6 5\n126\n", "l`We_SicXjaU`\\PaYRe`Vf]Tg]UqdYqd[pfZiaVf^UhaWpeYqdZpdY")
-  with_tool(() => {
-    write_file("in", header + "rcZpeYpcYj`W`\\Q^]QodZpcZneYg_U]ZL]YO" + below)
-    result =
-      run_command("in --disk 3 --region 4,0,2,2 --noise 0 --max-rounds 2 -o /dev/stdout -t table")
-    expect result.exit_code == 1 and result.stderr.starts_with("unshake: hit the limit")
-    expect result.stdout == header + "rcZpeYpcYj`W_\\P\\\\PodZpcZneYg_U\\ZK[XN" + below
-  })
-}
-
-test "a region that's outside the photo or too small is refused before an output" with scenarios {
-  (options, message) = each(
-    ("--streak 3 --region 11,1,4,2", "11,1,4,2 isn't wholly inside a photo of 14 by 4"),
-    ("--streak 5 --region 0,1,2,2", "the blur doesn't fit in its window of 4 by 2"),
-    ("--disk 3 --region 5,3,1,1", "the blur doesn't fit in its window of 3 by 2"),
-  )
-
-  out = each("out", "missing/out")
-  with_tool(() => {
-    write_file("photo.pgm", "P5\n14 4\n126\n{shelf}")
-    before = changes_tried()
-    expect run_command("photo.pgm {options} --noise 3 -o {out} -t table")
-      == refusal("--region: {message}")
-    expect changes_tried() == before
-  })
-}
-
-test "a blur that just fills the window fits" with scenarios {
-  options = each("--streak 5 --region 0,1,3,1", "--disk 3 --region 5,2,1,1")
-  with_tool(() => {
-    write_file("photo.pgm", "P5\n14 4\n126\n{shelf}")
-    expect run_command("photo.pgm {options} --noise 99 -o out -t table").exit_code == 0
-  })
-}
-
-test "the light, the patch and the region can all be pointed at" with scenarios {
-  with_tool(() => {
-    write_file("photo.pgm", all_three)
-    options = "--point-at 11,1,5,6 --region 19,2,5,4 --noise-from 0,0,8,8"
-    expect run_command("photo.pgm {options} -o out -t /dev/stdout") == CommandResult {
-      stdout: "round,mismatch,status\n0,4.2100,above_noise\n1,2.9849,above_noise\n"
-        + "2,2.4285,above_noise\n3,2.0539,above_noise\n4,1.7750,above_noise\n"
-        + "5,1.5504,above_noise\n6,1.3587,above_noise\n7,1.1885,above_noise\n8,1.0332,fits\n",
-      stderr: "unshake: saved round 8, whose mismatch of 1.0332 fits within the noise of 1.1598\n",
-    }
-  })
-}
-
-test "rectangles may overlap, and the patch's warning follows the light's" with scenarios {
-  plain = "~~~~~~~~((((("
-  photo = "P5\n13 8\n126\n{plain.repeat(4)}~~~~~~~~((d(({plain.repeat(3)}"
-  with_tool(() => {
-    write_file("photo.pgm", photo)
-    options = "--point-at 8,2,5,5 --region 2,2,9,3 --noise-from 0,0,8,8"
-    expect run_command("photo.pgm {options} -o /dev/stdout -t table") == CommandResult {
-      stdout: photo,
-      stderr: light_warning("--point-at", "is a single pixel")
-        + patch_warning
-        + "unshake: saved round 0, whose mismatch of 0.0000 fits within the noise of 0\n",
-    }
   })
 }
 
@@ -693,33 +369,6 @@ test "--into takes a photo if and only if it has a name of its own" (number: u16
         expect changes_tried() == before
       }
     }
-  })
-}
-
-test "give --into or both outputs" with scenarios {
-  (outputs, message) = each(
-    ("--into done -t /dev/stdout", "--into doesn't go with --out or --table"),
-    ("--into done -o out", "--into doesn't go with --out or --table"),
-    ("--into done -o out -t table", "--into doesn't go with --out or --table"),
-    ("--into ''", "--into: the path is empty"),
-    ("--into=", "--into: the path is empty"),
-    ("", "--out is needed"),
-    ("-t table", "--out is needed"),
-    ("-o out", "--table is needed"),
-  )
-
-  with_tool(() => {
-    write_file("done/notes.txt", "june\n")
-    before = changes_tried()
-    expect run_command("star.pgm --streak 3 --noise 2 {outputs}")
-      == refusal("{message} (see --help)")
-    expect changes_tried() == before
-  })
-}
-
-test "the help shows --into" with scenarios {
-  with_tool(() => {
-    expect run_command("--help").stdout.contains("--into FOLDER")
   })
 }
 
