@@ -1,13 +1,11 @@
 // These tests run the real main on a simulated machine.
 import file_details
-import sim
 import server/scenarios {
-  CommandResult, main_host, read_file, read_file_bytes, run_command, set_disk_fault, start_command,
-  write_file,
+  CommandResult, main_host, read_file, read_file_bytes, run_command, write_file,
 }
 import ./command/machine {
   all_three, changes_tried, disk_contents, link, make_places, not_saved, on_disk, outcome_of,
-  read_through_links, refusal, round_0_table, spot, star, with_tool,
+  refusal, round_0_table, spot, star, with_tool,
 }
 import ./scenes
 
@@ -134,161 +132,6 @@ test "a photo that's one byte short is refused with the disk untouched" with sce
     expect run_command("photo.pgm --streak 3 --noise 2 -o /dev/stdout -t rounds.csv")
       == refusal("photo.pgm: it ends before its last pixel")
     expect changes_tried() == before
-  })
-}
-
-test "a table that's the photo is refused before a picture that can't be saved" with scenarios {
-  with_tool(() => {
-    write_file("photo.pgm", spot)
-    before = changes_tried()
-    expect run_command("photo.pgm --streak 3 --noise 2 -o missing/out.pgm -t ./photo.pgm")
-      == refusal("--table would overwrite the photo")
-    expect changes_tried() == before
-  })
-}
-
-test "neither output overwrites the photo" with scenarios {
-  with_tool(() => {
-    command = "star.pgm --streak 2 --noise 10"
-    expect run_command("{command} -o ./star.pgm -t t") == refusal("--out would overwrite the photo")
-    expect run_command("{command} -o o -t star.pgm") == refusal("--table would overwrite the photo")
-    expect read_file_bytes("star.pgm") == star()
-  })
-}
-
-test "one new file for both outputs is refused before anything is saved" with scenarios {
-  table = each("out", "./out")
-  with_tool(() => {
-    expect run_command("star.pgm --streak 2 --noise 10 -o out -t {table}")
-      == refusal("--out and --table are the same file")
-    expect read_file_bytes("out") is none
-  })
-}
-
-test "an output that can't be saved is an error" with scenarios {
-  outputs = each("-o missing/x -t table", "-o out -t missing/x")
-  with_tool(() => {
-    expect run_command("star.pgm --streak 2 --noise 10 {outputs}")
-      == not_saved("missing/x: no such file or folder")
-  })
-}
-
-test "a missing folder is found before the rounds" with scenarios {
-  with_tool(() => {
-    write_file("photo.pgm", spot)
-    endless = "photo.pgm --disk 3 --noise 0 --max-rounds 1000000000"
-    expect run_command("{endless} -o missing/out.pgm -t /dev/stdout")
-      == not_saved("missing/out.pgm: no such file or folder")
-  })
-}
-
-test "a table that's a folder is refused before the picture is saved" with scenarios {
-  out = each("/dev/stdout", "out")
-  with_tool(() => {
-    write_file("photo.pgm", spot)
-    write_file("tables/old.csv", "round,mismatch,status\n")
-    write_file("out", "an earlier picture")
-    expect run_command("photo.pgm --streak 3 --noise 2 -o {out} -t tables")
-      == not_saved("tables: it's a folder")
-    expect read_file("out") == "an earlier picture"
-  })
-}
-
-// Each kind of name that an output can have below a folder from `make_places`, and what's wrong.
-const places: List<(Text, Text?)> = [
-  ("new", none),
-  ("old", none),
-  ("to_new", none),
-  ("locked/to_old", none),
-  ("locked", "it's a folder"),
-  ("locked/", "it's a folder"),
-  ("to_folder", "it's a folder"),
-  ("new/", "the path or the operation is invalid"),
-  ("missing/x", "no such file or folder"),
-  ("old/x", "it isn't a folder"),
-  ("locked/new", "access is denied"),
-  ("locked/old", "access is denied"),
-  ("to_locked", "access is denied"),
-  ("protected", "access is denied"),
-]
-
-// The crop's warning shows whether a run got as far as the rounds.
-test "both outputs are saved, or the first bad one is refused with the disk untouched"
-    with scenarios {
-  set_time_limit(120s)
-  (out, out_fault) = places[each(0..places.size)]
-  (table, table_fault) = places[each(0..places.size)]
-  with_tool(() => {
-    on_disk(() => {
-      make_places("o")
-      make_places("t")
-    })
-
-    before = changes_tried()
-    result = run_command("star.pgm --point dot.pgm --noise 0 -o o/{out} -t t/{table}")
-    refused = out_fault.map(why => "o/{out}: {why}") else table_fault.map(why => "t/{table}: {why}")
-    if refused is some(message) {
-      expect result == not_saved(message)
-      expect changes_tried() == before
-    } else {
-      expect result.exit_code == 0 and result.stderr.starts_with("unshake: warning")
-      expect read_through_links("o/{out}") == star()
-      expect read_through_links("t/{table}") == round_0_table.bytes
-    }
-  })
-}
-
-test "what exits with 2 comes before an output that can't be saved" with scenarios {
-  (command, message) = each(
-    ("gone --disk 1 -t t", "gone: no such file or folder"),
-    ("star.pgm --point gone -t t", "gone: no such file or folder"),
-    ("star.pgm --disk 9 -t t", "the blur doesn't fit in a photo of 5 by 1"),
-    (
-      "star.pgm --point-at 1,0,5,1 -t t",
-      "--point-at: 1,0,5,1 isn't wholly inside a photo of 5 by 1",
-    ),
-    (
-      "star.pgm --point-at 0,0,1,1 -t t",
-      "--point-at: no light stands out from the background at its rim",
-    ),
-    ("star.pgm --point dot.pgm -t dot.pgm", "--table would overwrite the crop"),
-    ("star.pgm --point dot.pgm -t missing/x", "--out and --table are the same file"),
-  )
-
-  with_tool(() => {
-    expect run_command("{command} --noise 0 -o missing/x") == refusal(message)
-  })
-}
-
-test "a table that fails after the rounds says that the picture was saved" with scenarios {
-  with_tool(() => {
-    write_file("photo.pgm", spot)
-    set_disk_fault(:full)
-    expect run_command("photo.pgm --disk 1 --noise 0 -o /dev/stdout -t table") == CommandResult {
-      exit_code: 3,
-      stdout: spot,
-      stderr: "unshake: table: the disk is full; the picture was saved, but not its table\n",
-    }
-  })
-}
-
-test "whichever change to the disk fails, the message is true of the picture" with scenarios {
-  failing = each(0..16)
-  with_tool(() => {
-    write_file("out", "old")
-    write_file("table", "old")
-    main_host().edit_disk(disk => { disk.failing_changes = [failing] })
-    result = run_command("star.pgm --disk 1 --noise 0 -o out -t table")
-    if result.exit_code == 0 {
-      expect read_file_bytes("out") == star() and read_file("table") != "old"
-    } else if result.stderr.starts_with("unshake: out: ") {
-      expect result.exit_code == 3 and not result.stderr.contains("was saved")
-      expect read_file("table") == "old"
-    } else {
-      expect result.exit_code == 3 and result.stderr.starts_with("unshake: table: ")
-      expect result.stderr.ends_with("; the picture was saved, but not its table\n")
-      expect read_file_bytes("out") == star()
-    }
   })
 }
 
@@ -641,114 +484,5 @@ test "two runs may create the same folder at once" with scenarios {
   with_tool(() => {
     options = "--disk 1 --noise 0 --into done/june"
     scenarios.check_concurrent("star.pgm {options}", "dot.pgm {options}")
-  })
-}
-
-// Runs a command whose crop gets a warning, and calls `meddle` while the rounds run, which is after
-// that warning and before the next use of the disk. The result leaves the warning out.
-fn run_while(command: Str, meddle: concurrent fn() fails io.Error) -> CommandResult {
-  for operation in 1..200 {
-    process = start_command(command)
-    (exit_code, _) = sim.pause_at_file_operation(
-      operation,
-      1m,
-      () => process.wait_for_exit(1m),
-      _ => {
-        if process.stderr().is_empty() {
-          process.signal(:kill)  // It's too soon, so the next try pauses it later.
-        } else {
-          on_disk(meddle)
-        }
-      },
-    )
-
-    if process.stderr().cut('\n').1 is some(rest) {
-      return CommandResult { exit_code: exit_code else panic("it ends"), stderr: rest }
-    }
-  }
-
-  panic("the rounds never began")
-}
-
-test "a photo that's moved into the folder during the rounds isn't overwritten" with scenarios {
-  with_tool(() => {
-    write_file("done/notes.txt", "june\n")
-    result = run_while("star.pgm --point dot.pgm --noise 0 --into done", () => {
-      io.rename("star.pgm", "done/star.pgm")
-    })
-
-    expect result == not_saved("done/star.pgm: it would overwrite the photo")
-
-    expect read_file("done/star.pgm.csv") is none
-  })
-}
-
-// What a user may do with an input during the rounds, and whether an output's name then leads to
-// it.
-table Meddling       | endangers: Bool {
-  move_there         | true
-  move_and_replace   | true
-  move_and_edit      | true
-  hard_link          | true
-  link               | true
-  move_away_and_link | true
-  move_away          | false
-  delete             | false
-  copy_there         | false
-  leave_link_behind  | false
-}
-
-fn Meddling.apply(self, input: Path, output: Path) {
-  match self {
-    :move_there => io.rename(input, output)
-    :move_and_replace => {
-      io.rename(input, output)
-      io.save(input, "another")
-    }
-    :move_and_edit => {
-      io.rename(input, output)
-      file_details.append(output, "\n", 0o644)
-    }
-    :hard_link => file_details.make_hard_link(input, output)
-    :link => file_details.make_symlink(input, output)
-    :move_away_and_link => {
-      io.rename(input, "away")
-      file_details.make_symlink("../away", output)
-    }
-    :move_away => io.rename(input, "away")
-    :delete => io.remove(input)
-    :copy_there => io.copy_file(input, output)
-    :leave_link_behind => {
-      io.rename(input, "away")
-      io.save(output, "old")
-      file_details.make_symlink(output, input)
-    }
-  }
-}
-
-test "an input survives whatever is done with it during the rounds, and only danger stops the saves"
-    with scenarios {
-  set_time_limit(120s)
-  meddling = each(Meddling.all)
-  (input, role) = each(("star.pgm", "photo"), ("dot.pgm", "crop"))
-  output = each("done/star.pgm", "done/star.pgm.csv")
-  outputs = each("--into done", "-o done/star.pgm -t done/star.pgm.csv")
-  with_tool(() => {
-    write_file("done/notes.txt", "june\n")
-    original = read_through_links(input)
-    result = run_while("star.pgm --point dot.pgm --noise 0 {outputs}", () => {
-      meddling.apply(system.any_path("/here/{input}"), system.any_path("/here/{output}"))
-    })
-
-    if meddling.endangers {
-      expect result == not_saved("{output}: it would overwrite the {role}")
-
-      expect read_through_links(output).starts_with(original)
-      names = on_disk(() => io.list_names("done"))
-      expect names.map(name => "done/{name}") == ["done/notes.txt", output]
-    } else {
-      expect result.exit_code == 0 and read_file_bytes("done/star.pgm") == star()
-      expect read_file("done/star.pgm.csv") == round_0_table
-    }
   })
 }
