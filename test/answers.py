@@ -4,18 +4,17 @@
 These photos and blurs are too large for src/plain.tests, so each has a digest of its results.
 """
 import hashlib
-import os
 import random
-import subprocess
+
+from common import repair, write
 
 
 def save(name, width, height, channels, white, level):
     size = 1 if white < 256 else 2
     rows = (b"".join(level(x, y, c).to_bytes(size, "big")
                      for x in range(width) for c in range(channels)) for y in range(height))
-    with open(name, "wb") as file:
-        file.write(b"P%d\n%d %d\n%d\n" % (5 if channels == 1 else 6, width, height, white))
-        file.writelines(rows)
+    header = b"P%d\n%d %d\n%d\n" % (5 if channels == 1 else 6, width, height, white)
+    write(name, header + b"".join(rows))
 
 
 def bars(white):
@@ -54,11 +53,7 @@ CASES = [
 ]
 
 for arguments, expected in CASES:
-    for cores in ("1", "3", "16"):
-        command = [os.environ["PROGRAM"], *arguments.split(), "-o", "out", "-t", "table"]
-        run = subprocess.run(command, env={**os.environ, "STET_CORES": cores}, capture_output=True)
-        assert run.returncode in (0, 1), (arguments, cores, run.stderr)
-        results = [b"%d" % run.returncode, run.stderr, open("out", "rb").read(),
-                   open("table", "rb").read()]
-        digest = hashlib.sha256(b"".join(results)).hexdigest()[:16]
+    for cores in (1, 3, 16):
+        code, messages, picture, table = repair(arguments, cores)
+        digest = hashlib.sha256(b"%d" % code + messages + picture + table).hexdigest()[:16]
         assert digest == expected, (arguments, cores, digest)

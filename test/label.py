@@ -3,21 +3,21 @@
 import math
 import os
 import runpy
-import subprocess
+
+from common import read, repair, write
 
 runpy.run_path(os.path.join(os.path.dirname(__file__), "..", "demo", "label.py"))
 
 
 def error(name):
-    ours, sharp = (open(path, "rb").read().split(b"\n", 3)[3] for path in (name, "sharp.pgm"))
+    ours, sharp = (read(path).split(b"\n", 3)[3] for path in (name, "sharp.pgm"))
     return math.dist(ours, sharp) / math.sqrt(len(sharp))
 
 
-def unshake(arguments):
-    command = [os.environ["PROGRAM"], *arguments.split(), "-o", "out.pgm", "-t", "rounds.csv"]
-    code = subprocess.run(command).returncode
-    rows = [line.split(",") for line in open("rounds.csv").read().splitlines()[1:]]
-    return code, [float(row[1]) for row in rows], error("out.pgm")
+def measure(arguments):
+    """Returns the exit code, each round's mismatch, and the saved picture's error."""
+    code, _, _, table = repair(arguments)
+    return code, [float(line.split(b",")[1]) for line in table.splitlines()[1:]], error("out")
 
 
 for photo, blur in [
@@ -25,13 +25,13 @@ for photo, blur in [
     ("disk.pgm", "--disk 15"),
     ("hook.pgm", "--point light.pgm"),
 ]:
-    code, mismatches, stopped = unshake(f"{photo} {blur} --noise 2")
+    code, mismatches, stopped = measure(f"{photo} {blur} --noise 2")
     assert code == 0 and mismatches[-1] <= 2 < mismatches[-2], (photo, code, mismatches)
     assert mismatches == sorted(mismatches, reverse=True), (photo, mismatches)
     assert stopped < 0.65 * error(photo), (photo, stopped, error(photo))
 
     # With the noise understated, it runs to the limit and amplifies that noise.
-    code, mismatches, overdone = unshake(f"{photo} {blur} --noise 0 --max-rounds 300")
+    code, mismatches, overdone = measure(f"{photo} {blur} --noise 0 --max-rounds 300")
     assert code == 1 and len(mismatches) == 301, (photo, code)
     assert overdone > 1.25 * stopped, (photo, overdone, stopped)
 
@@ -39,13 +39,12 @@ for photo, blur in [
 def repair_shelf(region):
     """Returns the summary, and how far the saved label is from the sharp one."""
     arguments = f"shelf.pgm {region} --point-at 200,150,33,30 --noise-from 500,400,100,100"
-    command = [os.environ["PROGRAM"], *arguments.split(), "-o", "out.pgm", "-t", "rounds.csv"]
-    summary = subprocess.run(command, check=True, capture_output=True, text=True).stderr
-    pixels = open("out.pgm", "rb").read()[-1500 * 1000:]
-    with open("label.pgm", "wb") as file:
-        file.write(b"P5\n240 100\n255\n")
-        file.writelines(pixels[1500 * y + 900:][:240] for y in range(600, 700))
-    return summary, error("label.pgm")
+    code, summary, picture, _ = repair(arguments)
+    assert code == 0, summary
+    pixels = picture[-1500 * 1000:]
+    rows = (pixels[1500 * y + 900:][:240] for y in range(600, 700))
+    write("label.pgm", b"P5\n240 100\n255\n" + b"".join(rows))
+    return summary.decode(), error("label.pgm")
 
 
 summary, in_region = repair_shelf("--region 900,600,240,100")

@@ -5,10 +5,9 @@ A good path has to be accepted, and a bad one refused in one line of the command
 """
 import os
 import random
-import subprocess
 
-STAR = b"P5 5 1 255 \0(P(\0"
-TABLE = b"round,mismatch,status\n0,0.0000,fits\n"
+from common import ROUND_0_TABLE, STAR, read, unshake, write
+
 FOLDERS = ["a", "a/a", "a/b", "b", "b/a"]
 FILES = {"a/photo": STAR, "b/a/photo": STAR, "a/b/crop": b"P5 1 1 255 x"}
 START = os.getcwd()
@@ -30,8 +29,7 @@ def is_inside(path, folder):
 
 def write_files(top):
     for name, data in FILES.items():
-        with open(f"{top}/{name}", "wb") as file:
-            file.write(data)
+        write(f"{top}/{name}", data)
 
 
 def make_tree(top):
@@ -49,17 +47,17 @@ def make_tree(top):
     os.chdir(f"{top}/{random.choice(['', *FOLDERS])}")
 
 
-def everything(folder):
+def tree_contents(folder):
     """Maps each path to a link's target, a file's bytes, or None for a folder."""
     paths = [f"{above}/{name}" for above, folders, files in os.walk(folder)
              for name in folders + files]
     return {path: os.readlink(path) if os.path.islink(path) else
-            None if os.path.isdir(path) else open(path, "rb").read() for path in paths}
+            None if os.path.isdir(path) else read(path) for path in paths}
 
 
 def needs_link_inside(folder):
     """Whether the path stops leading anywhere once the links in its own folder are taken away."""
-    links = {path: target for path, target in everything(os.path.realpath(folder)).items()
+    links = {path: target for path, target in tree_contents(os.path.realpath(folder)).items()
              if isinstance(target, str)}
     for path in links:
         os.remove(path)
@@ -73,17 +71,16 @@ def is_free(path):
     return os.path.isdir(os.path.dirname(path) or ".") and not os.path.lexists(path)
 
 
-def unshake(top, inputs, outputs, out, table):
+def run_and_undo(top, inputs, outputs, out, table):
     """Checks what holds of every run, and then puts the tree back as it was."""
-    before = everything(os.path.dirname(top))
-    command = [os.environ["PROGRAM"], *inputs, "--noise", "0", *outputs]
-    run = subprocess.run(command, capture_output=True, text=True, timeout=60)
-    after = everything(os.path.dirname(top))
+    before = tree_contents(os.path.dirname(top))
+    run = unshake(*inputs, "--noise", "0", *outputs, text=True)
+    after = tree_contents(os.path.dirname(top))
     lines = [line for line in run.stderr.splitlines() if "unshake: warning" not in line]
     assert len(lines) == 1 and lines[0].startswith("unshake: "), run
 
     new_folders = {path: None for path in after.keys() - before.keys() if after[path] is None}
-    results = {os.path.realpath(out): STAR, os.path.realpath(table): TABLE}
+    results = {os.path.realpath(out): STAR, os.path.realpath(table): ROUND_0_TABLE}
     if run.returncode == 0:
         assert after == {**before, **new_folders, **results}, run
     elif len(results) == 2:  # The picture may stay if a link makes the two one file.
@@ -97,18 +94,18 @@ def unshake(top, inputs, outputs, out, table):
 def try_folder(top, inputs):
     folder = draw_path(top) + random.choice(["", "", "/"])
     out, table = f"{folder}/photo", f"{folder}/photo.csv"
-    run = unshake(top, inputs, ["--into", folder], out, table)
+    run = run_and_undo(top, inputs, ["--into", folder], out, table)
     if os.path.isdir(folder) and needs_link_inside(folder):
         assert run.returncode == 3 and run.stderr.startswith(f"unshake: {folder}: "), run
         assert "give its real path" in run.stderr, run
-        run = unshake(top, inputs, ["--into", os.path.realpath(folder)], out, table)
+        run = run_and_undo(top, inputs, ["--into", os.path.realpath(folder)], out, table)
     assert "real path" not in run.stderr, run
     assert run.returncode == 0 or not (is_free(out) or is_free(folder.rstrip("/"))), run
 
 
 def try_outputs(top, inputs):
     out, table = (draw_path(top) + random.choice(["", f"/{name}"]) for name in ("out", "table"))
-    run = unshake(top, inputs, ["-o", out, "-t", table], out, table)
+    run = run_and_undo(top, inputs, ["-o", out, "-t", table], out, table)
     are_apart = os.path.realpath(out) != os.path.realpath(table)
     assert run.returncode == 0 or not (is_free(out) and is_free(table) and are_apart), run
 

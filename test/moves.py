@@ -7,19 +7,12 @@ import sys
 import termios
 import time
 
+from common import command, contents, write
+
 PHOTO = b"P5 2000 1000 255 " + b"ab" * 1000000  # The runtime grows a pipe, but not this far.
 CROP = b"P5 3 3 255 ....\xff...."  # It gets two warnings.
 PAGE = os.sysconf("SC_PAGE_SIZE")
 START = os.getcwd()
-
-
-def write(name, data):
-    with open(name, "wb") as file:
-        file.write(data)
-
-
-def contents(folder):
-    return {name: open(f"{folder}/{name}", "rb").read() for name in os.listdir(folder)}
 
 
 def start(name, outputs, **streams):
@@ -27,8 +20,8 @@ def start(name, outputs, **streams):
     os.chdir(f"{START}/{name}")
     write("photo", PHOTO)
     write("crop", CROP)
-    command = [os.environ["PROGRAM"], "photo", "--point", "crop", "--noise", "0", *outputs]
-    return subprocess.Popen(command, **streams)
+    arguments = ["photo", "--point", "crop", "--noise", "0", *outputs]
+    return subprocess.Popen(command(*arguments), **streams)
 
 
 def bytes_waiting(pipe):

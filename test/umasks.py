@@ -2,12 +2,11 @@
 """Tries a missing folder under every umask, in a process to which permissions apply."""
 import ctypes
 import os
-import subprocess
 
-STAR = b"P5 5 1 255 \0(P(\0"
+from common import QUICK, STAR, unshake, write
+
 PR_CAPBSET_DROP, CAP_DAC_OVERRIDE, CAP_DAC_READ_SEARCH = 24, 1, 2
-with open("star", "wb") as file:
-    file.write(STAR)
+write("star", STAR)
 
 
 def obey_permissions():
@@ -24,9 +23,8 @@ def mode(path):
 # The owner can use every folder that's made. The umask decides all else.
 for umask in range(0o1000):
     for folders in ([f"done{umask}"], [f"a{umask}", f"a{umask}/b", f"a{umask}/b/c"]):
-        command = [os.environ["PROGRAM"], "star", "--disk", "1", "--noise", "0", "--into"]
-        run = subprocess.run([*command, folders[-1]], umask=umask, preexec_fn=obey_permissions,
-                             capture_output=True, timeout=60)
+        run = unshake("star", *QUICK, "--into", folders[-1], umask=umask,
+                      preexec_fn=obey_permissions)
         assert run.returncode == 0, (oct(umask), run)
         assert {mode(folder) for folder in folders} == {0o700 | 0o077 & ~umask}, oct(umask)
         saved = {name: mode(f"{folders[-1]}/{name}") for name in os.listdir(folders[-1])}
