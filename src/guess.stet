@@ -10,7 +10,7 @@ import ./layout { Layout }
 import ./netpbm { Picture }
 import ./passes { Before, Cells, Light, Problem, Sheet }
 import ./sliding { group }
-import ./sweep { Window }
+import ./sweep { Ring }
 
 // The squares of this many rows are added up together. It's fixed, so that any number of cores
 // gives the same sums.
@@ -21,11 +21,11 @@ pub type Guess {
   light: List<Light>,
   last_targets: List<F32>,
   pub readonly corrections: Size = 0,
-  windows: List<Window>,  // one for each band
+  rings: List<Ring>,  // one for each band
 }
   claim @light.size == @problem.layout.plane_size() and @last_targets.size == @light.size
-  claim @windows.size == @problem.layout.bands()
-  claim every window in @windows { identical(window.plane, @problem.layout) }
+  claim @rings.size == @problem.layout.bands()
+  claim every ring in @rings { identical(ring.plane, @problem.layout) }
 
 // What the first pass finds in each band: the residual in its seam, and its rows' squares. Each
 // round starts with a new one, so comparing a guess leaves no trace on it.
@@ -53,7 +53,7 @@ pub fn Guess.new(photo: Picture, shape: Blur, bands: Int) -> Guess {
     problem,
     light: draw_photo(problem),
     last_targets: List.filled(plane.plane_size(), F32(0)),
-    windows: List.filled(plane.bands(), Window(problem, shape)),
+    rings: List.filled(plane.bands(), Ring(problem, shape)),
   }
 }
 
@@ -180,7 +180,7 @@ pub fn Guess.advance(edit self) -> F64 {
   momentum = F32(@corrections) / F32(@corrections + 3)
   guess = passes.snapshot(@light)
   (problem, plane, seams) = (@problem, @problem.layout, found.seams[..])
-  edit windows = @windows[..]
+  edit rings = @rings[..]
   edit light = @light[..]
   edit last_targets = @last_targets[..]
   edit squares = found.squares[..]
@@ -188,7 +188,7 @@ pub fn Guess.advance(edit self) -> F64 {
   spec before = Before { light, targets: last_targets, momentum }
   spec rows = plane.bands() * plane.band_rows
   spec seam = plane.band_rows - plane.seam_rows
-  parallel.each_index(windows.size, band => {
+  parallel.each_index(rings.size, band => {
     spec done = min(band * band_size, plane.rows * plane.stride)
 
     invariant before.leads_to_first(light, last_targets, done)
@@ -200,7 +200,7 @@ pub fn Guess.advance(edit self) -> F64 {
     edit pixels = light.chunk_up_to(band, band_size)
     seen = passes.with_rows(guess, band * band_size, pixels)
     prove identical(seen, guess)
-    windows[band].sweep(
+    rings[band].sweep(
       problem,
       seams,
       momentum,

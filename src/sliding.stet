@@ -389,15 +389,15 @@ inline fn quarter_sums(taps: [Tap], source: [F32], at: Size) -> [Quarter; group]
 
 inline fn add_tap<width, count>(
   tap: Tap,
-  window: [F32],
+  source: [F32],
   edit sums: [[[F32; width]; count]; group],
 ) {
-  proved require window.size == count * width
+  proved require source.size == count * width
   claim every row in 0..group, v in 0..count, k in 0..width {
     identical(
       sums[row][v][k],
       if tap.is_lit(row) {
-        window[v * width + k].mul_add(tap.weights[row], (old sums)[row][v][k])
+        source[v * width + k].mul_add(tap.weights[row], (old sums)[row][v][k])
       } else {
         (old sums)[row][v][k]
       },
@@ -406,7 +406,7 @@ inline fn add_tap<width, count>(
 
   var values = [[F32(0); width]; count]
   for v in 0..count {
-    for k in 0..width { values[v][k] = window[v * width + k] }
+    for k in 0..width { values[v][k] = source[v * width + k] }
   }
 
   // These branches repeat in every block, so they're predicted and cost less than a weight of 0.

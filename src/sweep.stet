@@ -12,14 +12,14 @@ import ./layout { Layout, strip }
 import ./passes { Before, Cells, Light, Pass, Problem, Sheet, Snapshot, Tile }
 import ./sliding { Stencil, block, group, lanes }
 
-// The rows of the residual that a group's correction needs, in one strip.
-pub type Window {
+// The rows of the residual that a group's correction needs, in one strip, as a ring buffer.
+pub type Ring {
   // Each row has `history` columns from before the strip, then the strip's, and then the lead.
   history: Size,
   stride: Size,
   rows: Size,
   // The newest group of rows begins at `newest`. The next one replaces the oldest.
-  ring: List<F32>,
+  residual: List<F32>,
   newest: Size,
   gather: Stencil,
   // The history and the lead, which the next strip needs again, for each row of the band.
@@ -31,13 +31,13 @@ pub type Window {
     <= @stride - (@history + min(strip, @plane.stride.round_up(block)) + @plane.lead())
     < 2 * lanes
   claim @rows == (2 * @plane.margin_y).round_up(group) + group
-  claim @ring.size == @rows * @stride and @newest + group * @stride <= @ring.size
+  claim @residual.size == @rows * @stride and @newest + group * @stride <= @residual.size
   claim @newest % (group * @stride) == 0
-  claim @gather.furthest < @ring.size
+  claim @gather.furthest < @residual.size
     and @gather.stays_left_of(@history + @plane.max_indent, @stride)
   claim @plane.stride <= strip or @carried.size == @plane.band_rows * (@history + @plane.lead())
 
-pub fn Window.new(problem: Problem, shape: Blur) -> Window {
+pub fn Ring.new(problem: Problem, shape: Blur) -> Ring {
   proved require problem.layout.is_for(problem.photo, shape)
   claim identical(result.plane, problem.layout)
 
@@ -51,11 +51,11 @@ pub fn Window.new(problem: Problem, shape: Blur) -> Window {
   proof product_grows(rows + group, stride, 3 * plane.rows, 2 * plane.stride + 5 * block)
   proof product_grows(carried_rows, history + plane.lead(), plane.rows, plane.stride + 3 * block)
   proof sliding.remainder_in_row(rows / group - 1, group * stride, 0)
-  Window {
+  Ring {
     history,
     stride,
     rows,
-    ring: List.filled(rows * stride, F32(0)),
+    residual: List.filled(rows * stride, F32(0)),
     newest: (rows - group) * stride,
     gather: Stencil(shape, :gather, problem.photo.channels, stride, plane.indents, top, left),
     carried: List.filled(carried_rows * (history + plane.lead()), F32(0)),
@@ -63,21 +63,21 @@ pub fn Window.new(problem: Problem, shape: Blur) -> Window {
   }
 }
 
-fn Window.drop_oldest(edit self) {
+fn Ring.drop_oldest(edit self) {
   proof next_group(@newest, @rows, @stride)
-  @newest = (@newest + group * @stride) % @ring.size
+  @newest = (@newest + group * @stride) % @residual.size
   @gather.turn(@rows, @stride)
 }
 
 // Takes the group at row y from the seams, or as zeros if it's outside the photo.
-fn Window.load(edit self, plane: Layout, seams: [F32], y: Int, start: Size) {
+fn Ring.load(edit self, plane: Layout, seams: [F32], y: Int, start: Size) {
   proved require identical(@plane, plane), seams.size == plane.bands() * plane.seam_size()
   proved require y % group == 0, start % strip == 0, start < plane.stride
   proved require y < 0
     or y >= plane.height
     or y % plane.band_rows >= plane.band_rows - plane.seam_rows
 
-  edit rows = @ring[@newest..][..group * @stride]
+  edit rows = @residual[@newest..][..group * @stride]
   rows.fill(0.0)
   if y < 0 or y >= plane.height { return }
 
@@ -93,7 +93,7 @@ fn Window.load(edit self, plane: Layout, seams: [F32], y: Int, start: Size) {
 }
 
 // Runs the first pass for the group at row y, where `light` and `squares` begin.
-fn Window.compare(
+fn Ring.compare(
   edit self,
   problem: Problem,
   light: [Light],
@@ -116,16 +116,16 @@ fn Window.compare(
   proof layout.groups_divide_bands(y, plane.band_rows)
   proof mul_monotonic(top + group, plane.band_rows, history + plane.lead())
   proof product_grows(plane.band_rows, history + plane.lead(), plane.rows, plane.stride + 3 * block)
-  edit rows = @ring[@newest..][..group * stride]
+  edit rows = @residual[@newest..][..group * stride]
   (from, to) = plane.new_columns(start)
-  spec ring = Ring { guess, y, start, history, stride }
+  spec newest = NewestRows { guess, y, start, history, stride }
   spec unset = rows
   problem.compare(light, y, from, to, edit rows[history + from - start..], stride, guess)
-  proof has_new_columns(problem, ring, unset, rows)
+  proof has_new_columns(problem, newest, unset, rows)
   spec compared = rows
   for row in 0..group {
     invariant every at in row * stride..rows.size { identical(rows[at], compared[at]) }
-    invariant ring.has_rows(problem, rows, row)
+    invariant newest.has_rows(problem, rows, row)
     invariant @carried.size == (old @carried).size
     invariant is_carried(problem, guess, y - top, @carried, history, start, top + row)
 
@@ -139,10 +139,10 @@ fn Window.compare(
       edit rows.chunk(row, stride),
       edit @carried,
     )
-    proof one_more_join(problem, ring, row, top, earlier.0, rows, earlier.1, @carried)
+    proof one_more_join(problem, newest, row, top, earlier.0, rows, earlier.1, @carried)
   }
 
-  proof has_misses(problem, ring, rows)
+  proof has_misses(problem, newest, rows)
   problem.measure(rows[history..], stride, y, start, edit squares, guess)
 }
 
@@ -178,7 +178,7 @@ inline fn join_strips(
 }
 
 // Compares and corrects the band that begins at row `first`. The seams have to be compared already.
-pub fn Window.sweep(
+pub fn Ring.sweep(
   edit self,
   problem: Problem,
   seams: [F32],
@@ -261,7 +261,7 @@ pub fn Window.sweep(
         spec earlier = Before { light, targets: last_targets, momentum }
         passes.correct(
           @gather,
-          @ring,
+          @residual,
           momentum,
           edit light[top + start..],
           edit last_targets[top + start..],

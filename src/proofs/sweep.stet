@@ -1,4 +1,4 @@
-// Why a window stays inside its ring, and a sweep inside its band.
+// Why a ring stays inside its buffer, and a sweep inside its band.
 part of sweep
 
 proof fn next_group(newest: Int, rows: Int, stride: Int) {
@@ -203,9 +203,9 @@ proof fn tile_in_rows(stride: Int, row: Int, from: Int, to: Int, at: Int) {
 }
 
 // The ring's newest rows, which are for the group at row y in the strip at `start`.
-spec data Ring { guess: List<F32>, y: Int, start: Int, history: Int, stride: Int }
+spec data NewestRows { guess: List<F32>, y: Int, start: Int, history: Int, stride: Int }
 
-spec fn Ring.suits(self, plane: Layout, rows: [F32]) -> Bool {
+spec fn NewestRows.suits(self, plane: Layout, rows: [F32]) -> Bool {
   0 <= @start < plane.stride
     and @start % strip == 0
     and @y >= 0
@@ -216,7 +216,7 @@ spec fn Ring.suits(self, plane: Layout, rows: [F32]) -> Bool {
 }
 
 // This row has the residual's columns `from..to`.
-spec fn Ring.has(self, problem: Problem, rows: [F32], row: Int, from: Int, to: Int) -> Bool {
+spec fn NewestRows.has(self, problem: Problem, rows: [F32], row: Int, from: Int, to: Int) -> Bool {
   origin = row * @stride + @history - @start
   every at in origin + from..origin + to {
     0 <= at < rows.size and identical(rows[at], problem.residual(@guess, @y + row, at - origin))
@@ -224,52 +224,59 @@ spec fn Ring.has(self, problem: Problem, rows: [F32], row: Int, from: Int, to: I
 }
 
 // The first `count` rows have all of the strip and the lead.
-spec fn Ring.has_rows(self, problem: Problem, rows: [F32], count: Int) -> Bool {
+spec fn NewestRows.has_rows(self, problem: Problem, rows: [F32], count: Int) -> Bool {
   end = @start + min(strip + problem.layout.lead(), @stride - @history)
   every row in 0..min(count, problem.layout.height - @y) { @has(problem, rows, row, @start, end) }
 }
 
-proof fn has_new_columns(problem: Problem, ring: Ring, earlier: [F32], rows: [F32]) {
-  require ring.suits(problem.layout, rows), earlier.size == rows.size
+proof fn has_new_columns(problem: Problem, newest: NewestRows, earlier: [F32], rows: [F32]) {
+  require newest.suits(problem.layout, rows), earlier.size == rows.size
 
-  (from, to) = (problem.layout.new_columns(ring.start).0, problem.layout.new_columns(ring.start).1)
-  corner = ring.history + from - ring.start
-  tile = Tile { stride: ring.stride, count: to - from }
+  (from, to) =
+    (problem.layout.new_columns(newest.start).0, problem.layout.new_columns(newest.start).1)
+  corner = newest.history + from - newest.start
+  tile = Tile { stride: newest.stride, count: to - from }
 
   require problem.has_compared(
-    Pass { guess: ring.guess, y: ring.y, start: from, earlier: earlier[corner..] },
+    Pass { guess: newest.guess, y: newest.y, start: from, earlier: earlier[corner..] },
     rows[corner..],
     tile,
   )
 
-  claim every row in 0..group { ring.has(problem, rows, row, from, to) }
+  claim every row in 0..group { newest.has(problem, rows, row, from, to) }
 }
 
-proof fn has_misses(problem: Problem, ring: Ring, rows: [F32]) {
+proof fn has_misses(problem: Problem, newest: NewestRows, rows: [F32]) {
   plane = problem.layout
 
-  require ring.suits(plane, rows), ring.has_rows(problem, rows, group)
+  require newest.suits(plane, rows), newest.has_rows(problem, rows, group)
 
-  claim problem.are_misses(ring.guess, ring.y, ring.start, rows[ring.history..], ring.stride)
+  claim problem.are_misses(
+    newest.guess,
+    newest.y,
+    newest.start,
+    rows[newest.history..],
+    newest.stride,
+  )
 
-  prove every row in 0..min(group, plane.height - ring.y), x in 0..min(
+  prove every row in 0..min(group, plane.height - newest.y), x in 0..min(
     strip,
-    plane.row_size - ring.start,
+    plane.row_size - newest.start,
   ) {
     identical(
-      rows[ring.history..][row * ring.stride + plane.indents[row] + x],
-      problem.miss(ring.guess, ring.y + row, ring.start + x),
+      rows[newest.history..][row * newest.stride + plane.indents[row] + x],
+      problem.miss(newest.guess, newest.y + row, newest.start + x),
     )
   } by {
     column = plane.indents[row] + x
     prove identical(
-      rows[row * ring.stride + ring.history + column],
-      problem.residual(ring.guess, ring.y + row, ring.start + column),
+      rows[row * newest.stride + newest.history + column],
+      problem.residual(newest.guess, newest.y + row, newest.start + column),
     )
   }
 }
 
-spec fn Window.carries(
+spec fn Ring.carries(
   self,
   problem: Problem,
   guess: [F32],
@@ -335,7 +342,7 @@ spec fn are_joined(
 
 proof fn one_more_join(
   problem: Problem,
-  ring: Ring,
+  newest: NewestRows,
   row: Int,
   top: Int,
   earlier: [F32],
@@ -343,24 +350,24 @@ proof fn one_more_join(
   had: [F32],
   carried: [F32],
 ) {
-  (plane, guess, start, history) = (problem.layout, ring.guess, ring.start, ring.history)
-  (y, size, left) = (ring.y + row, history + plane.lead(), row * ring.stride)
+  (plane, guess, start, history) = (problem.layout, newest.guess, newest.start, newest.history)
+  (y, size, left) = (newest.y + row, history + plane.lead(), row * newest.stride)
 
-  require ring.suits(plane, rows), earlier.size == rows.size
+  require newest.suits(plane, rows), earlier.size == rows.size
   require 0 <= row < group, 0 <= top, top + row < plane.band_rows - plane.seam_rows
 
   (from, to) = (plane.new_columns(start).0, plane.new_columns(start).1)
-  (new, cells) = (earlier[left..left + ring.stride], rows[left..left + ring.stride])
+  (new, cells) = (earlier[left..left + newest.stride], rows[left..left + newest.stride])
 
-  require ring.has(problem, earlier, row, from, to), ring.has_rows(problem, earlier, row)
+  require newest.has(problem, earlier, row, from, to), newest.has_rows(problem, earlier, row)
   require every at in 0..left { identical(rows[at], earlier[at]) }
   require are_joined(plane, start, history, top + row, new, cells, had, carried)
-  require is_carried(problem, guess, ring.y - top, had, history, start, top + row)
+  require is_carried(problem, guess, newest.y - top, had, history, start, top + row)
 
-  claim ring.has_rows(problem, rows, row + 1)
-  claim is_carried(problem, guess, ring.y - top, carried, history, start, top + row + 1)
+  claim newest.has_rows(problem, rows, row + 1)
+  claim is_carried(problem, guess, newest.y - top, carried, history, start, top + row + 1)
 
-  width = min(strip + plane.lead(), ring.stride - history)
+  width = min(strip + plane.lead(), newest.stride - history)
   prove every at in history..history + width {
     y >= plane.height or identical(cells[at], problem.residual(guess, y, at - history + start))
   } by {
@@ -376,11 +383,11 @@ proof fn one_more_join(
     prove identical(rows[at], cells[at - left])
   }
 
-  prove every done in 0..min(row, plane.height - ring.y) {
-    ring.has(problem, rows, done, start, start + width)
+  prove every done in 0..min(row, plane.height - newest.y) {
+    newest.has(problem, rows, done, start, start + width)
   } by {
-    prove ring.has(problem, earlier, done, start, start + width)
-    mul_monotonic(done + 1, row, ring.stride)
+    prove newest.has(problem, earlier, done, start, start + width)
+    mul_monotonic(done + 1, row, newest.stride)
   }
 
   if size > 0 {
