@@ -6,7 +6,7 @@ part proofs/guess
 import math
 import parallel
 import ./blur { Blur }
-import ./layout { Layout }
+import ./layout { Layout, band_start, bands_are_small, is_workable, place_in_rows }
 import ./netpbm { Picture }
 import ./passes { Before, Cells, Light, Problem, Sheet }
 import ./sliding { group }
@@ -23,9 +23,9 @@ pub type Guess {
   pub readonly corrections: Size = 0,
   rings: List<Ring>,  // one for each band
 }
-  claim @light.size == @problem.layout.plane_size() and @last_targets.size == @light.size
+  claim @light.size == @problem.layout.buffer_size() and @last_targets.size == @light.size
   claim @rings.size == @problem.layout.bands()
-  claim every ring in @rings { identical(ring.plane, @problem.layout) }
+  claim every ring in @rings { identical(ring.layout, @problem.layout) }
 
 // What the first pass finds in each band: the residual in its seam, and its rows' squares. Each
 // round starts with a new one, so comparing a guess leaves no trace on it.
@@ -40,7 +40,7 @@ pub spec fn Guess.pixel(self, i: Int) -> F32 {
 
 // Any number of bands gives the same results.
 pub fn Guess.new(photo: Picture, shape: Blur, bands: Int) -> Guess {
-  proved require layout.is_workable(photo, shape), bands >= 1
+  proved require is_workable(photo, shape), bands >= 1
   claim result.corrections == 0 and result.is_of(photo)
 
   // Every sample is read exactly.
@@ -48,35 +48,35 @@ pub fn Guess.new(photo: Picture, shape: Blur, bands: Int) -> Guess {
   claim if shape.is_point() { result.is_exact() }
 
   problem = Problem(photo, shape, bands)
-  plane = problem.layout
+  layout = problem.layout
   Guess {
     problem,
     light: draw_photo(problem),
-    last_targets: List.filled(plane.plane_size(), F32(0)),
-    rings: List.filled(plane.bands(), Ring(problem, shape)),
+    last_targets: List.filled(layout.buffer_size(), F32(0)),
+    rings: List.filled(layout.bands(), Ring(problem, shape)),
   }
 }
 
 // The first guess is the photo itself, with its edges drawn out over the margins.
 fn draw_photo(problem: Problem) -> List<Light> {
-  claim result.size == problem.layout.plane_size()
+  claim result.size == problem.layout.buffer_size()
   claim problem.is_drawn(result, problem.photo.count())
 
-  (photo, plane) = (problem.photo, problem.layout)
-  var light = List<Light>.filled(plane.plane_size(), F32(0))
-  parallel.each_index(plane.height + 2 * plane.margin_y, y => {
-    invariant light.size == plane.plane_size()
-    invariant problem.is_drawn(light, (y - plane.margin_y) * plane.row_size)
+  (photo, layout) = (problem.photo, problem.layout)
+  var light = List<Light>.filled(layout.buffer_size(), F32(0))
+  parallel.each_index(layout.height + 2 * layout.margin_y, y => {
+    invariant light.size == layout.buffer_size()
+    invariant problem.is_drawn(light, (y - layout.margin_y) * layout.row_size)
 
-    proof mul_monotonic(y + 1, plane.rows, plane.stride)
+    proof mul_monotonic(y + 1, layout.rows, layout.stride)
     spec earlier = light
     edit row =
-      light.chunk(y, plane.stride)[plane.indent(y)..][..plane.row_size + 2 * plane.margin_x]
-    draw_row(photo, (y - plane.margin_y).clamp(0, plane.height - 1), plane.margin_x, edit row)
-    proof passes.one_more_row(problem, earlier, light, y - plane.margin_y)
+      light.chunk(y, layout.stride)[layout.indent(y)..][..layout.row_size + 2 * layout.margin_x]
+    draw_row(photo, (y - layout.margin_y).clamp(0, layout.height - 1), layout.margin_x, edit row)
+    proof passes.one_more_row(problem, earlier, light, y - layout.margin_y)
   })
 
-  proof mul_monotonic(plane.height, plane.height + plane.margin_y, plane.row_size)
+  proof mul_monotonic(layout.height, layout.height + layout.margin_y, layout.row_size)
   light
 }
 
@@ -121,9 +121,9 @@ inline fn light_of_level(level: u16) -> F32 {
 pub fn Guess.compare(self) -> F64 {
   claim @has_mismatch(result)
 
-  (plane, found) = (@problem.layout, @compare_bands(0))
+  (layout, found) = (@problem.layout, @compare_bands(0))
   proof all_bands(@problem, @light, found.squares, 0)
-  mismatch_of(plane, found.squares[..plane.height * plane.strips()])
+  mismatch_of(layout, found.squares[..layout.height * layout.strips()])
 }
 
 // Compares each band from its row `from` on.
@@ -134,29 +134,29 @@ fn Guess.compare_bands(self, from: Size) -> Findings {
   claim result.squares.size == rows * @problem.layout.strips()
   claim are_right(@problem, @light, result.squares, rows, from, @problem.layout.band_rows)
 
-  proof layout.bands_are_small(@problem.layout)
-  (problem, plane, light) = (@problem, @problem.layout, @light[..])
-  (seam_size, squares_size) = (plane.seam_size(), plane.band_rows * plane.strips())
-  var seams = List.filled(plane.bands() * seam_size, F32(0))
-  var squares = List.filled(plane.bands() * squares_size, F32(0))
+  proof bands_are_small(@problem.layout)
+  (problem, layout, light) = (@problem, @problem.layout, @light[..])
+  (seam_size, squares_size) = (layout.seam_size(), layout.band_rows * layout.strips())
+  var seams = List.filled(layout.bands() * seam_size, F32(0))
+  var squares = List.filled(layout.bands() * squares_size, F32(0))
   guess = passes.snapshot(@light)
-  parallel.each_index(plane.bands(), band => {
+  parallel.each_index(layout.bands(), band => {
     // The bands above this one have been measured.
-    invariant squares.size == plane.bands() * squares_size
-    invariant are_right(problem, guess, squares, band * plane.band_rows, from, plane.band_rows)
+    invariant squares.size == layout.bands() * squares_size
+    invariant are_right(problem, guess, squares, band * layout.band_rows, from, layout.band_rows)
 
     spec earlier = squares
-    proof layout.band_start(plane, band)
+    proof band_start(layout, band)
     sweep.compare_band(
       problem,
       light,
-      band * plane.band_rows,
+      band * layout.band_rows,
       from,
       edit seams.chunk(band, seam_size),
       edit squares.chunk(band, squares_size),
       guess,
     )
-    proof one_more_band(problem, guess, earlier, squares, band, from, plane.band_rows)
+    proof one_more_band(problem, guess, earlier, squares, band, from, layout.band_rows)
   })
 
   Findings { seams, squares }
@@ -174,29 +174,29 @@ pub fn Guess.advance(edit self) -> F64 {
   // Every sample is compared exactly once, before any pixel that it depends on is corrected.
   claim (old self).has_mismatch(result)
 
-  proof layout.bands_are_small(@problem.layout)
+  proof bands_are_small(@problem.layout)
   var found = @compare_bands(@problem.layout.band_rows - @problem.layout.seam_rows)
 
   momentum = F32(@corrections) / F32(@corrections + 3)
   guess = passes.snapshot(@light)
-  (problem, plane, seams) = (@problem, @problem.layout, found.seams[..])
+  (problem, layout, seams) = (@problem, @problem.layout, found.seams[..])
   edit rings = @rings[..]
   edit light = @light[..]
   edit last_targets = @last_targets[..]
   edit squares = found.squares[..]
-  (band_size, squares_size) = (plane.band_rows * plane.stride, plane.band_rows * plane.strips())
+  (band_size, squares_size) = (layout.band_rows * layout.stride, layout.band_rows * layout.strips())
   spec before = Before { light, targets: last_targets, momentum }
-  spec rows = plane.bands() * plane.band_rows
-  spec seam = plane.band_rows - plane.seam_rows
+  spec rows = layout.bands() * layout.band_rows
+  spec seam = layout.band_rows - layout.seam_rows
   parallel.each_index(rings.size, band => {
-    spec done = min(band * band_size, plane.rows * plane.stride)
+    spec done = min(band * band_size, layout.rows * layout.stride)
 
     invariant before.leads_to_first(light, last_targets, done)
-    invariant are_right(problem, guess, squares, rows, seam, plane.band_rows)
-    invariant are_right(problem, guess, squares, band * plane.band_rows, 0, seam)
+    invariant are_right(problem, guess, squares, rows, seam, layout.band_rows)
+    invariant are_right(problem, guess, squares, band * layout.band_rows, 0, seam)
 
     spec earlier = squares
-    proof layout.band_start(plane, band)
+    proof band_start(layout, band)
     edit pixels = light.chunk_up_to(band, band_size)
     seen = passes.with_rows(guess, band * band_size, pixels)
     prove identical(seen, guess)
@@ -204,7 +204,7 @@ pub fn Guess.advance(edit self) -> F64 {
       problem,
       seams,
       momentum,
-      band * plane.band_rows,
+      band * layout.band_rows,
       edit pixels,
       edit last_targets.chunk_up_to(band, band_size),
       edit squares.chunk(band, squares_size),
@@ -215,7 +215,7 @@ pub fn Guess.advance(edit self) -> F64 {
 
   proof all_bands(problem, guess, found.squares, seam)
   @corrections += 1
-  mismatch_of(plane, found.squares[..plane.height * plane.strips()])
+  mismatch_of(layout, found.squares[..layout.height * layout.strips()])
 }
 
 // The mismatch that comes of comparing each sample of the photo once with the blurred guess. It
@@ -234,22 +234,22 @@ spec fn squares_of(problem: Problem, guess: [F32]) -> [F32] {
     .map(at => problem.square(guess, at / strips, at % strips) else 0.0)
 }
 
-fn known_mismatch(plane: Layout, squares: [F32]) -> F64? { mismatch_of(plane, squares) }
+fn known_mismatch(layout: Layout, squares: [F32]) -> F64? { mismatch_of(layout, squares) }
 
 spec fn Guess.is_one_step_from(self, earlier: Guess) -> Bool {
-  (plane, momentum) = (@problem.layout, F32(earlier.corrections) / F32(earlier.corrections + 3))
+  (layout, momentum) = (@problem.layout, F32(earlier.corrections) / F32(earlier.corrections + 3))
   Before { light: earlier.light, targets: earlier.last_targets, momentum }.leads_to_first(
     @light,
     @last_targets,
-    plane.rows * plane.stride,
+    layout.rows * layout.stride,
   )
 }
 
-fn mismatch_of(plane: Layout, squares: [F32]) -> F64 {
+fn mismatch_of(layout: Layout, squares: [F32]) -> F64 {
   spec is_exact = passes.zeros_add_up_to_zero() and every square in squares { square == 0.0 }
   claim if is_exact { result == 0.0 }
 
-  strips = plane.strips()
+  strips = layout.strips()
   size = summed_rows * strips
   totals =
     List.filled_by(squares.size.ceil_div(size), i => total_of(squares.chunk_up_to(i, size), strips))
@@ -257,8 +257,8 @@ fn mismatch_of(plane: Layout, squares: [F32]) -> F64 {
     (every total in totals { total == 0.0 }) and math.sum(totals) == 0.0
   }
 
-  prove F64(plane.row_size * plane.height) >= 1.0
-  (math.sum(totals) / F64(plane.row_size * plane.height)).sqrt()
+  prove F64(layout.row_size * layout.height) >= 1.0
+  (math.sum(totals) / F64(layout.row_size * layout.height)).sqrt()
 }
 
 fn total_of(rows: [F32], strips: Size) -> F64 {
@@ -288,33 +288,33 @@ pub fn Guess.finish(take self) -> Picture {
 }
 
 fn write_raster(problem: Problem, light: [Light], edit raster: [u8]) {
-  proved require light.size == problem.layout.plane_size()
+  proved require light.size == problem.layout.buffer_size()
   proved require raster.size == problem.photo.end - problem.photo.start
   claim is_written(problem, light, raster, problem.photo.count())
 
-  (photo, plane) = (problem.photo, problem.layout)
-  size = plane.row_size * photo.depth()
-  prove photo.count() == plane.height * plane.row_size
-  parallel.each_index(plane.height, y => {
-    invariant is_written(problem, light, raster, y * plane.row_size)
+  (photo, layout) = (problem.photo, problem.layout)
+  size = layout.row_size * photo.depth()
+  prove photo.count() == layout.height * layout.row_size
+  parallel.each_index(layout.height, y => {
+    invariant is_written(problem, light, raster, y * layout.row_size)
 
     spec earlier = raster
-    proof mul_monotonic(y + plane.margin_y + 1, plane.rows, plane.stride)
-    proof mul_monotonic(y + 1, plane.height, size)
-    row = light[plane.row_start(y + plane.margin_y) + plane.margin_x..][..plane.row_size]
+    proof mul_monotonic(y + layout.margin_y + 1, layout.rows, layout.stride)
+    proof mul_monotonic(y + 1, layout.height, size)
+    row = light[layout.row_start(y + layout.margin_y) + layout.margin_x..][..layout.row_size]
     write_levels(row, photo.white, edit raster.chunk(y, size))
-    prove every i in 0..(y + 1) * plane.row_size {
+    prove every i in 0..(y + 1) * layout.row_size {
       is_sample_written(problem, light, raster, i)
     } by {
-      layout.place_in_rows(plane, i, y)
-      if i < y * plane.row_size {
+      place_in_rows(layout, i, y)
+      if i < y * layout.row_size {
         prove is_sample_written(problem, light, earlier, i)
         prove photo.depth() * (i + 1) <= y * size
       } else {
-        x = i - y * plane.row_size
+        x = i - y * layout.row_size
         prove netpbm.level_in(raster, photo.depth(), i)
           == netpbm.level_in(raster[y * size..(y + 1) * size], photo.depth(), x)
-        prove identical(row[x], light[plane.place(i)])
+        prove identical(row[x], light[layout.place(i)])
       }
     }
   })
@@ -325,11 +325,11 @@ spec fn is_written(problem: Problem, light: [F32], raster: [u8], count: Int) -> 
 }
 
 spec fn is_sample_written(problem: Problem, light: [F32], raster: [u8], i: Int) -> Bool {
-  (photo, plane) = (problem.photo, problem.layout)
+  (photo, layout) = (problem.photo, problem.layout)
   i >= 0
     and photo.depth() * (i + 1) <= raster.size
-    and 0 <= plane.place(i) < light.size
-    and netpbm.level_in(raster, photo.depth(), i) == rounded(light[plane.place(i)], photo.white)
+    and 0 <= layout.place(i) < light.size
+    and netpbm.level_in(raster, photo.depth(), i) == rounded(light[layout.place(i)], photo.white)
 }
 
 // The nearest level, up to white.

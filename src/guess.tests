@@ -47,11 +47,11 @@ fn plain_descent(scene: Scene, photo: Picture, shape: Blur) -> (F64, Scene) {
 
 // The guess with its margins, row by row.
 fn light_of(guess: Guess) -> List<F32> {
-  plane = guess.problem.layout
+  layout = guess.problem.layout
   var light = List<F32>()
-  for y in 0..plane.height + 2 * plane.margin_y {
-    for x in 0..plane.row_size + 2 * plane.margin_x {
-      light.push(guess.light[plane.row_start(y) + x])
+  for y in 0..layout.height + 2 * layout.margin_y {
+    for x in 0..layout.row_size + 2 * layout.margin_x {
+      light.push(guess.light[layout.row_start(y) + x])
     }
   }
 

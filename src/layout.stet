@@ -104,7 +104,7 @@ fn overrun_rows(stride: Size, max_indent: Size) -> Int {
   (block + max_indent).ceil_div(stride)
 }
 
-pub fn Layout.plane_size(self) -> Int {
+pub fn Layout.buffer_size(self) -> Int {
   claim (@rows + group) * @stride + block + @max_indent <= result <= 1 << 51
 
   (@rows + group + overrun_rows(@stride, @max_indent)) * @stride

@@ -8,7 +8,7 @@ part proofs/passes
 
 import math
 import ./blur { Blur }
-import ./layout { Layout, strip }
+import ./layout { Layout, is_workable, strip }
 import ./netpbm { Picture }
 import ./sliding { Stencil, block, group, lanes, vectors }
 
@@ -46,15 +46,15 @@ pub fn with_rows(guess: Snapshot, top: Int, rows: [F32]) -> Snapshot {
 }
 
 pub fn Problem.new(photo: Picture, shape: Blur, bands: Int) -> Problem {
-  proved require layout.is_workable(photo, shape), bands >= 1
+  proved require is_workable(photo, shape), bands >= 1
   claim identical(result.photo, photo) and result.layout.is_for(photo, shape)
   claim if shape.is_point() { result.is_point() }
 
-  plane = Layout(photo, shape, bands)
+  layout = Layout(photo, shape, bands)
   Problem {
     photo,
-    layout: plane,
-    spread: Stencil(shape, :spread, photo.channels, plane.stride, plane.indents),
+    layout,
+    spread: Stencil(shape, :spread, photo.channels, layout.stride, layout.indents),
   }
 }
 

@@ -1,6 +1,6 @@
-// The hot loop, which slides a blur over a plane of floats.
+// The hot loop, which slides a blur over a buffer of floats.
 //
-// A plane keeps a pixel's channels side by side, so color only changes the taps' offsets.
+// A buffer keeps a pixel's channels side by side, so color only changes the taps' offsets.
 must only panic explicitly
 
 part proofs/sliding
@@ -53,7 +53,7 @@ pub spec fn Stencil.stays_left_of(self, column: Int, stride: Int) -> Bool {
 // `spread` sends light where the blur does. `gather` collects it from there, as the mirror image.
 pub type Direction = spread | gather
 
-// How far each row of a group is indented in its plane, in floats.
+// How far each row of a group is indented in its buffer, in floats.
 pub type Indents = [Size; group]
 
 pub fn deepest(indents: Indents) -> Size {

@@ -50,7 +50,7 @@ test "the vectors give the plain sums" (reach_x: Reach, reach_y: Reach, seed: u3
   }
 }
 
-test "in a narrow plane, indents can put an earlier tap past the last one" {
+test "in a narrow buffer, indents can put an earlier tap past the last one" {
   point = blur.disk(1.0, blur.Frame { width: 1, height: 1 })
   stencil = Stencil(point, :gather, 1, 4, [0, 0, 0, 3], 1, 3)
   expect stencil.taps.map(tap => tap.offset) == [7, 11, 18, 16]

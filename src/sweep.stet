@@ -8,7 +8,7 @@ must only panic explicitly
 part proofs/sweep
 
 import ./blur { Blur }
-import ./layout { Layout, strip }
+import ./layout { Layout, groups_divide_bands, stride_for, strip }
 import ./passes { Before, Cells, Light, Pass, Problem, Sheet, Snapshot, Tile }
 import ./sliding { Stencil, block, group, lanes }
 
@@ -24,32 +24,32 @@ pub type Ring {
   gather: Stencil,
   // The history and the lead, which the next strip needs again, for each row of the band.
   carried: List<F32>,
-  pub readonly plane: ProofOnly<Layout>,  // the one that it was made for
+  pub readonly layout: ProofOnly<Layout>,  // the one that it was made for
 }
-  claim 0 <= @history - (2 * @plane.margin_x + @plane.max_indent) < lanes
+  claim 0 <= @history - (2 * @layout.margin_x + @layout.max_indent) < lanes
   claim 0
-    <= @stride - (@history + min(strip, @plane.stride.round_up(block)) + @plane.lead())
+    <= @stride - (@history + min(strip, @layout.stride.round_up(block)) + @layout.lead())
     < 2 * lanes
-  claim @rows == (2 * @plane.margin_y).round_up(group) + group
+  claim @rows == (2 * @layout.margin_y).round_up(group) + group
   claim @residual.size == @rows * @stride and @newest + group * @stride <= @residual.size
   claim @newest % (group * @stride) == 0
   claim @gather.furthest < @residual.size
-    and @gather.stays_left_of(@history + @plane.max_indent, @stride)
-  claim @plane.stride <= strip or @carried.size == @plane.band_rows * (@history + @plane.lead())
+    and @gather.stays_left_of(@history + @layout.max_indent, @stride)
+  claim @layout.stride <= strip or @carried.size == @layout.band_rows * (@history + @layout.lead())
 
 pub fn Ring.new(problem: Problem, shape: Blur) -> Ring {
   proved require problem.layout.is_for(problem.photo, shape)
-  claim identical(result.plane, problem.layout)
+  claim identical(result.layout, problem.layout)
 
-  plane = problem.layout
-  history = (2 * plane.margin_x + plane.max_indent).round_up(lanes)
-  stride = layout.stride_for(history + min(strip, plane.stride.round_up(block)) + plane.lead())
-  rows = (2 * plane.margin_y).round_up(group) + group
-  (top, left) = (rows - group - 2 * plane.margin_y, history - 2 * plane.margin_x)
-  carried_rows = if plane.stride > strip { plane.band_rows } else { 0 }
-  prove stride <= 2 * plane.stride + 5 * block
-  proof product_grows(rows + group, stride, 3 * plane.rows, 2 * plane.stride + 5 * block)
-  proof product_grows(carried_rows, history + plane.lead(), plane.rows, plane.stride + 3 * block)
+  layout = problem.layout
+  history = (2 * layout.margin_x + layout.max_indent).round_up(lanes)
+  stride = stride_for(history + min(strip, layout.stride.round_up(block)) + layout.lead())
+  rows = (2 * layout.margin_y).round_up(group) + group
+  (top, left) = (rows - group - 2 * layout.margin_y, history - 2 * layout.margin_x)
+  carried_rows = if layout.stride > strip { layout.band_rows } else { 0 }
+  prove stride <= 2 * layout.stride + 5 * block
+  proof product_grows(rows + group, stride, 3 * layout.rows, 2 * layout.stride + 5 * block)
+  proof product_grows(carried_rows, history + layout.lead(), layout.rows, layout.stride + 3 * block)
   proof sliding.remainder_in_row(rows / group - 1, group * stride, 0)
   Ring {
     history,
@@ -57,9 +57,9 @@ pub fn Ring.new(problem: Problem, shape: Blur) -> Ring {
     rows,
     residual: List.filled(rows * stride, F32(0)),
     newest: (rows - group) * stride,
-    gather: Stencil(shape, :gather, problem.photo.channels, stride, plane.indents, top, left),
-    carried: List.filled(carried_rows * (history + plane.lead()), F32(0)),
-    plane: proof_only(plane),
+    gather: Stencil(shape, :gather, problem.photo.channels, stride, layout.indents, top, left),
+    carried: List.filled(carried_rows * (history + layout.lead()), F32(0)),
+    layout: proof_only(layout),
   }
 }
 
@@ -70,24 +70,24 @@ fn Ring.drop_oldest(edit self) {
 }
 
 // Takes the group at row y from the seams, or as zeros if it's outside the photo.
-fn Ring.load(edit self, plane: Layout, seams: [F32], y: Int, start: Size) {
-  proved require identical(@plane, plane), seams.size == plane.bands() * plane.seam_size()
-  proved require y % group == 0, start % strip == 0, start < plane.stride
+fn Ring.load(edit self, layout: Layout, seams: [F32], y: Int, start: Size) {
+  proved require identical(@layout, layout), seams.size == layout.bands() * layout.seam_size()
+  proved require y % group == 0, start % strip == 0, start < layout.stride
   proved require y < 0
-    or y >= plane.height
-    or y % plane.band_rows >= plane.band_rows - plane.seam_rows
+    or y >= layout.height
+    or y % layout.band_rows >= layout.band_rows - layout.seam_rows
 
   edit rows = @residual[@newest..][..group * @stride]
   rows.fill(0.0)
-  if y < 0 or y >= plane.height { return }
+  if y < 0 or y >= layout.height { return }
 
-  seam = seams[plane.seam_start(y) else never..]
+  seam = seams[layout.seam_start(y) else never..]
   left = start - @history
-  (from, to) = (max(left, 0), min(start + strip + plane.lead(), plane.residual_size()))
+  (from, to) = (max(left, 0), min(start + strip + layout.lead(), layout.residual_size()))
   if from >= to { return }
   for row in 0..group {
     rows[row * @stride + from - left..][..to - from].copy_from(
-      seam[row * plane.residual_size()..][from..to]
+      seam[row * layout.residual_size()..][from..to]
     )
   }
 }
@@ -102,22 +102,29 @@ fn Ring.compare(
   edit squares: [F32],
   guess: Snapshot,
 ) {
-  proved require identical(@plane, problem.layout), y < @plane.height, y % group == 0
-  proved require start % strip == 0, start < @plane.stride, squares.size >= group * @plane.strips()
-  proved require @plane.furthest() + @plane.residual_size() <= light.size
+  proved require identical(@layout, problem.layout), y < @layout.height, y % group == 0
+  proved require start % strip == 0,
+    start < @layout.stride,
+    squares.size >= group * @layout.strips()
+  proved require @layout.furthest() + @layout.residual_size() <= light.size
   spec top = y % problem.layout.band_rows
   proved require problem.sees(light, guess, y, start), @carries(problem, guess, y - top, start, top)
-  proved require top < @plane.band_rows - @plane.seam_rows
+  proved require top < @layout.band_rows - @layout.seam_rows
   claim @carries(problem, guess, y - top, start, top + group)
   spec sheet = Sheet { guess, first: y, earlier: old squares }
   claim problem.has_measured(sheet, squares, Cells.in_strip(start, y, y + group))
 
-  (plane, history, stride) = (problem.layout, @history, @stride)
-  proof layout.groups_divide_bands(y, plane.band_rows)
-  proof mul_monotonic(top + group, plane.band_rows, history + plane.lead())
-  proof product_grows(plane.band_rows, history + plane.lead(), plane.rows, plane.stride + 3 * block)
+  (layout, history, stride) = (problem.layout, @history, @stride)
+  proof groups_divide_bands(y, layout.band_rows)
+  proof mul_monotonic(top + group, layout.band_rows, history + layout.lead())
+  proof product_grows(
+    layout.band_rows,
+    history + layout.lead(),
+    layout.rows,
+    layout.stride + 3 * block,
+  )
   edit rows = @residual[@newest..][..group * stride]
-  (from, to) = plane.new_columns(start)
+  (from, to) = layout.new_columns(start)
   spec newest = NewestRows { guess, y, start, history, stride }
   spec unset = rows
   problem.compare(light, y, from, to, edit rows[history + from - start..], stride, guess)
@@ -131,11 +138,11 @@ fn Ring.compare(
 
     spec earlier = (rows, @carried)
     join_strips(
-      plane,
+      layout,
       start,
       history,
       to,
-      y % plane.band_rows + row,
+      y % layout.band_rows + row,
       edit rows.chunk(row, stride),
       edit @carried,
     )
@@ -149,7 +156,7 @@ fn Ring.compare(
 // Completes a row of the band whose new columns end at `to`. It takes the columns before them from
 // the last strip, and leaves its own last ones for the next.
 inline fn join_strips(
-  plane: Layout,
+  layout: Layout,
   start: Size,
   history: Size,
   to: Size,
@@ -157,16 +164,16 @@ inline fn join_strips(
   edit cells: [F32],
   edit carried: [F32],
 ) {
-  spec shared = history + plane.lead()
-  proved require start % strip == 0, start < plane.stride, to == plane.new_columns(start).1
-  proved require cells.size >= shared + min(strip, plane.stride.round_up(block))
+  spec shared = history + layout.lead()
+  proved require start % strip == 0, start < layout.stride, to == layout.new_columns(start).1
+  proved require cells.size >= shared + min(strip, layout.stride.round_up(block))
   proved require 0 <= row * shared <= 1 << 52,
-    plane.stride <= strip or row * shared + shared <= carried.size
-  claim are_joined(plane, start, history, row, old cells, cells, old carried, carried)
+    layout.stride <= strip or row * shared + shared <= carried.size
+  claim are_joined(layout, start, history, row, old cells, cells, old carried, carried)
 
   cells[history + to - start..].fill(0.0)
 
-  size = history + plane.lead()
+  size = history + layout.lead()
   at = row * size
   if start == 0 {
     cells[..history].fill(0.0)
@@ -174,7 +181,7 @@ inline fn join_strips(
     cells[..size].copy_from(carried[at..at + size])
   }
 
-  if start + strip < plane.stride { carried[at..at + size].copy_from(cells[strip..strip + size]) }
+  if start + strip < layout.stride { carried[at..at + size].copy_from(cells[strip..strip + size]) }
 }
 
 // Compares and corrects the band that begins at row `first`. The seams have to be compared already.
@@ -189,13 +196,14 @@ pub fn Ring.sweep(
   edit squares: [F32],
   guess: Snapshot,
 ) {
-  proved require identical(@plane, problem.layout),
-    first < @plane.rows,
-    first % @plane.band_rows == 0
-  proved require seams.size == @plane.bands() * @plane.seam_size()
+  proved require identical(@layout, problem.layout),
+    first < @layout.rows,
+    first % @layout.band_rows == 0
+  proved require seams.size == @layout.bands() * @layout.seam_size()
   proved require light.size
-    == min(@plane.band_rows * @plane.stride, @plane.plane_size() - first * @plane.stride)
-  proved require last_targets.size == light.size, squares.size == @plane.band_rows * @plane.strips()
+    == min(@layout.band_rows * @layout.stride, @layout.buffer_size() - first * @layout.stride)
+  proved require last_targets.size == light.size,
+    squares.size == @layout.band_rows * @layout.strips()
 
   // Each pixel of the band is corrected exactly once.
   spec before = Before { light: old light, targets: old last_targets, momentum }
@@ -203,22 +211,22 @@ pub fn Ring.sweep(
   claim before.leads_to_first(light, last_targets, rows * problem.layout.stride)
 
   // Each row above the seam is measured as it was before the round.
-  proved require sliding.is_intact(light, guess, first * @plane.stride, @plane.stride, 0)
+  proved require sliding.is_intact(light, guess, first * @layout.stride, @layout.stride, 0)
   spec sheet = Sheet { guess, first, earlier: old squares }
   spec seam = problem.layout.band_rows - problem.layout.seam_rows
   spec due = Cells { top: first, bottom: first + seam, left: 0, right: problem.layout.strips() }
   claim problem.has_measured(sheet, squares, due)
 
-  plane = problem.layout
-  proof first_is_whole(first, plane.band_rows)
-  for start in 0..plane.stride by strip {
-    spec at_top = Progress { stride: plane.stride, rows, start, row: 0 }
+  layout = problem.layout
+  proof first_is_whole(first, layout.band_rows)
+  for start in 0..layout.stride by strip {
+    spec at_top = Progress { stride: layout.stride, rows, start, row: 0 }
 
     invariant at_top.holds(before, light, last_targets)
     invariant problem.has_measured(sheet, squares, Cells { ..due, right: start / strip })
     invariant @carries(problem, guess, first, start, 0)
 
-    for y in first - (@rows - group)..min(first + plane.band_rows, plane.rows) by group {
+    for y in first - (@rows - group)..min(first + layout.band_rows, layout.rows) by group {
       spec progress = Progress { ..at_top, row: max(y - first, 0) }
 
       invariant progress.holds(before, light, last_targets)
@@ -231,11 +239,11 @@ pub fn Ring.sweep(
       invariant @carries(problem, guess, first, start, progress.row)
 
       @drop_oldest()
-      proof row_in_band(plane, first, y)
-      proof sliding.has_room(@gather, @rows, @stride, @history + plane.max_indent)
-      top = (y - first) * plane.stride
-      if y < first or y >= plane.height or plane.seam_start(y) is not none {
-        @load(plane, seams, y, start)
+      proof row_in_band(layout, first, y)
+      proof sliding.has_room(@gather, @rows, @stride, @history + layout.max_indent)
+      top = (y - first) * layout.stride
+      if y < first or y >= layout.height or layout.seam_start(y) is not none {
+        @load(layout, seams, y, start)
       } else {
         proof is_uncorrected(progress, before, light, last_targets, guess, first)
         spec so_far = Sheet { ..sheet, earlier: squares }
@@ -244,7 +252,7 @@ pub fn Ring.sweep(
           light[top..],
           y,
           start,
-          edit squares[(y - first) * plane.strips()..],
+          edit squares[(y - first) * layout.strips()..],
           guess,
         )
         proof passes.measured_part(
@@ -265,8 +273,8 @@ pub fn Ring.sweep(
           momentum,
           edit light[top + start..],
           edit last_targets[top + start..],
-          plane.stride,
-          min(strip, plane.stride - start),
+          layout.stride,
+          min(strip, layout.stride - start),
         )
         proof one_more_tile(progress, before, earlier, light, last_targets)
       }
@@ -288,7 +296,7 @@ pub fn compare_band(
   guess: Snapshot,
 ) {
   proved require first % group == 0, first < problem.layout.rows, from % group == 0
-  proved require light.size == problem.layout.plane_size(), seam.size == problem.layout.seam_size()
+  proved require light.size == problem.layout.buffer_size(), seam.size == problem.layout.seam_size()
   proved require squares.size == problem.layout.band_rows * problem.layout.strips()
   proved require identical(light, guess)
   spec sheet = Sheet { guess, first, earlier: old squares }
@@ -301,23 +309,23 @@ pub fn compare_band(
 
   claim problem.has_measured(sheet, squares, due)
 
-  plane = problem.layout
-  for row in from..plane.band_rows by plane.seam_rows {
+  layout = problem.layout
+  for row in from..layout.band_rows by layout.seam_rows {
     invariant row % group == 0
     invariant problem.has_measured(sheet, squares, Cells { ..due, bottom: first + row })
 
-    count = min(plane.seam_rows, plane.band_rows - row)
-    proof mul_monotonic(count, plane.seam_rows, plane.residual_size())
-    proof mul_monotonic(row + count, plane.band_rows, plane.strips())
-    proof sliding.remainder_in_row(count, plane.residual_size(), 0)
+    count = min(layout.seam_rows, layout.band_rows - row)
+    proof mul_monotonic(count, layout.seam_rows, layout.residual_size())
+    proof mul_monotonic(row + count, layout.band_rows, layout.strips())
+    proof sliding.remainder_in_row(count, layout.residual_size(), 0)
     spec so_far = Sheet { ..sheet, earlier: squares }
-    edit residual = seam[..count * plane.residual_size()]
+    edit residual = seam[..count * layout.residual_size()]
     compare_rows(
       problem,
       light,
       first + row,
       edit residual,
-      edit squares[row * plane.strips()..],
+      edit squares[row * layout.strips()..],
       guess,
     )
     spec part = Cells { ..due, top: first + row, bottom: first + row + count }
@@ -338,20 +346,20 @@ fn compare_rows(
   spec count = residual.size / problem.layout.residual_size()
   proved require first % group == 0, first <= 1 << 48, count % group == 0
   proved require residual.size == count * problem.layout.residual_size()
-  proved require light.size == problem.layout.plane_size(),
+  proved require light.size == problem.layout.buffer_size(),
     squares.size >= count * problem.layout.strips()
   proved require identical(light, guess)
   spec sheet = Sheet { guess, first, earlier: old squares }
   spec due = Cells { top: first, bottom: first + count, left: 0, right: problem.layout.strips() }
   claim problem.has_measured(sheet, squares, due)
 
-  plane = problem.layout
-  stride = plane.residual_size()
+  layout = problem.layout
+  stride = layout.residual_size()
   for start in 0..stride by strip {
     invariant problem.has_measured(sheet, squares, Cells { ..due, right: start / strip })
     invariant is_filled(problem, guess, first, residual, start, 0)
 
-    for y in first..min(first + residual.size / stride, plane.height) by group {
+    for y in first..min(first + residual.size / stride, layout.height) by group {
       invariant problem.has_measured(sheet, squares, Cells {
         ..due,
         right: start / strip,
@@ -361,12 +369,12 @@ fn compare_rows(
       invariant is_filled(problem, guess, first, residual, start, y - first)
 
       proof mul_monotonic(y - first + group, count, stride)
-      proof mul_monotonic(y - first + group, count, plane.strips())
-      proof mul_monotonic(y + 2 * plane.margin_y, plane.rows, plane.stride)
+      proof mul_monotonic(y - first + group, count, layout.strips())
+      proof mul_monotonic(y + 2 * layout.margin_y, layout.rows, layout.stride)
       spec earlier = residual
       edit rows = residual[(y - first) * stride..]
-      (from, to) = plane.new_columns(start)
-      problem.compare(light[y * plane.stride..], y, from, to, edit rows[from..], stride, guess)
+      (from, to) = layout.new_columns(start)
+      problem.compare(light[y * layout.stride..], y, from, to, edit rows[from..], stride, guess)
       proof one_more_group(problem, guess, first, earlier, residual, start, y - first)
       spec so_far = Sheet { ..sheet, earlier: squares }
       problem.measure(
@@ -374,7 +382,7 @@ fn compare_rows(
         stride,
         y,
         start,
-        edit squares[(y - first) * plane.strips()..],
+        edit squares[(y - first) * layout.strips()..],
         guess,
       )
       proof passes.measured_part(

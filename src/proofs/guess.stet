@@ -30,11 +30,11 @@ spec fn are_right(
   from: Int,
   to: Int,
 ) -> Bool {
-  plane = problem.layout
+  layout = problem.layout
   every at in 0..squares.size {
-    y = at / plane.strips()
-    not (y < min(bottom, plane.height) and from <= y % plane.band_rows < to)
-      or identical(problem.square(guess, y, at % plane.strips()), some(squares[at]))
+    y = at / layout.strips()
+    not (y < min(bottom, layout.height) and from <= y % layout.band_rows < to)
+      or identical(problem.square(guess, y, at % layout.strips()), some(squares[at]))
   }
 }
 
@@ -47,11 +47,11 @@ proof fn one_more_band(
   from: Int,
   to: Int,
 ) {
-  plane = problem.layout
-  (first, size) = (band * plane.band_rows, plane.band_rows * plane.strips())
-  due = Cells { top: first + from, bottom: first + to, left: 0, right: plane.strips() }
+  layout = problem.layout
+  (first, size) = (band * layout.band_rows, layout.band_rows * layout.strips())
+  due = Cells { top: first + from, bottom: first + to, left: 0, right: layout.strips() }
 
-  require band >= 0, 0 <= from, to <= plane.band_rows
+  require band >= 0, 0 <= from, to <= layout.band_rows
   require 0 <= band * size <= band * size + size <= squares.size, earlier.size == squares.size
   require every at in 0..squares.size {
     0 <= at - band * size < size or identical(squares[at], earlier[at])
@@ -64,7 +64,7 @@ proof fn one_more_band(
   )
   require are_right(problem, guess, earlier, first, from, to)
 
-  claim are_right(problem, guess, squares, (band + 1) * plane.band_rows, from, to)
+  claim are_right(problem, guess, squares, (band + 1) * layout.band_rows, from, to)
   claim every bottom: Int, low: Int, high: Int {
     if are_right(problem, guess, earlier, bottom, low, high) {
       are_right(problem, guess, squares, bottom, low, high)
@@ -82,15 +82,15 @@ proof fn one_more_band(
 }
 
 proof fn all_bands(problem: Problem, guess: [F32], squares: [F32], seam: Int) {
-  plane = problem.layout
-  (rows, strips) = (plane.bands() * plane.band_rows, plane.strips())
+  layout = problem.layout
+  (rows, strips) = (layout.bands() * layout.band_rows, layout.strips())
 
   require squares.size == rows * strips
   require seam == 0 or are_right(problem, guess, squares, rows, 0, seam)
-  require are_right(problem, guess, squares, rows, seam, plane.band_rows)
+  require are_right(problem, guess, squares, rows, seam, layout.band_rows)
 
-  claim 0 <= plane.height * strips <= squares.size
-  claim identical(squares[..plane.height * strips], squares_of(problem, guess))
+  claim 0 <= layout.height * strips <= squares.size
+  claim identical(squares[..layout.height * strips], squares_of(problem, guess))
 }
 
 // The blur is a single point, and the guess is the photo.

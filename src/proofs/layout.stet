@@ -2,15 +2,15 @@
 part of layout
 
 // A buffer with a row of the residual or of the squares for each row of each band isn't too large.
-pub proof fn bands_are_small(plane: Layout) {
-  claim plane.bands() * plane.band_rows * plane.stride <= 1 << 50
-  claim plane.bands() * plane.seam_size() <= 1 << 53
-  claim plane.seam_size() <= 1 << 53 and plane.band_rows * plane.stride <= 1 << 49
-  claim plane.bands() * (plane.band_rows * plane.strips()) <= 1 << 50
-  claim plane.band_rows * plane.strips() <= 1 << 49
+pub proof fn bands_are_small(layout: Layout) {
+  claim layout.bands() * layout.band_rows * layout.stride <= 1 << 50
+  claim layout.bands() * layout.seam_size() <= 1 << 53
+  claim layout.seam_size() <= 1 << 53 and layout.band_rows * layout.stride <= 1 << 49
+  claim layout.bands() * (layout.band_rows * layout.strips()) <= 1 << 50
+  claim layout.band_rows * layout.strips() <= 1 << 49
 
-  mul_monotonic(plane.strips(), plane.stride, plane.band_rows)
-  product_grows(plane.seam_rows, plane.residual_size(), plane.band_rows, plane.stride + block)
+  mul_monotonic(layout.strips(), layout.stride, layout.band_rows)
+  product_grows(layout.seam_rows, layout.residual_size(), layout.band_rows, layout.stride + block)
 }
 
 pub proof fn groups_divide_bands(y: Int, band_rows: Int) {
@@ -18,30 +18,30 @@ pub proof fn groups_divide_bands(y: Int, band_rows: Int) {
   claim y % band_rows % group == 0 and y / band_rows * band_rows % group == 0
 }
 
-pub proof fn band_start(plane: Layout, band: Int) {
-  require 0 <= band < plane.bands()
-  claim 0 <= band * plane.band_rows < plane.rows and band * plane.band_rows % group == 0
-  claim band * plane.band_rows % plane.band_rows == 0
-  claim 0 <= band * (plane.band_rows * plane.stride) <= plane.rows * plane.stride
-  claim band <= plane.plane_size()
-  claim 0 <= band * plane.seam_size() <= (plane.bands() - 1) * plane.seam_size()
+pub proof fn band_start(layout: Layout, band: Int) {
+  require 0 <= band < layout.bands()
+  claim 0 <= band * layout.band_rows < layout.rows and band * layout.band_rows % group == 0
+  claim band * layout.band_rows % layout.band_rows == 0
+  claim 0 <= band * (layout.band_rows * layout.stride) <= layout.rows * layout.stride
+  claim band <= layout.buffer_size()
+  claim 0 <= band * layout.seam_size() <= (layout.bands() - 1) * layout.seam_size()
   claim 0
-    <= band * (plane.band_rows * plane.strips())
-    <= (plane.bands() - 1) * (plane.band_rows * plane.strips())
+    <= band * (layout.band_rows * layout.strips())
+    <= (layout.bands() - 1) * (layout.band_rows * layout.strips())
 }
 
 // Where sample i is, compared with the photo's row y.
-pub proof fn place_in_rows(plane: Layout, i: Int, y: Int) {
-  require 0 <= i < plane.height * plane.row_size
-  claim 0 <= plane.place(i) < plane.rows * plane.stride
-  claim if i < y * plane.row_size { plane.place(i) < (y + plane.margin_y) * plane.stride }
-  claim if y * plane.row_size <= i < (y + 1) * plane.row_size {
+pub proof fn place_in_rows(layout: Layout, i: Int, y: Int) {
+  require 0 <= i < layout.height * layout.row_size
+  claim 0 <= layout.place(i) < layout.rows * layout.stride
+  claim if i < y * layout.row_size { layout.place(i) < (y + layout.margin_y) * layout.stride }
+  claim if y * layout.row_size <= i < (y + 1) * layout.row_size {
     y >= 0
-      and plane.place(i)
-        == (y + plane.margin_y) * plane.stride
-          + plane.indents[(y + plane.margin_y) % group]
-          + plane.margin_x
+      and layout.place(i)
+        == (y + layout.margin_y) * layout.stride
+          + layout.indents[(y + layout.margin_y) % group]
+          + layout.margin_x
           + i
-          - y * plane.row_size
+          - y * layout.row_size
   }
 }

@@ -2,24 +2,26 @@
 part of passes
 
 pub proof fn one_more_row(problem: Problem, earlier: [F32], light: [F32], y: Int) {
-  (photo, plane) = (problem.photo, problem.layout)
-  top = (y + plane.margin_y) * plane.stride
+  (photo, layout) = (problem.photo, problem.layout)
+  top = (y + layout.margin_y) * layout.stride
 
-  require y >= -plane.margin_y, light.size == earlier.size, plane.rows * plane.stride <= light.size
-  require problem.is_drawn(earlier, y * plane.row_size)
+  require y >= -layout.margin_y,
+    light.size == earlier.size,
+    layout.rows * layout.stride <= light.size
+  require problem.is_drawn(earlier, y * layout.row_size)
   require every at in 0..min(top, light.size) { identical(light[at], earlier[at]) }
-  require if 0 <= y < plane.height {
-    start = top + plane.indents[(y + plane.margin_y) % group] + plane.margin_x
-    start + plane.row_size <= light.size
-      and (y + 1) * plane.row_size <= photo.count()
-      and every x in 0..plane.row_size {
-        identical(light[start + x], F32(photo.level(y * plane.row_size + x)))
+  require if 0 <= y < layout.height {
+    start = top + layout.indents[(y + layout.margin_y) % group] + layout.margin_x
+    start + layout.row_size <= light.size
+      and (y + 1) * layout.row_size <= photo.count()
+      and every x in 0..layout.row_size {
+        identical(light[start + x], F32(photo.level(y * layout.row_size + x)))
       }
   }
 
-  claim problem.is_drawn(light, (y + 1) * plane.row_size)
+  claim problem.is_drawn(light, (y + 1) * layout.row_size)
 
-  prove photo.count() == plane.height * plane.row_size
+  prove photo.count() == layout.height * layout.row_size
 }
 
 // `light` is the guess from its row y on, and nothing from this column on has been corrected yet.
@@ -73,31 +75,31 @@ proof fn block_is_blurred(
   at: Int,
   blurred: [sliding.Sums; group],
 ) {
-  plane = problem.layout
+  layout = problem.layout
 
-  require y >= 0, y % group == 0, at >= 0, plane.furthest() + at + block <= light.size
-  require problem.sees(light, guess, y, at - plane.max_indent)
+  require y >= 0, y % group == 0, at >= 0, layout.furthest() + at + block <= light.size
+  require problem.sees(light, guess, y, at - layout.max_indent)
   require every row in 0..group, v in 0..vectors, k in 0..lanes {
     identical(blurred[row][v][k], problem.spread.sum(light[at..], row, v * lanes + k))
   }
 
   claim every row in 0..group, i in 0..block {
-    x = at - plane.indents[row] + i
+    x = at - layout.indents[row] + i
     identical(
       problem.miss(guess, y + row, x),
       problem.less(y + row, x, blurred[row][i / lanes][i % lanes]),
     )
   } by {
-    if 0 <= at - plane.indents[row] + i < plane.row_size {
+    if 0 <= at - layout.indents[row] + i < layout.row_size {
       sliding.sum_is_intact(
         problem.spread,
         light,
         guess,
-        y * plane.stride,
-        plane.stride,
-        plane.indents,
-        plane.max_indent + 2 * plane.margin_x,
-        at - plane.max_indent,
+        y * layout.stride,
+        layout.stride,
+        layout.indents,
+        layout.max_indent + 2 * layout.margin_x,
+        at - layout.max_indent,
         row,
         at,
         i,
@@ -114,10 +116,10 @@ proof fn row_inside(
   blurred: sliding.Sums,
   cells: [F32],
 ) {
-  (photo, plane) = (problem.photo, problem.layout)
-  first = y * plane.row_size + left
+  (photo, layout) = (problem.photo, problem.layout)
+  first = y * layout.row_size + left
 
-  require 0 <= y < plane.height, 0 <= left <= plane.row_size - block, cells.size == block
+  require 0 <= y < layout.height, 0 <= left <= layout.row_size - block, cells.size == block
   require 0 <= first, (first + block) * photo.depth() <= photo.end - photo.start
 
   bytes = photo.file[photo.start..photo.end][first * photo.depth()..]
@@ -318,12 +320,12 @@ proof fn point_misses_nothing(problem: Problem, guess: [F32], y: Int, x: Int) {
   require problem.is_point(), problem.is_drawn(guess, problem.photo.count())
   claim problem.miss(guess, y, x) == 0.0
 
-  (plane, i) = (problem.layout, y * problem.layout.row_size + x)
-  if 0 <= y < plane.height and 0 <= x < plane.row_size and 0 <= i < problem.photo.count() {
+  (layout, i) = (problem.layout, y * problem.layout.row_size + x)
+  if 0 <= y < layout.height and 0 <= x < layout.row_size and 0 <= i < problem.photo.count() {
     row = y.floor_mod(group)
-    sliding.remainder_in_row(y, plane.row_size, x)
-    prove plane.indents[row] == 0 and plane.place(i) == y * plane.stride + x
-    sliding.sum_of_copy(problem.spread, plane.stride, guess, row, (y - row) * plane.stride + x)
+    sliding.remainder_in_row(y, layout.row_size, x)
+    prove layout.indents[row] == 0 and layout.place(i) == y * layout.stride + x
+    sliding.sum_of_copy(problem.spread, layout.stride, guess, row, (y - row) * layout.stride + x)
     level_less_itself(problem.photo.level(i))
   }
 }

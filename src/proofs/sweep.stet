@@ -14,29 +14,32 @@ proof fn first_is_whole(first: Int, band_rows: Int) {
 }
 
 // Where row y is in its band, and that the band's memory holds all that its group reads and writes.
-proof fn row_in_band(plane: Layout, first: Int, y: Int) {
-  require 0 <= first < plane.rows, first % plane.band_rows == 0, first % group == 0, y % group == 0
-  require first - (2 * plane.margin_y).round_up(group)
+proof fn row_in_band(layout: Layout, first: Int, y: Int) {
+  require 0 <= first < layout.rows,
+    first % layout.band_rows == 0,
+    first % group == 0,
+    y % group == 0
+  require first - (2 * layout.margin_y).round_up(group)
     <= y
-    < min(first + plane.band_rows, plane.rows)
-  claim -(1 << 50) <= (y - first) * plane.stride <= 1 << 50
-  claim if 0 <= y < first { y % plane.band_rows >= plane.band_rows - plane.seam_rows }
+    < min(first + layout.band_rows, layout.rows)
+  claim -(1 << 50) <= (y - first) * layout.stride <= 1 << 50
+  claim if 0 <= y < first { y % layout.band_rows >= layout.band_rows - layout.seam_rows }
   claim if y >= first {
-    y % plane.band_rows == y - first
-      and 0 <= (y - first) * plane.stride <= (plane.band_rows - group) * plane.stride
-      and (y + group) * plane.stride <= plane.plane_size()
-      and 0 <= (y - first) * plane.strips() <= (plane.band_rows - group) * plane.strips()
+    y % layout.band_rows == y - first
+      and 0 <= (y - first) * layout.stride <= (layout.band_rows - group) * layout.stride
+      and (y + group) * layout.stride <= layout.buffer_size()
+      and 0 <= (y - first) * layout.strips() <= (layout.band_rows - group) * layout.strips()
   }
 
-  claim if first <= y < min(first + plane.band_rows - plane.seam_rows, plane.height) {
-    (y - first) * plane.stride + plane.furthest() + plane.residual_size()
-      <= min(plane.band_rows * plane.stride, plane.plane_size() - first * plane.stride)
+  claim if first <= y < min(first + layout.band_rows - layout.seam_rows, layout.height) {
+    (y - first) * layout.stride + layout.furthest() + layout.residual_size()
+      <= min(layout.band_rows * layout.stride, layout.buffer_size() - first * layout.stride)
   }
 
-  mul_monotonic(-2 * plane.rows, y - first, plane.stride)
-  if first <= y < min(first + plane.band_rows - plane.seam_rows, plane.height) {
-    mul_monotonic(y + 2 * plane.margin_y, plane.rows, plane.stride)
-    mul_monotonic(y - first + group + plane.seam_rows, plane.band_rows, plane.stride)
+  mul_monotonic(-2 * layout.rows, y - first, layout.stride)
+  if first <= y < min(first + layout.band_rows - layout.seam_rows, layout.height) {
+    mul_monotonic(y + 2 * layout.margin_y, layout.rows, layout.stride)
+    mul_monotonic(y - first + group + layout.seam_rows, layout.band_rows, layout.stride)
   }
 }
 
@@ -116,11 +119,11 @@ spec fn is_filled(
   start: Int,
   done: Int,
 ) -> Bool {
-  (plane, stride) = (problem.layout, problem.layout.residual_size())
+  (layout, stride) = (problem.layout, problem.layout.residual_size())
   every at in 0..buffer.size {
     (row, x) = (at / stride, at % stride)
     reached = if row < done { start + strip } else { start }
-    not (first + row < plane.height and reached > 0 and x < reached + plane.lead())
+    not (first + row < layout.height and reached > 0 and x < reached + layout.lead())
       or identical(buffer[at], problem.residual(guess, first + row, x))
   }
 }
@@ -134,7 +137,7 @@ proof fn one_more_group(
   start: Int,
   done: Int,
 ) {
-  (plane, stride) = (problem.layout, problem.layout.residual_size())
+  (layout, stride) = (problem.layout, problem.layout.residual_size())
 
   require 0 <= start < stride,
     start % strip == 0,
@@ -142,7 +145,7 @@ proof fn one_more_group(
     done >= 0,
     (first + done) % group == 0
 
-  (from, to) = (plane.new_columns(start).0, plane.new_columns(start).1)
+  (from, to) = (layout.new_columns(start).0, layout.new_columns(start).1)
   corner = done * stride + from
 
   require 0 <= done * stride <= buffer.size - group * stride, earlier.size == buffer.size
@@ -177,16 +180,16 @@ proof fn one_more_group(
   }
 
   prove is_filled(problem, guess, first, buffer, start, done + group)
-  prove every row in 0..min(group, plane.height - first - done), x in 0..min(
+  prove every row in 0..min(group, layout.height - first - done), x in 0..min(
     strip,
-    plane.row_size - start,
+    layout.row_size - start,
   ) {
     identical(
-      buffer[done * stride + start..][row * stride + plane.indents[row] + x],
+      buffer[done * stride + start..][row * stride + layout.indents[row] + x],
       problem.miss(guess, first + done + row, start + x),
     )
   } by {
-    column = start + plane.indents[row] + x
+    column = start + layout.indents[row] + x
     sliding.remainder_in_row(done + row, stride, column)
     prove identical(
       buffer[(done + row) * stride + column],
@@ -205,13 +208,13 @@ proof fn tile_in_rows(stride: Int, row: Int, from: Int, to: Int, at: Int) {
 // The ring's newest rows, which are for the group at row y in the strip at `start`.
 spec data NewestRows { guess: List<F32>, y: Int, start: Int, history: Int, stride: Int }
 
-spec fn NewestRows.suits(self, plane: Layout, rows: [F32]) -> Bool {
-  0 <= @start < plane.stride
+spec fn NewestRows.suits(self, layout: Layout, rows: [F32]) -> Bool {
+  0 <= @start < layout.stride
     and @start % strip == 0
     and @y >= 0
     and @y % group == 0
     and @history >= 0
-    and @stride >= @history + min(strip, plane.stride.round_up(block)) + plane.lead()
+    and @stride >= @history + min(strip, layout.stride.round_up(block)) + layout.lead()
     and rows.size == group * @stride
 }
 
@@ -247,9 +250,9 @@ proof fn has_new_columns(problem: Problem, newest: NewestRows, earlier: [F32], r
 }
 
 proof fn has_misses(problem: Problem, newest: NewestRows, rows: [F32]) {
-  plane = problem.layout
+  layout = problem.layout
 
-  require newest.suits(plane, rows), newest.has_rows(problem, rows, group)
+  require newest.suits(layout, rows), newest.has_rows(problem, rows, group)
 
   claim problem.are_misses(
     newest.guess,
@@ -259,16 +262,16 @@ proof fn has_misses(problem: Problem, newest: NewestRows, rows: [F32]) {
     newest.stride,
   )
 
-  prove every row in 0..min(group, plane.height - newest.y), x in 0..min(
+  prove every row in 0..min(group, layout.height - newest.y), x in 0..min(
     strip,
-    plane.row_size - newest.start,
+    layout.row_size - newest.start,
   ) {
     identical(
-      rows[newest.history..][row * newest.stride + plane.indents[row] + x],
+      rows[newest.history..][row * newest.stride + layout.indents[row] + x],
       problem.miss(newest.guess, newest.y + row, newest.start + x),
     )
   } by {
-    column = plane.indents[row] + x
+    column = layout.indents[row] + x
     prove identical(
       rows[row * newest.stride + newest.history + column],
       problem.residual(newest.guess, newest.y + row, newest.start + column),
@@ -298,19 +301,19 @@ spec fn is_carried(
   start: Int,
   done: Int,
 ) -> Bool {
-  (plane, size) = (problem.layout, history + problem.layout.lead())
+  (layout, size) = (problem.layout, history + problem.layout.lead())
   size <= 0 or every at in 0..carried.size {
     (row, x) = (at / size, at % size - history)
     next = if row < done { start + strip } else { start }
-    not (row < min(plane.band_rows - plane.seam_rows, plane.height - first)
+    not (row < min(layout.band_rows - layout.seam_rows, layout.height - first)
         and x >= 0
-        and 0 < next < plane.stride)
+        and 0 < next < layout.stride)
       or identical(carried[at], problem.residual(guess, first + row, next + x))
   }
 }
 
 spec fn are_joined(
-  plane: Layout,
+  layout: Layout,
   start: Int,
   history: Int,
   row: Int,
@@ -319,9 +322,9 @@ spec fn are_joined(
   had: [F32],
   carried: [F32],
 ) -> Bool {
-  require 0 <= start < plane.stride, start % strip == 0, history >= 0
+  require 0 <= start < layout.stride, start % strip == 0, history >= 0
 
-  (size, end) = (history + plane.lead(), history + plane.new_columns(start).1 - start)
+  (size, end) = (history + layout.lead(), history + layout.new_columns(start).1 - start)
   new.size == cells.size
     and had.size == carried.size
     and (every at in history..cells.size {
@@ -332,7 +335,7 @@ spec fn are_joined(
       }
     })
     and every at in 0..carried.size {
-      if start + strip < plane.stride and 0 <= at - row * size < size {
+      if start + strip < layout.stride and 0 <= at - row * size < size {
         identical(some(carried[at]), cells.get(strip + at - row * size))
       } else {
         identical(carried[at], had[at])
@@ -350,26 +353,26 @@ proof fn one_more_join(
   had: [F32],
   carried: [F32],
 ) {
-  (plane, guess, start, history) = (problem.layout, newest.guess, newest.start, newest.history)
-  (y, size, left) = (newest.y + row, history + plane.lead(), row * newest.stride)
+  (layout, guess, start, history) = (problem.layout, newest.guess, newest.start, newest.history)
+  (y, size, left) = (newest.y + row, history + layout.lead(), row * newest.stride)
 
-  require newest.suits(plane, rows), earlier.size == rows.size
-  require 0 <= row < group, 0 <= top, top + row < plane.band_rows - plane.seam_rows
+  require newest.suits(layout, rows), earlier.size == rows.size
+  require 0 <= row < group, 0 <= top, top + row < layout.band_rows - layout.seam_rows
 
-  (from, to) = (plane.new_columns(start).0, plane.new_columns(start).1)
+  (from, to) = (layout.new_columns(start).0, layout.new_columns(start).1)
   (new, cells) = (earlier[left..left + newest.stride], rows[left..left + newest.stride])
 
   require newest.has(problem, earlier, row, from, to), newest.has_rows(problem, earlier, row)
   require every at in 0..left { identical(rows[at], earlier[at]) }
-  require are_joined(plane, start, history, top + row, new, cells, had, carried)
+  require are_joined(layout, start, history, top + row, new, cells, had, carried)
   require is_carried(problem, guess, newest.y - top, had, history, start, top + row)
 
   claim newest.has_rows(problem, rows, row + 1)
   claim is_carried(problem, guess, newest.y - top, carried, history, start, top + row + 1)
 
-  width = min(strip + plane.lead(), newest.stride - history)
+  width = min(strip + layout.lead(), newest.stride - history)
   prove every at in history..history + width {
-    y >= plane.height or identical(cells[at], problem.residual(guess, y, at - history + start))
+    y >= layout.height or identical(cells[at], problem.residual(guess, y, at - history + start))
   } by {
     if (start == 0 or at >= size) and at < history + to - start {
       prove identical(new[at], earlier[left + at])
@@ -377,13 +380,13 @@ proof fn one_more_join(
   }
 
   prove every at in left + history..left + history + width {
-    y >= plane.height
+    y >= layout.height
       or identical(rows[at], problem.residual(guess, y, at - (left + history - start)))
   } by {
     prove identical(rows[at], cells[at - left])
   }
 
-  prove every done in 0..min(row, plane.height - newest.y) {
+  prove every done in 0..min(row, layout.height - newest.y) {
     newest.has(problem, rows, done, start, start + width)
   } by {
     prove newest.has(problem, earlier, done, start, start + width)
