@@ -34,7 +34,7 @@ data Findings { seams: List<F32>, squares: List<F32> }
 pub spec fn Guess.is_of(self, photo: Picture) -> Bool { identical(@problem.photo, photo) }
 
 // The guess at the photo's sample i.
-pub spec fn Guess.pixel(self, i: Int) -> F32 {
+pub spec fn Guess.sample(self, i: Int) -> F32 {
   if i < 0 { 0.0 } else { @light.get(@problem.layout.place(i)) else 0.0 }
 }
 
@@ -44,35 +44,35 @@ pub fn Guess.new(photo: Picture, shape: Blur, bands: Int) -> Guess {
   claim result.corrections == 0 and result.is_of(photo)
 
   // Every sample is read exactly.
-  claim every i in 0..photo.count() { identical(result.pixel(i), F32(photo.level(i))) }
+  claim every i in 0..photo.count() { identical(result.sample(i), F32(photo.level(i))) }
   claim if shape.is_point() { result.is_exact() }
 
   problem = Problem(photo, shape, bands)
   layout = problem.layout
   Guess {
     problem,
-    light: draw_photo(problem),
+    light: starting_light(problem),
     last_targets: List.filled(layout.buffer_size(), F32(0)),
     rings: List.filled(layout.bands(), Ring(problem, shape)),
   }
 }
 
-// The first guess is the photo itself, with its edges drawn out over the margins.
-fn draw_photo(problem: Problem) -> List<Light> {
+// The first guess is the photo itself, with its edges repeated over the margins.
+fn starting_light(problem: Problem) -> List<Light> {
   claim result.size == problem.layout.buffer_size()
-  claim problem.is_drawn(result, problem.photo.count())
+  claim problem.holds_photo(result, problem.photo.count())
 
   (photo, layout) = (problem.photo, problem.layout)
   var light = List<Light>.filled(layout.buffer_size(), F32(0))
   parallel.each_index(layout.height + 2 * layout.margin_y, y => {
     invariant light.size == layout.buffer_size()
-    invariant problem.is_drawn(light, (y - layout.margin_y) * layout.row_size)
+    invariant problem.holds_photo(light, (y - layout.margin_y) * layout.row_size)
 
     proof mul_monotonic(y + 1, layout.rows, layout.stride)
     spec earlier = light
     edit row =
       light.chunk(y, layout.stride)[layout.indent(y)..][..layout.row_size + 2 * layout.margin_x]
-    draw_row(photo, (y - layout.margin_y).clamp(0, layout.height - 1), layout.margin_x, edit row)
+    read_row(photo, (y - layout.margin_y).clamp(0, layout.height - 1), layout.margin_x, edit row)
     proof passes.one_more_row(problem, earlier, light, y - layout.margin_y)
   })
 
@@ -80,7 +80,7 @@ fn draw_photo(problem: Problem) -> List<Light> {
   light
 }
 
-fn draw_row(photo: Picture, y: Size, margin: Size, edit row: [Light]) {
+fn read_row(photo: Picture, y: Size, margin: Size, edit row: [Light]) {
   spec row_size = photo.width * photo.channels
   proved require y < photo.height, row.size == row_size + 2 * margin
   claim (y + 1) * row_size <= photo.count()
@@ -278,7 +278,7 @@ fn total_of(rows: [F32], strips: Size) -> F64 {
 pub fn Guess.finish(take self) -> Picture {
   // Each sample is its own pixel of the guess, rounded, and the rest of the file is the photo's.
   claim result.is_framed_like(@problem.photo)
-  claim every i in 0..result.count() { result.level(i) == rounded(@pixel(i), result.white) }
+  claim every i in 0..result.count() { result.level(i) == rounded(@sample(i), result.white) }
 
   _ = take @last_targets  // The picture's memory takes its place.
   photo = @problem.photo

@@ -59,7 +59,7 @@ pub fn Problem.new(photo: Picture, shape: Blur, bands: Int) -> Problem {
 }
 
 // The guess has the photo's first `count` samples, exactly.
-pub spec fn Problem.is_drawn(self, light: [F32], count: Int) -> Bool {
+pub spec fn Problem.holds_photo(self, light: [F32], count: Int) -> Bool {
   every i in 0..min(count, @photo.count()) {
     0 <= @layout.place(i) < light.size and identical(light[@layout.place(i)], F32(@photo.level(i)))
   }
@@ -68,11 +68,11 @@ pub spec fn Problem.is_drawn(self, light: [F32], count: Int) -> Bool {
 // The photo less the blurred guess, at row y and column x.
 pub spec fn Problem.miss(self, guess: [F32], y: Int, x: Int) -> F32 {
   row = y.floor_mod(group)
-  @less(y, x, @spread.sum(guess, row, (y - row) * @layout.stride + @layout.indents[row] + x))
+  @photo_minus(y, x, @spread.sum(guess, row, (y - row) * @layout.stride + @layout.indents[row] + x))
 }
 
-// It's 0 outside the photo.
-spec fn Problem.less(self, y: Int, x: Int, blurred: F32) -> F32 {
+// The photo's sample at row y and column x, minus `blurred`. It's 0 outside the photo.
+spec fn Problem.photo_minus(self, y: Int, x: Int, blurred: F32) -> F32 {
   i = y * @layout.row_size + x
   is_inside = 0 <= y < @layout.height and 0 <= x < @layout.row_size and 0 <= i < @photo.count()
   if is_inside { F32(@photo.level(i)) - blurred } else { 0.0 }
@@ -218,7 +218,7 @@ inline fn subtract(bytes: [u8], depth: Int, blurred: sliding.Sums, edit residual
 // Turns the blurred guess in `row`, which begins at the photo's column `left`, into the residual.
 simd fn Problem.subtract_at_edge(self, y: Size, left: Int, edit row: [F32]) {
   proved require -(1 << 48) <= left <= 1 << 48
-  claim every i in 0..row.size { identical(row[i], @less(y, left + i, (old row)[i])) }
+  claim every i in 0..row.size { identical(row[i], @photo_minus(y, left + i, (old row)[i])) }
 
   x = max(left, 0)
   count = min(left + row.size, @layout.row_size) - x
@@ -232,7 +232,10 @@ simd fn Problem.subtract_at_edge(self, y: Size, left: Int, edit row: [F32]) {
   edit cells = row[x - left..][..count]
   bytes = @photo.row(y)[x * @photo.depth()..(x + count) * @photo.depth()]
   prove every i in 0..count {
-    identical(@less(y, x + i, cells[i]), F32(netpbm.level_in(bytes, @photo.depth(), i)) - cells[i])
+    identical(
+      @photo_minus(y, x + i, cells[i]),
+      F32(netpbm.level_in(bytes, @photo.depth(), i)) - cells[i],
+    )
   }
 
   if @photo.depth() == 1 {

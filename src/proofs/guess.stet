@@ -4,7 +4,7 @@ part of guess
 // Reading a photo's samples and writing them back gives its file again, byte for byte.
 pub proof fn round_trip(photo: Picture, guess: Guess) {
   require guess.is_of(photo), photo.is_within_white()
-  require every i in 0..photo.count() { identical(guess.pixel(i), F32(photo.level(i))) }
+  require every i in 0..photo.count() { identical(guess.sample(i), F32(photo.level(i))) }
   claim if guess.finish() returns saved { saved == photo }
 
   if guess.finish() returns saved {
@@ -95,7 +95,7 @@ proof fn all_bands(problem: Problem, guess: [F32], squares: [F32], seam: Int) {
 
 // The blur is a single point, and the guess is the photo.
 pub spec fn Guess.is_exact(self) -> Bool {
-  @problem.is_point() and @problem.is_drawn(@light, @problem.photo.count())
+  @problem.is_point() and @problem.holds_photo(@light, @problem.photo.count())
 }
 
 pub proof fn exact_guess_fits(guess: Guess, mismatch: F64) {

@@ -8,7 +8,7 @@ pub proof fn one_more_row(problem: Problem, earlier: [F32], light: [F32], y: Int
   require y >= -layout.margin_y,
     light.size == earlier.size,
     layout.rows * layout.stride <= light.size
-  require problem.is_drawn(earlier, y * layout.row_size)
+  require problem.holds_photo(earlier, y * layout.row_size)
   require every at in 0..min(top, light.size) { identical(light[at], earlier[at]) }
   require if 0 <= y < layout.height {
     start = top + layout.indents[(y + layout.margin_y) % group] + layout.margin_x
@@ -19,7 +19,7 @@ pub proof fn one_more_row(problem: Problem, earlier: [F32], light: [F32], y: Int
       }
   }
 
-  claim problem.is_drawn(light, (y + 1) * layout.row_size)
+  claim problem.holds_photo(light, (y + 1) * layout.row_size)
 
   prove photo.count() == layout.height * layout.row_size
 }
@@ -87,7 +87,7 @@ proof fn block_is_blurred(
     x = at - layout.indents[row] + i
     identical(
       problem.miss(guess, y + row, x),
-      problem.less(y + row, x, blurred[row][i / lanes][i % lanes]),
+      problem.photo_minus(y + row, x, blurred[row][i / lanes][i % lanes]),
     )
   } by {
     if 0 <= at - layout.indents[row] + i < layout.row_size {
@@ -127,7 +127,7 @@ proof fn row_inside(
   require every i in 0..block {
     sum = blurred[i / lanes][i % lanes]
     identical(cells[i], F32(netpbm.level_in(bytes, photo.depth(), i)) - sum)
-      and identical(problem.miss(guess, y, left + i), problem.less(y, left + i, sum))
+      and identical(problem.miss(guess, y, left + i), problem.photo_minus(y, left + i, sum))
   }
 
   claim every i in 0..block { identical(cells[i], problem.miss(guess, y, left + i)) }
@@ -317,7 +317,7 @@ proof fn level_less_itself(level: u16) { claim F32(level) - F32(level).mul_add(1
 
 // Blurring the photo by a single point misses nothing.
 proof fn point_misses_nothing(problem: Problem, guess: [F32], y: Int, x: Int) {
-  require problem.is_point(), problem.is_drawn(guess, problem.photo.count())
+  require problem.is_point(), problem.holds_photo(guess, problem.photo.count())
   claim problem.miss(guess, y, x) == 0.0
 
   (layout, i) = (problem.layout, y * problem.layout.row_size + x)
@@ -331,7 +331,9 @@ proof fn point_misses_nothing(problem: Problem, guess: [F32], y: Int, x: Int) {
 }
 
 pub proof fn point_has_no_square(problem: Problem, guess: [F32], y: Int, number: Int) {
-  require problem.is_point(), problem.is_drawn(guess, problem.photo.count()), zeros_add_up_to_zero()
+  require problem.is_point(),
+    problem.holds_photo(guess, problem.photo.count()),
+    zeros_add_up_to_zero()
   claim (problem.square(guess, y, number) else 0.0) == 0.0
 
   size = (problem.layout.row_size - number * strip).clamp(0, strip)
