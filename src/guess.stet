@@ -221,7 +221,7 @@ pub fn Guess.advance(edit self) -> F64 {
 // The mismatch that comes of comparing each sample of the photo once with the blurred guess. It
 // knows nothing of bands, seams or cores.
 pub spec fn Guess.has_mismatch(self, mismatch: F64) -> Bool {
-  identical(known_mismatch(@problem.layout, squares_of(@problem, @light)), some(mismatch))
+  identical(mismatch_of(@problem.layout, squares_of(@problem, @light)), mismatch)
 }
 
 spec fn squares_of(problem: Problem, guess: [F32]) -> [F32] {
@@ -231,10 +231,8 @@ spec fn squares_of(problem: Problem, guess: [F32]) -> [F32] {
 
   strips = problem.layout.strips()
   range_list(0, problem.layout.height * strips)
-    .map(at => problem.square(guess, at / strips, at % strips) else 0.0)
+    .map(at => problem.square(guess, at / strips, at % strips))
 }
-
-fn known_mismatch(layout: Layout, squares: [F32]) -> F64? { mismatch_of(layout, squares) }
 
 spec fn Guess.is_one_step_from(self, earlier: Guess) -> Bool {
   (layout, momentum) = (@problem.layout, F32(earlier.corrections) / F32(earlier.corrections + 3))

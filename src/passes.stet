@@ -79,15 +79,14 @@ spec fn Problem.photo_minus(self, y: Int, x: Int, blurred: F32) -> F32 {
 }
 
 // The sum of the squares of row y's misses, in the strip with this number.
-pub spec fn Problem.square(self, guess: [F32], y: Int, number: Int) -> F32? {
+pub spec fn Problem.square(self, guess: [F32], y: Int, number: Int) -> F32 {
   opaque
 
   size = (@layout.row_size - number * strip).clamp(0, strip)
-  known_squared(range_list(0, size).map(x => @miss(guess, y, number * strip + x)))
+  squared(range_list(0, size).map(x => @miss(guess, y, number * strip + x)))
 }
 
 inline fn squared(misses: [F32]) -> F32 { math.dot(misses, misses) }
-fn known_squared(misses: [F32]) -> F32? { squared(misses) }
 
 // The first pass blurs the guess and subtracts it from the photo, for the group at row y and the
 // blocks in `start..end`. `light` begins at row y, and `residual` at `start`, with rows that are

@@ -34,7 +34,7 @@ spec fn are_right(
   every at in 0..squares.size {
     y = at / layout.strips()
     not (y < min(bottom, layout.height) and from <= y % layout.band_rows < to)
-      or identical(problem.square(guess, y, at % layout.strips()), some(squares[at]))
+      or identical(problem.square(guess, y, at % layout.strips()), squares[at])
   }
 }
 

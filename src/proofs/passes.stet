@@ -218,7 +218,7 @@ spec fn Problem.is_measured(self, sheet: Sheet, squares: [F32], due: Cells, at: 
 
   (y, number) = (sheet.first + at / @layout.strips(), at % @layout.strips())
   is_due = y < @layout.height and due.has(y, number)
-  identical(@square(sheet.guess, y, number), some(squares[at]))
+  identical(@square(sheet.guess, y, number), squares[at])
     or (not is_due and identical(squares[at], sheet.earlier[at]))
 }
 
@@ -228,7 +228,7 @@ proof fn is_the_square(problem: Problem, guess: [F32], y: Int, number: Int, miss
     identical(misses[x], problem.miss(guess, y, number * strip + x))
   }
 
-  claim identical(problem.square(guess, y, number), known_squared(misses))
+  claim identical(problem.square(guess, y, number), squared(misses))
 }
 
 proof fn one_more_square(
@@ -249,7 +249,7 @@ proof fn one_more_square(
     earlier.size == squares.size
   require problem.has_measured(sheet, earlier, Cells.in_strip(start, sheet.first, y))
   require every at in 0..squares.size { at == cell or identical(squares[at], earlier[at]) }
-  require identical(problem.square(sheet.guess, y, start / strip), some(squares[cell]))
+  require identical(problem.square(sheet.guess, y, start / strip), squares[cell])
 
   claim problem.has_measured(sheet, squares, Cells.in_strip(start, sheet.first, y + 1))
 }
@@ -306,7 +306,7 @@ pub spec fn Problem.is_point(self) -> Bool {
 // The prover can't follow the loops of `math.dot` and `math.sum`, so this is left to a test.
 pub spec fn zeros_add_up_to_zero() -> Bool {
   (every xs: List<F32> {
-    not (every x in xs { x == 0.0 }) or (known_squared(xs) else 0.0) == 0.0
+    not (every x in xs { x == 0.0 }) or squared(xs) == 0.0
   })
     and every xs: List<F64> {
       not (every x in xs { x == 0.0 }) or math.sum(xs) == 0.0
@@ -334,7 +334,7 @@ pub proof fn point_has_no_square(problem: Problem, guess: [F32], y: Int, number:
   require problem.is_point(),
     problem.holds_photo(guess, problem.photo.count()),
     zeros_add_up_to_zero()
-  claim (problem.square(guess, y, number) else 0.0) == 0.0
+  claim problem.square(guess, y, number) == 0.0
 
   size = (problem.layout.row_size - number * strip).clamp(0, strip)
   misses = range_list(0, size).map(x => problem.miss(guess, y, number * strip + x))
