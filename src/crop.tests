@@ -104,7 +104,9 @@ test "one lit pixel is a single-point blur, wherever it is" {
   expect shape(crop, roomy) == blur.disk(1.0, roomy)
 }
 
-test "so is one pixel that's brighter than a flat background, at any depth" (seed: u32) {
+test "one pixel that's brighter than a flat background is a single point, at any depth" (
+  seed: u32,
+) {
   var rng = random.new(seed)
   (width, height, white) = (3 + rng.below(9), 3 + rng.below(9), [1, 255, 65535][rng.below(3)])
   background = rng.below(white)

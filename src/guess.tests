@@ -5,10 +5,11 @@ import ./scenes { roomy }
 import ./sliding
 
 // The method as a textbook gives it, in F64, with no margins, bands or stencils. Its keys are
-// (x, y, channel), and go past the frame.
+// (x, y, channel), and go past the frame. It rounds differently, unlike the plain version in
+// plain.tests, which gives the very same bits.
 type Scene = Map<(Int, Int, Int), F64>
 
-fn plain_start(photo: Picture, shape: Blur) -> Scene {
+fn textbook_start(photo: Picture, shape: Blur) -> Scene {
   samples = photo.samples()
   var scene: Scene = Map()
   for y in -shape.reach_y..photo.height + shape.reach_y {
@@ -24,7 +25,7 @@ fn plain_start(photo: Picture, shape: Blur) -> Scene {
 }
 
 // Returns the scene's mismatch, and the scene after one step down its gradient.
-fn plain_descent(scene: Scene, photo: Picture, shape: Blur) -> (F64, Scene) {
+fn textbook_descent(scene: Scene, photo: Picture, shape: Blur) -> (F64, Scene) {
   var squares = 0.0, next = copy scene
   for i, sample in photo.samples() {
     (x, y, c) =
@@ -58,16 +59,16 @@ fn light_of(guess: Guess) -> List<F32> {
   light
 }
 
-fn check_rounds(size: (Int, Int, Int), reach_x: Int, reach_y: Int, seed: u32) {
+fn check_against_textbook(size: (Int, Int, Int), reach_x: Int, reach_y: Int, seed: u32) {
   (width, height, channels) = size
   var rng = random.new(seed)
 
   // Pure noise has no sharp original, so it drives many pixels against zero.
   photo = scenes.picture(width, height, (_, _, _) => rng.below(256), channels)
   shape = blur.of_light(reach_x, reach_y, roomy, (_, _) => 0.001 + rng.float().powi(4))
-  var guess = Guess(photo, shape, 2), scene = plain_start(photo, shape), before = copy scene
+  var guess = Guess(photo, shape, 2), scene = textbook_start(photo, shape), before = copy scene
   for round in 0..4 {
-    expect guess.advance().is_near(plain_descent(scene, photo, shape).0, 0.001)
+    expect guess.advance().is_near(textbook_descent(scene, photo, shape).0, 0.001)
 
     var ahead = copy scene
     for place, value in scene {
@@ -75,7 +76,7 @@ fn check_rounds(size: (Int, Int, Int), reach_x: Int, reach_y: Int, seed: u32) {
     }
 
     before = copy scene
-    for place, value in plain_descent(ahead, photo, shape).1 { scene[place] = max(value, 0.0) }
+    for place, value in textbook_descent(ahead, photo, shape).1 { scene[place] = max(value, 0.0) }
     light = light_of(guess)
     for i, value in scene.values() { expect F64(light[i]).is_near(value, 0.001) }
     expect guess.light.all(value => value >= 0.0)
@@ -97,15 +98,15 @@ test "each round agrees with the textbook" (
   seed: u32,
 ) {
   set_time_limit(120s)
-  check_rounds((width, height, each(1, 3)), reach.0, reach.1, seed)
+  check_against_textbook((width, height, each(1, 3)), reach.0, reach.1, seed)
 }
 
-test "it still agrees across bands of rows and strips of columns" {
+test "each round agrees with the textbook across bands of rows and strips of columns" {
   set_time_limit(120s)
-  check_rounds(each((3, 2 * summed_rows + 3, 1), (530, 2, 3)), 2, 1, 7)
+  check_against_textbook(each((3, 2 * summed_rows + 3, 1), (530, 2, 3)), 2, 1, 7)
 }
 
-fn check_bits(photo: Picture, shape: Blur, bands: Int) {
+fn check_against_plain(photo: Picture, shape: Blur, bands: Int) {
   var guess = Guess(photo, shape, bands)
   for round in plain.rounds(photo, shape, 2) {
     expect light_of(guess) == round.light
@@ -125,7 +126,7 @@ test "each round has the plain version's bits" (reach: (Reach, Reach), seed: u32
     if (dx, dy) == (0, 0) or rng.chance(0.5) { 0.1 + rng.float() } else { 0.0 }
   })
 
-  check_bits(photo, shape, 1 + rng.below(4))
+  check_against_plain(photo, shape, 1 + rng.below(4))
 }
 
 // A few lit cells, often at the box's sides, so that even a long blur is quick to add up.
@@ -145,7 +146,9 @@ fn speckled(width: Int, height: Int, channels: Int, edit rng: random.Rng) -> Pic
   scenes.picture(width, height, (_, _, _) => rng.below(white + 1), channels, white)
 }
 
-test "it has them wherever a row ends, near the end of a strip" (seed: u32) {
+test "rounds have the plain version's bits wherever a row ends near the end of a strip" (
+  seed: u32,
+) {
   set_time_limit(120s)
   var rng = random.new(seed)
   (channels, reach_x, reach_y) = (1 + 2 * rng.below(2), rng.below(20), rng.below(2))
@@ -154,33 +157,39 @@ test "it has them wherever a row ends, near the end of a strip" (seed: u32) {
   slack = [2, 2 * reach_x * channels + sliding.lanes, 2 * sliding.block][rng.below(3)]
   row_size = (1 + rng.below(2)) * layout.strip + 3 - rng.below(slack + 4)
   photo = speckled(row_size / channels, 1 + rng.below(10), channels, edit rng)
-  check_bits(photo, sparse_blur(reach_x, reach_y, edit rng), 1 + rng.below(3))
+  check_against_plain(photo, sparse_blur(reach_x, reach_y, edit rng), 1 + rng.below(3))
 }
 
-test "it has them wherever the bands meet, even if a seam fills its band" (seed: u32) {
+test "rounds have the plain version's bits where bands meet, even if a seam fills its band" (
+  seed: u32,
+) {
   set_time_limit(120s)
   var rng = random.new(seed)
   photo =
     speckled(1 + rng.below(rng.below(60) + 1), 1 + rng.below(90), 1 + 2 * rng.below(2), edit rng)
-  check_bits(photo, sparse_blur(rng.below(4), rng.below(12), edit rng), 1 + rng.below(16))
+  check_against_plain(photo, sparse_blur(rng.below(4), rng.below(12), edit rng), 1 + rng.below(16))
 }
 
-test "it has them where bands and strips cross, and under a blur that's wider than a strip" {
+test "rounds have the plain version's bits where bands cross strips, or a blur outgrows a strip" {
   set_time_limit(120s)
   var rng = random.new(1)
   (width, height, reach_x, reach_y) = each((520, 30, 5, 2), (540, 3, 265, 1))
-  check_bits(speckled(width, height, 3, edit rng), sparse_blur(reach_x, reach_y, edit rng), 2)
+  check_against_plain(
+    speckled(width, height, 3, edit rng),
+    sparse_blur(reach_x, reach_y, edit rng),
+    2,
+  )
 }
 
-test "it has them in wide and tall photos too" {
+test "rounds have the plain version's bits in wide photos and tall ones" {
   set_time_limit(120s)
   var rng = random.new(1)
   (width, height, channels) = each((3, 70, 1), (512, 2, 3), (1540, 5, 1))
   photo = scenes.picture(width, height, (_, _, _) => rng.below(65536), channels, 65535)
-  check_bits(photo, blur.streak(4.0, each(30.0, 120.0), roomy), 3)
+  check_against_plain(photo, blur.streak(4.0, each(30.0, 120.0), roomy), 3)
 }
 
-test "and under the deepest indents, where a row ends near the end of a strip" {
+test "rounds have the plain version's bits under the deepest indents, near the end of a strip" {
   set_time_limit(120s)
   var rng = random.new(1)
   photo = scenes.picture(each(33, 513), 5, (_, _, _) => rng.below(256), 3)
@@ -189,7 +198,7 @@ test "and under the deepest indents, where a row ends near the end of a strip" {
   lit = [(-16, -2), (16, -1), (-16, 1)]
   shape = blur.of_light(16, 2, roomy, (dx, dy) => F64(Int(lit.has((dx, dy)))))
   expect Layout(photo, shape, 1).lead() == 2 * sliding.block
-  check_bits(photo, shape, each(1, 2))
+  check_against_plain(photo, shape, each(1, 2))
 }
 
 test "the ringing around a star stops at black" {

@@ -25,8 +25,8 @@ fn dot(a: [F64], b: [F64]) -> F64 {
   total
 }
 
-// The ticket's words, unrounded. The plane is found by the textbook's normal equations, which
-// don't rely on the patch's being a rectangle.
+// The noise as README.md defines it, unrounded. The plane is found by the textbook's normal
+// equations, which don't rely on the patch's being a rectangle.
 fn plain_noise(patch: Picture) -> F64 {
   (pixels, samples) = (patch.width * patch.height, patch.samples())
   terms = [

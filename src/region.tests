@@ -14,7 +14,7 @@ test "the window grows by the blur's reach on each axis, up to the photo's edges
   expect Rectangle.read(area).map(it => "{window_of(it, lopsided, photo)}") == window
 }
 
-// The window in the ticket's words, with the reach read back from the blur's light.
+// The window as README.md defines it, with the reach read back from the blur's light.
 fn plain_window(area: Rectangle, shape: Blur, photo: Picture) -> Rectangle {
   var reach_x = 0, reach_y = 0
   for dy in -9..=9 {

@@ -91,7 +91,9 @@ test "a single-point blur returns the photo, even with no noise allowed" (seed: 
     == Repair { picture: photo, mismatches: [0.0], ending: :fits }
 }
 
-test "so does a streak or a crop of one pixel, across strips and on several cores" (seed: u32) {
+test "a streak or a crop of one pixel returns the photo, across strips and on several cores" (
+  seed: u32,
+) {
   set_time_limit(120s)
   var rng = random.new(seed)
   (long, short) = (1 + rng.below(1700), 1 + rng.below(9))

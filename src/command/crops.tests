@@ -69,7 +69,7 @@ test "a poor crop gets a warning, and is used all the same" with scenarios {
   })
 }
 
-test "warnings come in the ticket's order, and before a summary of the limit" with scenarios {
+test "several warnings come in a fixed order, before a summary of the limit" with scenarios {
   with_tool(() => {
     write_file("photo.pgm", spot)
     write_file("light", "P5 5 3 126      ~~ ~      ")

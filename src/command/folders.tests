@@ -20,7 +20,7 @@ fn expect_unsavable(folder: Str, message: Str, photo: Str = "star.pgm") {
 
 const too_long = "the path or the operation is invalid"
 
-test "the ticket's bad folders are found before the rounds" with scenarios {
+test "a bad folder, or a bad name in it, is found before the rounds" with scenarios {
   (folder, message) = each(
     ("done/notes.txt/june", "done/notes.txt/june: it isn't a folder"),
     ("done", "done/shelf.pgm.csv: it's a folder"),

@@ -7,7 +7,7 @@ import ./machine {
   star, with_tool,
 }
 
-test "the ticket's photo goes into a new folder, and is tried again there" with scenarios {
+test "--into saves in a new folder, and a second try replaces both results" with scenarios {
   with_tool(() => {
     write_file("shots/shelf.pgm", spot)
     expect run_command("shots/shelf.pgm --streak 3 --noise 2 --into done/june") == CommandResult {

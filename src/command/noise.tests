@@ -5,7 +5,7 @@ import /src/patch
 import /src/scenes
 import ./machine { not_saved, outcome_of, patch_warning, refusal, with_tool }
 
-// The ticket's color photo, which is lit unevenly and has print to the right of a flat patch.
+// A color photo that's lit unevenly and has print to the right of a flat patch.
 const lit_unevenly = "P6\n14 8\n126\n"
   + "FfOIcPMbPMcPO_OO]NP^PT]NV\\QWZMYWN^VQ^XQaYP"
   + "FcRIbUH`RJdOO_UNaRS]TS]TZXUZZSZ\\S]YS_WV^RS"

@@ -2,7 +2,7 @@
 import server/scenarios { CommandResult, read_file, run_command, write_file }
 import ./machine { all_three, changes_tried, light_warning, patch_warning, refusal, with_tool }
 
-// The ticket's photo of a label, which has another one to its right.
+// A photo of a label, which has another one to its right.
 const shelf = "mmlkklkkllmWXXjmlnXDEXmllYYXkllmlmXD1CXknlYYXjmlmklmmkkl"
 
 test "only the region is replaced, and the table is its window's" with scenarios {
