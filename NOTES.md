@@ -52,21 +52,20 @@ There are none.
   apart from the brightest light. So a second light on a clean rim counts as noise.
 
 ### Messages
-- A run that's refused before the rounds prints no warning. Any other prints those about the light,
-  then the one about the patch, then any output that's sent to the same place, and last its summary
-  or its failure.
+- A run that reaches the rounds prints any warnings about the light, then any about the patch, then
+  any output that's sent to the same place as standard error, and last its summary or its failure.
+- With `--into`, a piped photo is refused with the command line, before it's read.
 - Before the rounds, what exits with 2 comes first, then a bad FOLDER, then a bad output for the
-  picture, and then one for the table. But a piped photo's refusal by `--into` comes before it's
-  read, and these go against that order:
+  picture, and then one for the table. There are two exceptions:
   - A table that's a folder comes before a picture whose path follows a link inside that folder.
-  - With `--into`, the names are only compared with the photo and the crop once FOLDER has been found
-    or made, and each name has been looked up and isn't a link. Whether FOLDER can be written to is
-    asked after that.
+  - With `--into`, the names are only compared with the photo and the crop once FOLDER has been
+    found or made, and each name has been looked up and isn't a link. Whether FOLDER can be written
+    to is asked after that.
 
 ### Outputs and FOLDER
-- `-o` or `-t` may be a link, which is judged by where it leads, and named as it was typed. A name in
-  FOLDER may not, wherever it leads, since to follow it would touch some other file. That includes a
-  photo that's itself a link directly in FOLDER, since it has the picture's name.
+- `-o` or `-t` may be a link, which is judged by where it leads, and named as it was typed. A name
+  in FOLDER may not, wherever it leads, since to follow it would touch some other file. That
+  includes a photo that's itself a link directly in FOLDER, since it has the picture's name.
 - These are refused with 3 before the rounds too, since a save is sure to fail:
   - an output that's a write-protected file or ends in a slash
   - a new output, or any FOLDER, in /dev (but not /dev/shm) or /sys
@@ -80,6 +79,6 @@ There are none.
   folders. The umask decides the rest of their modes, and all of the two files'.
 - After the rounds, neither result is saved if an output's name can't be looked up. Then the picture
   is saved, the table's name is looked at once more, and the table is saved. Each save is all or
-  nothing, and replaces an existing file. The picture stays if that last look refuses the table: when
-  the two only turn out to be one file once it exists, as when one is a link to the other, or when
-  the name can't be looked up, leads to the photo or the crop, or has become a link in FOLDER.
+  nothing, and replaces an existing file. The picture stays if that last look refuses the table:
+  when the two only turn out to be one file once it exists, as when one is a link to the other, or
+  when the name can't be looked up, leads to the photo or the crop, or has become a link in FOLDER.
