@@ -66,8 +66,8 @@ To name just a folder, give `--into`. This saves done/june/disk.pgm and done/jun
 
 A fit only means that the result agrees with the blur that you gave. So compare it with the photo.
 
-- **A misjudged streak or disk can fit and still be worse than the photo, with no warning.** That can
-  happen if you give `--disk` the radius in place of the diameter.
+- **A misjudged streak or disk can fit and still be worse than the photo, with no warning.** That
+  can happen if you give `--disk` the radius in place of the diameter.
 - **Even a bright crop can cut off a faint tail or a soft rim with no warning,** so crop generously.
   A dim crop can also be poor without a warning, since the faint parts of its smear are lost in the
   noise.
